@@ -1,0 +1,44 @@
+// Reads the manager's CSV files, and says which line is wrong when one is.
+import csv
+import ./plane { Place }
+
+pub data Mistake { line: Int, message: Text }
+
+// One line of a file, whose cells are found by their columns' names.
+pub type Record { reader: read csv.Reader }
+
+// Calls `handle` for each line below the header, which has to name all of `columns`.
+pub fn each_record(text: Str, columns: [Str], handle: fn(Record) fails Mistake) {
+  {
+    var reader = csv.named_reader(text, ',')
+    reader.rename_columns(name => name.trim().lower_ascii())
+    for column in columns {
+      if not reader.names.any(name => name == column) {
+        fail Mistake { line: 1, message: "there's no column named {column}" }
+      }
+    }
+
+    while reader.next() { handle(Record { reader }) }
+  } catch csv.ParseError(e) {
+    fail Mistake { line: e.line, message: "{e.kind.message()}" }
+  }
+}
+
+pub fn Record.line(self) -> Int { @reader.line }
+
+pub fn Record.mistake(self, message: Str) -> Mistake { Mistake { line: @line(), message } }
+
+pub fn Record.text(self, column: Str) -> Str {
+  cell = (@reader.get(column) else panic("each_record checked the header")).trim()
+  if cell.is_empty() { fail @mistake("{column} is blank") }
+  cell
+}
+
+pub fn Record.number(self, column: Str, low: F64, high: F64) -> F64 {
+  if @text(column).to_float() is some(number) and low <= number <= high { return number }
+  fail @mistake("{column} must be a number from {low} to {high}")
+}
+
+pub fn Record.place(self, latitude: Str, longitude: Str) -> Place {
+  Place { latitude: @number(latitude, -90.0, 90.0), longitude: @number(longitude, -180.0, 180.0) }
+}
