@@ -17,3 +17,9 @@
 4. No ground is called finished while nuts that were shaken onto it are still to be swept or picked up.
 5. Nuts that lay out in logged rain are always listed, and nuts that didn't never are.
 6. The order of the logs, and of the lines in them, makes no difference.
+
+## Other rules
+- Of a machine's fixes that share a time, one is kept, and it's one that's switched off if there is one.
+- A machine that's logged under two steps counts as two machines.
+- A row's length is rounded to whole metres, and every row has to lie within 100 km of the first.
+- A time with no offset is refused in the hour when the clocks change.

@@ -1,5 +1,6 @@
 // Reads the manager's CSV files, and says which line is wrong when one is.
 import csv
+import zone { Zone }
 import ./plane { Place }
 
 pub data Mistake { line: Int, message: Text }
@@ -41,4 +42,25 @@ pub fn Record.number(self, column: Str, low: F64, high: F64) -> F64 {
 
 pub fn Record.place(self, latitude: Str, longitude: Str) -> Place {
   Place { latitude: @number(latitude, -90.0, 90.0), longitude: @number(longitude, -180.0, 180.0) }
+}
+
+// Reads a date and a time of day, in `local` unless it has its own offset from UTC.
+pub fn parse_time(text: Str, local: Zone) -> Moment {
+  parsed = zone.parse_iso8601(text) else fail BadTime.malformed
+
+  // A date alone would be taken for midnight.
+  if not (text.has(':') or text.has('T')) { fail BadTime.malformed }
+  match parsed.moment_in(local) {
+    :unique(moment) => moment
+    :ambiguous(_, _) | :skipped(_, _) => fail BadTime.at_clock_change
+  }
+}
+
+pub table BadTime | message: Str {
+  malformed       | "must be a date and a time, such as 2026-08-20 14:30 or 2026-08-20T21:30:00Z"
+  at_clock_change | "falls where the clocks change, so it needs its offset from UTC"
+}
+
+pub fn Record.time(self, column: Str, local: Zone) -> Moment {
+  parse_time(@text(column), local) catch BadTime(e) { fail @mistake("{column} {e.message}") }
 }

@@ -2,15 +2,20 @@
 import cli
 import io
 import system
+import zone
 import ./input
 import ./layout
+import ./logs { Logs }
 
 // Turns orchard machines' position logs into the harvest history of each row.
 data Options {
   rows: cli.File,  // the row layout
+  logs: LogFiles,  // the machines' position logs
 }
 
-Options is cli.Cli { rows as "ROWS" }
+type LogFiles = List<cli.File> where it.size > 0
+
+Options is cli.Cli { rows as "ROWS", logs as "LOG" }
 
 data BadInput { message: Text }
 
@@ -22,8 +27,12 @@ fn read_file<T: Owned>(file: cli.File, parse: fn(Str) -> T fails input.Mistake) 
 }
 
 fn run(options: Options) -> Text {
+  local = zone.local(system.time_zone()) catch e { fail BadInput { message: "{e}" } }
   ranch = read_file(options.rows, layout.read)
-  ranch.rows.map(row => "{row.name} {row.length}\n").join("")
+  var logs = Logs.new()
+  for file in options.logs { read_file(file, text => logs.read(text, ranch.plane, local)) }
+
+  logs.in_order().map(log => "{log.machine.name} {log.fixes.size}\n").join("")
 }
 
 fn main() -> u8 {

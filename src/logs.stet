@@ -1,0 +1,57 @@
+// Gathers each machine's position fixes from any number of log files.
+import zone { Zone }
+import ./input { Record }
+import ./plane { Plane, Point }
+
+// The steps of a harvest, in their order.
+pub type Step = shake | sweep | pickup
+
+pub data Fix { time: Moment, point: Point, is_working: Bool }
+
+// A machine that does two steps counts as two machines.
+pub data Machine { name: Text, step: Step }
+
+// One machine's fixes, in time order and with no two at the same time.
+pub data MachineLog { machine: Machine, fixes: List<Fix> }
+
+pub type Logs { by_machine: Map<Machine, List<Fix>> }
+
+pub fn Logs.new() -> Logs { Logs { by_machine: Map() } }
+
+const columns: [Str; 6] = ["machine", "step", "time", "lat", "lon", "working"]
+
+pub fn Logs.read(edit self, text: Str, plane: Plane, local: Zone) {
+  input.each_record(text, columns, record => {
+    step = Step.from_name(record.text("step").lower_ascii())
+      else fail record.mistake("step must be shake, sweep or pickup")
+    fix = Fix {
+      time: record.time("time", local),
+      point: plane.point(record.place("lat", "lon")),
+      is_working: read_signal(record),
+    }
+
+    @by_machine.get_or_insert(Machine { name: record.text("machine"), step }, []).push(fix)
+  })
+}
+
+fn read_signal(record: Record) -> Bool {
+  match record.text("working").lower_ascii() {
+    "1" | "on" | "true" | "yes" => true
+    "0" | "off" | "false" | "no" => false
+    else => fail record.mistake("working must be 1 or 0")
+  }
+}
+
+// Returns the machines by step and then by name, whatever order their lines came in.
+pub fn Logs.in_order(take self) -> List<MachineLog> {
+  var logs = List<MachineLog>()
+  for machine, fixes in @by_machine {
+    // Of the fixes that share a time, one that's switched off sorts first, and is the one kept.
+    var sorted = fixes.sorted_by(fix => (fix.time, fix.is_working, fix.point.x, fix.point.y))
+    sorted.dedup_by(fix => fix.time)
+    logs.push(MachineLog { machine, fixes: sorted })
+  }
+
+  logs.sort_by(log => (Int(log.machine.step), log.machine.name[..]))
+  logs
+}

@@ -1,0 +1,59 @@
+import ./plane { Place }
+
+const header = "machine,step,time,lat,lon,working\n"
+
+fn read_all(files: [Str]) -> List<MachineLog> {
+  pacific = zone.parse_posix("PST8PDT,M3.2.0,M11.1.0") else panic("that's a zone")
+  var logs = Logs.new()
+  for lines in files {
+    logs.read(header + lines, Plane.touching(Place { latitude: 45.0, longitude: 7.0 }), pacific)
+  }
+
+  logs.in_order()
+}
+
+fn mistake_in(line: Str) -> Text {
+  _ = read_all([line]) catch e { return "{e.line}: {e.message}" }
+  "none"
+}
+
+test "files are merged by machine and time, and a time with no offset is local" {
+  logs = read_all([
+    "A,pickup,2026-08-20T15:00:00Z,45,7,1\nB,Shake,2026-08-10T15:00:09Z,45,7,OFF",
+    "B,shake,2026-08-10 08:00:05,45,7,on",
+  ])
+  expect logs.map(log => log.machine.name) == ["B", "A"]
+  expect logs[0].fixes.map(fix => "{fix.time} {fix.is_working}")
+    == ["2026-08-10T15:00:05.000Z true", "2026-08-10T15:00:09.000Z false"]
+}
+
+test "where two fixes share a time, the one that's switched off is kept" {
+  on = "A,shake,2026-08-10 08:00,45,7,1"
+  off = "A,shake,2026-08-10 08:00,45.0001,7,0"
+  expect read_all([on, off, on])[0].fixes.map(fix => fix.is_working) == [false]
+}
+
+type Few = Int where 0 <= it <= 2
+
+test "the order of the lines makes no difference" (drawn: List<(Few, Few, Few, Bool)>) {
+  lines = drawn.map(
+    ((
+      machine,
+      minute,
+      north,
+      is_working,
+    )) => "M{machine},sweep,2026-08-10 08:0{minute},45.000{north},7,{is_working}"
+  )
+  expect read_all([lines.join("\n")]) == read_all([lines.reversed().join("\n")])
+}
+
+test "a mistake is reported with its line" {
+  expect mistake_in("A,mow,2026-08-10 08:00,45,7,1") == "2: step must be shake, sweep or pickup"
+  expect mistake_in("A,shake,2026-08-10 08:00,45,7,2") == "2: working must be 1 or 0"
+  expect mistake_in("A,shake,2026-08-10 08:00,45,181,1")
+    == "2: lon must be a number from -180 to 180"
+  expect mistake_in("A,shake,{each("2026-08-10", "8 am", "2026-02-30 08:00")},45,7,1")
+    .starts_with("2: time must be a date and a time")
+  expect mistake_in("A,shake,{each("2026-11-01 01:30", "2026-03-08 02:30")},45,7,1")
+    == "2: time falls where the clocks change, so it needs its offset from UTC"
+}
