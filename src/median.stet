@@ -1,0 +1,55 @@
+// The middle value, or the lower of the two middle ones.
+pub fn median(values: [Int]) -> Int {
+  require values.size > 0
+
+  // However wild one value is, the median stays among the others.
+  claim every low: Int, high: Int {
+    if all_but_one_within(values, low, high) { low <= result <= high }
+  }
+
+  sorted = values.sorted()
+  middle = (sorted.size - 1) / 2
+  prove every low: Int, high: Int {
+    if all_but_one_within(values, low, high) { low <= sorted[middle] <= high }
+  } by {
+    inner_values_are_within(values, sorted, middle, low, high)
+  }
+
+  sorted[middle]
+}
+
+pub spec fn all_but_one_within(values: [Int], low: Int, high: Int) -> Bool {
+  values.size >= 3 and values.count(value => not low <= value <= high) <= 1
+}
+
+// If an inner value were outside the range, the first or the last would be a second one.
+proof fn inner_values_are_within(values: [Int], sorted: [Int], at: Int, low: Int, high: Int) {
+  require is_permutation(values, sorted), 0 <= at < sorted.size
+  require sorted[0] <= sorted[at] <= sorted[sorted.size - 1]
+  claim if all_but_one_within(values, low, high) and 0 < at < sorted.size - 1 {
+    low <= sorted[at] <= high
+  }
+
+  two_are_counted(sorted, 0, at, value => not low <= value <= high)
+  two_are_counted(sorted, at, sorted.size - 1, value => not low <= value <= high)
+}
+
+proof fn two_are_counted(values: [Int], first: Int, second: Int, is_counted: fn(Int) -> Bool) {
+  claim if 0 <= first < second < values.size
+      and is_counted(values[first])
+      and is_counted(values[second]) {
+    values.count(is_counted) >= 2
+  }
+
+  if 0 <= first < second < values.size {
+    prove values == values[..second] + values[second..]
+    count_join(values[..second], values[second..], is_counted)
+    prove values[..second][first] == values[first] and values[second..][0] == values[second]
+    count_range(values[..second], is_counted)
+    count_range(values[second..], is_counted)
+  }
+}
+
+expect median([7]) == 7
+expect median([3, 900, 1]) == 3
+expect median([4, 2, -900, 3]) == 2

@@ -1,0 +1,59 @@
+// Helpers for tests, which lay out rows and drive machines in metres.
+import random
+import ./logs { Fix }
+import ./plane { Point }
+
+// 2026-08-01
+pub fn hours(count: Int) -> Moment { Moment.from_seconds(1_785_542_400) + 1h * count }
+
+// A machine that drives at 1 m/s, and logs exactly where it is.
+pub data Drive { fixes: List<Fix>, every: Duration }
+
+pub fn Drive.from(x: F64, y: F64, time: Moment = hours(0), every: Duration = 2s) -> Drive {
+  Drive { fixes: [Fix { time, point: Point { x, y }, is_working: true }], every }
+}
+
+fn Drive.last(self) -> Fix { @fixes[@fixes.size - 1] }
+
+fn Drive.go(take self, to: Point, is_working: Bool) -> Drive {
+  from = @last()
+  steps =
+    ((to - from.point).length() / @every.float_seconds()).ceil().to_int() else panic("too far")
+  for step in 1..=steps {
+    point = from.point.mix(to, F64(step) / F64(steps))
+    @fixes.push(Fix { time: from.time + @every * step, point, is_working })
+  }
+
+  self
+}
+
+pub fn Drive.work_to(take self, x: F64, y: F64) -> Drive { @go(Point { x, y }, true) }
+
+pub fn Drive.coast_to(take self, x: F64, y: F64) -> Drive { @go(Point { x, y }, false) }
+
+pub fn Drive.stand(take self, span: Duration) -> Drive {
+  from = @last()
+  for step in 1..=span / @every { @fixes.push(Fix { ..from, time: from.time + @every * step }) }
+  self
+}
+
+// The log falls silent for `span`, and takes up again at (x, y).
+pub fn Drive.reappear(take self, span: Duration, x: F64, y: F64) -> Drive {
+  @fixes.push(Fix { ..@last(), time: @last().time + span, point: Point { x, y } })
+  self
+}
+
+// Moves each fix by a random error, whose standard deviation on each axis is `metres`.
+pub fn Drive.jittered(take self, metres: F64, seed: Int) -> Drive {
+  var rng = random.new(seed)
+  for edit fix in @fixes {
+    fix.point += Point { x: rng.normal(), y: rng.normal() } * metres
+  }
+
+  self
+}
+
+pub fn Drive.with_stray(take self, at: Int, east: F64, north: F64) -> Drive {
+  @fixes[at].point += Point { x: east, y: north }
+  self
+}

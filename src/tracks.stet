@@ -1,0 +1,82 @@
+// Splits a machine's log where it falls silent, and picks out the fixes that strayed.
+import ./logs { Fix }
+import ./median { median }
+import ./plane { whole }
+
+// A part of a log with no gap in it. A stray fix stays in `fixes`, since its signal still counts.
+pub data Track {
+  fixes: List<Fix>,
+  trusted: List<Size>,  // the indexes of the fixes that didn't stray
+}
+
+// Nothing is assumed about what a machine did in a longer silence than this.
+pub const max_gap = 60s
+
+// How many metres a fix may be from where it's expected, even if the machine is standing still.
+const wander = 5.0
+
+pub fn split(fixes: [Fix]) -> List<Track> {
+  var tracks = List<Track>(), first = 0
+  for end in 1..=fixes.size {
+    if end == fixes.size or fixes[end].time - fixes[end - 1].time > max_gap {
+      tracks.push(Track.of(fixes[first..end]))
+      first = end
+    }
+  }
+
+  tracks
+}
+
+fn Track.of(fixes: [Fix]) -> Track {
+  var trusted = List<Size>()
+  for at in 0..fixes.size {
+    if not is_stray(fixes, at) { trusted.push(at) }
+  }
+
+  Track { fixes, trusted }
+}
+
+// A fix is a stray if no two of its four nearest neighbors account for it. So the fix next to a
+// stray is still trusted, and so is one where the machine stops, starts or turns.
+fn is_stray(fixes: [Fix], at: Size) -> Bool {
+  around = window(fixes, at, 5)
+  if around.size < 3 { return false }
+
+  fix = fixes[at]
+  speed = usual_speed(window(fixes, at, 10))
+  for first in 0..around.size {
+    for second in first + 1..around.size {
+      (a, b) = (around[first], around[second])
+      if a.time != fix.time and b.time != fix.time and follows_from(fix, a, b, speed) {
+        return false
+      }
+    }
+  }
+
+  true
+}
+
+// Returns the `size` fixes that are nearest to `at`, or all of them if there are fewer.
+fn window(fixes: [Fix], at: Size, size: Size) -> [Fix] {
+  first = max(0, min(at - size / 2, fixes.size - size))
+  fixes[first..].first_items(size)
+}
+
+// In metres a second. It's a median, so that the leaps to a stray and back don't raise it.
+fn usual_speed(fixes: [Fix]) -> F64 {
+  millimetres_a_second = List.filled_by(fixes.size - 1, at => {
+    (from, to) = (fixes[at], fixes[at + 1])
+    whole((to.point - from.point).length() * 1000.0 / (to.time - from.time).float_seconds())
+  })
+
+  F64(median(millimetres_a_second)) / 1000.0
+}
+
+// Whether `fix` is near the steady course through `a` and `b`. A machine that turns can leave that
+// course by about as far as it drives between fixes.
+fn follows_from(fix: Fix, a: Fix, b: Fix, speed: F64) -> Bool {
+  share = (fix.time - a.time).float_seconds() / (b.time - a.time).float_seconds()
+  nearest_time = min((fix.time - a.time).abs(), (fix.time - b.time).abs())
+  (fix.point - a.point.mix(b.point, share)).length()
+    <= wander + speed * nearest_time.float_seconds()
+}
