@@ -23,3 +23,4 @@
 - A machine that's logged under two steps counts as two machines.
 - A row's length is rounded to whole metres, and every row has to lie within 100 km of the first.
 - A time with no offset is refused in the hour when the clocks change.
+- Parallel rows that are less than 2 m apart are refused, as one row that was entered twice.

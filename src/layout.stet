@@ -11,9 +11,30 @@ pub data Row {
   start: Point,
   direction: Point,  // a unit vector
   length: Length,
+  left: Neighbor? = none,
+  right: Neighbor? = none,
 }
 
-pub type Layout { pub readonly plane: Plane, pub readonly rows: List<Row> }
+// The nearest row that runs alongside another.
+pub data Neighbor { row: Size, distance: F64 }
+
+// Where a point is, in metres: along a row from its start, and to the left of it.
+pub data Position { along: F64, offset: F64 }
+
+pub type Layout {
+  pub readonly plane: Plane,
+  pub readonly rows: List<Row>,
+  grid: Map<(Int, Int), List<Size>>,  // the rows that may be within reach of each square
+}
+
+// How many metres to each side of a row its neighbors and its fixes are looked for.
+pub const reach = 12.0
+
+const square_width = 16.0
+
+// In metres. A row with no neighbor is taken to have the spacing of a typical almond orchard.
+const typical_spacing = 6.7
+const least_spacing = 2.0
 
 // Beyond this many metres, one flat plane no longer measures the rows well.
 const ranch_radius = 100_000.0
@@ -40,5 +61,90 @@ pub fn read(text: Str) -> Layout {
     rows.push(Row { name, line: record.line(), start, direction: span / span.length(), length })
   })
 
-  Layout { plane: touching else fail Mistake { line: 1, message: "there are no rows" }, rows }
+  plane = touching else fail Mistake { line: 1, message: "there are no rows" }
+  var layout = Layout { plane, grid: grid_of(rows), rows }
+  for at in 0..layout.rows.size { layout.meet_neighbors(at) }
+  layout
+}
+
+fn square_of(point: Point) -> (Int, Int) {
+  (whole(point.x / square_width), whole(point.y / square_width))
+}
+
+fn grid_of(rows: [Row]) -> Map<(Int, Int), List<Size>> {
+  stride = 4
+  margin = reach + F64(stride)
+  var grid = Map<(Int, Int), List<Size>>()
+  for at, row in rows {
+    for along in 0..=row.length by stride {
+      center = row.point_at(F64(along))
+      (west, south) = square_of(center - Point { x: margin, y: margin })
+      (east, north) = square_of(center + Point { x: margin, y: margin })
+      for x in west..=east {
+        for y in south..=north {
+          edit listed = grid.get_or_insert((x, y), [])
+          if listed.last() != at { listed.push(at) }
+        }
+      }
+    }
+  }
+
+  grid
+}
+
+// Looks sideways from several places, since a neighbor may be shorter than the row.
+fn Layout.meet_neighbors(edit self, at: Size) {
+  var row = @rows[at]
+  looks = row.length.ceil_div(20)
+  for look in 0..looks {
+    point = row.point_at((F64(look) + 0.5) * F64(row.length) / F64(looks))
+    for other_at in @rows_beside(point) {
+      other = @rows[other_at]
+      if other_at == at or not row.is_parallel_to(other) { continue }
+
+      leftward = row.locate(other.point_at(other.locate(point).along)).offset
+      distance = leftward.abs()
+      if distance < least_spacing {
+        message = "rows {row.name} and {other.name} are less than {least_spacing} m apart"
+        fail Mistake { line: max(row.line, other.line), message }
+      }
+
+      edit side = if leftward > 0.0 { row.left } else { row.right }
+      if distance < (side?.distance else F64.infinity()) {
+        side = Neighbor { row: other_at, distance }
+      }
+    }
+  }
+
+  @rows[at] = row
+}
+
+pub fn Layout.rows_beside(self, point: Point) -> List<Size> {
+  nearby = @grid.get(square_of(point)) else return []
+  nearby.filter(at => @rows[at].is_beside(@rows[at].locate(point)))
+}
+
+fn Row.point_at(self, along: F64) -> Point { @start + @direction * along }
+
+pub fn Row.locate(self, point: Point) -> Position {
+  Position { along: @direction.dot(point - @start), offset: @direction.cross(point - @start) }
+}
+
+// Whether a position is between the row's ends, and within reach.
+pub fn Row.is_beside(self, position: Position) -> Bool {
+  0.0 <= position.along <= F64(@length) and position.offset.abs() <= reach
+}
+
+// To within 10 degrees, whichever way each one points.
+pub fn Row.is_parallel_to(self, other: Row) -> Bool {
+  @direction.cross(other.direction).abs() < 0.174
+}
+
+// The distance to the nearest neighbor, in metres.
+pub fn Row.spacing(self) -> F64 {
+  match (@left, @right) {
+    (some(left), some(right)) => min(left.distance, right.distance)
+    (some(only), none) | (none, some(only)) => only.distance
+    (none, none) => typical_spacing
+  }
 }

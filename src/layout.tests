@@ -1,3 +1,5 @@
+import ./orchard { rows_csv }
+
 const header = "row,start_lat,start_lon,end_lat,end_lon\n"
 
 fn mistake_in(text: Str) -> Text {
@@ -22,4 +24,34 @@ test "a mistake is reported with its line" {
   expect mistake_in(header + "1,45,7,45.001,-7")
     == "2: row 1 reaches more than 100 km from where the first row starts"
   expect mistake_in(header + "\"1,45,7,45.001,7") == "2: a quote isn't closed"
+}
+
+test "a row that's drawn on top of another is refused" {
+  expect mistake_in(rows_csv([(0.0, 0.0, 0.0, 100.0), (1.0, 90.0, 1.0, 50.0)]))
+    == "3: rows 1 and 2 are less than 2 m apart"
+}
+
+test "neighbors run alongside, whichever way they point and however short they are" {
+  layout = read(rows_csv([
+    (0.0, 0.0, 0.0, 100.0),
+    (6.0, 25.0, 6.0, 0.0),
+    (-8.0, 0.0, -8.0, 100.0),
+    (0.0, 100.0, 0.0, 200.0),  // goes on from the first
+    (2.0, 50.0, 90.0, 50.0),   // at right angles to it
+  ]))
+  expect layout.rows[0].left?.row == 2 and layout.rows[0].right?.row == 1
+  expect layout.rows.map(row => row.spacing().to_fixed(1)) == ["6.0", "6.0", "8.0", "6.7", "6.7"]
+}
+
+test "the grid finds the same rows as a look at every row" {
+  layout =
+    read(rows_csv([(0.0, 0.0, 43.0, 61.0), (8.0, 0.0, 51.0, 61.0), (-5.0, -9.0, -70.0, -9.0)]))
+  for x in -90..70 {
+    for y in -30..80 {
+      point = Point { x: F64(x), y: F64(y) }
+      beside = layout.rows.filter(row => row.is_beside(row.locate(point)))
+      expect layout.rows_beside(point).map(at => layout.rows[at].name)
+        == beside.map(row => row.name)
+    }
+  }
 }

@@ -1,10 +1,33 @@
 // Helpers for tests, which lay out rows and drive machines in metres.
 import random
+import ./layout { Layout }
 import ./logs { Fix }
 import ./plane { Point }
 
 // 2026-08-01
 pub fn hours(count: Int) -> Moment { Moment.from_seconds(1_785_542_400) + 1h * count }
+
+// The orchard lies at latitude and longitude 0, where a degree of each is this many metres.
+fn degrees(x: F64, y: F64) -> Text {
+  "{(y / 110_574.276).to_fixed(9)},{(x / 111_319.491).to_fixed(9)}"
+}
+
+// Rows named 1, 2, 3 and so on, each from one (x, y) to another. The first has to start at (0, 0).
+pub fn rows_csv(ends: [(F64, F64, F64, F64)]) -> Text {
+  var text = "row,start_lat,start_lon,end_lat,end_lon\n"
+  for at, (x, y, to_x, to_y) in ends {
+    text.add("{at + 1},{degrees(x, y)},{degrees(to_x, to_y)}\n")
+  }
+
+  text
+}
+
+// Rows that run 100 m north, at x = 0, 7, 14 and so on.
+pub fn block_csv(count: Size) -> Text {
+  rows_csv(List.filled_by(count, at => (7.0 * F64(at), 0.0, 7.0 * F64(at), 100.0)))
+}
+
+pub fn block(count: Size) -> Layout { layout.read(block_csv(count)) }
 
 // A machine that drives at 1 m/s, and logs exactly where it is.
 pub data Drive { fixes: List<Fix>, every: Duration }
