@@ -1,0 +1,160 @@
+// Finds where a track runs along a row. A machine that seems to drive between two rows makes a run
+// along each of them, and the module choice decides which is real.
+import ./layout { Layout, Position, Row }
+import ./median { all_but_one_within, median }
+import ./plane { Point, whole }
+import ./tracks { Track }
+
+// A trusted fix, as seen from one row. `fix` is its index in the track's fixes.
+pub data Station { fix: Size, position: Position }
+
+// A drive along one row in one direction. Its offsets are in centimetres to the row's left.
+pub type Run {
+  pub readonly row: Size,
+  pub readonly spacing: Int,             // the row's, in centimetres
+  pub readonly stations: List<Station>,  // from one turn to the next, so some may be past the ends
+  pub readonly entry: End,
+  pub readonly exit: End,
+  // sampled by distance, so that a long stop doesn't outvote the rest
+  pub readonly offsets: List<Int>,
+  pub readonly offset: Int,
+}
+  // One stray fix can't drag the run away from where all of its other fixes are.
+  claim every low: Int, high: Int {
+    if all_but_one_within(@offsets, low, high) { low <= @offset <= high }
+  }
+
+// Where a run begins or ends. `drift` is how far off the fixes were there, if it's the right row.
+pub data End { time: Moment, along: F64, drift: Point }
+
+// These are in metres.
+const shortest_run = 15.0  // well over the wander of a machine that's standing still
+const sample_gap = 2.0
+const end_zone = 30.0
+
+// Fixes may leave a row's side for this long, as in a burst of bad ones, without ending a run.
+const longest_absence = 60s
+
+pub fn find(track: Track, layout: Layout) -> List<Run> {
+  var runs = List<Run>()
+  for visit in visits(track, layout) {
+    row = layout.rows[visit.row]
+    stations = stations_of(visit, track, row)
+    for (first, last) in legs(stations, min(shortest_run, F64(row.length) / 2.0)) {
+      if Run.of(stations[first..=last], track, row, visit.row) is some(run) { runs.push(run) }
+    }
+  }
+
+  runs
+}
+
+// A spell that a track spends beside a row. `first` and `last` are indexes in `trusted`.
+data Visit { row: Size, first: Size, last: Size }
+
+fn visits(track: Track, layout: Layout) -> List<Visit> {
+  var found = List<Visit>(), latest = Map<Size, Size>()
+  for at, fix_at in track.trusted {
+    fix = track.fixes[fix_at]
+    for row in layout.rows_beside(fix.point) {
+      if latest.get(row) is some(visit_at) {
+        edit visit = found[visit_at]
+        absence = fix.time - track.fixes[track.trusted[visit.last]].time
+        if at - visit.last <= 2 or absence <= longest_absence {
+          visit.last = at
+          continue
+        }
+      }
+
+      latest[row] = found.size
+      found.push(Visit { row, first: at, last: at })
+    }
+  }
+
+  found
+}
+
+// Takes in a fix on each side of the visit, so that work can be followed right to the row's ends.
+// The reach widens past the ends, where a machine may already be turning away.
+fn stations_of(visit: Visit, track: Track, row: Row) -> List<Station> {
+  track.trusted[max(visit.first - 1, 0)..min(visit.last + 2, track.trusted.size)].filter_map(
+    fix => {
+      position = row.locate(track.fixes[fix].point)
+      past_end = max(max(-position.along, position.along - F64(row.length)), 0.0)
+      if position.offset.abs() <= layout.reach + past_end {
+        Station { fix, position }
+      } else {
+        none
+      }
+    }
+  )
+}
+
+// Splits the stations wherever the machine doubles back by more than `slack` metres. Returns the
+// first and last index of each leg.
+fn legs(stations: [Station], slack: F64) -> List<(Size, Size)> {
+  var turns = List<Size>(), is_forward: Bool? = none, lowest: Size = 0, highest: Size = 0
+  for at, station in stations {
+    along = station.position.along
+    if along > stations[highest].position.along { highest = at }
+    if along < stations[lowest].position.along { lowest = at }
+
+    if is_forward != false and stations[highest].position.along - along > slack {
+      turns.push(highest)
+      is_forward = false
+      lowest = at
+    } else if is_forward != true and along - stations[lowest].position.along > slack {
+      turns.push(lowest)
+      is_forward = true
+      highest = at
+    }
+  }
+
+  ends_forward = is_forward else return []
+  turns.push(if ends_forward { highest } else { lowest })
+  List.filled_by(turns.size - 1, at => (turns[at], turns[at + 1]))
+}
+
+// Returns none for a leg that's too short, too far from the row, or that cuts across it.
+fn Run.of(leg: [Station], track: Track, row: Row, row_at: Size) -> Run? {
+  samples = sample(leg, row)
+  if samples.size < 3 { return none }
+
+  entry = End.of(samples, track, row)
+  exit = End.of(samples.reversed(), track, row)
+  length = (exit.along - entry.along).abs()
+  if (exit.drift - entry.drift).length() > 1.5 + length / 10.0 { return none }
+
+  offsets = offsets_of(samples)
+  offset = median(offsets)
+  spacing = whole(row.spacing() * 100.0)
+  if offset.abs() > spacing * 3 / 4 { return none }
+  Run { row: row_at, spacing, stations: leg, entry, exit, offsets, offset }
+}
+
+// Keeps a station each time that the machine has made some headway beside the row.
+fn sample(leg: [Station], row: Row) -> List<Station> {
+  sign = if leg[leg.size - 1].position.along > leg[0].position.along { 1.0 } else { -1.0 }
+  var samples = List<Station>(), reached = -F64.infinity()
+  for station in leg {
+    headway = sign * station.position.along
+    if row.is_beside(station.position) and headway >= reached + sample_gap {
+      samples.push(station)
+      reached = headway
+    }
+  }
+
+  samples
+}
+
+fn offsets_of(samples: [Station]) -> List<Int> {
+  samples.map(station => whole(station.position.offset * 100.0 + 0.5))
+}
+
+// `samples` start at this end. At least three are used, so that one can't decide the drift.
+fn End.of(samples: [Station], track: Track, row: Row) -> End {
+  along = samples[0].position.along
+  near = samples.count(station => (station.position.along - along).abs() <= end_zone)
+  offset = median(offsets_of(samples[..max(3, min(near, samples.size / 2))]))
+  drift = row.direction.perpendicular() * (F64(offset) / 100.0)
+  End { time: track.fixes[samples[0].fix].time, along, drift }
+}

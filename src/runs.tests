@@ -1,0 +1,45 @@
+import ./orchard { Drive, block }
+import ./tracks
+
+// Each run as its row's name, where it enters and leaves, and its offset.
+fn runs_of(drive: Drive) -> List<Text> {
+  ranch = block(3)
+  found = tracks.split(drive.fixes).flat_map(track => find(track, ranch))
+  found
+    .sorted_by(run => (run.entry.time, run.row))
+    .map(
+      run => "{ranch.rows[run.row].name}: {run.entry.along.to_fixed(0)} to {run.exit.along.to_fixed(0)} at {run.offset}"
+    )
+}
+
+test "a turn ends one run and starts the next, even if it's made inside the rows" {
+  expect runs_of(Drive.from(0.0, -5.0).work_to(0.0, 105.0).work_to(7.0, 105.0).work_to(7.0, -5.0))
+      .map(run => run[..1].to_int())
+    == [1, 2]
+  expect runs_of(
+    Drive.from(0.0, 3.0, every: 3s).work_to(0.0, 93.0).work_to(7.0, 93.0).work_to(7.0, 3.0)
+  ).map(run => run[..1].to_int()) == [1, 2]
+}
+
+test "a drive between two rows runs along both" {
+  expect runs_of(Drive.from(3.0, 95.0, every: 5s).work_to(3.0, 5.0))
+    == ["1: 95 to 5 at -300", "2: 95 to 5 at 400"]
+}
+
+test "a long stop off to one side doesn't outvote the drive" {
+  drive = Drive.from(0.0, 5.0, every: 5s).work_to(0.0, 50.0).work_to(5.0, 50.0).stand(1h)
+  expect runs_of(drive.work_to(0.0, 50.0).work_to(0.0, 95.0)) == ["1: 5 to 95 at 0"]
+}
+
+test "a burst of bad fixes doesn't end a run" {
+  var drive = Drive.from(0.0, 5.0, every: 5s).work_to(0.0, 95.0)
+  for at in 6..12 { drive = drive.with_stray(at, -50.0, 0.0) }
+  expect runs_of(drive) == ["1: 5 to 95 at 0"]
+}
+
+test "the headland, the road outside, a crossing and a parked machine make no runs" {
+  expect runs_of(Drive.from(-30.0, 1.0).work_to(50.0, 1.0)).is_empty()
+  expect runs_of(Drive.from(-7.0, 0.0).work_to(-7.0, 100.0)).is_empty()
+  expect runs_of(Drive.from(-30.0, 10.0).work_to(50.0, 90.0)).is_empty()
+  expect runs_of(Drive.from(7.0, 50.0).stand(1h).jittered(1.5, 1)).is_empty()
+}
