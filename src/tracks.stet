@@ -1,7 +1,7 @@
 // Splits a machine's log where it falls silent, and picks out the fixes that strayed.
 import ./logs { Fix }
 import ./median { median }
-import ./plane { whole }
+import ./plane { Point, whole }
 
 // A part of a log with no gap in it. A stray fix stays in `fixes`, since its signal still counts.
 pub data Track {
@@ -42,14 +42,14 @@ fn is_stray(fixes: [Fix], at: Size) -> Bool {
   around = window(fixes, at, 5)
   if around.size < 3 { return false }
 
+  // A machine that turns can leave a steady course by about as far as it drives between fixes.
   fix = fixes[at]
-  speed = usual_speed(window(fixes, at, 10))
-  for first in 0..around.size {
-    for second in first + 1..around.size {
-      (a, b) = (around[first], around[second])
-      if a.time != fix.time and b.time != fix.time and follows_from(fix, a, b, speed) {
-        return false
-      }
+  neighbors = around.filter(other => other.time != fix.time)
+  interval = neighbors.map(other => (other.time - fix.time).abs()).min() else panic("there are two")
+  allowance = wander + usual_speed(window(fixes, at, 10)) * interval.float_seconds()
+  for first, a in neighbors {
+    for b in neighbors[first + 1..] {
+      if (fix.point - steady_course(a, b, fix.time)).length() <= allowance { return false }
     }
   }
 
@@ -72,11 +72,7 @@ fn usual_speed(fixes: [Fix]) -> F64 {
   F64(median(millimetres_a_second)) / 1000.0
 }
 
-// Whether `fix` is near the steady course through `a` and `b`. A machine that turns can leave that
-// course by about as far as it drives between fixes.
-fn follows_from(fix: Fix, a: Fix, b: Fix, speed: F64) -> Bool {
-  share = (fix.time - a.time).float_seconds() / (b.time - a.time).float_seconds()
-  nearest_time = min((fix.time - a.time).abs(), (fix.time - b.time).abs())
-  (fix.point - a.point.mix(b.point, share)).length()
-    <= wander + speed * nearest_time.float_seconds()
+// Where a machine that drives steadily through `a` and `b` is at `time`.
+fn steady_course(a: Fix, b: Fix, time: Moment) -> Point {
+  a.point.mix(b.point, (time - a.time).float_seconds() / (b.time - a.time).float_seconds())
 }

@@ -1,0 +1,59 @@
+import ./layout
+import ./orchard { Drive, block, rows_csv }
+import ./runs
+import ./tracks
+
+// Each pass as its row's name and its basis.
+fn passes_of(drive: Drive, ranch: layout.Layout = block(5)) -> Text {
+  decisions = tracks.split(drive.fixes).flat_map(track => decide(runs.find(track, ranch)))
+  decisions.map(pass => "{ranch.rows[pass.run.row].name} {pass.basis.name}").join(", ")
+}
+
+// Drives up and down, where the fixes show each pass at the next of `xs`.
+fn serpentine(xs: [F64], every: Duration = 2s) -> Drive {
+  var drive = Drive.from(xs[0], -5.0, every: every)
+  for at, x in xs {
+    (from, to) = if at % 2 == 0 { (-5.0, 105.0) } else { (105.0, -5.0) }
+    drive = drive.work_to(x, from).work_to(x, to)
+  }
+
+  drive
+}
+
+test "a pass in the middle of a row goes to that row" {
+  expect passes_of(serpentine([1.0, 15.0, 8.0])) == "1 position, 3 position, 2 position"
+}
+
+test "a pass that's near the trees is doubtful" {
+  expect passes_of(serpentine([10.0])) == "2 doubtful"
+  expect passes_of(serpentine([11.0])) == "3 doubtful"
+}
+
+test "no stray fix, of any size and anywhere, moves a pass or splits it" {
+  drive = serpentine([8.5, 15.5, 22.5], each(2s, 10s, 20s))
+  for at in 0..drive.fixes.size {
+    for metres in [4.0, 7.0, 14.0, 25.0, 60.0, 5000.0] {
+      for (east, north) in [(1.0, 0.0), (-1.0, 0.0), (0.0, 1.0), (0.0, -1.0), (0.7, 0.7)] {
+        expect passes_of(drive.with_stray(at, east * metres, north * metres))
+          == "2 position, 3 position, 4 position"
+      }
+    }
+  }
+}
+
+test "a drive straight on into another block is a pass in each" {
+  ranch = layout.read(rows_csv([
+    (0.0, 0.0, 0.0, 100.0),
+    (0.0, 210.0, 0.0, 110.0),
+    (9.0, 215.0, 109.0, 215.0),
+  ]))
+  drive = Drive.from(0.0, -5.0).work_to(0.0, 215.0).work_to(115.0, 215.0)
+  expect passes_of(drive, ranch) == "1 position, 2 position, 3 position"
+}
+
+test "a row in two parts gets a pass in each, and the whole row beside it gets one" {
+  ranch =
+    layout.read(rows_csv([(0.0, 0.0, 0.0, 100.0), (7.0, 0.0, 7.0, 40.0), (7.0, 60.0, 7.0, 100.0)]))
+  expect passes_of(serpentine([5.1]), ranch) == "2 position, 3 position"
+  expect passes_of(serpentine([1.9]), ranch) == "1 position"
+}
