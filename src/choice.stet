@@ -1,9 +1,15 @@
 // Decides which row each pass was on. A pass goes to one row as a whole.
+//
+// A receiver's error drifts slowly, so it's much the same before and after a turn. The width of the
+// turn therefore tells how many rows the machine moved over, even where its position doesn't.
+import ./layout { Layout }
+import ./median { all_but_one_within }
 import ./runs { Run }
 
 // What a choice rests on.
 pub type Basis =
   | position  // the fixes keep to the middle of the row
+  | turn      // turns lead to it from a pass that was clear
   | doubtful  // it's the best guess
 
 pub data Decision { run: Run, basis: Basis, rival_row: Size? }
@@ -14,11 +20,19 @@ data Candidates { runs: List<Run> } where runs.size > 0
 // `run` is an index in the pass's candidates.
 data Choice { run: Size, basis: Basis }
 
+// After a longer time than this between passes, the drift may have changed.
+const longest_turn = 3m
+
+// How far the drift may seem to jump in a turn, as shares of the row spacing. Up to the first, the
+// turn supports a choice. Past the second, it contradicts one.
+const supporting_jump = 0.35
+const contradicting_jump = 0.6
+
 // Takes the runs of one track, and returns its passes in time order.
-pub fn decide(runs: [Run]) -> List<Decision> {
+pub fn decide(runs: [Run], layout: Layout) -> List<Decision> {
   passes = group(runs)
   var decisions = List<Decision>()
-  for at, choice in choose(passes) {
+  for at, choice in choose(passes, layout) {
     candidates = passes[at].runs
     run = candidates[choice.run]
 
@@ -61,10 +75,119 @@ fn middle_of(run: Run) -> Int { run.spacing / 10 * 3 }
 
 fn is_clear(run: Run) -> Bool { -middle_of(run) <= run.offset <= middle_of(run) }
 
-fn choose(passes: [Candidates]) -> List<Choice> {
-  passes.map(pass => by_position(pass) else Choice { run: 0, basis: :doubtful })
+// All of the pass's sampled fixes, or all but one, are within three tenths of the spacing of the
+// row at `kept`, and the pass as a whole is further than that from any other.
+spec fn keeps_to_row(pass: Candidates, kept: Int) -> Bool {
+  0 <= kept < pass.runs.size
+    and all_but_one_within(
+      pass.runs[kept].offsets,
+      -(pass.runs[kept].spacing / 10 * 3),
+      pass.runs[kept].spacing / 10 * 3,
+    )
+    and every other, run in pass.runs { other == kept or run.offset.abs() * 10 > run.spacing * 3 }
+}
+
+fn choose(passes: [Candidates], layout: Layout) -> List<Choice> {
+  claim result.size == passes.size
+
+  // If a pass keeps to one row but for a stray fix, it goes to that row, whatever the turns
+  // suggest.
+  claim every at in 0..passes.size {
+    every kept: Int {
+      if keeps_to_row(passes[at], kept) { result[at].run == kept }
+    }
+  }
+
+  choices = follow_turns(passes, layout)
+  is_contradicted = contradictions(passes, choices, layout)
+  List.filled_by(passes.size, at => Choice {
+    run: choices[at].run,
+    basis: if is_contradicted[at] { :doubtful } else { choices[at].basis },
+  })
 }
 
 fn by_position(pass: Candidates) -> Choice? {
+  claim every kept: Int {
+    if keeps_to_row(pass, kept) { result is some(choice) and choice.run == kept }
+  }
+
   Choice { run: try pass.runs.find_where(is_clear), basis: :position }
+}
+
+// Settles the clear passes, and works outward from each through the turns, from the clearest on.
+// Where that leaves some open, it starts again from the best guess among them.
+fn follow_turns(passes: [Candidates], layout: Layout) -> List<Choice> {
+  claim result.size == passes.size
+  claim every at in 0..passes.size {
+    if by_position(passes[at]) is some(clear) { result[at] == clear }
+  }
+
+  var choices = passes.map(by_position)
+  starts = List
+    .filled_by(passes.size, at => at)
+    .sorted_by(at => (choices[at] is none, passes[at].runs[0].offset.abs()))
+  for start in starts {
+    invariant choices.size == passes.size
+    invariant every at in 0..passes.size {
+      if by_position(passes[at]) is some(clear) { choices[at] == clear }
+    }
+
+    if choices[start] is none { choices[start] = Choice { run: 0, basis: :doubtful } }
+    spread(edit choices, passes, start, 1, layout)
+    spread(edit choices, passes, start, -1, layout)
+  }
+
+  choices.map(choice => choice else panic("every pass was a start"))
+}
+
+// Settles one open pass after another, for as long as the turns support a choice.
+fn spread(edit choices: [Choice?], passes: [Candidates], start: Int, step: Int, layout: Layout) {
+  claim every at in 0..choices.size {
+    (old choices)[at] is none or choices[at] == (old choices)[at]
+  }
+
+  var at = start
+  while choices[at] is some(known)
+      and 0 <= at + step < choices.size
+      and choices[at + step] is none {
+    run = by_turn(passes[at].runs[known.run], passes[at + step], layout) else return
+    at += step
+    choices[at] = Choice { run, basis: if known.basis == :doubtful { :doubtful } else { :turn } }
+  }
+}
+
+fn by_turn(known: Run, pass: Candidates, layout: Layout) -> Size? {
+  pass.runs.find_where(
+    run => drift_jump(known, run, layout) is some(jump) and jump <= supporting_jump
+  )
+}
+
+// How far the drift has to jump for both runs to be real, as a share of the row spacing. It's none
+// unless a turn leads from one to the other.
+fn drift_jump(a: Run, b: Run, layout: Layout) -> F64? {
+  (end, start) = if a.entry.time < b.entry.time { (a.exit, b.entry) } else { (b.exit, a.entry) }
+  if start.time - end.time > longest_turn { return none }
+  if not layout.rows[a.row].is_parallel_to(layout.rows[b.row]) { return none }
+  (start.drift - end.drift).length() * 100.0 / F64(min(a.spacing, b.spacing))
+}
+
+// A turn that contradicts the choices casts doubt on both sides of it, as far as the pass that each
+// side was settled from, since either of those may be the wrong one.
+fn contradictions(passes: [Candidates], choices: [Choice], layout: Layout) -> List<Bool> {
+  chosen = List.filled_by(passes.size, at => passes[at].runs[choices[at].run])
+  var is_contradicted = List.filled(passes.size, false)
+  for after in 1..passes.size {
+    jump = drift_jump(chosen[after - 1], chosen[after], layout) else continue
+    if jump <= contradicting_jump { continue }
+    for (first, step) in [(Int(after) - 1, -1), (Int(after), 1)] {
+      var at = first
+      is_contradicted[at] = true
+      while choices[at].basis == :turn and 0 <= at + step < choices.size {
+        at += step
+        is_contradicted[at] = true
+      }
+    }
+  }
+
+  is_contradicted
 }

@@ -5,7 +5,7 @@ import ./tracks
 
 // Each pass as its row's name and its basis.
 fn passes_of(drive: Drive, ranch: layout.Layout = block(5)) -> Text {
-  decisions = tracks.split(drive.fixes).flat_map(track => decide(runs.find(track, ranch)))
+  decisions = tracks.split(drive.fixes).flat_map(track => decide(runs.find(track, ranch), ranch))
   decisions.map(pass => "{ranch.rows[pass.run.row].name} {pass.basis.name}").join(", ")
 }
 
@@ -27,6 +27,47 @@ test "a pass in the middle of a row goes to that row" {
 test "a pass that's near the trees is doubtful" {
   expect passes_of(serpentine([10.0])) == "2 doubtful"
   expect passes_of(serpentine([11.0])) == "3 doubtful"
+}
+
+// Drives up and down the rows at `xs`, while the error in x drifts steadily through `drifts`, which
+// has a value for the start and for the end of each pass.
+fn drifting(xs: [F64], drifts: [F64]) -> Drive {
+  var drive = Drive.from(xs[0] + drifts[0], -5.0)
+  for at, x in xs {
+    (from, to) = if at % 2 == 0 { (-5.0, 105.0) } else { (105.0, -5.0) }
+    drive = drive.work_to(x + drifts[at], from).work_to(x + drifts[at + 1], to)
+  }
+
+  drive
+}
+
+test "turns settle passes that drifted nearer to the wrong row, before or after a clear one" {
+  expect passes_of(drifting([0.0, 7.0, 14.0, 21.0], [0.0, 2.0, 4.0, 4.5, 4.0]))
+    == "1 position, 2 turn, 3 turn, 4 turn"
+  expect passes_of(drifting([7.0, 14.0, 21.0], [-4.0, -4.0, -2.0, 0.0]))
+    == "2 turn, 3 turn, 4 position"
+}
+
+test "turns tell a row that was driven twice from one that was jumped" {
+  drifts = [0.0, 3.0, 4.0, 4.0]
+  expect passes_of(drifting([0.0, 7.0, 7.0], drifts)) == "1 position, 2 turn, 2 turn"
+  expect passes_of(drifting([0.0, 7.0, 21.0], drifts)) == "1 position, 2 turn, 4 turn"
+}
+
+test "with no clear pass, the guesses agree with each other and stay doubtful" {
+  expect passes_of(serpentine([3.4, 10.6, 17.0])) == "1 doubtful, 2 doubtful, 3 doubtful"
+}
+
+test "a long wait at the end of a row is no turn" {
+  drive =
+    Drive.from(0.0, -5.0).work_to(3.0, 105.0).stand(10m).work_to(11.0, 105.0).work_to(11.0, -5.0)
+  expect passes_of(drive) == "1 position, 3 doubtful"
+}
+
+test "turns that disagree leave doubt, but don't move a clear pass" {
+  // The drift grows to a whole row, so that the last pass looks clear in the wrong one.
+  expect passes_of(drifting([0.0, 7.0, 14.0, 21.0], [0.0, 1.0, 3.5, 5.0, 7.0]))
+    == "1 doubtful, 2 doubtful, 3 doubtful, 5 doubtful"
 }
 
 test "no stray fix, of any size and anywhere, moves a pass or splits it" {

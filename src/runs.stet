@@ -11,7 +11,7 @@ pub data Station { fix: Size, position: Position }
 // A drive along one row in one direction. Its offsets are in centimetres to the row's left.
 pub type Run {
   pub readonly row: Size,
-  pub readonly spacing: Int,             // the row's, in centimetres
+  pub readonly spacing: Size,            // the row's, in centimetres
   pub readonly stations: List<Station>,  // from one turn to the next, so some may be past the ends
   pub readonly entry: End,
   pub readonly exit: End,
