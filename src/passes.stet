@@ -1,0 +1,78 @@
+// Turns a machine's log into its passes along the rows.
+import ./choice { Basis, Decision }
+import ./layout { Layout }
+import ./logs { Fix, Machine, MachineLog }
+import ./runs
+import ./tracks
+import ./work
+
+pub data Pass {
+  machine: Machine,
+  row: Size,
+  basis: Basis,
+  rival_row: Size?,  // the other row that it might have been in
+  start: Moment,
+  end: Moment,
+  is_forward: Bool,       // from the row's start toward its end
+  worked: List<Moment?>,  // when it worked each metre of the row, if it did
+}
+
+// What came of a log. Its counts let a manager see what was left out.
+pub data Journey {
+  machine: Machine,
+  passes: List<Pass> = [],
+  fixes: Size,
+  strays: Int = 0,
+  gaps: Int = 0,
+  time_astray: Duration = 0s,  // with the machinery on, but outside any pass
+}
+
+pub fn Journey.of(log: MachineLog, layout: Layout) -> Journey {
+  var journey = Journey { machine: log.machine, fixes: log.fixes.size }
+  for at, track in tracks.split(log.fixes) {
+    decisions = choice.decide(runs.find(track, layout), layout)
+    for decision in decisions {
+      journey.passes.push(Pass.of(decision, log, track.fixes, layout))
+    }
+
+    if at > 0 { journey.gaps += 1 }
+    journey.strays += track.fixes.size - track.trusted.size
+    journey.time_astray += working_time_outside(decisions, track.fixes)
+  }
+
+  journey
+}
+
+fn Pass.of(decision: Decision, log: MachineLog, fixes: [Fix], layout: Layout) -> Pass {
+  run = decision.run
+  Pass {
+    machine: log.machine,
+    row: run.row,
+    basis: decision.basis,
+    rival_row: decision.rival_row,
+    start: run.entry.time,
+    end: run.exit.time,
+    is_forward: run.exit.along > run.entry.along,
+    worked: work.times(work.moves_between(run.stations, fixes), fixes, layout.rows[run.row].length),
+  }
+}
+
+pub fn Pass.metres_worked(self) -> Int { @worked.count(time => time is not none) }
+
+fn working_time_outside(decisions: [Decision], fixes: [Fix]) -> Duration {
+  var arrives_in_pass = List.filled(fixes.size, false)
+  for decision in decisions {
+    stations = decision.run.stations
+    for at in stations[0].fix + 1..=stations[stations.size - 1].fix { arrives_in_pass[at] = true }
+  }
+
+  var total = 0s
+  for at in 1..fixes.size {
+    (from, to) = (fixes[at - 1], fixes[at])
+    if from.is_working and to.is_working and not arrives_in_pass[at] {
+      total += to.time - from.time
+    }
+  }
+
+  total
+}
