@@ -3,19 +3,23 @@ import cli
 import io
 import system
 import zone
+import ./harvest { Harvest }
 import ./input
 import ./layout
 import ./logs { Logs }
+import ./report { Report, Section }
 
 // Turns orchard machines' position logs into the harvest history of each row.
 data Options {
-  rows: cli.File,  // the row layout
-  logs: LogFiles,  // the machines' position logs
-}
+  rows: cli.File,       // the row layout
+  logs: LogFiles,       // the machines' position logs
+  show: List<Section>,  // print this table in place of the summary
+  csv: Bool,            // print the table as CSV
+} where not csv or show.size == 1, "--csv needs exactly one --show"
 
 type LogFiles = List<cli.File> where it.size > 0
 
-Options is cli.Cli { rows as "ROWS", logs as "LOG" }
+Options is cli.Cli { rows as "ROWS", logs as "LOG", show as "--show" }
 
 data BadInput { message: Text }
 
@@ -32,7 +36,10 @@ fn run(options: Options) -> Text {
   var logs = Logs.new()
   for file in options.logs { read_file(file, text => logs.read(text, ranch.plane, local)) }
 
-  logs.in_order().map(log => "{log.machine.name} {log.fixes.size}\n").join("")
+  findings = Report { harvest: Harvest.of(ranch, logs.in_order()), local }
+  if options.csv { return findings.table(options.show[0]).csv() }
+  sections = if options.show.is_empty() { report.summary } else { options.show }
+  sections.map(section => findings.table(section).text()).join("\n")
 }
 
 fn main() -> u8 {

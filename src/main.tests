@@ -1,27 +1,74 @@
 // These tests run the real main on a simulated machine.
 import server/scenarios { CommandResult, run_command, write_file }
+import ./orchard { Drive, block_csv, hours }
 
-const rows = "row,start_lat,start_lon,end_lat,end_lon\n1,45,7,45.001,7\n"
-const log = "machine,step,time,lat,lon,working\nA,shake,2026-08-10 08:00,45,7,1\n"
+// Drives up row 1 and back down row 2.
+fn round_trip(hour: Int) -> Drive {
+  Drive.from(0.0, -10.0, hours(hour), 10s)
+    .work_to(0.0, 110.0)
+    .work_to(7.0, 110.0)
+    .work_to(7.0, -10.0)
+}
 
 fn with_tool(scene: fn()) {
-  scenarios.run(main, autostart: false, files: [("rows.csv", rows), ("log.csv", log)], scene)
+  rows = block_csv(3)
+  shaker = round_trip(8).csv("S1", :shake)
+  scenarios.run(main, autostart: false, files: [("rows.csv", rows), ("shaker.csv", shaker)], scene)
+}
+
+// Checks that the command succeeds, and returns what it prints.
+fn printed(arguments: Str) -> Text {
+  result = run_command(arguments)
+  expect (result.exit_code, result.stderr) == (0, "")
+  result.stdout
 }
 
 fn refusal(message: Str) -> CommandResult {
   CommandResult { exit_code: 2, stderr: "almonds: {message}\n" }
 }
 
-test "the machines are listed" with scenarios {
+test "passes are listed in local time" with scenarios {
   with_tool(() => {
-    expect run_command("rows.csv log.csv") == CommandResult { stdout: "A 1\n" }
+    expect printed("TZ=PST8PDT,M3.2.0,M11.1.0 rows.csv shaker.csv --show passes") == """
+      Passes
+      machine  step   start             end               row  direction  worked_m  settled_by  other_row
+      S1       shake  2026-08-01 01:00  2026-08-01 01:01  1    forward         100  position
+      S1       shake  2026-08-01 01:02  2026-08-01 01:04  2    back            100  position
+
+      """
+  })
+}
+
+test "a doubtful pass is listed with the other row that it might be in" with scenarios {
+  with_tool(() => {
+    write_file("x.csv", Drive.from(10.0, -5.0).work_to(10.0, 105.0).csv("W1", :sweep))
+    expect printed("rows.csv shaker.csv x.csv --show doubts --csv").lines()[1..]
+      == ["W1,sweep,2026-08-01 00:00,2026-08-01 00:01,2,forward,100,doubtful,3"]
+  })
+}
+
+test "a log that's given twice counts once" with scenarios {
+  with_tool(() => {
+    expect printed("rows.csv shaker.csv shaker.csv") == printed("rows.csv shaker.csv")
+    expect printed("rows.csv shaker.csv --show machines --csv").lines()[1..]
+      == ["S1,shake,26,0,0,2,0"]
   })
 }
 
 test "bad input is refused, with its file and line" with scenarios {
   with_tool(() => {
     expect run_command("rows.csv x.csv") == refusal("x.csv: no such file or folder")
-    write_file("x.csv", rows + "2,45,7,45,7\n")
-    expect run_command("x.csv log.csv") == refusal("x.csv, line 3: row 2 has no length")
+    expect run_command("shaker.csv rows.csv")
+      == refusal("shaker.csv, line 1: there's no column named row")
+    write_file("x.csv", block_csv(1) + "2,0,0,0,0\n")
+    expect run_command("x.csv shaker.csv") == refusal("x.csv, line 3: row 2 has no length")
+  })
+}
+
+test "a wrong command line is refused" with scenarios {
+  with_tool(() => {
+    expect run_command("rows.csv").exit_code == 2
+    result = run_command("rows.csv shaker.csv --csv")
+    expect result.exit_code == 2 and result.stderr.contains("--csv needs exactly one --show")
   })
 }

@@ -1,7 +1,7 @@
 // Helpers for tests, which lay out rows and drive machines in metres.
 import random
 import ./layout { Layout }
-import ./logs { Fix }
+import ./logs { Fix, Step }
 import ./plane { Point }
 
 // 2026-08-01
@@ -79,4 +79,14 @@ pub fn Drive.jittered(take self, metres: F64, seed: Int) -> Drive {
 pub fn Drive.with_stray(take self, at: Int, east: F64, north: F64) -> Drive {
   @fixes[at].point += Point { x: east, y: north }
   self
+}
+
+pub fn Drive.csv(self, machine: Str, step: Step) -> Text {
+  var text = "machine,step,time,lat,lon,working\n"
+  for fix in @fixes {
+    place = degrees(fix.point.x, fix.point.y)
+    text.add("{machine},{step.name},{fix.time},{place},{Int(fix.is_working)}\n")
+  }
+
+  text
 }

@@ -59,6 +59,8 @@ fn Pass.of(decision: Decision, log: MachineLog, fixes: [Fix], layout: Layout) ->
 
 pub fn Pass.metres_worked(self) -> Int { @worked.count(time => time is not none) }
 
+pub fn Pass.is_doubtful_work(self) -> Bool { @basis == :doubtful and @metres_worked() > 0 }
+
 fn working_time_outside(decisions: [Decision], fixes: [Fix]) -> Duration {
   var arrives_in_pass = List.filled(fixes.size, false)
   for decision in decisions {
