@@ -10,11 +10,27 @@ fn round_trip(hour: Int) -> Drive {
     .work_to(7.0, -10.0)
 }
 
+// The shaker and the sweeper do rows 1 and 2. The pickup machine is off for 30 m of row 1, and
+// stops there.
 fn with_tool(scene: fn()) {
   rows = block_csv(3)
   shaker = round_trip(8).csv("S1", :shake)
-  scenarios.run(main, autostart: false, files: [("rows.csv", rows), ("shaker.csv", shaker)], scene)
+  sweeper = round_trip(8 + 7 * 24).csv("W1", :sweep)
+  pickup = Drive.from(0.0, -10.0, hours(20 + 9 * 24), 10s)
+    .work_to(0.0, 40.0)
+    .coast_to(0.0, 60.0)
+    .work_to(0.0, 110.0)
+    .csv("P1", :pickup)
+  files: List<(Str, [u8])> = [
+    ("rows.csv", rows),
+    ("shaker.csv", shaker),
+    ("sweeper.csv", sweeper),
+    ("pickup.csv", pickup),
+  ]
+  scenarios.run(main, autostart: false, files: files, scene)
 }
+
+const everything = "rows.csv shaker.csv sweeper.csv pickup.csv"
 
 // Checks that the command succeeds, and returns what it prints.
 fn printed(arguments: Str) -> Text {
@@ -25,6 +41,26 @@ fn printed(arguments: Str) -> Text {
 
 fn refusal(message: Str) -> CommandResult {
   CommandResult { exit_code: 2, stderr: "almonds: {message}\n" }
+}
+
+test "each row's length is shared out" with scenarios {
+  with_tool(() => {
+    expect printed("{everything} --show rows") == """
+      Rows
+      row  length_m  finished_m  partly_m  untouched_m
+      1         100          70        30            0
+      2         100           0       100            0
+      3         100           0         0          100
+      In all: 70 m finished, 130 m partly harvested, 100 m untouched.
+
+      """
+  })
+}
+
+test "the order of the logs makes no difference" with scenarios {
+  with_tool(() => {
+    expect printed("rows.csv pickup.csv shaker.csv sweeper.csv") == printed(everything)
+  })
 }
 
 test "passes are listed in local time" with scenarios {

@@ -1,18 +1,20 @@
 // The tables that a manager reads.
 import zone { Zone }
 import ./harvest { Harvest }
+import ./history { Lengths }
 import ./passes { Pass }
 import ./tables { Table, number, words }
 
-pub type Section = doubts | machines | passes
+pub type Section = rows | doubts | machines | passes
 
 // What's printed unless a table is asked for.
-pub const summary: List<Section> = [:doubts, :machines]
+pub const summary: List<Section> = [:rows, :doubts, :machines]
 
 pub data Report { harvest: Harvest, local: Zone }
 
 pub fn Report.table(self, section: Section) -> Table {
   match section {
+    :rows => @rows()
     :doubts =>
       @passes("Doubtful passes, counted in the likelier row", pass => pass.is_doubtful_work())
     :machines => @machines()
@@ -23,6 +25,33 @@ pub fn Report.table(self, section: Section) -> Table {
 fn Report.time(self, time: Moment) -> Text { @local.format("%Y-%m-%d %H:%M", time) }
 
 fn Report.row_name(self, row: Size) -> Text { @harvest.layout.rows[row].name }
+
+fn Report.rows(self) -> Table {
+  var table = Table {
+    title: "Rows",
+    columns: [
+      words("row"),
+      number("length_m"),
+      number("finished_m"),
+      number("partly_m"),
+      number("untouched_m"),
+    ],
+  }
+
+  rows = @harvest.rows
+  for at, row in rows {
+    Lengths { finished, partly, untouched } = row.lengths
+    table.add([@row_name(at), "{row.length}", "{finished}", "{partly}", "{untouched}"])
+  }
+
+  finished = rows.sum(row => row.lengths.finished)
+  partly = rows.sum(row => row.lengths.partly)
+  untouched = rows.sum(row => row.lengths.untouched)
+  table.notes.push(
+    "In all: {finished} m finished, {partly} m partly harvested, {untouched} m untouched."
+  )
+  table
+}
 
 fn Report.passes(self, title: Str, is_listed: fn(Pass) -> Bool) -> Table {
   var table = Table {

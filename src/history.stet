@@ -1,0 +1,111 @@
+// What became of the nuts on one metre of a row.
+import ./logs { Step }
+
+// A machine worked the metre. `pass` is an index in the row's passes.
+pub data Visit { pass: Size, step: Step, time: Moment }
+
+// Nuts that lay on the ground together. Shaking again after a pickup starts a new lot.
+pub data Lot {
+  first_shake: Moment,
+  last_shake: Moment,
+  swept: Moment? = none,  // the first sweep since the last shake
+  picked_up: Moment? = none,
+}
+
+pub type Progress = finished | partly | untouched
+
+pub data History {
+  visits: List<Visit>,  // in time order
+  gathered: List<Lot>,
+  lying: Lot?,
+  progress: Progress,
+}
+
+spec fn is_swept_after(visits: [Visit], shake: Int) -> Bool {
+  any sweep in 0..visits.size { sweep > shake and visits[sweep].step == :sweep }
+}
+
+spec fn is_gathered_after(visits: [Visit], shake: Int) -> Bool {
+  any pickup in 0..visits.size {
+    visits[pickup].step == :pickup
+      and any sweep in 0..pickup { sweep > shake and visits[sweep].step == :sweep }
+  }
+}
+
+spec fn is_all_swept(visits: [Visit]) -> Bool {
+  every at in 0..visits.size {
+    if visits[at].step == :shake { is_swept_after(visits, at) }
+  }
+}
+
+spec fn is_all_gathered(visits: [Visit]) -> Bool {
+  every at in 0..visits.size {
+    if visits[at].step == :shake { is_gathered_after(visits, at) }
+  }
+}
+
+spec fn is_shaken(visits: [Visit]) -> Bool {
+  any visit in visits { visit.step == :shake }
+}
+
+pub fn History.of(visits: [Visit]) -> History {
+  // Nuts count as lying out unless every shake was followed by a sweep, and that by a pickup.
+  claim (result.lying is none) == is_all_gathered(visits)
+  claim (result.progress == :finished) == (is_shaken(visits) and is_all_gathered(visits))
+  claim (result.progress == :untouched) == visits.is_empty()
+
+  var gathered = List<Lot>(), lying: Lot? = none
+  for at, visit in visits {
+    invariant (lying is none) == is_all_gathered(visits[..at])
+    invariant (lying is none or lying?.swept is not none) == is_all_swept(visits[..at])
+    invariant (lying is none and gathered.is_empty()) == not is_shaken(visits[..at])
+
+    match visit.step {
+      :shake => lying = Lot {
+        first_shake: lying?.first_shake else visit.time,
+        last_shake: visit.time,
+      }
+      :sweep => if lying is some(lot) and lot.swept is none {
+        lying = Lot { ..lot, swept: visit.time }
+      }
+      :pickup => if lying is some(lot) and lot.swept is not none {
+        gathered.push(Lot { ..lot, picked_up: visit.time })
+        lying = none
+      }
+    }
+  }
+
+  progress: Progress = if visits.is_empty() {
+    :untouched
+  } else if lying is none and not gathered.is_empty() {
+    :finished
+  } else {
+    :partly
+  }
+
+  History { visits, gathered, lying, progress }
+}
+
+pub fn History.lots(self) -> List<Lot> {
+  if @lying is some(lot) { @gathered + [lot] } else { @gathered }
+}
+
+// How many metres of a row have come how far.
+pub data Lengths { finished: Int, partly: Int, untouched: Int }
+
+pub fn Lengths.of(metres: [History]) -> Lengths {
+  claim result.finished + result.partly + result.untouched == metres.size
+  claim result.finished == metres.count(metre => metre.progress == :finished)
+  claim result.untouched == metres.count(metre => metre.progress == :untouched)
+
+  var lengths = Lengths { finished: 0, partly: 0, untouched: 0 }
+  for metre in metres {
+    match metre.progress {
+      :finished => lengths.finished += 1
+      :partly => lengths.partly += 1
+      :untouched => lengths.untouched += 1
+    }
+  }
+
+  lengths
+}
