@@ -3,9 +3,11 @@ import ./history { History, Lengths, Visit }
 import ./layout { Layout, Length }
 import ./logs { MachineLog }
 import ./passes { Journey, Pass }
+import ./stretches { Stretch }
 
 pub data Harvest {
   layout: Layout,
+  as_of: Moment,
   journeys: List<Journey>,
   rows: List<RowHarvest>,  // one for each of the layout's rows
 }
@@ -13,12 +15,15 @@ pub data Harvest {
 pub type RowHarvest {
   pub readonly length: Length,
   pub readonly lengths: Lengths,
-  pub readonly passes: List<Pass>,
+  pub readonly passes: List<Pass>,  // those that did some work
+  pub readonly stretches: List<Stretch>,
 }
   // The finished, partly harvested and untouched lengths add up to the row's full length.
   claim @lengths.finished + @lengths.partly + @lengths.untouched == @length
+  claim @stretches.sum(stretch => stretch.to - stretch.from) == @length
 
-pub fn Harvest.of(take layout: Layout, logs: [MachineLog]) -> Harvest {
+// No fix in `logs` is later than `as_of`.
+pub fn Harvest.of(take layout: Layout, logs: [MachineLog], as_of: Moment) -> Harvest {
   claim result.rows.size == result.layout.rows.size
   claim every at, row in result.rows { row.length == result.layout.rows[at].length }
 
@@ -30,15 +35,21 @@ pub fn Harvest.of(take layout: Layout, logs: [MachineLog]) -> Harvest {
     }
   }
 
-  rows = List.filled_by(layout.rows.size, at => RowHarvest.of(layout.rows[at].length, by_row[at]))
-  Harvest { layout, journeys, rows }
+  rows =
+    List.filled_by(layout.rows.size, at => RowHarvest.of(layout.rows[at].length, by_row[at], as_of))
+  Harvest { layout, as_of, journeys, rows }
 }
 
-fn RowHarvest.of(length: Length, passes: [Pass]) -> RowHarvest {
+fn RowHarvest.of(length: Length, passes: [Pass], as_of: Moment) -> RowHarvest {
   claim result.length == length
 
   metres = List.filled_by(length, metre => History.of(visits_to(metre, passes)))
-  RowHarvest { length, lengths: Lengths.of(metres), passes }
+  RowHarvest {
+    length,
+    lengths: Lengths.of(metres),
+    passes,
+    stretches: stretches.join(metres, as_of),
+  }
 }
 
 // Steps that share a time are taken in their proper order.
@@ -52,4 +63,9 @@ fn visits_to(metre: Size, passes: [Pass]) -> List<Visit> {
 
   visits.sort_by(visit => (visit.time, Int(visit.step)))
   visits
+}
+
+// Whether any of the stretch's work may really have been done in another row.
+pub fn RowHarvest.is_doubtful(self, stretch: Stretch) -> Bool {
+  stretch.history.visits.any(visit => @passes[visit.pass].basis == :doubtful)
 }

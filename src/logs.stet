@@ -42,12 +42,18 @@ fn read_signal(record: Record) -> Bool {
   }
 }
 
-// Returns the machines by step and then by name, whatever order their lines came in.
-pub fn Logs.in_order(take self) -> List<MachineLog> {
+pub fn Logs.last_time(self) -> Moment? {
+  @by_machine.filter_map((_, fixes) => fixes.map(fix => fix.time).max()).max()
+}
+
+// Returns the machines by step and then by name, whatever order their lines came in. Fixes that are
+// later than `as_of` are left out.
+pub fn Logs.in_order(take self, as_of: Moment) -> List<MachineLog> {
   var logs = List<MachineLog>()
   for machine, fixes in @by_machine {
     // Of the fixes that share a time, one that's switched off sorts first, and is the one kept.
     var sorted = fixes.sorted_by(fix => (fix.time, fix.is_working, fix.point.x, fix.point.y))
+    sorted.retain(fix => fix.time <= as_of)
     sorted.dedup_by(fix => fix.time)
     logs.push(MachineLog { machine, fixes: sorted })
   }

@@ -9,7 +9,7 @@ fn read_all(files: [Str]) -> List<MachineLog> {
     logs.read(header + lines, Plane.touching(Place { latitude: 45.0, longitude: 7.0 }), pacific)
   }
 
-  logs.in_order()
+  logs.in_order(logs.last_time() else return [])
 }
 
 fn mistake_in(line: Str) -> Text {

@@ -13,13 +13,16 @@ import ./report { Report, Section }
 data Options {
   rows: cli.File,       // the row layout
   logs: LogFiles,       // the machines' position logs
+  as_of: Text?,         // report on the harvest as it stood at this time
   show: List<Section>,  // print this table in place of the summary
   csv: Bool,            // print the table as CSV
 } where not csv or show.size == 1, "--csv needs exactly one --show"
 
 type LogFiles = List<cli.File> where it.size > 0
 
-Options is cli.Cli { rows as "ROWS", logs as "LOG", show as "--show" }
+Options is cli.Cli {
+  rows as "ROWS", logs as "LOG", as_of as "--as-of TIME", show as "--show"
+}
 
 data BadInput { message: Text }
 
@@ -36,7 +39,13 @@ fn run(options: Options) -> Text {
   var logs = Logs.new()
   for file in options.logs { read_file(file, text => logs.read(text, ranch.plane, local)) }
 
-  findings = Report { harvest: Harvest.of(ranch, logs.in_order()), local }
+  as_of = if options.as_of is some(text) {
+    input.parse_time(text, local) catch e { fail BadInput { message: "--as-of {e.message}" } }
+  } else {
+    logs.last_time() else fail BadInput { message: "the logs have no fixes" }
+  }
+
+  findings = Report { harvest: Harvest.of(ranch, logs.in_order(as_of), as_of), local }
   if options.csv { return findings.table(options.show[0]).csv() }
   sections = if options.show.is_empty() { report.summary } else { options.show }
   sections.map(section => findings.table(section).text()).join("\n")

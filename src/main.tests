@@ -46,12 +46,48 @@ fn refusal(message: Str) -> CommandResult {
 test "each row's length is shared out" with scenarios {
   with_tool(() => {
     expect printed("{everything} --show rows") == """
-      Rows
+      Rows, as of 2026-08-10 20:02
       row  length_m  finished_m  partly_m  untouched_m
       1         100          70        30            0
       2         100           0       100            0
       3         100           0         0          100
       In all: 70 m finished, 130 m partly harvested, 100 m untouched.
+
+      """
+  })
+}
+
+test "drying runs to the pickup, or to the last fix" with scenarios {
+  with_tool(() => {
+    expect printed("{everything} --show drying --csv") == """
+      row,from_m,to_m,shaken,swept,picked_up,least_days,most_days,note
+      1,0,40,2026-08-01 08:00,2026-08-08 08:00,2026-08-10 20:00,9.5,9.5,
+      1,40,70,2026-08-01 08:00,2026-08-08 08:01,,9.5,9.5,
+      1,70,100,2026-08-01 08:01,2026-08-08 08:01,2026-08-10 20:01,9.5,9.5,
+      2,0,100,2026-08-01 08:02,2026-08-08 08:03,,9.5,9.5,
+
+      """
+  })
+}
+
+test "--as-of leaves out what came later" with scenarios {
+  with_tool(() => {
+    expect printed("{everything} --as-of 2026-08-04T08:00 --show drying --csv").lines()[1..]
+      == ["1,0,100,2026-08-01 08:00,,,3.0,3.0,", "2,0,100,2026-08-01 08:02,,,3.0,3.0,"]
+    expect run_command("{everything} --as-of soon").stderr
+      .starts_with("almonds: --as-of must be a date")
+  })
+}
+
+test "the history has every metre, and each visit to it" with scenarios {
+  with_tool(() => {
+    expect printed("rows.csv shaker.csv sweeper.csv --show history --csv") == """
+      row,from_m,to_m,progress,step,machine,time,note
+      1,0,100,partly,shake,S1,2026-08-01 08:00,
+      1,0,100,partly,sweep,W1,2026-08-08 08:00,
+      2,0,100,partly,shake,S1,2026-08-01 08:03,
+      2,0,100,partly,sweep,W1,2026-08-08 08:03,
+      3,0,100,untouched,,,,
 
       """
   })
@@ -80,6 +116,10 @@ test "a doubtful pass is listed with the other row that it might be in" with sce
     write_file("x.csv", Drive.from(10.0, -5.0).work_to(10.0, 105.0).csv("W1", :sweep))
     expect printed("rows.csv shaker.csv x.csv --show doubts --csv").lines()[1..]
       == ["W1,sweep,2026-08-01 00:00,2026-08-01 00:01,2,forward,100,doubtful,3"]
+    expect printed("rows.csv shaker.csv x.csv --show drying --csv")
+        .lines()[1..]
+        .map(line => line.ends_with(",doubtful"))
+      == [false, true]
   })
 }
 
@@ -96,6 +136,8 @@ test "bad input is refused, with its file and line" with scenarios {
     expect run_command("rows.csv x.csv") == refusal("x.csv: no such file or folder")
     expect run_command("shaker.csv rows.csv")
       == refusal("shaker.csv, line 1: there's no column named row")
+    write_file("x.csv", "machine,step,time,lat,lon,working\n")
+    expect run_command("rows.csv x.csv") == refusal("the logs have no fixes")
     write_file("x.csv", block_csv(1) + "2,0,0,0,0\n")
     expect run_command("x.csv shaker.csv") == refusal("x.csv, line 3: row 2 has no length")
   })

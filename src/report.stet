@@ -3,18 +3,21 @@ import zone { Zone }
 import ./harvest { Harvest }
 import ./history { Lengths }
 import ./passes { Pass }
-import ./tables { Table, number, words }
+import ./stretches { Stretch }
+import ./tables { Column, Table, number, words }
 
-pub type Section = rows | doubts | machines | passes
+pub type Section = rows | drying | doubts | machines | passes | history
 
 // What's printed unless a table is asked for.
-pub const summary: List<Section> = [:rows, :doubts, :machines]
+pub const summary: List<Section> = [:rows, :drying, :doubts, :machines]
 
 pub data Report { harvest: Harvest, local: Zone }
 
 pub fn Report.table(self, section: Section) -> Table {
   match section {
     :rows => @rows()
+    :drying => @drying()
+    :history => @history()
     :doubts =>
       @passes("Doubtful passes, counted in the likelier row", pass => pass.is_doubtful_work())
     :machines => @machines()
@@ -24,11 +27,15 @@ pub fn Report.table(self, section: Section) -> Table {
 
 fn Report.time(self, time: Moment) -> Text { @local.format("%Y-%m-%d %H:%M", time) }
 
+fn Report.time_if_any(self, time: Moment?) -> Text { time.map(known => @time(known)) else "" }
+
+fn days(span: Duration) -> Text { (span.float_seconds() / 86_400.0).to_fixed(1) }
+
 fn Report.row_name(self, row: Size) -> Text { @harvest.layout.rows[row].name }
 
 fn Report.rows(self) -> Table {
   var table = Table {
-    title: "Rows",
+    title: "Rows, as of {@time(@harvest.as_of)}",
     columns: [
       words("row"),
       number("length_m"),
@@ -50,6 +57,72 @@ fn Report.rows(self) -> Table {
   table.notes.push(
     "In all: {finished} m finished, {partly} m partly harvested, {untouched} m untouched."
   )
+  table
+}
+
+// A table whose lines are about stretches. `columns` go between the place and the mark of doubt.
+fn stretch_table(title: Str, columns: List<Column>) -> Table {
+  place: List<Column> = [words("row"), number("from_m"), number("to_m")]
+  Table { title, columns: place + columns + [words("note")] }
+}
+
+fn Report.stretch_line(self, row: Size, stretch: Stretch, cells: List<Text>) -> List<Text> {
+  place: List<Text> = [@row_name(row), "{stretch.from}", "{stretch.to}"]
+  note: Text = if @harvest.rows[row].is_doubtful(stretch) { "doubtful" } else { "" }
+  place + cells + [note]
+}
+
+fn Report.drying(self) -> Table {
+  var table = stretch_table("Drying times, from shake to pickup or so far", [
+    words("shaken"),
+    words("swept"),
+    words("picked_up"),
+    number("least_days"),
+    number("most_days"),
+  ])
+  for at, row in @harvest.rows {
+    for stretch in row.stretches {
+      for drying in stretch.dryings {
+        table.add(@stretch_line(at, stretch, [
+          @time(drying.shaken),
+          @time_if_any(drying.swept),
+          @time_if_any(drying.picked_up),
+          days(drying.shortest),
+          days(drying.longest),
+        ]))
+      }
+    }
+  }
+
+  table
+}
+
+fn Report.history(self) -> Table {
+  var table = stretch_table("History of each stretch", [
+    words("progress"),
+    words("step"),
+    words("machine"),
+    words("time"),
+  ])
+  for at, row in @harvest.rows {
+    for stretch in row.stretches {
+      progress = stretch.history.progress.name
+      if stretch.history.visits.is_empty() {
+        table.add(@stretch_line(at, stretch, [progress, "", "", ""]))
+      }
+
+      for visit in stretch.history.visits {
+        machine = row.passes[visit.pass].machine
+        table.add(@stretch_line(at, stretch, [
+          progress,
+          visit.step.name,
+          machine.name,
+          @time(visit.time),
+        ]))
+      }
+    }
+  }
+
   table
 }
 
