@@ -11,17 +11,23 @@ import ./report { Report, Section }
 
 // Turns orchard machines' position logs into the harvest history of each row.
 data Options {
-  rows: cli.File,       // the row layout
-  logs: LogFiles,       // the machines' position logs
-  as_of: Text?,         // report on the harvest as it stood at this time
-  show: List<Section>,  // print this table in place of the summary
-  csv: Bool,            // print the table as CSV
+  rows: cli.File,        // the row layout
+  logs: LogFiles,        // the machines' position logs
+  as_of: Text?,          // report on the harvest as it stood at this time
+  min_skip: Metres = 5,  // list only the skips that are at least this long
+  show: List<Section>,   // print this table in place of the summary
+  csv: Bool,             // print the table as CSV
 } where not csv or show.size == 1, "--csv needs exactly one --show"
 
+type Metres = Int where it >= 1
 type LogFiles = List<cli.File> where it.size > 0
 
 Options is cli.Cli {
-  rows as "ROWS", logs as "LOG", as_of as "--as-of TIME", show as "--show"
+  rows as "ROWS",
+  logs as "LOG",
+  as_of as "--as-of TIME",
+  min_skip as "--min-skip METRES",
+  show as "--show"
 }
 
 data BadInput { message: Text }
@@ -45,7 +51,12 @@ fn run(options: Options) -> Text {
     logs.last_time() else fail BadInput { message: "the logs have no fixes" }
   }
 
-  findings = Report { harvest: Harvest.of(ranch, logs.in_order(as_of), as_of), local }
+  findings = Report {
+    harvest: Harvest.of(ranch, logs.in_order(as_of), as_of),
+    local,
+    shortest_skip: options.min_skip,
+  }
+
   if options.csv { return findings.table(options.show[0]).csv() }
   sections = if options.show.is_empty() { report.summary } else { options.show }
   sections.map(section => findings.table(section).text()).join("\n")

@@ -70,6 +70,19 @@ test "drying runs to the pickup, or to the last fix" with scenarios {
   })
 }
 
+test "skips are listed, and those that are too short are added up" with scenarios {
+  with_tool(() => {
+    expect printed("{everything} --show skipped --min-skip 30") == """
+      Skipped stretches
+      row  from_m  to_m  length_m  missed  sign                       note
+      1        40    70        30  pickup  done elsewhere in the row
+
+      """
+    expect printed("{everything} --show skipped --min-skip 31")
+      == "Skipped stretches\nNone.\nNot listed: 30 m in skips of under 31 m. --min-skip 1 lists them.\n"
+  })
+}
+
 test "--as-of leaves out what came later" with scenarios {
   with_tool(() => {
     expect printed("{everything} --as-of 2026-08-04T08:00 --show drying --csv").lines()[1..]

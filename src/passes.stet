@@ -14,6 +14,7 @@ pub data Pass {
   start: Moment,
   end: Moment,
   is_forward: Bool,       // from the row's start toward its end
+  is_under_way: Bool,     // the log ends during it, with the machinery on
   worked: List<Moment?>,  // when it worked each metre of the row, if it did
 }
 
@@ -45,6 +46,7 @@ pub fn Journey.of(log: MachineLog, layout: Layout) -> Journey {
 
 fn Pass.of(decision: Decision, log: MachineLog, fixes: [Fix], layout: Layout) -> Pass {
   run = decision.run
+  last = log.fixes[log.fixes.size - 1]
   Pass {
     machine: log.machine,
     row: run.row,
@@ -53,6 +55,7 @@ fn Pass.of(decision: Decision, log: MachineLog, fixes: [Fix], layout: Layout) ->
     start: run.entry.time,
     end: run.exit.time,
     is_forward: run.exit.along > run.entry.along,
+    is_under_way: last.is_working and last.time - run.exit.time <= tracks.max_gap,
     worked: work.times(work.moves_between(run.stations, fixes), fixes, layout.rows[run.row].length),
   }
 }
@@ -60,6 +63,12 @@ fn Pass.of(decision: Decision, log: MachineLog, fixes: [Fix], layout: Layout) ->
 pub fn Pass.metres_worked(self) -> Int { @worked.count(time => time is not none) }
 
 pub fn Pass.is_doubtful_work(self) -> Bool { @basis == :doubtful and @metres_worked() > 0 }
+
+// Whether the machine is still working its way toward the metres from `from` to `to`.
+pub fn Pass.has_yet_to_reach(self, from: Int, to: Int) -> Bool {
+  beyond = if @is_forward { @worked[to..] } else { @worked[..from] }
+  @is_under_way and beyond.all(time => time is none)
+}
 
 fn working_time_outside(decisions: [Decision], fixes: [Fix]) -> Duration {
   var arrives_in_pass = List.filled(fixes.size, false)

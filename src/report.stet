@@ -3,20 +3,22 @@ import zone { Zone }
 import ./harvest { Harvest }
 import ./history { Lengths }
 import ./passes { Pass }
+import ./skips
 import ./stretches { Stretch }
 import ./tables { Column, Table, number, words }
 
-pub type Section = rows | drying | doubts | machines | passes | history
+pub type Section = rows | drying | skipped | doubts | machines | passes | history
 
 // What's printed unless a table is asked for.
-pub const summary: List<Section> = [:rows, :drying, :doubts, :machines]
+pub const summary: List<Section> = [:rows, :drying, :skipped, :doubts, :machines]
 
-pub data Report { harvest: Harvest, local: Zone }
+pub data Report { harvest: Harvest, local: Zone, shortest_skip: Int }
 
 pub fn Report.table(self, section: Section) -> Table {
   match section {
     :rows => @rows()
     :drying => @drying()
+    :skipped => @skipped()
     :history => @history()
     :doubts =>
       @passes("Doubtful passes, counted in the likelier row", pass => pass.is_doubtful_work())
@@ -68,8 +70,11 @@ fn stretch_table(title: Str, columns: List<Column>) -> Table {
 
 fn Report.stretch_line(self, row: Size, stretch: Stretch, cells: List<Text>) -> List<Text> {
   place: List<Text> = [@row_name(row), "{stretch.from}", "{stretch.to}"]
-  note: Text = if @harvest.rows[row].is_doubtful(stretch) { "doubtful" } else { "" }
-  place + cells + [note]
+  place + cells + [note(@harvest.rows[row].is_doubtful(stretch))]
+}
+
+fn note(is_doubtful: Bool) -> Text {
+  if is_doubtful { "doubtful" } else { "" }
 }
 
 fn Report.drying(self) -> Table {
@@ -92,6 +97,37 @@ fn Report.drying(self) -> Table {
         ]))
       }
     }
+  }
+
+  table
+}
+
+fn Report.skipped(self) -> Table {
+  var table =
+    stretch_table("Skipped stretches", [number("length_m"), words("missed"), words("sign")])
+  var left_out = 0
+  for skip in skips.find(@harvest) {
+    length = skip.to - skip.from
+    if length < @shortest_skip {
+      left_out += length
+      continue
+    }
+
+    table.add([
+      @row_name(skip.row),
+      "{skip.from}",
+      "{skip.to}",
+      "{length}",
+      skip.step.name,
+      skip.sign.text,
+      note(skip.is_doubtful),
+    ])
+  }
+
+  if left_out > 0 {
+    table.notes.push(
+      "Not listed: {left_out} m in skips of under {@shortest_skip} m. --min-skip 1 lists them."
+    )
   }
 
   table

@@ -1,0 +1,97 @@
+// Tells the ground that a step missed from the ground that it hasn't reached yet.
+import ./harvest { Harvest }
+import ./history { History }
+import ./logs { Step }
+import ./passes { Pass }
+import ./stretches { Stretch }
+
+// Why a stretch counts as skipped, from the surest sign to the weakest.
+pub table Sign | text: Str {
+  overtaken    | "a later step went ahead"
+  rest_of_row  | "done elsewhere in the row"
+  both_sides   | "done in the rows on both sides"
+}
+
+pub data Skip { row: Size, from: Int, to: Int, step: Step, sign: Sign, is_doubtful: Bool }
+
+// The step that some ground is waiting for. Work that was done before `since` didn't pass it by.
+data Wait { step: Step, since: Moment? }
+
+// Stretches that touch, and that missed the same step, make one skip.
+pub fn find(harvest: Harvest) -> List<Skip> {
+  unsure = unsure_steps(harvest)
+  var skips = List<Skip>()
+  for row, state in harvest.rows {
+    for stretch in state.stretches {
+      wait = Wait.of(stretch.history) else continue
+      sign = sign_of_skip(harvest, row, stretch, wait) else continue
+      is_doubtful = unsure.has((row, wait.step)) or state.is_doubtful(stretch)
+      if edit skips.last() is some(last)
+          and (last.row, last.to, last.step) == (row, stretch.from, wait.step) {
+        last.to = stretch.to
+        last.sign = if Int(sign) < Int(last.sign) { sign } else { last.sign }
+        last.is_doubtful = last.is_doubtful or is_doubtful
+      } else {
+        skips.push(Skip {
+          row,
+          from: stretch.from,
+          to: stretch.to,
+          step: wait.step,
+          sign,
+          is_doubtful,
+        })
+      }
+    }
+  }
+
+  skips
+}
+
+// The rows where a step would look different if a doubtful pass had gone the other way.
+fn unsure_steps(harvest: Harvest) -> Set<(Size, Step)> {
+  var unsure = Set<(Size, Step)>()
+  for row in harvest.rows {
+    for pass in row.passes {
+      if pass.basis != :doubtful { continue }
+      unsure.add((pass.row, pass.machine.step))
+      if pass.rival_row is some(rival) { unsure.add((rival, pass.machine.step)) }
+    }
+  }
+
+  unsure
+}
+
+fn Wait.of(history: History) -> Wait? {
+  if history.progress == :finished { return none }
+  lot = history.lying else return Wait { step: :shake, since: none }
+  if lot.swept is some(time) {
+    Wait { step: :pickup, since: time }
+  } else {
+    Wait { step: :sweep, since: lot.last_shake }
+  }
+}
+
+fn Wait.had_begun(self, time: Moment) -> Bool { time >= (@since else time) }
+
+fn Wait.could_end_with(self, pass: Pass) -> Bool {
+  pass.machine.step == @step and @had_begun(pass.end)
+}
+
+fn sign_of_skip(harvest: Harvest, row: Size, stretch: Stretch, wait: Wait) -> Sign? {
+  if stretch.history.visits.any(
+    visit => Int(visit.step) > Int(wait.step) and wait.had_begun(visit.time)
+  ) {
+    return :overtaken
+  }
+
+  in_row = harvest.rows[row].passes.filter(pass => wait.could_end_with(pass))
+  if in_row.any(pass => not pass.has_yet_to_reach(stretch.from, stretch.to)) { return :rest_of_row }
+  if not in_row.is_empty() { return none }
+
+  sides = [harvest.layout.rows[row].left, harvest.layout.rows[row].right]
+  is_passed_by = sides.all(
+    side => side is some(neighbor)
+      and harvest.rows[neighbor.row].passes.any(pass => wait.could_end_with(pass))
+  )
+  if is_passed_by { :both_sides } else { none }
+}

@@ -1,0 +1,75 @@
+import ./logs { Machine, MachineLog }
+import ./orchard { Drive, block, hours }
+
+// Each drive is made by a machine of its own.
+fn skips_after(drives: [(Step, Drive)]) -> List<Text> {
+  logs = drives.map(((step, drive)) => MachineLog {
+    machine: Machine { name: "M", step },
+    fixes: drive.fixes,
+  })
+
+  find(Harvest.of(block(4), logs, hours(999))).map(skip => {
+    mark = if skip.is_doubtful { "?" } else { "" }
+    "{skip.row + 1}: {skip.from}-{skip.to} {skip.step.name} {skip.sign.name}{mark}"
+  })
+}
+
+fn whole_row(x: F64, hour: Int) -> Drive { Drive.from(x, -6.0, hours(hour)).work_to(x, 106.0) }
+
+fn with_hole(hour: Int) -> Drive {
+  Drive.from(0.0, -6.0, hours(hour)).work_to(0.0, 40.0).coast_to(0.0, 58.0).work_to(0.0, 106.0)
+}
+
+test "ground that's waiting its turn isn't skipped" {
+  expect skips_after([
+    (:shake, whole_row(0.0, 0)),
+    (:shake, whole_row(7.0, 1)),
+    (:sweep, whole_row(0.0, 2)),
+  ]).is_empty()
+}
+
+test "a hole in a pass is a skip, until it's mended" {
+  expect skips_after([(:shake, with_hole(0))]) == ["1: 40-60 shake rest_of_row"]
+  expect skips_after([(:shake, with_hole(0)), (:shake, whole_row(0.0, 1))]).is_empty()
+  expect skips_after([
+    (:shake, whole_row(0.0, 0)),
+    (:sweep, whole_row(0.0, 1)),
+    (:pickup, with_hole(2)),
+  ]) == ["1: 40-60 pickup rest_of_row"]
+}
+
+test "a later step shows that an earlier one was missed" {
+  expect skips_after([(:sweep, whole_row(0.0, 1))]) == ["1: 0-100 shake overtaken"]
+  expect skips_after([(:shake, whole_row(0.0, 0)), (:pickup, with_hole(2))])
+    == ["1: 0-40 sweep overtaken", "1: 60-100 sweep overtaken"]
+}
+
+test "a sweep before the shake neither counts nor misses anything" {
+  expect skips_after([(:sweep, with_hole(0)), (:shake, whole_row(0.0, 1))]).is_empty()
+}
+
+test "touching stretches make one skip, with the surest sign" {
+  expect skips_after([
+    (:shake, whole_row(7.0, 0)),
+    (:shake, Drive.from(0.0, -6.0).work_to(0.0, 30.0).coast_to(0.0, 106.0)),
+    (:sweep, with_hole(1)),
+  ]) == ["1: 30-100 shake overtaken"]
+}
+
+test "a row that was jumped is skipped" {
+  expect skips_after([(:shake, whole_row(0.0, 0)), (:shake, whole_row(14.0, 1))])
+    == ["2: 0-100 shake both_sides"]
+}
+
+test "a skip that a doubtful pass may have covered is doubtful" {
+  expect skips_after([(:shake, whole_row(0.0, 0)), (:shake, whole_row(11.0, 1))])
+    == ["2: 0-100 shake both_sides?"]
+}
+
+test "the ground ahead of a machine that's still working isn't skipped" {
+  up = Drive.from(0.0, 20.0).work_to(0.0, 60.0)
+  expect skips_after([(:shake, up)]) == ["1: 0-20 shake rest_of_row"]
+  expect skips_after([(:shake, Drive.from(0.0, 106.0).work_to(0.0, 60.0))]).is_empty()
+  expect skips_after([(:shake, up.coast_to(0.0, 106.0))])
+    == ["1: 0-20 shake rest_of_row", "1: 60-100 shake rest_of_row"]
+}
