@@ -3,10 +3,12 @@ import ./history { History, Lengths, Visit }
 import ./layout { Layout, Length }
 import ./logs { MachineLog }
 import ./passes { Journey, Pass }
+import ./rain { Spell }
 import ./stretches { Stretch }
 
 pub data Harvest {
   layout: Layout,
+  spells: List<Spell>,
   as_of: Moment,
   journeys: List<Journey>,
   rows: List<RowHarvest>,  // one for each of the layout's rows
@@ -23,7 +25,12 @@ pub type RowHarvest {
   claim @stretches.sum(stretch => stretch.to - stretch.from) == @length
 
 // No fix in `logs` is later than `as_of`.
-pub fn Harvest.of(take layout: Layout, logs: [MachineLog], as_of: Moment) -> Harvest {
+pub fn Harvest.of(
+  take layout: Layout,
+  logs: [MachineLog],
+  spells: [Spell],
+  as_of: Moment,
+) -> Harvest {
   claim result.rows.size == result.layout.rows.size
   claim every at, row in result.rows { row.length == result.layout.rows[at].length }
 
@@ -35,12 +42,14 @@ pub fn Harvest.of(take layout: Layout, logs: [MachineLog], as_of: Moment) -> Har
     }
   }
 
-  rows =
-    List.filled_by(layout.rows.size, at => RowHarvest.of(layout.rows[at].length, by_row[at], as_of))
-  Harvest { layout, as_of, journeys, rows }
+  rows = List.filled_by(
+    layout.rows.size,
+    at => RowHarvest.of(layout.rows[at].length, by_row[at], spells, as_of),
+  )
+  Harvest { layout, spells, as_of, journeys, rows }
 }
 
-fn RowHarvest.of(length: Length, passes: [Pass], as_of: Moment) -> RowHarvest {
+fn RowHarvest.of(length: Length, passes: [Pass], spells: [Spell], as_of: Moment) -> RowHarvest {
   claim result.length == length
 
   metres = List.filled_by(length, metre => History.of(visits_to(metre, passes)))
@@ -48,7 +57,7 @@ fn RowHarvest.of(length: Length, passes: [Pass], as_of: Moment) -> RowHarvest {
     length,
     lengths: Lengths.of(metres),
     passes,
-    stretches: stretches.join(metres, as_of),
+    stretches: stretches.join(metres, spells, as_of),
   }
 }
 

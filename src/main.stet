@@ -7,12 +7,14 @@ import ./harvest { Harvest }
 import ./input
 import ./layout
 import ./logs { Logs }
+import ./rain { Spell }
 import ./report { Report, Section }
 
 // Turns orchard machines' position logs into the harvest history of each row.
 data Options {
   rows: cli.File,        // the row layout
   logs: LogFiles,        // the machines' position logs
+  rain: cli.File?,       // the rain log
   as_of: Text?,          // report on the harvest as it stood at this time
   min_skip: Metres = 5,  // list only the skips that are at least this long
   show: List<Section>,   // print this table in place of the summary
@@ -45,15 +47,24 @@ fn run(options: Options) -> Text {
   var logs = Logs.new()
   for file in options.logs { read_file(file, text => logs.read(text, ranch.plane, local)) }
 
+  spells: List<Spell> = if options.rain is some(file) {
+    read_file(file, text => rain.read(text, local))
+  } else {
+    []
+  }
+
   as_of = if options.as_of is some(text) {
     input.parse_time(text, local) catch e { fail BadInput { message: "--as-of {e.message}" } }
   } else {
-    logs.last_time() else fail BadInput { message: "the logs have no fixes" }
+    // Rain stops the machines, so the rain that matters most often comes after the last fix.
+    last_fix = logs.last_time() else fail BadInput { message: "the logs have no fixes" }
+    max(last_fix, spells.last()?.end else last_fix)
   }
 
   findings = Report {
-    harvest: Harvest.of(ranch, logs.in_order(as_of), as_of),
+    harvest: Harvest.of(ranch, logs.in_order(as_of), spells, as_of),
     local,
+    has_rain_log: options.rain is not none,
     shortest_skip: options.min_skip,
   }
 

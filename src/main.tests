@@ -83,6 +83,31 @@ test "skips are listed, and those that are too short are added up" with scenario
   })
 }
 
+test "rain wets what lies out, even after the last fix" with scenarios {
+  with_tool(() => {
+    write_file("rain.csv", "start,end,mm\n2026-08-12 01:00,2026-08-12 04:00,6\n")
+    expect printed("{everything} --rain rain.csv --show rain") == """
+      Nuts that lay out in rain
+      row  from_m  to_m  first_rain        rain_hours  rain_mm  picked_up  note
+      1        40    70  2026-08-12 01:00         3.0      6.0
+      2         0   100  2026-08-12 01:00         3.0      6.0
+
+      """
+    expect printed("{everything} --rain rain.csv --as-of 2026-08-11T00:00 --show rain")
+      == "Nuts that lay out in rain\nNone.\n"
+    expect printed("{everything} --show rain").contains("No rain log was given")
+  })
+}
+
+test "rain that starts during a pass wets only the ground ahead of it" with scenarios {
+  with_tool(() => {
+    write_file("rain.csv", "start,end,mm\n2026-08-10 20:01:30,2026-08-10 21:00,6\n")
+    lines = printed("{everything} --rain rain.csv --show rain --csv").lines()
+    expect lines[1..].map(line => line.split(',').list()[..3].join(","))
+      == ["1,40,70", "1,80,100", "2,0,100"]
+  })
+}
+
 test "--as-of leaves out what came later" with scenarios {
   with_tool(() => {
     expect printed("{everything} --as-of 2026-08-04T08:00 --show drying --csv").lines()[1..]

@@ -3,22 +3,24 @@ import zone { Zone }
 import ./harvest { Harvest }
 import ./history { Lengths }
 import ./passes { Pass }
+import ./rain
 import ./skips
 import ./stretches { Stretch }
 import ./tables { Column, Table, number, words }
 
-pub type Section = rows | drying | skipped | doubts | machines | passes | history
+pub type Section = rows | drying | skipped | rain | doubts | machines | passes | history
 
 // What's printed unless a table is asked for.
-pub const summary: List<Section> = [:rows, :drying, :skipped, :doubts, :machines]
+pub const summary: List<Section> = [:rows, :drying, :skipped, :rain, :doubts, :machines]
 
-pub data Report { harvest: Harvest, local: Zone, shortest_skip: Int }
+pub data Report { harvest: Harvest, local: Zone, has_rain_log: Bool, shortest_skip: Int }
 
 pub fn Report.table(self, section: Section) -> Table {
   match section {
     :rows => @rows()
     :drying => @drying()
     :skipped => @skipped()
+    :rain => @rained_on()
     :history => @history()
     :doubts =>
       @passes("Doubtful passes, counted in the likelier row", pass => pass.is_doubtful_work())
@@ -128,6 +130,36 @@ fn Report.skipped(self) -> Table {
     table.notes.push(
       "Not listed: {left_out} m in skips of under {@shortest_skip} m. --min-skip 1 lists them."
     )
+  }
+
+  table
+}
+
+fn Report.rained_on(self) -> Table {
+  var table = stretch_table("Nuts that lay out in rain", [
+    words("first_rain"),
+    number("rain_hours"),
+    number("rain_mm"),
+    words("picked_up"),
+  ])
+  for at, row in @harvest.rows {
+    for stretch in row.stretches {
+      for drying in stretch.dryings {
+        if not drying.is_rained_on { continue }
+        soaking = rain.soaking(@harvest.spells, drying.shaken, drying.picked_up else @harvest.as_of)
+          else panic("a stretch's times take in those of each of its metres")
+        table.add(@stretch_line(at, stretch, [
+          @time(soaking.start),
+          (soaking.duration.float_seconds() / 3600.0).to_fixed(1),
+          soaking.millimetres.to_fixed(1),
+          @time_if_any(drying.picked_up),
+        ]))
+      }
+    }
+  }
+
+  if not @has_rain_log {
+    table.notes.push("No rain log was given. --rain FILE reads one.")
   }
 
   table

@@ -8,7 +8,7 @@ fn skips_after(drives: [(Step, Drive)]) -> List<Text> {
     fixes: drive.fixes,
   })
 
-  find(Harvest.of(block(4), logs, hours(999))).map(skip => {
+  find(Harvest.of(block(4), logs, [], hours(999))).map(skip => {
     mark = if skip.is_doubtful { "?" } else { "" }
     "{skip.row + 1}: {skip.from}-{skip.to} {skip.step.name} {skip.sign.name}{mark}"
   })

@@ -8,7 +8,7 @@ fn metre(visits: [(Step, Duration)]) -> History {
 }
 
 fn summary(metres: [History]) -> List<(Int, Int, List<(Duration, Duration)>)> {
-  join(metres, hours(500)).map(
+  join(metres, [], hours(500)).map(
     stretch => (
       stretch.from,
       stretch.to,
@@ -34,4 +34,34 @@ test "a machine's long stop starts a new stretch" {
 test "nuts from a second shake have dried for less time" {
   expect summary([metre([(:shake, 0h), (:shake, 48h), (:sweep, 100h), (:pickup, 200h)])])
     == [(0, 1, [(152h, 200h)])]
+}
+
+type Minute = Int where 0 <= it < 12
+
+// The model goes through the minutes one by one. A metre is shaken, then swept at once, and may be
+// picked up some minutes later.
+test "a metre is in a wet stretch exactly if it lay out in the rain" (
+  lain: List<(Minute, Minute?)>,
+  rainy: List<Minute>,
+) {
+  metres = lain.map(((shaken, wait)) => {
+    var visits: List<(Step, Duration)> = [(:shake, 1m * shaken), (:sweep, 1m * shaken)]
+    if wait is some(minutes) { visits.push((:pickup, 1m * (shaken + minutes))) }
+    metre(visits)
+  })
+
+  spells = rainy.map(minute => Spell {
+    start: hours(0) + 1m * minute,
+    end: hours(0) + 1m * (minute + 1),
+    millimetres: 1.0,
+  })
+
+  var is_wet = List<Bool>()
+  for stretch in join(metres, spells, hours(1)) {
+    expect stretch.from == is_wet.size
+    is_wet.grow_to(stretch.to, stretch.dryings[0].is_rained_on)
+  }
+
+  expect is_wet
+    == lain.map(((shaken, wait)) => rainy.any(minute => shaken <= minute < shaken + (wait else 99)))
 }
