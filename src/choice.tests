@@ -82,6 +82,14 @@ test "no stray fix, of any size and anywhere, moves a pass or splits it" {
   }
 }
 
+test "no stray fix moves a pass that a turn settled" {
+  drive = drifting([0.0, 7.0, 14.0], [0.0, 2.5, 4.0, 4.0])
+  (east, north) = each((4.0, 0.0), (-6.0, 0.0), (7.0, 7.0), (0.0, -7.0), (-20.0, 0.0), (0.0, 40.0))
+  for at in 0..drive.fixes.size {
+    expect passes_of(drive.with_stray(at, east, north)) == "1 position, 2 turn, 3 turn"
+  }
+}
+
 test "a drive straight on into another block is a pass in each" {
   ranch = layout.read(rows_csv([
     (0.0, 0.0, 0.0, 100.0),
