@@ -24,3 +24,20 @@
 - A row's length is rounded to whole metres, and every row has to lie within 100 km of the first.
 - A time with no offset is refused in the hour when the clocks change.
 - Parallel rows that are less than 2 m apart are refused, as one row that was entered twice.
+- Travel between two fixes is work only if the signal is on at both. So each switch, even at a stop,
+  can leave a sliver unworked. A leap of more than 15 m/s, plus 10 m of wander, isn't work either.
+- A stray fix loses its position, but keeps its signal.
+- A pass needs three fixes beside its row, and 15 m of travel (half the row, if that's less). It has to
+  lie within three quarters of the row spacing. Other work shows only in the table of machines.
+- A pass also ends at a gap in the log, and where the machine backs up, or seems to, by over 15 m.
+- A turn settles doubt only between parallel rows, and only if it took at most three minutes.
+- Nuts that are shaken onto others join their lot, which has to be swept again. Its most days of drying,
+  and its rain, count from the first shake, and its least days from the last.
+- A shake after a pickup starts a new lot. Finished ground that this second shake misses stays finished.
+- Unfinished ground is skipped if a later step went over it, or if the step that it's waiting for has
+  since been done elsewhere in its row, or in the rows on both sides. Otherwise it's just waiting, as is
+  the ground ahead of a machine whose log ends while it's working.
+- A stretch ends where its passes change, where a machine paused for over 15 minutes, or between
+  wet and dry nuts. The drying table gives its earliest shake, and its latest sweep and pickup, and its
+  rain is what fell between that shake and that pickup. The history gives the times at its first metre.
+- Rain of 0 mm is no rain. A spell that the nuts were out for only part of is taken to have fallen evenly.

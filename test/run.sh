@@ -1,7 +1,13 @@
 #!/bin/sh
-# Tries the built program, $PROGRAM. It runs in an empty folder.
+# Runs README.md's example through the built program, $PROGRAM.
 set -eu
 
-printf 'row,start_lat,start_lon,end_lat,end_lon\n1,45,7,45.001,7\n' > rows.csv
-printf 'machine,step,time,lat,lon,working\nA,shake,2026-08-10 08:00,45,7,1\n' > log.csv
-"$PROGRAM" rows.csv log.csv --show machines --csv | grep -qx A,shake,1,0,0,0,0
+example=$(dirname "$0")/../example
+TZ=PST8PDT,M3.2.0,M11.1.0 "$PROGRAM" "$example/rows.csv" "$example/shake.csv" "$example/sweep.csv" \
+  "$example/pickup.csv" --rain "$example/rain.csv" > report.txt
+diff "$example/report.txt" report.txt
+
+code=0
+"$PROGRAM" "$example/rows.csv" missing.csv 2> error.txt || code=$?
+test "$code" = 2
+grep -q 'missing.csv: no such file or folder' error.txt
