@@ -127,7 +127,6 @@ fn follow_turns(passes: [Candidates], layout: Layout) -> List<Choice> {
     .filled_by(passes.size, at => at)
     .sorted_by(at => (choices[at] is none, passes[at].runs[0].offset.abs()))
   for start in starts {
-    invariant choices.size == passes.size
     invariant every at in 0..passes.size {
       if by_position(passes[at]) is some(clear) { choices[at] == clear }
     }

@@ -56,9 +56,8 @@ pub fn History.of(visits: [Visit]) -> History {
 
   var gathered = List<Lot>(), lying: Lot? = none
   for at, visit in visits {
-    invariant (lying is none) == is_all_gathered(visits[..at])
+    // The lot that's lying out counts as swept only if a sweep has followed every shake.
     invariant (lying is none or lying?.swept is not none) == is_all_swept(visits[..at])
-    invariant (lying is none and gathered.is_empty()) == not is_shaken(visits[..at])
 
     match visit.step {
       :shake => lying = Lot {

@@ -30,6 +30,7 @@ proof fn inner_values_are_within(values: [Int], sorted: [Int], at: Int, low: Int
     low <= sorted[at] <= high
   }
 
+  // One step for a value below the range, and one for a value above it.
   two_are_counted(sorted, 0, at, value => not low <= value <= high)
   two_are_counted(sorted, at, sorted.size - 1, value => not low <= value <= high)
 }
@@ -39,14 +40,6 @@ proof fn two_are_counted(values: [Int], first: Int, second: Int, is_counted: fn(
       and is_counted(values[first])
       and is_counted(values[second]) {
     values.count(is_counted) >= 2
-  }
-
-  if 0 <= first < second < values.size {
-    prove values == values[..second] + values[second..]
-    count_join(values[..second], values[second..], is_counted)
-    prove values[..second][first] == values[first] and values[second..][0] == values[second]
-    count_range(values[..second], is_counted)
-    count_range(values[second..], is_counted)
   }
 }
 

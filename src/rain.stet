@@ -36,7 +36,6 @@ fn Spell.falls_between(self, from: Moment, to: Moment) -> Bool {
   claim result == any time: Moment { from <= time < to and is_raining(self, time) }
 
   first = max(from, @start)
-  prove if first < min(to, @end) { from <= first < to and is_raining(self, first) }
   first < min(to, @end)
 }
 

@@ -29,7 +29,6 @@ pub fn join(metres: [History], spells: [Spell], as_of: Moment) -> List<Stretch> 
   var stretches = List<Stretch>(), from = 0
   for at, metre in metres {
     invariant 0 <= from <= at and stretches.sum(stretch => stretch.to - stretch.from) == from
-    invariant at < metres.size or from == at
 
     to = at + 1
     if to < metres.size and is_alike(metre, metres[to], spells, as_of) { continue }

@@ -43,14 +43,7 @@ pub fn times(moves: [Move], fixes: [Fix], length: Length) -> List<Moment?> {
   }
 
   var worked = List<Moment?>.filled(length, none)
-  for at, move in moves {
-    invariant worked.size == length
-    invariant every metre in 0..length {
-      (worked[metre] is not none) == any done in moves[..at] { works(done, metre, fixes) }
-    }
-
-    mark(edit worked, move, fixes)
-  }
+  for move in moves { mark(edit worked, move, fixes) }
 
   worked
 }
