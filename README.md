@@ -41,8 +41,8 @@ report is in local time, which `TZ` can set.
 A pass runs from one turn to the next, and goes to one row as a whole. `--show passes` says why:
 - `position`: its fixes keep to the middle of the row.
 - `turn`: they don't, but the widths of the turns since a clear pass say how many rows it moved over.
-- `doubtful`: neither settles it, or the turns disagree. It counts in the likelier row, and the
-  stretches that it affects are marked.
+- `doubtful`: neither settles it, or the turns disagree. It counts in the likelier row. The
+  stretches that it worked are marked, and so are the skips that it might explain.
 
 If the receiver is off by most of a row's spacing, and stays so, a pass looks clear in the wrong row.
 Nothing in a log can show that.
@@ -50,8 +50,9 @@ Nothing in a log can show that.
 ## What's proved and what's tested
 Proved, for every input:
 - If all but one of the fixes sampled along a pass are within 30% of the row spacing from a row's
-  line, and the pass isn't as near to another row, it's assigned to that row, whatever the one fix or
-  the turns say. Finding where passes begin and end, and picking their samples, is only tested.
+  line, and their median isn't that near to another row, the pass is assigned to that row, whatever
+  the one fix or the turns say. Finding where passes begin and end, picking their samples, and that a
+  stray doesn't move a pass that a turn settled, are only tested.
 - A pass works a metre exactly when one of its moves crosses that metre with the machinery on at every
   fix, strays included. Cutting the log into those moves is only tested.
 - Each row's finished, partly harvested and untouched lengths add up to its full length, and so do
