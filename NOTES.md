@@ -27,8 +27,10 @@
 - Travel between two fixes is work only if the signal is on at both. So each switch, even at a stop,
   can leave a sliver unworked. A leap of more than 15 m/s, plus 10 m of wander, isn't work either.
 - A stray fix loses its position, but keeps its signal.
-- A pass needs three fixes beside its row, and 15 m of travel (half the row, if that's less). It has to
-  lie within three quarters of the row spacing. Other work shows only in the table of machines.
+- A pass needs 15 m of travel (half the row, if that's less), and has to lie within three quarters of
+  the row spacing. Other work shows only in the table of machines.
+- A pass with under three fixes beside its row is doubtful, and so is one whose fixes all disagree.
+  One fix beside the row is enough only if the fixes around it are past both of the row's ends.
 - A pass also ends at a gap in the log, and where the machine backs up, or seems to, by over 15 m.
 - A turn settles doubt only between parallel rows, and only if it took at most three minutes.
 - Nuts that are shaken onto others join their lot, which has to be swept again. Its most days of drying,

@@ -111,7 +111,12 @@ fn by_position(pass: Candidates) -> Choice? {
     if keeps_to_row(pass, kept) { result is some(choice) and choice.run == kept }
   }
 
-  Choice { run: try pass.runs.find_where(is_clear), basis: :position }
+  Choice.of(pass, try pass.runs.find_where(is_clear), :position)
+}
+
+// Whatever points to a run, it's doubtful if its own fixes can't be relied on.
+fn Choice.of(pass: Candidates, run: Size, basis: Basis) -> Choice {
+  Choice { run, basis: if pass.runs[run].is_thin() { :doubtful } else { basis } }
 }
 
 // Settles the clear passes, and works outward from each through the turns, from the clearest on.
@@ -151,7 +156,8 @@ fn spread(edit choices: [Choice?], passes: [Candidates], start: Int, step: Int, 
       and choices[at + step] is none {
     run = by_turn(passes[at].runs[known.run], passes[at + step], layout) else return
     at += step
-    choices[at] = Choice { run, basis: if known.basis == :doubtful { :doubtful } else { :turn } }
+    choices[at] =
+      Choice.of(passes[at], run, if known.basis == :doubtful { :doubtful } else { :turn })
   }
 }
 

@@ -3,10 +3,19 @@ import ./orchard { Drive, block, rows_csv }
 import ./runs
 import ./tracks
 
+fn decisions_of(drive: Drive, ranch: layout.Layout) -> List<Decision> {
+  tracks.split(drive.fixes).flat_map(track => decide(runs.find(track, ranch), ranch))
+}
+
 // Each pass as its row's name and its basis.
 fn passes_of(drive: Drive, ranch: layout.Layout = block(5)) -> Text {
-  decisions = tracks.split(drive.fixes).flat_map(track => decide(runs.find(track, ranch), ranch))
-  decisions.map(pass => "{ranch.rows[pass.run.row].name} {pass.basis.name}").join(", ")
+  decisions_of(drive, ranch)
+    .map(pass => "{ranch.rows[pass.run.row].name} {pass.basis.name}")
+    .join(", ")
+}
+
+fn rows_of(drive: Drive, ranch: layout.Layout) -> Text {
+  decisions_of(drive, ranch).map(pass => ranch.rows[pass.run.row].name).join(", ")
 }
 
 // Drives up and down, where the fixes show each pass at the next of `xs`.
@@ -80,6 +89,43 @@ test "no stray fix, of any size and anywhere, moves a pass or splits it" {
       }
     }
   }
+}
+
+// Drives rows 2, 3 and 4, with a fix at every metre.
+fn three_rows(length: F64) -> Drive {
+  Drive.from(7.0, -30.0, every: 1s)
+    .work_to(7.0, length + 6.0)
+    .work_to(14.0, length + 6.0)
+    .work_to(14.0, -6.0)
+    .work_to(21.0, -6.0)
+    .work_to(21.0, length + 30.0)
+}
+
+const diagonals: [(F64, F64); 4] = [(0.7, 0.7), (0.7, -0.7), (-0.7, 0.7), (-0.7, -0.7)]
+const axes: [(F64, F64); 4] = [(1.0, 0.0), (-1.0, 0.0), (0.0, 1.0), (0.0, -1.0)]
+
+test "with few fixes to a row, no stray removes a pass, moves it or makes one up" {
+  (length, apart) = each((30.0, 12), (60.0, 18), (60.0, 10))
+  ranch = block(5, length)
+  drive = three_rows(length).thinned(apart, each(0..apart))
+  expect rows_of(drive, ranch) == "2, 3, 4"
+  for at in 0..drive.fixes.size {
+    for metres in [7.0, 14.0, 25.0, 3000.0] {
+      for (east, north) in axes[..] + diagonals[..] {
+        expect rows_of(drive.with_stray(at, east * metres, north * metres), ranch) == "2, 3, 4"
+      }
+    }
+  }
+}
+
+test "a pass with under three fixes beside its row is doubtful" {
+  drive = Drive.from(7.0, -9.0, every: 12s).work_to(7.0, 39.0)
+  expect passes_of(drive, block(3, 30.0)) == "2 position"
+  expect passes_of(drive.with_stray(2, 3000.0, 0.0), block(3, 30.0)) == "2 doubtful"
+}
+
+test "so is a pass whose few fixes are all in different rows" {
+  expect passes_of(Drive.from(0.0, 40.0, every: 12s).work_to(14.0, 58.0)) == "2 doubtful"
 }
 
 test "no stray fix moves a pass that a turn settled" {

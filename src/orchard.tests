@@ -22,12 +22,12 @@ pub fn rows_csv(ends: [(F64, F64, F64, F64)]) -> Text {
   text
 }
 
-// Rows that run 100 m north, at x = 0, 7, 14 and so on.
-pub fn block_csv(count: Size) -> Text {
-  rows_csv(List.filled_by(count, at => (7.0 * F64(at), 0.0, 7.0 * F64(at), 100.0)))
+// Rows that run north, at x = 0, 7, 14 and so on.
+pub fn block_csv(count: Size, length: F64 = 100.0) -> Text {
+  rows_csv(List.filled_by(count, at => (7.0 * F64(at), 0.0, 7.0 * F64(at), length)))
 }
 
-pub fn block(count: Size) -> Layout { layout.read(block_csv(count)) }
+pub fn block(count: Size, length: F64 = 100.0) -> Layout { layout.read(block_csv(count, length)) }
 
 // A machine that drives at 1 m/s, and logs exactly where it is.
 pub data Drive { fixes: List<Fix>, every: Duration }
@@ -64,6 +64,12 @@ pub fn Drive.stand(take self, span: Duration) -> Drive {
 pub fn Drive.reappear(take self, span: Duration, x: F64, y: F64) -> Drive {
   @fixes.push(Fix { ..@last(), time: @last().time + span, point: Point { x, y } })
   self
+}
+
+// Keeps one fix in `stride`, from the one at `first` on, so that none need fall on a corner.
+pub fn Drive.thinned(self, stride: Int, first: Int) -> Drive {
+  fixes = List.filled_by((@fixes.size - first).ceil_div(stride), at => @fixes[first + at * stride])
+  Drive { fixes, every: @every * stride }
 }
 
 // Moves each fix by a random error, whose standard deviation on each axis is `metres`.

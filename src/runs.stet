@@ -32,6 +32,12 @@ const shortest_run = 15.0  // well over the wander of a machine that's standing 
 const sample_gap = 2.0
 const end_zone = 30.0
 
+// A leg of up to this many fixes has no long stop in it, and no fix to spare.
+const short_leg = 8
+
+// Fixes that are no more than this many centimetres apart sideways bear each other out.
+const agreement = 150
+
 // Fixes may leave a row's side for this long, as in a burst of bad ones, without ending a run.
 const longest_absence = 60s
 
@@ -40,12 +46,21 @@ pub fn find(track: Track, layout: Layout) -> List<Run> {
   for visit in visits(track, layout) {
     row = layout.rows[visit.row]
     stations = stations_of(visit, track, row)
-    for (first, last) in legs(stations, min(shortest_run, F64(row.length) / 2.0)) {
+    for (first, last) in legs(stations, least_travel(row)) {
       if Run.of(stations[first..=last], track, row, visit.row) is some(run) { runs.push(run) }
     }
   }
 
   runs
+}
+
+fn least_travel(row: Row) -> F64 { min(shortest_run, F64(row.length) / 2.0) }
+
+// Whether too few fixes bear out the run's offset to outvote a stray.
+pub fn Run.is_thin(self) -> Bool { @offsets.size < 3 or count_agreeing(@offsets, @offset) < 2 }
+
+fn count_agreeing(offsets: [Int], offset: Int) -> Int {
+  offsets.count(other => (other - offset).abs() <= agreement)
 }
 
 // A spell that a track spends beside a row. `first` and `last` are indexes in `trusted`.
@@ -73,10 +88,11 @@ fn visits(track: Track, layout: Layout) -> List<Visit> {
   found
 }
 
-// Takes in a fix on each side of the visit, so that work can be followed right to the row's ends.
-// The reach widens past the ends, where a machine may already be turning away.
+// Takes in two fixes on each side of the visit, so that work can be followed right to the row's
+// ends, even if one is a stray. The reach widens past the ends, where a machine may already be
+// turning away.
 fn stations_of(visit: Visit, track: Track, row: Row) -> List<Station> {
-  track.trusted[max(visit.first - 1, 0)..min(visit.last + 2, track.trusted.size)].filter_map(
+  track.trusted[max(visit.first - 2, 0)..min(visit.last + 3, track.trusted.size)].filter_map(
     fix => {
       position = row.locate(track.fixes[fix].point)
       past_end = max(max(-position.along, position.along - F64(row.length)), 0.0)
@@ -116,23 +132,49 @@ fn legs(stations: [Station], slack: F64) -> List<(Size, Size)> {
 
 // Returns none for a leg that's too short, too far from the row, or that cuts across it.
 fn Run.of(leg: [Station], track: Track, row: Row, row_at: Size) -> Run? {
-  samples = sample(leg, row)
-  if samples.size < 3 { return none }
-
-  entry = End.of(samples, track, row)
-  exit = End.of(samples.reversed(), track, row)
-  length = (exit.along - entry.along).abs()
-  if (exit.drift - entry.drift).length() > 1.5 + length / 10.0 { return none }
+  var samples = sample(leg, row)
+  if samples.size < 3 { samples = try sparse_samples(leg, samples, row) }
 
   offsets = offsets_of(samples)
   offset = median(offsets)
   spacing = whole(row.spacing() * 100.0)
   if offset.abs() > spacing * 3 / 4 { return none }
+
+  // One or two samples say little about when the run began and ended.
+  bounds = if samples.size < 3 { leg } else { samples[..] }
+  entry = End.of(bounds[0], samples, track, row)
+  exit = End.of(bounds[bounds.size - 1], samples.reversed(), track, row)
+
+  // A stray beside a fix from the turn can pull one end aside, so the other samples can overrule.
+  is_slanted = (exit.drift - entry.drift).length() > 1.5 + (exit.along - entry.along).abs() / 10.0
+  if is_slanted and count_agreeing(offsets, offset) * 2 <= offsets.size { return none }
   Run { row: row_at, spacing, stations: leg, entry, exit, offsets, offset }
 }
 
-// Keeps a station each time that the machine has made some headway beside the row.
+// A short row may have just one or two fixes beside it, and all the more so if one was a stray. The
+// leg then counts if the fixes past the ends show that the machine drove through. Returns those of
+// `beside` that can be believed.
+fn sparse_samples(leg: [Station], beside: [Station], row: Row) -> List<Station>? {
+  (first, last) = (leg[0], leg[leg.size - 1])
+  length = F64(row.length)
+  travel = last.position.along.clamp(0.0, length) - first.position.along.clamp(0.0, length)
+  missing = last.fix - first.fix + 1 - leg.size
+  if leg.size < 3 or missing > 1 or travel.abs() <= least_travel(row) { return none }
+
+  if offsets_of(beside) is [one, other] and (one - other).abs() <= agreement { return beside }
+
+  // A stray alone mustn't make a pass, so one fix will do only if the leg runs from end to end.
+  if travel.abs() < length { return none }
+  [try beside.max_by(station => count_agreeing(offsets_of(leg), station.offset()))]
+}
+
+// Keeps a station each time that the machine has made some headway beside the row, or on a short
+// leg all that are beside it.
 fn sample(leg: [Station], row: Row) -> List<Station> {
+  if leg.size <= short_leg {
+    return leg.filter(station => row.is_beside(station.position))
+  }
+
   sign = if leg[leg.size - 1].position.along > leg[0].position.along { 1.0 } else { -1.0 }
   var samples = List<Station>(), reached = -F64.infinity()
   for station in leg {
@@ -146,15 +188,16 @@ fn sample(leg: [Station], row: Row) -> List<Station> {
   samples
 }
 
-fn offsets_of(samples: [Station]) -> List<Int> {
-  samples.map(station => whole(station.position.offset * 100.0 + 0.5))
-}
+fn Station.offset(self) -> Int { whole(@position.offset * 100.0 + 0.5) }
 
-// `samples` start at this end. At least three are used, so that one can't decide the drift.
-fn End.of(samples: [Station], track: Track, row: Row) -> End {
-  along = samples[0].position.along
+fn offsets_of(samples: [Station]) -> List<Int> { samples.map(station => station.offset()) }
+
+// `samples` start at this end. At least three are used if there are that many, so that one can't
+// decide the drift.
+fn End.of(bound: Station, samples: [Station], track: Track, row: Row) -> End {
+  along = bound.position.along
   near = samples.count(station => (station.position.along - along).abs() <= end_zone)
-  offset = median(offsets_of(samples[..max(3, min(near, samples.size / 2))]))
+  offset = median(offsets_of(samples.first_items(max(3, min(near, samples.size / 2)))))
   drift = row.direction.perpendicular() * (F64(offset) / 100.0)
-  End { time: track.fixes[samples[0].fix].time, along, drift }
+  End { time: track.fixes[bound.fix].time, along, drift }
 }

@@ -43,3 +43,10 @@ test "the headland, the road outside, a crossing and a parked machine make no ru
   expect runs_of(Drive.from(-30.0, 10.0).work_to(50.0, 90.0)).is_empty()
   expect runs_of(Drive.from(7.0, 50.0).stand(1h).jittered(1.5, 1)).is_empty()
 }
+
+test "a quick trip down a distant row makes no run in the row that the machine comes back to" {
+  up = Drive.from(0.0, -6.0, every: 5s).work_to(0.0, 36.0)
+  drive = up.work_to(14.0, 36.0).work_to(14.0, -6.0).work_to(0.0, -6.0).work_to(0.0, 36.0)
+  found = find(tracks.split(drive.fixes)[0], block(3, 30.0))
+  expect found.sorted_by(run => run.entry.time).map(run => Int(run.row)) == [0, 2, 0]
+}

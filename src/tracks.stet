@@ -37,7 +37,8 @@ fn Track.of(fixes: [Fix]) -> Track {
 }
 
 // A fix is a stray if no two of its four nearest neighbors account for it. So the fix next to a
-// stray is still trusted, and so is one where the machine stops, starts or turns.
+// stray is still trusted, and so is one where the machine stops, starts or turns. Near a turn, some
+// two of them point almost anywhere, so it also has to be within the machine's reach.
 fn is_stray(fixes: [Fix], at: Size) -> Bool {
   around = window(fixes, at, 5)
   if around.size < 3 { return false }
@@ -46,14 +47,32 @@ fn is_stray(fixes: [Fix], at: Size) -> Bool {
   fix = fixes[at]
   neighbors = around.filter(other => other.time != fix.time)
   interval = neighbors.map(other => (other.time - fix.time).abs()).min() else panic("there are two")
-  allowance = wander + usual_speed(window(fixes, at, 10)) * interval.float_seconds()
+  speed = usual_speed(window(fixes, at, 10))
+  allowance = wander + speed * interval.float_seconds()
   for first, a in neighbors {
     for b in neighbors[first + 1..] {
-      if (fix.point - steady_course(a, b, fix.time)).length() <= allowance { return false }
+      if (fix.point - steady_course(a, b, fix.time)).length() <= allowance
+          and is_within_reach(fixes, at, max(speed, speed_between(a, b))) {
+        return false
+      }
     }
   }
 
   true
+}
+
+// Whether a machine at this speed could get from the fix to the one before it or the one after.
+fn is_within_reach(fixes: [Fix], at: Size, speed: F64) -> Bool {
+  fix = fixes[at]
+  window(fixes, at, 3).any(
+    other => other.time != fix.time
+      and (other.point - fix.point).length()
+        <= wander + speed * (other.time - fix.time).abs().float_seconds()
+  )
+}
+
+fn speed_between(from: Fix, to: Fix) -> F64 {
+  (to.point - from.point).length() / (to.time - from.time).float_seconds()
 }
 
 // Returns the `size` fixes that are nearest to `at`, or all of them if there are fewer.
@@ -64,11 +83,8 @@ fn window(fixes: [Fix], at: Size, size: Size) -> [Fix] {
 
 // In metres a second. It's a median, so that the leaps to a stray and back don't raise it.
 fn usual_speed(fixes: [Fix]) -> F64 {
-  millimetres_a_second = List.filled_by(fixes.size - 1, at => {
-    (from, to) = (fixes[at], fixes[at + 1])
-    whole((to.point - from.point).length() * 1000.0 / (to.time - from.time).float_seconds())
-  })
-
+  millimetres_a_second =
+    List.filled_by(fixes.size - 1, at => whole(speed_between(fixes[at], fixes[at + 1]) * 1000.0))
   F64(median(millimetres_a_second)) / 1000.0
 }
 
