@@ -32,6 +32,11 @@
 - A pass with under three fixes beside its row is doubtful, and so is one whose fixes all disagree.
   One fix beside the row is enough only if the fixes around it are past both of the row's ends.
 - A pass also ends at a gap in the log, and where the machine backs up, or seems to, by over 15 m.
+- A pass ends too where its fixes step sideways by over 60% of the row spacing, and stay there, as when
+  a machine crosses where a tree is missing. The move across counts in neither row. Both parts are
+  doubtful, since a jump of the receiver looks the same. A dodge of under 15 m, or of under three fixes,
+  is outvoted and counts in the pass's row. Fixes that drift that far, or that step during a stop of
+  over three minutes, leave one doubtful pass.
 - A turn settles doubt only between parallel rows, and only if it took at most three minutes.
 - Nuts that are shaken onto others join their lot, which has to be swept again. Its most days of drying,
   and its rain, count from the first shake, and its least days from the last.

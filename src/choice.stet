@@ -4,7 +4,7 @@
 // turn therefore tells how many rows the machine moved over, even where its position doesn't.
 import ./layout { Layout }
 import ./median { all_but_one_within }
-import ./runs { Run }
+import ./runs { Run, drift_lasts }
 
 // What a choice rests on.
 pub type Basis =
@@ -19,9 +19,6 @@ data Candidates { runs: List<Run> } where runs.size > 0
 
 // `run` is an index in the pass's candidates.
 data Choice { run: Size, basis: Basis }
-
-// After a longer time than this between passes, the drift may have changed.
-const longest_turn = 3m
 
 // How far the drift may seem to jump in a turn, as shares of the row spacing. Up to the first, the
 // turn supports a choice. Past the second, it contradicts one.
@@ -38,7 +35,12 @@ pub fn decide(runs: [Run], layout: Layout) -> List<Decision> {
 
     // A run can be a candidate for two passes, where the row beside it is in two parts.
     if decisions.last() is some(previous) and is_same_drive(previous.run, run) { continue }
-    rival_row = candidates.first_where(other => other.row != run.row)?.row
+    rival_row = if run.veer is some(side) {
+      layout.rows[run.row].neighbor(side)?.row
+    } else {
+      candidates.first_where(other => other.row != run.row)?.row
+    }
+
     decisions.push(Decision { run, basis: choice.basis, rival_row })
   }
 
@@ -116,7 +118,8 @@ fn by_position(pass: Candidates) -> Choice? {
 
 // Whatever points to a run, it's doubtful if its own fixes can't be relied on.
 fn Choice.of(pass: Candidates, run: Size, basis: Basis) -> Choice {
-  Choice { run, basis: if pass.runs[run].is_thin() { :doubtful } else { basis } }
+  is_reliable = not pass.runs[run].is_thin() and pass.runs[run].veer is none
+  Choice { run, basis: if is_reliable { basis } else { :doubtful } }
 }
 
 // Settles the clear passes, and works outward from each through the turns, from the clearest on.
@@ -171,7 +174,7 @@ fn by_turn(known: Run, pass: Candidates, layout: Layout) -> Size? {
 // unless a turn leads from one to the other.
 fn drift_jump(a: Run, b: Run, layout: Layout) -> F64? {
   (end, start) = if a.entry.time < b.entry.time { (a.exit, b.entry) } else { (b.exit, a.entry) }
-  if start.time - end.time > longest_turn { return none }
+  if start.time - end.time > drift_lasts { return none }
   if not layout.rows[a.row].is_parallel_to(layout.rows[b.row]) { return none }
   (start.drift - end.drift).length() * 100.0 / F64(min(a.spacing, b.spacing))
 }

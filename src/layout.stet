@@ -18,6 +18,17 @@ pub data Row {
 // The nearest row that runs alongside another.
 pub data Neighbor { row: Size, distance: F64 }
 
+// As seen from a row's start.
+pub type Side = left | right
+
+pub fn Side.of(offset: Int) -> Side {
+  if offset > 0 { :left } else { :right }
+}
+
+pub fn Side.opposite(self) -> Side {
+  if self == :left { :right } else { :left }
+}
+
 // Where a point is, in metres: along a row from its start, and to the left of it.
 pub data Position { along: F64, offset: F64 }
 
@@ -138,6 +149,10 @@ pub fn Row.is_beside(self, position: Position) -> Bool {
 // To within 10 degrees, whichever way each one points.
 pub fn Row.is_parallel_to(self, other: Row) -> Bool {
   @direction.cross(other.direction).abs() < 0.174
+}
+
+pub fn Row.neighbor(self, side: Side) -> Neighbor? {
+  if side == :left { @left } else { @right }
 }
 
 // The distance to the nearest neighbor, in metres.

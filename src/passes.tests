@@ -1,15 +1,15 @@
 import ./orchard { Drive, block, hours }
 
-fn journey_of(drive: Drive) -> Journey {
+fn journey_of(drive: Drive, length: F64 = 100.0) -> Journey {
   Journey.of(
     MachineLog { machine: Machine { name: "A", step: :shake }, fixes: drive.fixes },
-    block(3),
+    block(3, length),
   )
 }
 
 // Each pass as its row's name, and the ranges of metres that it worked.
-fn work_of(drive: Drive) -> List<Text> {
-  journey_of(drive).passes.map(pass => {
+fn work_of(drive: Drive, length: F64 = 100.0) -> List<Text> {
+  journey_of(drive, length).passes.map(pass => {
     var text = "{pass.row + 1}:", at = 0
     for chunk in pass.worked.chunks_by(time => time is none) {
       if chunk[0] is not none { text.add(" {at}-{at + chunk.size}") }
@@ -49,6 +49,83 @@ test "neither a gap in the log nor a leap is work" {
   start = Drive.from(0.0, -6.0).work_to(0.0, 24.0)
   expect work_of(start.reappear(61s, 0.0, 74.0).work_to(0.0, 106.0)) == ["1: 0-24", "1: 74-100"]
   expect work_of(start.reappear(1s, 0.0, 74.0).work_to(0.0, 106.0)) == ["1: 0-24 74-100"]
+}
+
+// Drives up row 1 of 380 m, but crosses to row 2 between `from` and `to`.
+fn crossing(from: F64, to: F64, every: Duration = 2s) -> Drive {
+  Drive.from(0.0, -6.0, every: every).work_to(0.0, from).work_to(7.0, to).work_to(7.0, 386.0)
+}
+
+// Each pass as its row, its basis and its other row.
+fn doubts_of(drive: Drive) -> List<Text> {
+  journey_of(drive, 380.0).passes
+    .map(pass => "{pass.row + 1} {pass.basis.name} {pass.rival_row.map(row => row + 1) else 0}")
+}
+
+test "a machine that crosses to the next row works a part of each, and both are doubtful" {
+  // The move across, from 189 m to 194 m, counts in neither.
+  expect work_of(crossing(189.0, 194.0, 10s), 380.0) == ["1: 0-189", "2: 194-380"]
+  expect doubts_of(crossing(189.0, 194.0, 10s)) == ["1 doubtful 2", "2 doubtful 1"]
+}
+
+test "wherever it crosses, neither row gets ground that was driven in the other" {
+  from = each(44.0, 77.0, 185.0, 260.0, 325.0)
+  to = from + each(0.0, 8.0, 20.0)
+  drive = crossing(from, to, each(1s, 4s, 10s)).jittered(each(0.0, 0.7), 1)
+  expect doubts_of(drive) == ["1 doubtful 2", "2 doubtful 1"]
+
+  // Ground within 12 m of the crossing may count in neither row, and within 2 m in either.
+  passes = journey_of(drive, 380.0).passes
+  for metre in 0..380 {
+    (in_first, in_second) =
+      (passes[0].worked[metre] is not none, passes[1].worked[metre] is not none)
+    if F64(metre) < from - 2.0 {
+      expect not in_second and (in_first or F64(metre) > from - 12.0)
+    }
+
+    if F64(metre) > to + 2.0 {
+      expect not in_first and (in_second or F64(metre) < to + 12.0)
+    }
+  }
+}
+
+test "no stray hides a crossing" {
+  drive = crossing(190.0, 198.0, 10s)
+  (east, north) = each((7.0, 0.0), (-7.0, 0.0), (0.0, 14.0), (3000.0, 0.0))
+  expect doubts_of(drive.with_stray(each(0..drive.fixes.size), east, north))
+    == ["1 doubtful 2", "2 doubtful 1"]
+}
+
+fn detour(x: F64, length: F64) -> Drive {
+  Drive.from(0.0, -6.0, every: 5s)
+    .work_to(0.0, 100.0)
+    .reappear(5s, x, 105.0)
+    .work_to(x, 100.0 + length)
+    .reappear(5s, 0.0, 105.0 + length)
+    .work_to(0.0, 386.0)
+}
+
+test "a detour leaves a hole in the row, unless it's as short as a burst of bad fixes" {
+  expect work_of(detour(7.0, 60.0), 380.0) == ["1: 0-100", "2: 105-160", "1: 165-380"]
+  expect work_of(detour(-7.0, 60.0), 380.0) == ["1: 0-100", "1: 165-380"]
+  expect work_of(detour(7.0, 10.0), 380.0) == ["1: 0-380"]
+}
+
+test "fixes that drift slowly into the next row leave the pass whole, but doubtful" {
+  expect work_of(crossing(220.0, 360.0, 5s), 380.0) == ["1: 0-380"]
+  expect doubts_of(crossing(220.0, 360.0, 5s)) == ["1 doubtful 2"]
+}
+
+test "so do fixes that drift there while the machine is stopped" {
+  stop = each(100.0, 300.0)
+  drive =
+    Drive.from(0.0, -6.0).work_to(0.0, stop).stand(10m).reappear(2s, 7.0, stop).work_to(7.0, 386.0)
+  expect doubts_of(drive) == if stop == 100.0 { ["2 doubtful 1"] } else { ["1 doubtful 2"] }
+}
+
+test "widely scattered fixes are no crossing" {
+  drive = Drive.from(7.0, -6.0, every: each(2s, 10s)).work_to(7.0, 386.0)
+  expect work_of(drive.jittered(2.0, each(0..50)), 380.0) == ["2: 0-380"]
 }
 
 test "each metre has the time that the machine passed it" {

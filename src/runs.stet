@@ -1,6 +1,7 @@
 // Finds where a track runs along a row. A machine that seems to drive between two rows makes a run
 // along each of them, and the module choice decides which is real.
-import ./layout { Layout, Position, Row }
+import ./course { Course }
+import ./layout { Layout, Position, Row, Side }
 import ./median { all_but_one_within, median }
 import ./plane { Point, whole }
 import ./tracks { Track }
@@ -18,6 +19,7 @@ pub type Run {
   // sampled by distance, so that a long stop doesn't outvote the rest
   pub readonly offsets: List<Int>,
   pub readonly offset: Int,
+  pub readonly veer: Side?,  // where the fixes went, if they left this line between the turns
 }
   // One stray fix can't drag the run away from where all of its other fixes are.
   claim every low: Int, high: Int {
@@ -31,12 +33,16 @@ pub data End { time: Moment, along: F64, drift: Point }
 const shortest_run = 15.0  // well over the wander of a machine that's standing still
 const sample_gap = 2.0
 const end_zone = 30.0
+const piece_length = 30.0  // twice the shortest run, so that a shorter dodge is outvoted
 
 // A leg of up to this many fixes has no long stop in it, and no fix to spare.
 const short_leg = 8
 
 // Fixes that are no more than this many centimetres apart sideways bear each other out.
 const agreement = 150
+
+// After a longer time than this, the receiver's drift may have changed.
+pub const drift_lasts = 3m
 
 // Fixes may leave a row's side for this long, as in a burst of bad ones, without ending a run.
 const longest_absence = 60s
@@ -47,7 +53,7 @@ pub fn find(track: Track, layout: Layout) -> List<Run> {
     row = layout.rows[visit.row]
     stations = stations_of(visit, track, row)
     for (first, last) in legs(stations, least_travel(row)) {
-      if Run.of(stations[first..=last], track, row, visit.row) is some(run) { runs.push(run) }
+      runs.append(runs_in(stations[first..=last], track, row, visit.row))
     }
   }
 
@@ -130,14 +136,53 @@ fn legs(stations: [Station], slack: F64) -> List<(Size, Size)> {
   List.filled_by(turns.size - 1, at => (turns[at], turns[at + 1]))
 }
 
+// Cuts a leg wherever it crosses to another row. The move across belongs to neither part.
+fn runs_in(leg: [Station], track: Track, row: Row, row_at: Size) -> List<Run> {
+  var runs = List<Run>(), first: Size = 0, came_from: Side? = none
+  while first < leg.size {
+    rest = leg[first..]
+    samples = sample(rest, row)
+    (size, veer): (Int, Side?) = match course_of(samples, track, row) {
+      :steady => (rest.size, none)
+      :wanders(side) => (rest.size, some(side))
+      :crosses(at, toward) => (rest.count(station => station.fix < samples[at].fix), some(toward))
+    }
+
+    if Run.of(rest[..size], veer else came_from, track, row, row_at) is some(run) { runs.push(run) }
+    first += size
+    came_from = veer?.opposite()
+  }
+
+  runs
+}
+
+// A step that comes with a long stop may be just the drift that built up meanwhile, so it's no cut.
+fn course_of(samples: [Station], track: Track, row: Row) -> Course {
+  [first, .., last] = samples else return :steady
+  length = max((last.position.along - first.position.along).abs(), piece_length)
+  piece_size = whole(F64(samples.size) * piece_length / length)
+  match Course.of(offsets_of(samples), spacing_of(row), piece_size) {
+    :crosses(at, toward) if has_long_stop(samples[at - 3..at + 3], track) =>
+      :wanders(if at * 2 >= samples.size { toward } else { toward.opposite() })
+    other => other
+  }
+}
+
+fn has_long_stop(samples: [Station], track: Track) -> Bool {
+  times = samples.map(station => track.fixes[station.fix].time)
+  List.filled_by(times.size - 1, at => times[at + 1] - times[at]).any(wait => wait > drift_lasts)
+}
+
+fn spacing_of(row: Row) -> Size { whole(row.spacing() * 100.0) }
+
 // Returns none for a leg that's too short, too far from the row, or that cuts across it.
-fn Run.of(leg: [Station], track: Track, row: Row, row_at: Size) -> Run? {
+fn Run.of(leg: [Station], veer: Side?, track: Track, row: Row, row_at: Size) -> Run? {
   var samples = sample(leg, row)
   if samples.size < 3 { samples = try sparse_samples(leg, samples, row) }
 
   offsets = offsets_of(samples)
   offset = median(offsets)
-  spacing = whole(row.spacing() * 100.0)
+  spacing = spacing_of(row)
   if offset.abs() > spacing * 3 / 4 { return none }
 
   // One or two samples say little about when the run began and ended.
@@ -148,7 +193,7 @@ fn Run.of(leg: [Station], track: Track, row: Row, row_at: Size) -> Run? {
   // A stray beside a fix from the turn can pull one end aside, so the other samples can overrule.
   is_slanted = (exit.drift - entry.drift).length() > 1.5 + (exit.along - entry.along).abs() / 10.0
   if is_slanted and count_agreeing(offsets, offset) * 2 <= offsets.size { return none }
-  Run { row: row_at, spacing, stations: leg, entry, exit, offsets, offset }
+  Run { row: row_at, spacing, stations: leg, entry, exit, offsets, offset, veer }
 }
 
 // A short row may have just one or two fixes beside it, and all the more so if one was a stray. The
