@@ -1,6 +1,11 @@
 # Notes
 
 ## Open questions about the spec
+- **What should become of a pass whose evidence is evenly split between two rows?** The spec wants it
+  assigned, and also never moved by one fix. No program can do both: change a log from row 1 to row 2 a
+  fix at a time, and some one fix tips it. Here it counts in the likelier row and is marked doubtful, so
+  one stray can move it, along with the passes that were guessed from it. Counting it in neither row
+  would keep rule 1 to the letter, but its nuts would then be missing from the drying and rain tables.
 - **Is a row the line of trunks, or the alley beside it?** Here it's the alley: the line that the
   machines drive along, with a tree row on each side. A layout of trunk lines would put every pass
   halfway between two rows.
@@ -37,6 +42,8 @@
   doubtful, since a jump of the receiver looks the same. A dodge of under 15 m, or of under three fixes,
   is outvoted and counts in the pass's row. Fixes that drift that far, or that step during a stop of
   over three minutes, leave one doubtful pass.
+- A pass is doubtful if its row would change were a stray allowed for, in its own fixes or in those of
+  the passes that it was settled from. So is a pass that turns settled from a doubtful one.
 - A turn settles doubt only between parallel rows, and only if it took at most three minutes.
 - Nuts that are shaken onto others join their lot, which has to be swept again. Its most days of drying,
   and its rain, count from the first shake, and its least days from the last.

@@ -38,14 +38,22 @@ A time is `2026-08-20T21:30:00Z`, or with another offset, or `2026-08-20 14:30` 
 report is in local time, which `TZ` can set.
 
 ## How a pass gets its row
-A pass runs from one turn to the next, and goes to one row as a whole. `--show passes` says why:
-- `position`: its fixes keep to the middle of the row.
-- `turn`: they don't, but the widths of the turns since a clear pass say how many rows it moved over.
-- `doubtful`: neither settles it, or the turns disagree. It counts in the likelier row. The
-  stretches that it worked are marked, and so are the skips that it might explain.
+A pass runs from one turn to the next, and goes to one row as a whole. A machine that crosses into the
+next row partway along makes a pass in each. `--show passes` says why a pass got its row:
+- `position`: the median of its fixes is in the middle of the row, and they don't leave for another.
+- `turn`: it isn't, but the widths of the turns since a clear pass say how many rows it moved over.
+- `doubtful`: neither settles it, the turns disagree, it's so close a call that one fix could tip it,
+  it has too few fixes, or they left the row. It counts in the likelier row. The stretches that it
+  worked are marked, and so are the skips that it might explain.
 
-If the receiver is off by most of a row's spacing, and stays so, a pass looks clear in the wrong row.
-Nothing in a log can show that.
+There are three limits:
+- One stray fix can move a pass whose evidence is evenly split, and those that were guessed from it.
+  NOTES.md says why that can't be avoided. Such passes are marked doubtful, but not without fail: in
+  random drives that drifted by about half a row, 1 in 100 of those that a stray moved had no mark.
+- With only two or three fixes to a row, a stray that's near enough to look like driving can still
+  move a pass or lose it. Log at least four fixes along the shortest row.
+- If the receiver is off by most of a row's spacing, and stays so, a pass looks clear in the wrong row.
+  Nothing in a log can show that.
 
 ## What's proved and what's tested
 Proved, for every input:

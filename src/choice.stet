@@ -3,7 +3,7 @@
 // A receiver's error drifts slowly, so it's much the same before and after a turn. The width of the
 // turn therefore tells how many rows the machine moved over, even where its position doesn't.
 import ./layout { Layout }
-import ./median { all_but_one_within }
+import ./median { all_but_one_within, leeway }
 import ./runs { Run, drift_lasts }
 
 // What a choice rests on.
@@ -17,8 +17,25 @@ pub data Decision { run: Run, basis: Basis, rival_row: Size? }
 // The runs that one pass may have been, nearest first.
 data Candidates { runs: List<Run> } where runs.size > 0
 
-// `run` is an index in the pass's candidates.
-data Choice { run: Size, basis: Basis }
+data Choice {
+  run: Size,  // an index in the pass's candidates
+  basis: Basis,
+  anchor: Size? = none,  // the pass that turns led to this one from
+}
+
+// How the fixes are read. The last two allow for what one stray could have done to each median.
+type Reading =
+  | plain
+  | wary  // as if it had made passes look clearer, and turns look better, than they are
+  | bold  // as if it had made them look worse
+
+fn Reading.allowance(self, leeway: Int) -> Int {
+  match self {
+    :plain => 0
+    :wary => -leeway
+    :bold => leeway
+  }
+}
 
 // How far the drift may seem to jump in a turn, as shares of the row spacing. Up to the first, the
 // turn supports a choice. Past the second, it contradicts one.
@@ -75,7 +92,9 @@ fn is_same_drive(a: Run, b: Run) -> Bool {
 // spacing.
 fn middle_of(run: Run) -> Int { run.spacing / 10 * 3 }
 
-fn is_clear(run: Run) -> Bool { -middle_of(run) <= run.offset <= middle_of(run) }
+fn is_clear(run: Run, reading: Reading) -> Bool {
+  run.offset.abs() <= middle_of(run) + reading.allowance(leeway(run.offsets))
+}
 
 // All of the pass's sampled fixes, or all but one, are within three tenths of the spacing of the
 // row at `kept`, and the pass as a whole is further than that from any other.
@@ -100,20 +119,39 @@ fn choose(passes: [Candidates], layout: Layout) -> List<Choice> {
     }
   }
 
-  choices = follow_turns(passes, layout)
+  choices = follow_turns(passes, layout, :plain)
+  is_close = close_calls(passes, choices, layout)
   is_contradicted = contradictions(passes, choices, layout)
-  List.filled_by(passes.size, at => Choice {
-    run: choices[at].run,
-    basis: if is_contradicted[at] { :doubtful } else { choices[at].basis },
+  is_suspect = List.filled_by(passes.size, at => is_close[at] or is_contradicted[at])
+  List.filled_by(passes.size, at => {
+    // A turn is no surer than the pass that it leads from.
+    choice = choices[at]
+    is_doubtful = is_suspect[at] or is_suspect[choice.anchor else at]
+    Choice { ..choice, basis: if is_doubtful { :doubtful } else { choice.basis } }
   })
 }
 
-fn by_position(pass: Candidates) -> Choice? {
+// Wherever the line between two rows is drawn, one fix can tip a pass that lies right on it. So a
+// pass is a close call if allowing for a stray changes its row, or leaves a guess between two rows
+// where it had been clear.
+fn close_calls(passes: [Candidates], choices: [Choice], layout: Layout) -> List<Bool> {
+  (wary, bold) = (follow_turns(passes, layout, :wary), follow_turns(passes, layout, :bold))
+  List.filled_by(passes.size, at => {
+    choice = choices[at]
+    is_barely_clear =
+      choice.basis == :position and wary[at].basis == :doubtful and passes[at].runs.size > 1
+    is_barely_clear or wary[at].run != choice.run or bold[at].run != choice.run
+  })
+}
+
+fn by_position(pass: Candidates, reading: Reading) -> Choice? {
   claim every kept: Int {
-    if keeps_to_row(pass, kept) { result is some(choice) and choice.run == kept }
+    if reading == :plain and keeps_to_row(pass, kept) {
+      result is some(choice) and choice.run == kept
+    }
   }
 
-  Choice.of(pass, try pass.runs.find_where(is_clear), :position)
+  Choice.of(pass, try pass.runs.find_where(run => is_clear(run, reading)), :position)
 }
 
 // Whatever points to a run, it's doubtful if its own fixes can't be relied on.
@@ -124,31 +162,38 @@ fn Choice.of(pass: Candidates, run: Size, basis: Basis) -> Choice {
 
 // Settles the clear passes, and works outward from each through the turns, from the clearest on.
 // Where that leaves some open, it starts again from the best guess among them.
-fn follow_turns(passes: [Candidates], layout: Layout) -> List<Choice> {
+fn follow_turns(passes: [Candidates], layout: Layout, reading: Reading) -> List<Choice> {
   claim result.size == passes.size
   claim every at in 0..passes.size {
-    if by_position(passes[at]) is some(clear) { result[at] == clear }
+    if by_position(passes[at], reading) is some(clear) { result[at] == clear }
   }
 
-  var choices = passes.map(by_position)
+  var choices = passes.map(pass => by_position(pass, reading))
   starts = List
     .filled_by(passes.size, at => at)
     .sorted_by(at => (choices[at] is none, passes[at].runs[0].offset.abs()))
   for start in starts {
     invariant every at in 0..passes.size {
-      if by_position(passes[at]) is some(clear) { choices[at] == clear }
+      if by_position(passes[at], reading) is some(clear) { choices[at] == clear }
     }
 
     if choices[start] is none { choices[start] = Choice { run: 0, basis: :doubtful } }
-    spread(edit choices, passes, start, 1, layout)
-    spread(edit choices, passes, start, -1, layout)
+    spread(edit choices, passes, start, 1, layout, reading)
+    spread(edit choices, passes, start, -1, layout, reading)
   }
 
   choices.map(choice => choice else panic("every pass was a start"))
 }
 
 // Settles one open pass after another, for as long as the turns support a choice.
-fn spread(edit choices: [Choice?], passes: [Candidates], start: Int, step: Int, layout: Layout) {
+fn spread(
+  edit choices: [Choice?],
+  passes: [Candidates],
+  start: Int,
+  step: Int,
+  layout: Layout,
+  reading: Reading,
+) {
   claim every at in 0..choices.size {
     (old choices)[at] is none or choices[at] == (old choices)[at]
   }
@@ -157,26 +202,28 @@ fn spread(edit choices: [Choice?], passes: [Candidates], start: Int, step: Int, 
   while choices[at] is some(known)
       and 0 <= at + step < choices.size
       and choices[at + step] is none {
-    run = by_turn(passes[at].runs[known.run], passes[at + step], layout) else return
+    run = by_turn(passes[at].runs[known.run], passes[at + step], layout, reading) else return
+    anchor = known.anchor else at
     at += step
-    choices[at] =
-      Choice.of(passes[at], run, if known.basis == :doubtful { :doubtful } else { :turn })
+    basis: Basis = if known.basis == :doubtful { :doubtful } else { :turn }
+    choices[at] = Choice { ..Choice.of(passes[at], run, basis), anchor }
   }
 }
 
-fn by_turn(known: Run, pass: Candidates, layout: Layout) -> Size? {
+fn by_turn(known: Run, pass: Candidates, layout: Layout, reading: Reading) -> Size? {
   pass.runs.find_where(
-    run => drift_jump(known, run, layout) is some(jump) and jump <= supporting_jump
+    run => drift_jump(known, run, layout, reading) is some(jump) and jump <= supporting_jump
   )
 }
 
 // How far the drift has to jump for both runs to be real, as a share of the row spacing. It's none
 // unless a turn leads from one to the other.
-fn drift_jump(a: Run, b: Run, layout: Layout) -> F64? {
+fn drift_jump(a: Run, b: Run, layout: Layout, reading: Reading) -> F64? {
   (end, start) = if a.entry.time < b.entry.time { (a.exit, b.entry) } else { (b.exit, a.entry) }
   if start.time - end.time > drift_lasts { return none }
   if not layout.rows[a.row].is_parallel_to(layout.rows[b.row]) { return none }
-  (start.drift - end.drift).length() * 100.0 / F64(min(a.spacing, b.spacing))
+  allowance = reading.allowance(max(start.leeway, end.leeway))
+  ((start.drift - end.drift).length() * 100.0 - F64(allowance)) / F64(min(a.spacing, b.spacing))
 }
 
 // A turn that contradicts the choices casts doubt on both sides of it, as far as the pass that each
@@ -185,7 +232,7 @@ fn contradictions(passes: [Candidates], choices: [Choice], layout: Layout) -> Li
   chosen = List.filled_by(passes.size, at => passes[at].runs[choices[at].run])
   var is_contradicted = List.filled(passes.size, false)
   for after in 1..passes.size {
-    jump = drift_jump(chosen[after - 1], chosen[after], layout) else continue
+    jump = drift_jump(chosen[after - 1], chosen[after], layout, :plain) else continue
     if jump <= contradicting_jump { continue }
     for (first, step) in [(Int(after) - 1, -1), (Int(after), 1)] {
       var at = first

@@ -136,6 +136,73 @@ test "no stray fix moves a pass that a turn settled" {
   }
 }
 
+// No way of choosing can keep one fix from tipping a dead heat. See NOTES.md.
+test "a pass in a dead heat is doubtful and names both rows, whichever way a stray tips it" {
+  ranch = layout.read(rows_csv([(0.0, 0.0, 0.0, 300.0), (6.7, 0.0, 6.7, 300.0)]))
+  var drive = Drive.from(3.4, -5.0, every: 10s)
+  for at in 1..32 {
+    drive = drive.reappear(10s, if at % 2 == 0 { 3.4 } else { 3.3 }, F64(at) * 10.0 - 5.0)
+  }
+
+  [pass] = decisions_of(drive.with_stray(each(0..32), each(0.0, 3000.0, -4.0), 0.0), ranch)
+    else panic("one pass")
+  expect pass.basis == :doubtful and pass.rival_row == 1 - pass.run.row
+}
+
+// Drives rows 2, 3 and 4, with the fixes in each off by its drift, and by 15 cm to each side in
+// turn.
+fn wavering(drifts: [F64; 3]) -> Drive {
+  var drive = serpentine([7.0 + drifts[0], 14.0 + drifts[1], 21.0 + drifts[2]], 10s)
+  for at in 0..drive.fixes.size {
+    drive = drive.with_stray(at, if at % 2 == 0 { 0.15 } else { -0.15 }, 0.0)
+  }
+
+  drive
+}
+
+// Each sweep takes one pass's drift through a limit: that of a guess, of a turn that supports a
+// choice, of an anchor that's clear, and of a rival that's clear.
+test "a pass that a stray moves is doubtful, and names the row that it was moved from" {
+  ranch = block(6)
+  sweep = each(0..4)
+  var moved = 0
+  for step in -8..=8 {
+    shift = F64(step) * 0.04
+    drive = wavering(
+      [
+        [3.5 + shift, 3.5 + shift, 3.5 + shift],
+        [1.6, 4.05 + shift, 4.1],
+        [2.1 + shift, 4.0, 4.6],
+        [1.5, 3.5, 4.9 + shift],
+      ][sweep]
+    )
+    clean = decisions_of(drive, ranch)
+    for at in 0..drive.fixes.size {
+      for east in [3000.0, 4.0, -4.0] {
+        passes = decisions_of(drive.with_stray(at, east, 0.0), ranch)
+        expect passes.size == 3
+        for pass_at, pass in passes {
+          row = clean[pass_at].run.row
+          if pass.run.row == row { continue }
+          moved += 1
+          expect pass.basis == :doubtful and pass.rival_row == row
+        }
+      }
+    }
+  }
+
+  expect moved > 0
+}
+
+test "a turn from a pass that another turn contradicts is doubtful too" {
+  expect passes_of(serpentine([8.5, 17.0])) == "2 position, 3 turn"
+
+  // The first pass ends 3 m to one side, and the second starts 1.5 m to the other.
+  drive = Drive.from(1.0, 105.0).work_to(-4.0, -5.0).work_to(8.5, -5.0).work_to(8.5, 105.0)
+  expect passes_of(drive.work_to(17.0, 105.0).work_to(17.0, -5.0))
+    == "1 doubtful, 2 doubtful, 3 doubtful"
+}
+
 test "a drive straight on into another block is a pass in each" {
   ranch = layout.read(rows_csv([
     (0.0, 0.0, 0.0, 100.0),

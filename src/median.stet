@@ -18,6 +18,16 @@ pub fn median(values: [Int]) -> Int {
   sorted[middle]
 }
 
+// How far the median can move if one value is changed, added or taken away.
+pub fn leeway(values: [Int]) -> Int {
+  require values.size > 0
+
+  sorted = values.sorted()
+  middle = (sorted.size - 1) / 2
+  (below, above) = (sorted[max(middle - 1, 0)], sorted[min(middle + 1, sorted.size - 1)])
+  max(sorted[middle] - below, above - sorted[middle])
+}
+
 pub spec fn all_but_one_within(values: [Int], low: Int, high: Int) -> Bool {
   values.size >= 3 and values.count(value => not low <= value <= high) <= 1
 }
@@ -46,3 +56,22 @@ proof fn two_are_counted(values: [Int], first: Int, second: Int, is_counted: fn(
 expect median([7]) == 7
 expect median([3, 900, 1]) == 3
 expect median([4, 2, -900, 3]) == 2
+
+test "one value can't move the median past its leeway" (
+  a: i16,
+  b: i16,
+  rest: List<i16>,
+  other: i16,
+) {
+  others = ([a, b][..] + rest).map(value => Int(value))
+  values = others + [Int(other)]
+  for changed in [
+    others,
+    others + [-99_999],
+    others + [99_999],
+    values + [-99_999],
+    values + [99_999],
+  ] {
+    expect (median(changed) - median(values)).abs() <= leeway(values)
+  }
+}

@@ -2,7 +2,7 @@
 // along each of them, and the module choice decides which is real.
 import ./course { Course }
 import ./layout { Layout, Position, Row, Side }
-import ./median { all_but_one_within, median }
+import ./median { all_but_one_within, leeway, median }
 import ./plane { Point, whole }
 import ./tracks { Track }
 
@@ -27,7 +27,8 @@ pub type Run {
   }
 
 // Where a run begins or ends. `drift` is how far off the fixes were there, if it's the right row.
-pub data End { time: Moment, along: F64, drift: Point }
+// One fix could change that by `leeway` centimetres.
+pub data End { time: Moment, along: F64, drift: Point, leeway: Int }
 
 // These are in metres.
 const shortest_run = 15.0  // well over the wander of a machine that's standing still
@@ -242,7 +243,7 @@ fn offsets_of(samples: [Station]) -> List<Int> { samples.map(station => station.
 fn End.of(bound: Station, samples: [Station], track: Track, row: Row) -> End {
   along = bound.position.along
   near = samples.count(station => (station.position.along - along).abs() <= end_zone)
-  offset = median(offsets_of(samples.first_items(max(3, min(near, samples.size / 2)))))
-  drift = row.direction.perpendicular() * (F64(offset) / 100.0)
-  End { time: track.fixes[bound.fix].time, along, drift }
+  offsets = offsets_of(samples.first_items(max(3, min(near, samples.size / 2))))
+  drift = row.direction.perpendicular() * (F64(median(offsets)) / 100.0)
+  End { time: track.fixes[bound.fix].time, along, drift, leeway: leeway(offsets) }
 }
