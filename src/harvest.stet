@@ -1,7 +1,7 @@
 // Puts together all that's known about the harvest.
-import ./history { History, Lengths, Visit }
+import ./history { History, Lengths, Visit, has_visit, is_in_order }
 import ./layout { Layout, Length }
-import ./logs { MachineLog }
+import ./logs { MachineLog, Step }
 import ./passes { Journey, Pass }
 import ./rain { Spell }
 import ./stretches { Stretch }
@@ -24,6 +24,42 @@ pub type RowHarvest {
   claim @lengths.finished + @lengths.partly + @lengths.untouched == @length
   claim @stretches.sum(stretch => stretch.to - stretch.from) == @length
 
+  // Those lengths are what the passes left.
+  claim @lengths.finished == range_list(0, @length).count(metre => is_finished(@passes, metre))
+  claim @lengths.untouched == range_list(0, @length).count(metre => is_untouched(@passes, metre))
+
+// One of the passes did this step on this metre, at this time.
+spec fn did(passes: [Pass], metre: Int, step: Step, time: Moment) -> Bool {
+  any pass in passes {
+    pass.machine.step == step and 0 <= metre < pass.worked.size and pass.worked[metre] == time
+  }
+}
+
+// Nuts that were shaken at `shaken` were swept, and then picked up at `picked_up`.
+spec fn gathered(passes: [Pass], metre: Int, shaken: Moment, picked_up: Moment) -> Bool {
+  did(passes, metre, :pickup, picked_up) and any swept: Moment {
+    did(passes, metre, :sweep, swept) and shaken <= swept <= picked_up
+  }
+}
+
+spec fn is_finished(passes: [Pass], metre: Int) -> Bool {
+  (any shaken: Moment { did(passes, metre, :shake, shaken) }) and every shaken: Moment {
+    if did(passes, metre, :shake, shaken) {
+      any picked_up: Moment { gathered(passes, metre, shaken, picked_up) }
+    }
+  }
+}
+
+spec fn is_untouched(passes: [Pass], metre: Int) -> Bool {
+  every pass in passes {
+    not 0 <= metre < pass.worked.size or pass.worked[metre] is none
+  }
+}
+
+spec fn work_in(passes: [Pass], row: Int) -> [Pass] {
+  passes.filter(pass => pass.row == row and pass.worked.any(time => time is not none))
+}
+
 // No fix in `logs` is later than `as_of`.
 pub fn Harvest.of(
   take layout: Layout,
@@ -34,14 +70,14 @@ pub fn Harvest.of(
   claim result.rows.size == result.layout.rows.size
   claim every at, row in result.rows { row.length == result.layout.rows[at].length }
 
-  journeys = logs.map(log => Journey.of(log, layout))
-  var by_row = List.filled(layout.rows.size, List<Pass>())
-  for journey in journeys {
-    for pass in journey.passes {
-      if pass.metres_worked() > 0 { by_row[pass.row].push(pass) }
-    }
+  // Every machine's work counts in the row that its pass was given, and in no other.
+  claim result.journeys.size == logs.size
+  claim every at, row in result.rows {
+    row.passes == work_in(result.journeys.flat_map(journey => journey.passes), at)
   }
 
+  journeys = logs.map(log => Journey.of(log, layout))
+  by_row = passes_by_row(journeys.flat_map(journey => journey.passes), layout.rows.size)
   rows = List.filled_by(
     layout.rows.size,
     at => RowHarvest.of(layout.rows[at].length, by_row[at], spells, as_of),
@@ -49,10 +85,25 @@ pub fn Harvest.of(
   Harvest { layout, spells, as_of, journeys, rows }
 }
 
-fn RowHarvest.of(length: Length, passes: [Pass], spells: [Spell], as_of: Moment) -> RowHarvest {
-  claim result.length == length
+fn passes_by_row(take passes: List<Pass>, rows: Size) -> List<List<Pass>> {
+  claim result.size == rows
+  claim every row in 0..rows { result[row] == work_in(old passes, row) }
 
-  metres = List.filled_by(length, metre => History.of(visits_to(metre, passes)))
+  var by_row = List.filled(rows, List<Pass>())
+  for at, pass in take passes {
+    invariant by_row.size == rows
+    invariant every row in 0..rows { by_row[row] == work_in((old passes)[..at], row) }
+
+    if pass.metres_worked() > 0 { by_row[pass.row].push(pass) }
+  }
+
+  by_row
+}
+
+fn RowHarvest.of(length: Length, passes: [Pass], spells: [Spell], as_of: Moment) -> RowHarvest {
+  claim result.length == length and result.passes == passes
+
+  metres = List.filled_by(length, metre => history_of(metre, passes))
   RowHarvest {
     length,
     lengths: Lengths.of(metres),
@@ -61,8 +112,21 @@ fn RowHarvest.of(length: Length, passes: [Pass], spells: [Spell], as_of: Moment)
   }
 }
 
+fn history_of(metre: Size, passes: [Pass]) -> History {
+  claim (result.progress == :finished) == is_finished(passes, metre)
+  claim (result.progress == :untouched) == is_untouched(passes, metre)
+
+  History.of(visits_to(metre, passes))
+}
+
 // Steps that share a time are taken in their proper order.
 fn visits_to(metre: Size, passes: [Pass]) -> List<Visit> {
+  claim is_in_order(result)
+  claim result.is_empty() == is_untouched(passes, metre)
+  claim every step: Step, time: Moment {
+    has_visit(result, step, time) == did(passes, metre, step, time)
+  }
+
   var visits = List<Visit>()
   for at, pass in passes {
     if pass.worked[metre] is some(time) {

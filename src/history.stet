@@ -48,7 +48,38 @@ spec fn is_shaken(visits: [Visit]) -> Bool {
   any visit in visits { visit.step == :shake }
 }
 
+// Steps that share a time are in their proper order.
+pub spec fn is_in_order(visits: [Visit]) -> Bool {
+  every later in 0..visits.size {
+    every earlier in 0..later {
+      (visits[earlier].time, Int(visits[earlier].step))
+        <= (visits[later].time, Int(visits[later].step))
+    }
+  }
+}
+
+pub spec fn has_visit(visits: [Visit], step: Step, time: Moment) -> Bool {
+  any visit in visits { visit.step == step and visit.time == time }
+}
+
+// Nuts that were shaken at `shaken` were swept, and then picked up at `picked_up`.
+pub spec fn gathers(visits: [Visit], shaken: Moment, picked_up: Moment) -> Bool {
+  has_visit(visits, :pickup, picked_up) and any swept: Moment {
+    has_visit(visits, :sweep, swept) and shaken <= swept <= picked_up
+  }
+}
+
 pub fn History.of(visits: [Visit]) -> History {
+  proved require is_in_order(visits)
+  claim result.visits == visits
+
+  // The same as below, but by the times of the visits and not by their places in the list.
+  claim (result.lying is none) == every shaken: Moment {
+    if has_visit(visits, :shake, shaken) {
+      any picked_up: Moment { gathers(visits, shaken, picked_up) }
+    }
+  }
+
   // Nuts count as lying out unless every shake was followed by a sweep, and that by a pickup.
   claim (result.lying is none) == is_all_gathered(visits)
   claim (result.progress == :finished) == (is_shaken(visits) and is_all_gathered(visits))
