@@ -4,7 +4,7 @@ import ./layout { Layout, Length }
 import ./logs { MachineLog, Step }
 import ./passes { Journey, Pass }
 import ./rain { Spell }
-import ./stretches { Stretch }
+import ./stretches { Stretch, rains_before, tile }
 
 pub data Harvest {
   layout: Layout,
@@ -27,6 +27,15 @@ pub type RowHarvest {
   // Those lengths are what the passes left.
   claim @lengths.finished == range_list(0, @length).count(metre => is_finished(@passes, metre))
   claim @lengths.untouched == range_list(0, @length).count(metre => is_untouched(@passes, metre))
+
+  // Each metre is in one stretch, whose progress is its own.
+  claim tile(@stretches, @length)
+  claim every stretch in @stretches {
+    every metre in stretch.from..stretch.to {
+      (stretch.history.progress == :finished) == is_finished(@passes, metre)
+        and (stretch.history.progress == :untouched) == is_untouched(@passes, metre)
+    }
+  }
 
 // One of the passes did this step on this metre, at this time.
 spec fn did(passes: [Pass], metre: Int, step: Step, time: Moment) -> Bool {
@@ -56,6 +65,26 @@ spec fn is_untouched(passes: [Pass], metre: Int) -> Bool {
   }
 }
 
+// Some nuts had been shaken onto the metre by this time, and not yet swept and picked up.
+spec fn has_nuts_out(passes: [Pass], metre: Int, time: Moment) -> Bool {
+  any shaken: Moment {
+    did(passes, metre, :shake, shaken) and shaken <= time and every picked_up: Moment {
+      if gathered(passes, metre, shaken, picked_up) { picked_up > time }
+    }
+  }
+}
+
+// Each metre of a wet stretch had nuts out while it rained, and no metre of a dry one did.
+spec fn tells_wet_from_dry(row: RowHarvest, spells: [Spell], as_of: Moment) -> Bool {
+  every stretch in row.stretches {
+    every metre in stretch.from..stretch.to {
+      stretch.is_wet() == any time: Moment {
+        rains_before(spells, time, as_of) and has_nuts_out(row.passes, metre, time)
+      }
+    }
+  }
+}
+
 spec fn work_in(passes: [Pass], row: Int) -> [Pass] {
   passes.filter(pass => pass.row == row and pass.worked.any(time => time is not none))
 }
@@ -75,6 +104,9 @@ pub fn Harvest.of(
   claim every at, row in result.rows {
     row.passes == work_in(result.journeys.flat_map(journey => journey.passes), at)
   }
+
+  // Nuts that lay out in logged rain are in a wet stretch, and no others are.
+  claim every row in result.rows { tells_wet_from_dry(row, spells, as_of) }
 
   journeys = logs.map(log => Journey.of(log, layout))
   by_row = passes_by_row(journeys.flat_map(journey => journey.passes), layout.rows.size)
@@ -102,6 +134,7 @@ fn passes_by_row(take passes: List<Pass>, rows: Size) -> List<List<Pass>> {
 
 fn RowHarvest.of(length: Length, passes: [Pass], spells: [Spell], as_of: Moment) -> RowHarvest {
   claim result.length == length and result.passes == passes
+  claim tells_wet_from_dry(result, spells, as_of)
 
   metres = List.filled_by(length, metre => history_of(metre, passes))
   RowHarvest {
@@ -115,6 +148,9 @@ fn RowHarvest.of(length: Length, passes: [Pass], spells: [Spell], as_of: Moment)
 fn history_of(metre: Size, passes: [Pass]) -> History {
   claim (result.progress == :finished) == is_finished(passes, metre)
   claim (result.progress == :untouched) == is_untouched(passes, metre)
+  claim every time: Moment {
+    result.has_lot_out_at(time) == has_nuts_out(passes, metre, time)
+  }
 
   History.of(visits_to(metre, passes))
 }

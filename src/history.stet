@@ -1,4 +1,6 @@
 // What became of the nuts on one metre of a row.
+part proofs/history
+
 import ./logs { Step }
 
 // A machine worked the metre. `pass` is an index in the row's passes.
@@ -69,27 +71,66 @@ pub spec fn gathers(visits: [Visit], shaken: Moment, picked_up: Moment) -> Bool 
   }
 }
 
-pub fn History.of(visits: [Visit]) -> History {
-  proved require is_in_order(visits)
-  claim result.visits == visits
-
-  // The same as below, but by the times of the visits and not by their places in the list.
-  claim (result.lying is none) == every shaken: Moment {
+pub spec fn gathers_every_shake(visits: [Visit]) -> Bool {
+  opaque
+  every shaken: Moment {
     if has_visit(visits, :shake, shaken) {
       any picked_up: Moment { gathers(visits, shaken, picked_up) }
     }
   }
+}
+
+// Some nuts had been shaken down by this time, and not yet swept and picked up.
+pub spec fn lies_out(visits: [Visit], time: Moment) -> Bool {
+  any shaken: Moment {
+    has_visit(visits, :shake, shaken) and shaken <= time and every picked_up: Moment {
+      if gathers(visits, shaken, picked_up) { picked_up > time }
+    }
+  }
+}
+
+pub spec fn Lot.is_out_at(self, time: Moment) -> Bool {
+  @first_shake <= time and if @picked_up is some(picked_up) { time < picked_up } else { true }
+}
+
+pub spec fn History.has_lot_out_at(self, time: Moment) -> Bool {
+  (any lot in @gathered { lot.is_out_at(time) }) or (@lying is some(lot) and lot.is_out_at(time))
+}
+
+pub fn History.of(visits: [Visit]) -> History {
+  proved require is_in_order(visits)
+  claim result.visits == visits
 
   // Nuts count as lying out unless every shake was followed by a sweep, and that by a pickup.
   claim (result.lying is none) == is_all_gathered(visits)
+  claim (result.lying is none) == gathers_every_shake(visits)  // the same, going by their times
   claim (result.progress == :finished) == (is_shaken(visits) and is_all_gathered(visits))
   claim (result.progress == :untouched) == visits.is_empty()
 
+  // The lots cover just the times when nuts lay on the ground.
+  claim every time: Moment { result.has_lot_out_at(time) == lies_out(visits, time) }
+
   var gathered = List<Lot>(), lying: Lot? = none
+  spec var latest = 0  // the place of the latest shake
   for at, visit in visits {
     // The lot that's lying out counts as swept only if a sweep has followed every shake.
     invariant (lying is none or lying?.swept is not none) == is_all_swept(visits[..at])
+    invariant if lying is some(lot) { lot.is_open(visits, latest, at) }
+    invariant every lot in gathered { lot.was_out(visits) }
+    invariant every shake in 0..at {
+      if visits[shake].step == :shake {
+        (any lot in gathered { lot.takes_in(visits, shake) })
+          or (lying is some(lot) and lot.first_shake <= visits[shake].time)
+      }
+    }
 
+    prove every time: Moment {
+      if lying is not none and visits[latest].time <= time < visit.time { lies_out(visits, time) }
+    } by {
+      nuts_stay_out(visits, latest, at, time)
+    }
+
+    spec latest = if visit.step == :shake { at } else { latest }
     match visit.step {
       :shake => lying = Lot {
         first_shake: lying?.first_shake else visit.time,
@@ -113,10 +154,30 @@ pub fn History.of(visits: [Visit]) -> History {
     :partly
   }
 
-  History { visits, gathered, lying, progress }
+  history = History { visits, gathered, lying, progress }
+  prove (lying is none) == is_all_gathered(visits)
+  proof all_gathered_follows_order(visits)
+  prove every time: Moment {
+    if lying is not none and visits[latest].time <= time { lies_out(visits, time) }
+  } by {
+    nuts_stay_out(visits, latest, visits.size, time)
+  }
+
+  prove history.takes_in_all(visits)
+  prove every time: Moment {
+    if lies_out(visits, time) { history.has_lot_out_at(time) }
+  } by {
+    a_lot_is_out(history, visits, time)
+  }
+
+  history
 }
 
 pub fn History.lots(self) -> List<Lot> {
+  claim every time: Moment {
+    (any lot in result { lot.is_out_at(time) }) == @has_lot_out_at(time)
+  }
+
   if @lying is some(lot) { @gathered + [lot] } else { @gathered }
 }
 

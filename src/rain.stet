@@ -30,7 +30,7 @@ pub fn read(text: Str, local: Zone) -> List<Spell> {
   found.map(((spell, _)) => spell)
 }
 
-spec fn is_raining(spell: Spell, time: Moment) -> Bool { spell.start <= time < spell.end }
+pub spec fn is_raining(spell: Spell, time: Moment) -> Bool { spell.start <= time < spell.end }
 
 fn Spell.falls_between(self, from: Moment, to: Moment) -> Bool {
   claim result == any time: Moment { from <= time < to and is_raining(self, time) }

@@ -1,6 +1,6 @@
 // Joins neighboring metres that share a history into stretches.
 import ./history { History, Lot }
-import ./rain { Spell }
+import ./rain { Spell, is_raining }
 
 pub data Stretch {
   from: Int,  // metres from the row's start
@@ -22,13 +22,57 @@ pub data Drying {
 // A machine that stops for longer than this leaves two stretches, with different times.
 const longest_pause = 15m
 
+// The stretches follow each other from the row's start to its end, with no gap or overlap.
+pub spec fn tile(stretches: [Stretch], length: Int) -> Bool {
+  (stretches.last()?.to else 0) == length and every at, stretch in stretches {
+    0 <= stretch.from < stretch.to <= length
+      and stretch.from == if at == 0 { 0 } else { stretches[at - 1].to }
+  }
+}
+
+pub spec fn Stretch.is_wet(self) -> Bool {
+  any drying in @dryings { drying.is_rained_on }
+}
+
+pub spec fn rains_before(spells: [Spell], time: Moment, as_of: Moment) -> Bool {
+  time < as_of and any spell in spells { is_raining(spell, time) }
+}
+
+pub spec fn got_wet(metre: History, spells: [Spell], as_of: Moment) -> Bool {
+  any time: Moment {
+    rains_before(spells, time, as_of) and metre.has_lot_out_at(time)
+  }
+}
+
 // Nuts that haven't been picked up have been drying until `as_of`.
 pub fn join(metres: [History], spells: [Spell], as_of: Moment) -> List<Stretch> {
   claim result.sum(stretch => stretch.to - stretch.from) == metres.size
+  claim tile(result, metres.size)
+
+  // What a stretch says is true of each of its metres.
+  claim every stretch in result {
+    every at in stretch.from..stretch.to {
+      stretch.history.progress == metres[at].progress
+        and stretch.is_wet() == got_wet(metres[at], spells, as_of)
+    }
+  }
 
   var stretches = List<Stretch>(), from = 0
   for at, metre in metres {
     invariant 0 <= from <= at and stretches.sum(stretch => stretch.to - stretch.from) == from
+    invariant tile(stretches, from)
+    invariant if at == metres.size { from == at }
+    invariant every other in from..min(at + 1, metres.size) {
+      metres[other].progress == metres[from].progress
+        and got_wet(metres[other], spells, as_of) == got_wet(metres[from], spells, as_of)
+    }
+
+    invariant every stretch in stretches {
+      every other in stretch.from..stretch.to {
+        stretch.history.progress == metres[other].progress
+          and stretch.is_wet() == got_wet(metres[other], spells, as_of)
+      }
+    }
 
     to = at + 1
     if to < metres.size and is_alike(metre, metres[to], spells, as_of) { continue }
@@ -46,24 +90,42 @@ pub fn join(metres: [History], spells: [Spell], as_of: Moment) -> List<Stretch> 
 }
 
 fn is_alike(a: History, b: History, spells: [Spell], as_of: Moment) -> Bool {
-  if a.visits.size != b.visits.size { return false }
+  claim if result {
+    a.progress == b.progress and got_wet(a, spells, as_of) == got_wet(b, spells, as_of)
+  }
+
+  if a.progress != b.progress or a.visits.size != b.visits.size { return false }
   for at, visit in a.visits {
     other = b.visits[at]
     if visit.pass != other.pass or (visit.time - other.time).abs() > longest_pause { return false }
   }
 
-  a.lots().map(lot => is_rained_on(lot, spells, as_of))
-    == b.lots().map(lot => is_rained_on(lot, spells, as_of))
+  wet_lots(a, spells, as_of) == wet_lots(b, spells, as_of)
+}
+
+fn wet_lots(metre: History, spells: [Spell], as_of: Moment) -> List<Bool> {
+  claim result.has(true) == got_wet(metre, spells, as_of)
+
+  metre.lots().map(lot => is_rained_on(lot, spells, as_of))
 }
 
 fn is_rained_on(lot: Lot, spells: [Spell], as_of: Moment) -> Bool {
-  rain.fell_between(spells, lot.first_shake, lot.picked_up else as_of)
+  claim result == any time: Moment { rains_before(spells, time, as_of) and lot.is_out_at(time) }
+
+  rain.fell_between(spells, lot.first_shake, min(lot.picked_up else as_of, as_of))
 }
 
 // The metres had the same passes in the same order, so they have the same lots.
 fn dryings(metres: [History], spells: [Spell], as_of: Moment) -> List<Drying> {
+  require metres.size > 0
+  claim (any drying in result { drying.is_rained_on }) == got_wet(metres[0], spells, as_of)
+
   var found = metres[0].lots().map(lot => Drying.of(lot, spells, as_of))
+  spec first = found
   for metre in metres[1..] {
+    invariant found.size == first.size
+      and every at in 0..found.size { found[at].is_rained_on == first[at].is_rained_on }
+
     for at, lot in metre.lots() { found[at] = found[at].merged(Drying.of(lot, spells, as_of)) }
   }
 
