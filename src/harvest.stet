@@ -2,7 +2,7 @@
 import ./history { History, Lengths, Visit, has_visit, is_in_order }
 import ./layout { Layout, Length }
 import ./logs { MachineLog, Step }
-import ./passes { Journey, Pass }
+import ./passes { Journey, Pass, is_from }
 import ./rain { Spell }
 import ./stretches { Stretch, rains_before, tile }
 
@@ -101,6 +101,10 @@ pub fn Harvest.of(
 
   // Every machine's work counts in the row that its pass was given, and in no other.
   claim result.journeys.size == logs.size
+  claim every at, journey in result.journeys {
+    every pass in journey.passes { is_from(pass, logs[at], result.layout) }
+  }
+
   claim every at, row in result.rows {
     row.passes == work_in(result.journeys.flat_map(journey => journey.passes), at)
   }

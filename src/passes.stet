@@ -3,8 +3,8 @@ import ./choice { Basis, Decision }
 import ./layout { Layout }
 import ./logs { Fix, Machine, MachineLog }
 import ./runs
-import ./tracks
-import ./work
+import ./tracks { is_part_of }
+import ./work { is_real_work }
 
 pub data Pass {
   machine: Machine,
@@ -28,11 +28,25 @@ pub data Journey {
   time_astray: Duration = 0s,  // with the machinery on, but outside any pass
 }
 
+pub spec fn is_from(pass: Pass, log: MachineLog, layout: Layout) -> Bool {
+  pass.machine == log.machine
+    and pass.row < layout.rows.size
+    and is_real_work(pass.worked, log.fixes, layout.rows[pass.row])
+}
+
 pub fn Journey.of(log: MachineLog, layout: Layout) -> Journey {
+  // Travel with the machinery off is no work: the log shows it on across every metre that's
+  // counted.
+  claim every pass in result.passes { is_from(pass, log, layout) }
+
   var journey = Journey { machine: log.machine, fixes: log.fixes.size }
   for at, track in tracks.split(log.fixes) {
+    invariant every pass in journey.passes { is_from(pass, log, layout) }
+
     decisions = choice.decide(runs.find(track, layout), layout)
     for decision in decisions {
+      invariant every pass in journey.passes { is_from(pass, log, layout) }
+
       journey.passes.push(Pass.of(decision, log, track.fixes, layout))
     }
 
@@ -45,7 +59,18 @@ pub fn Journey.of(log: MachineLog, layout: Layout) -> Journey {
 }
 
 fn Pass.of(decision: Decision, log: MachineLog, fixes: [Fix], layout: Layout) -> Pass {
+  proved require any from in 0..=log.fixes.size { is_part_of(fixes, log.fixes, from) }
+  claim is_from(result, log, layout)
+
   run = decision.run
+  row = layout.rows[run.row]
+  worked = work.along(run.stations, fixes, row)
+  prove every from in 0..=log.fixes.size {
+    if is_part_of(fixes, log.fixes, from) { is_real_work(worked, log.fixes, row) }
+  } by {
+    work.is_real_in_whole(worked, fixes, log.fixes, from, row)
+  }
+
   last = log.fixes[log.fixes.size - 1]
   Pass {
     machine: log.machine,
@@ -56,7 +81,7 @@ fn Pass.of(decision: Decision, log: MachineLog, fixes: [Fix], layout: Layout) ->
     end: run.exit.time,
     is_forward: run.exit.along > run.entry.along,
     is_under_way: last.is_working and last.time - run.exit.time <= tracks.max_gap,
-    worked: work.times(work.moves_between(run.stations, fixes), fixes, layout.rows[run.row].length),
+    worked,
   }
 }
 

@@ -15,7 +15,16 @@ pub const max_gap = 60s
 // How many metres a fix may be from where it's expected, even if the machine is standing still.
 const wander = 5.0
 
+pub spec fn is_part_of(part: [Fix], fixes: [Fix], from: Int) -> Bool {
+  0 <= from <= fixes.size - part.size
+    and every at in 0..part.size { identical(part[at], fixes[from + at]) }
+}
+
 pub fn split(fixes: [Fix]) -> List<Track> {
+  claim every track in result {
+    any from in 0..=fixes.size { is_part_of(track.fixes, fixes, from) }
+  }
+
   var tracks = List<Track>(), first = 0
   for end in 1..=fixes.size {
     if end == fixes.size or fixes[end].time - fixes[end - 1].time > max_gap {

@@ -1,25 +1,85 @@
 // Works out which metres of its row a pass worked, and when.
-import ./layout { Length }
+import ./layout { Length, Row }
 import ./logs { Fix }
 import ./plane { whole }
 import ./runs { Station }
+import ./tracks { is_part_of }
 
 // The travel from one trusted fix to the next. `first` and `last` are indexes in the track's fixes,
 // and may have strays between them. `from` and `to` are in centimetres along the row.
-pub data Move { first: Size, last: Size, from: Int, to: Int } where first < last
+data Move { first: Size, last: Size, from: Int, to: Int } where first < last
 
 // No harvester moves faster than this, in metres a second. A leap is the receiver's doing.
 const top_speed = 15.0
 const leap_allowance = 10.0  // metres of wander, which matter if fixes come quickly
 
-pub fn moves_between(stations: [Station], fixes: [Fix]) -> List<Move> {
+// How many centimetres along the row a fix is.
+pub fn place_of(fix: Fix, row: Row) -> Int { whole(row.locate(fix.point).along * 100.0) }
+
+// From the fix at `first` to the one at `last`, the machine passed the middle of this metre of the
+// row, with the machinery on all the way. `time` is between the two.
+pub spec fn works_between(
+  fixes: [Fix],
+  first: Int,
+  last: Int,
+  row: Row,
+  metre: Int,
+  time: Moment,
+) -> Bool {
+  0 <= first < last < fixes.size
+    and (every at in first..=last { fixes[at].is_working })
+    and is_between(fixes[first].time, fixes[last].time, time)
+    and min(place_of(fixes[first], row), place_of(fixes[last], row)) <= metre * 100 + 50
+    and metre * 100 + 50 < max(place_of(fixes[first], row), place_of(fixes[last], row))
+}
+
+spec fn is_between(a: Moment, b: Moment, time: Moment) -> Bool { min(a, b) <= time <= max(a, b) }
+
+// The fixes bear out all of the work in `worked`.
+pub spec fn is_real_work(worked: [Moment?], fixes: [Fix], row: Row) -> Bool {
+  every metre in 0..worked.size {
+    if worked[metre] is some(time) {
+      any first in 0..fixes.size {
+        any last in 0..fixes.size { works_between(fixes, first, last, row, metre, time) }
+      }
+    }
+  }
+}
+
+// Work that a part of a log bears out is borne out by the whole log.
+pub proof fn is_real_in_whole(worked: [Moment?], part: [Fix], fixes: [Fix], from: Int, row: Row) {
+  claim if is_part_of(part, fixes, from) and is_real_work(worked, part, row) {
+    is_real_work(worked, fixes, row)
+  }
+
+  prove every first: Int, last: Int, metre: Int, time: Moment {
+    if is_part_of(part, fixes, from) and works_between(part, first, last, row, metre, time) {
+      works_between(fixes, from + first, from + last, row, metre, time)
+    }
+  }
+}
+
+// Returns when a drive through `stations` first worked each metre of the row, if it did.
+pub fn along(stations: [Station], fixes: [Fix], row: Row) -> List<Moment?> {
+  claim result.size == row.length and is_real_work(result, fixes, row)
+
+  times(moves_between(stations, fixes, row), fixes, row.length)
+}
+
+fn moves_between(stations: [Station], fixes: [Fix], row: Row) -> List<Move> {
+  claim every move in result {
+    move.last < fixes.size
+      and move.from == place_of(fixes[move.first], row)
+      and move.to == place_of(fixes[move.last], row)
+  }
+
   var moves = List<Move>()
   for at in 1..stations.size {
-    (a, b) = (stations[at - 1], stations[at])
-    (from, to) = (a.position.along, b.position.along)
-    seconds = (fixes[b.fix].time - fixes[a.fix].time).float_seconds()
-    if (to - from).abs() > leap_allowance + top_speed * seconds { continue }
-    moves.push(Move { first: a.fix, last: b.fix, from: whole(from * 100.0), to: whole(to * 100.0) })
+    (first, last) = (stations[at - 1].fix, stations[at].fix)
+    (from, to) = (place_of(fixes[first], row), place_of(fixes[last], row))
+    seconds = (fixes[last].time - fixes[first].time).float_seconds()
+    if F64((to - from).abs()) / 100.0 > leap_allowance + top_speed * seconds { continue }
+    moves.push(Move { first, last, from, to })
   }
 
   moves
@@ -32,14 +92,24 @@ spec fn works(move: Move, metre: Int, fixes: [Fix]) -> Bool {
     and every at in move.first..=move.last { fixes[at].is_working }
 }
 
+spec fn works_at(move: Move, metre: Int, fixes: [Fix], time: Moment) -> Bool {
+  works(move, metre, fixes) and is_between(fixes[move.first].time, fixes[move.last].time, time)
+}
+
 // Returns when each metre of the row was first worked, if it was.
-pub fn times(moves: [Move], fixes: [Fix], length: Length) -> List<Moment?> {
+fn times(moves: [Move], fixes: [Fix], length: Length) -> List<Moment?> {
   require moves.all(move => move.last < fixes.size)
   claim result.size == length
 
   // Travel with the machinery off is no work, and all travel with it on is.
   claim every metre in 0..length {
     (result[metre] is not none) == any move in moves { works(move, metre, fixes) }
+  }
+
+  claim every metre in 0..length {
+    if result[metre] is some(time) {
+      any move in moves { works_at(move, metre, fixes, time) }
+    }
   }
 
   var worked = List<Moment?>.filled(length, none)
@@ -54,6 +124,11 @@ fn mark(edit worked: [Moment?], move: Move, fixes: [Fix]) {
     (worked[metre] is not none) == ((old worked)[metre] is not none or works(move, metre, fixes))
   }
 
+  claim every metre in 0..worked.size {
+    worked[metre] == (old worked)[metre]
+      or (worked[metre] is some(time) and works_at(move, metre, fixes, time))
+  }
+
   if not fixes[move.first..=move.last].all(fix => fix.is_working) { return }
 
   first = max((min(move.from, move.to) - 50).ceil_div(100), 0)
@@ -64,9 +139,17 @@ fn mark(edit worked: [Moment?], move: Move, fixes: [Fix]) {
 }
 
 fn Move.time_at(self, along: Int, fixes: [Fix]) -> Moment {
+  require min(@from, @to) <= along <= max(@from, @to)
+  claim is_between(fixes[@first].time, fixes[@last].time, result)
+
   start = fixes[@first].time
-  elapsed = (fixes[@last].time - start).micros()
-      .mul_div((along - @from).abs(), (@to - @from).abs(), :down)
-    else panic("the place is within the move")
-  start + 1us * elapsed
+  start
+    + 1us * share((fixes[@last].time - start).micros(), (along - @from).abs(), (@to - @from).abs())
+}
+
+fn share(total: Int, part: Int, all: Int) -> Int {
+  require 0 <= part <= all
+  claim min(total, 0) <= result <= max(total, 0)
+
+  total.mul_div(part, all, :down) else panic("a move that works a metre has some length")
 }
