@@ -51,13 +51,47 @@ pub fn Logs.last_time(self) -> Moment? {
 pub fn Logs.in_order(take self, as_of: Moment) -> List<MachineLog> {
   var logs = List<MachineLog>()
   for machine, fixes in @by_machine {
-    // Of the fixes that share a time, one that's switched off sorts first, and is the one kept.
-    var sorted = fixes.sorted_by(fix => (fix.time, fix.is_working, fix.point.x, fix.point.y))
-    sorted.retain(fix => fix.time <= as_of)
-    sorted.dedup_by(fix => fix.time)
-    logs.push(MachineLog { machine, fixes: sorted })
+    logs.push(MachineLog { machine, fixes: one_at_a_time(fixes, as_of) })
   }
 
   logs.sort_by(log => (Int(log.machine.step), log.machine.name[..]))
   logs
+}
+
+spec fn is_off_at(fixes: [Fix], time: Moment) -> Bool {
+  any fix in fixes { fix.time == time and not fix.is_working }
+}
+
+fn one_at_a_time(fixes: [Fix], as_of: Moment) -> List<Fix> {
+  claim every at in 1..result.size { result[at - 1].time < result[at].time }
+  claim every kept in result { kept.time <= as_of }
+
+  // No line that says the machinery was off is lost.
+  claim every time: Moment {
+    if time <= as_of and is_off_at(fixes, time) { is_off_at(result, time) }
+  }
+
+  // Of the fixes that share a time, one that's switched off sorts first, and is the one kept.
+  // The place is there only so that the order of the lines can't decide.
+  var sorted =
+    fixes.sorted_by(fix => (fix.time, fix.is_working, fix.point.x.bits(), fix.point.y.bits()))
+  sorted.retain(fix => fix.time <= as_of)
+  prove every time: Moment {
+    if is_off_at(sorted, time) { is_off_at(sorted.deduped_by(fix => fix.time), time) }
+  } by {
+    off_is_kept(sorted, time)
+  }
+
+  sorted.dedup_by(fix => fix.time)
+  sorted
+}
+
+proof fn off_is_kept(sorted: [Fix], time: Moment) {
+  require every at in 1..sorted.size {
+    sorted[at - 1].time != sorted[at].time or sorted[at].is_working or not sorted[at - 1].is_working
+  }
+
+  claim if is_off_at(sorted, time) { is_off_at(sorted.deduped_by(fix => fix.time), time) }
+
+  if sorted.size > 0 { off_is_kept(sorted[..sorted.size - 1], time) }
 }
