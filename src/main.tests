@@ -1,5 +1,7 @@
 // These tests run the real main on a simulated machine.
+import random
 import server/scenarios { CommandResult, run_command, write_file }
+import ./logs { Step }
 import ./orchard { Drive, block_csv, hours }
 
 // Drives up row 1 and back down row 2.
@@ -186,5 +188,153 @@ test "a wrong command line is refused" with scenarios {
     expect run_command("rows.csv").exit_code == 2
     result = run_command("rows.csv shaker.csv --csv")
     expect result.exit_code == 2 and result.stderr.contains("--csv needs exactly one --show")
+  })
+}
+
+// The rest compares the printed tables with a plain model, for generated harvests.
+type Day = Int where 0 <= it < 5
+type Tens = Int where 0 <= it <= 10
+type RowIndex = Int where 0 <= it < 2
+
+// A machine drives a whole row at 8 in the morning. It's off from `off` to `on` tens of metres.
+data Job { step: Step, row: RowIndex, day: Day, off: Tens, on: Tens }
+type Jobs = List<Job> where it.size <= 12
+
+// Row 1 also gets the three steps in turn, so that most harvests finish something.
+fn with_usual(jobs: [Job]) -> List<Job> {
+  usual = Step.all.map(step => Job { step, row: 0, day: Int(step) + 1, off: 0, on: 0 })
+  jobs + usual
+}
+
+fn Job.log_lines(self, machine: Str) -> List<Text> {
+  var drive =
+    Drive.from(7.0 * F64(@row), -10.0, hours(@day * 24 + 8), 5s).work_to(7.0 * F64(@row), 110.0)
+  for at, edit fix in drive.fixes { fix.is_working = not @off * 10 < at * 5 - 10 < @on * 10 }
+  drive.csv(machine, @step).lines()[1..].map(line => "{line}\n")
+}
+
+// Nuts that lay together, by the days of their shakes and their pickup. It rains in the evening.
+data Pile {
+  first: Int,
+  last: Int,
+  is_swept: Bool = false,
+  picked_up: Int = 6,
+  is_wet: Bool = false,
+}
+
+data Ground { progress: Text, piles: List<Pile> }
+
+// Goes through the days one by one, until the morning of day 6.
+fn model(jobs: [Job], rainy: [Day], row: Int, metre: Int) -> Ground {
+  var piles = List<Pile>(), lying: Pile? = none, is_touched = false
+  for day in 0..6 {
+    for step in Step.all {
+      is_done = jobs.any(
+        job => (job.step, Int(job.row), Int(job.day)) == (step, row, day)
+          and not job.off * 10 <= metre < job.on * 10
+      )
+      if not is_done { continue }
+      is_touched = true
+      match (step, lying) {
+        (:shake, none) => lying = Pile { first: day, last: day }
+        (:shake, some(pile)) => lying = Pile { ..pile, last: day, is_swept: false }
+        (:sweep, some(pile)) => lying = Pile { ..pile, is_swept: true }
+        (:pickup, some(pile)) if pile.is_swept => {
+          piles.push(Pile { ..pile, picked_up: day })
+          lying = none
+        }
+        else => {}
+      }
+    }
+
+    if edit lying is some(pile) and rainy.any(wet => wet == day) { pile.is_wet = true }
+  }
+
+  progress = if not is_touched {
+    "untouched"
+  } else if lying is none and piles.size > 0 {
+    "finished"
+  } else {
+    "partly"
+  }
+
+  if lying is some(pile) { piles.push(pile) }
+  Ground { progress, piles }
+}
+
+const log_header = "machine,step,time,lat,lon,working\n"
+
+fn log_lines(jobs: [Job]) -> List<Text> {
+  List.filled_by(jobs.size, at => jobs[at].log_lines("M{at}")).flatten()
+}
+
+fn rain_lines(rainy: [Day]) -> List<Text> {
+  Set.of(rainy).map(day => "{hours(day * 24 + 20)},{hours(day * 24 + 21)},2\n")
+}
+
+const harvest_options = "--rain rain.csv --as-of 2026-08-07T08:00Z --min-skip 1"
+
+fn cells_of(table: Str) -> List<List<Text>> {
+  printed("rows.csv log.csv {harvest_options} --csv --show {table}")
+    .lines()[1..]
+    .map(line => line.split(',').map(cell => copy cell))
+}
+
+// The lines of a table of stretches that take in this metre.
+fn lines_at(lines: [List<Text>], row: Int, metre: Int) -> List<List<Text>> {
+  lines.filter(
+    line => line[0] == "{row + 1}"
+      and (line[1].to_int() else panic("a number"))
+        <= metre
+        < (line[2].to_int() else panic("a number"))
+  )
+}
+
+test "the printed tables agree with a plain model of each metre" (drawn: Jobs, rainy: List<Day>)
+    with scenarios {
+  jobs = with_usual(drawn)
+  with_tool(() => {
+    write_file("log.csv", log_header + log_lines(jobs).join(""))
+    write_file("rain.csv", "start,end,mm\n" + rain_lines(rainy).join(""))
+    (totals, history, drying) = (cells_of("rows"), cells_of("history"), cells_of("drying"))
+    (rained_on, skipped) = (cells_of("rain"), cells_of("skipped"))
+    for row in 0..3 {
+      metres = List.filled_by(100, metre => model(jobs, rainy, row, metre))
+      expect totals[row][2..] == ["finished", "partly", "untouched"].map(
+        progress => "{metres.count(ground => ground.progress == progress)}"
+      )
+      for metre, ground in metres {
+        expect Set.of(lines_at(history, row, metre).map(line => line[3])).keys()
+          == [ground.progress]
+        expect lines_at(drying, row, metre).map(line => (line[6], line[7])) == ground.piles.map(
+          pile => ("{pile.picked_up - pile.last}.0", "{pile.picked_up - pile.first}.0")
+        )
+        expect lines_at(rained_on, row, metre).size == ground.piles.count(pile => pile.is_wet)
+        if ground.progress == "finished" { expect lines_at(skipped, row, metre).is_empty() }
+      }
+    }
+  })
+}
+
+test "no shuffling of the lines among the files changes a table" (
+  drawn: Jobs,
+  rainy: List<Day>,
+  seed: Int,
+) with scenarios {
+  // Jobs of one step share a machine, so some of its fixes have the same time and disagree.
+  var lines = with_usual(drawn).flat_map(job => job.log_lines("M")), rain = rain_lines(rainy)
+  var rng = random.new(seed)
+  options = harvest_options + Section.all.map(section => " --show {section.name}").join("")
+  with_tool(() => {
+    write_file("log.csv", log_header + lines.join(""))
+    write_file("rain.csv", "start,end,mm\n" + rain.join(""))
+    in_order = printed("rows.csv log.csv {options}")
+
+    rng.shuffle(edit lines)
+    rng.shuffle(edit rain)
+    write_file("a.csv", log_header + lines[..lines.size / 2].join(""))
+    write_file("b.csv", log_header + lines[lines.size / 2..].join(""))
+    write_file("rain.csv", "start,end,mm\n" + rain.join(""))
+    expect printed("rows.csv b.csv a.csv {options}") == in_order
   })
 }
