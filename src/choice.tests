@@ -160,6 +160,11 @@ fn wavering(drifts: [F64; 3]) -> Drive {
   drive
 }
 
+test "a turn that only just overrules a pass's position leaves it doubtful" {
+  expect passes_of(wavering([1.6, 3.7, 3.7])) == "2 position, 3 turn, 4 turn"
+  expect passes_of(wavering([1.6, 4.2, 4.0])) == "2 position, 3 doubtful, 4 doubtful"
+}
+
 // Each sweep takes one pass's drift through a limit: that of a guess, of a turn that supports a
 // choice, of an anchor that's clear, and of a rival that's clear.
 test "a pass that a stray moves is doubtful, and names the row that it was moved from" {
@@ -218,4 +223,24 @@ test "a row in two parts gets a pass in each, and the whole row beside it gets o
     layout.read(rows_csv([(0.0, 0.0, 0.0, 100.0), (7.0, 0.0, 7.0, 40.0), (7.0, 60.0, 7.0, 100.0)]))
   expect passes_of(serpentine([5.1]), ranch) == "2 position, 3 position"
   expect passes_of(serpentine([1.9]), ranch) == "1 position"
+}
+
+test "a pass isn't counted twice, even if a turn prefers it to both parts of the row beside it" {
+  ranch = layout.read(rows_csv([
+    (0.0, 0.0, 0.0, 100.0),
+    (7.0, 0.0, 7.0, 100.0),
+    (14.0, 0.0, 14.0, 40.0),
+    (14.0, 60.0, 14.0, 100.0),
+  ]))
+  expect rows_of(serpentine([2.0, 10.7]), ranch) == "1, 2"
+}
+
+test "a turn into a block that points another way settles nothing" {
+  ranch = layout.read(rows_csv([
+    (0.0, 0.0, 0.0, 100.0),
+    (9.0, 110.0, 109.0, 110.0),
+    (9.0, 117.0, 109.0, 117.0),
+  ]))
+  drive = Drive.from(0.0, -5.0).work_to(0.0, 112.3).work_to(115.0, 112.3)
+  expect passes_of(drive, ranch) == "1 position, 2 doubtful"
 }

@@ -33,6 +33,20 @@ test "where two fixes share a time, the one that's switched off is kept" {
   expect read_all([on, off, on])[0].fixes.map(fix => fix.is_working) == [false]
 }
 
+test "each word for the signal is read" {
+  (word, is_on) = each(
+    ("1", true),
+    ("On", true),
+    ("true", true),
+    ("YES", true),
+    ("0", false),
+    ("off", false),
+    ("False", false),
+    ("no", false),
+  )
+  expect read_all(["A,shake,2026-08-10 08:00,45,7,{word}"])[0].fixes[0].is_working == is_on
+}
+
 type Few = Int where 0 <= it <= 2
 
 test "the order of the lines makes no difference" (drawn: List<(Few, Few, Few, Bool)>) {

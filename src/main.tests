@@ -101,6 +101,17 @@ test "rain wets what lies out, even after the last fix" with scenarios {
   })
 }
 
+test "the report runs to the end of the last spell, however light" with scenarios {
+  with_tool(() => {
+    write_file(
+      "rain.csv",
+      "start,end,mm\n2026-08-12 01:00,2026-08-12 04:00,0.1\n2026-07-01 01:00,2026-07-01 04:00,6\n",
+    )
+    expect printed("{everything} --rain rain.csv --show rain --csv").lines()[1..]
+      == ["1,40,70,2026-08-12 01:00,3.0,0.1,,", "2,0,100,2026-08-12 01:00,3.0,0.1,,"]
+  })
+}
+
 test "rain that starts during a pass wets only the ground ahead of it" with scenarios {
   with_tool(() => {
     write_file("rain.csv", "start,end,mm\n2026-08-10 20:01:30,2026-08-10 21:00,6\n")
@@ -163,6 +174,19 @@ test "a doubtful pass is listed with the other row that it might be in" with sce
   })
 }
 
+test "a machine that crosses into the next row doesn't finish the rest of the first"
+    with scenarios {
+  with_tool(() => {
+    pickup = Drive.from(0.0, -10.0, hours(300), 5s).work_to(0.0, 50.0).reappear(5s, 7.0, 55.0)
+    write_file("x.csv", pickup.work_to(7.0, 110.0).csv("P1", :pickup))
+    files = "rows.csv shaker.csv sweeper.csv x.csv"
+    expect printed("{files} --show rows --csv").lines()[1..3] == ["1,100,50,50,0", "2,100,45,55,0"]
+    expect printed("{files} --show history --csv")
+      .lines()[1..4]
+      .all(line => line.ends_with(",doubtful"))
+  })
+}
+
 test "a log that's given twice counts once" with scenarios {
   with_tool(() => {
     expect printed("rows.csv shaker.csv shaker.csv") == printed("rows.csv shaker.csv")
@@ -214,13 +238,7 @@ fn Job.log_lines(self, machine: Str) -> List<Text> {
 }
 
 // Nuts that lay together, by the days of their shakes and their pickup. It rains in the evening.
-data Pile {
-  first: Int,
-  last: Int,
-  is_swept: Bool = false,
-  picked_up: Int = 6,
-  is_wet: Bool = false,
-}
+data Pile { first: Int, last: Int, is_swept: Bool = false, picked_up: Int = 6, wet_days: Int = 0 }
 
 data Ground { progress: Text, piles: List<Pile> }
 
@@ -247,7 +265,7 @@ fn model(jobs: [Job], rainy: [Day], row: Int, metre: Int) -> Ground {
       }
     }
 
-    if edit lying is some(pile) and rainy.any(wet => wet == day) { pile.is_wet = true }
+    if edit lying is some(pile) and rainy.any(wet => wet == day) { pile.wet_days += 1 }
   }
 
   progress = if not is_touched {
@@ -309,7 +327,8 @@ test "the printed tables agree with a plain model of each metre" (drawn: Jobs, r
         expect lines_at(drying, row, metre).map(line => (line[6], line[7])) == ground.piles.map(
           pile => ("{pile.picked_up - pile.last}.0", "{pile.picked_up - pile.first}.0")
         )
-        expect lines_at(rained_on, row, metre).size == ground.piles.count(pile => pile.is_wet)
+        expect lines_at(rained_on, row, metre).map(line => line[5])
+          == ground.piles.filter(pile => pile.wet_days > 0).map(pile => "{pile.wet_days * 2}.0")
         if ground.progress == "finished" { expect lines_at(skipped, row, metre).is_empty() }
       }
     }

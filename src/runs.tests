@@ -26,6 +26,11 @@ test "a drive between two rows runs along both" {
     == ["1: 95 to 5 at -300", "2: 95 to 5 at 400"]
 }
 
+test "a run lies within three quarters of the row spacing" {
+  expect runs_of(Drive.from(-5.2, 5.0, every: 5s).work_to(-5.2, 95.0)) == ["1: 5 to 95 at 520"]
+  expect runs_of(Drive.from(-5.3, 5.0, every: 5s).work_to(-5.3, 95.0)).is_empty()
+}
+
 test "a long stop off to one side doesn't outvote the drive" {
   drive = Drive.from(0.0, 5.0, every: 5s).work_to(0.0, 50.0).work_to(5.0, 50.0).stand(1h)
   expect runs_of(drive.work_to(0.0, 50.0).work_to(0.0, 95.0)) == ["1: 5 to 95 at 0"]

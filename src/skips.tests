@@ -56,6 +56,13 @@ test "touching stretches make one skip, with the surest sign" {
   ]) == ["1: 30-100 shake overtaken"]
 }
 
+test "the surest sign counts, even if it isn't the first" {
+  expect skips_after([
+    (:shake, Drive.from(0.0, -6.0).work_to(0.0, 40.0).coast_to(0.0, 106.0)),
+    (:sweep, with_hole(1)),
+  ]) == ["1: 40-100 shake overtaken"]
+}
+
 test "a row that was jumped is skipped" {
   expect skips_after([(:shake, whole_row(0.0, 0)), (:shake, whole_row(14.0, 1))])
     == ["2: 0-100 shake both_sides"]
@@ -64,6 +71,22 @@ test "a row that was jumped is skipped" {
 test "a skip that a doubtful pass may have covered is doubtful" {
   expect skips_after([(:shake, whole_row(0.0, 0)), (:shake, whole_row(11.0, 1))])
     == ["2: 0-100 shake both_sides?"]
+}
+
+test "so is a hole in a doubtful pass" {
+  drive = Drive.from(3.0, -6.0).work_to(3.0, 40.0).coast_to(3.0, 58.0).work_to(3.0, 106.0)
+  expect skips_after([(:shake, drive)]) == ["1: 40-60 shake rest_of_row?"]
+}
+
+test "so is a skip that only a doubtful pass shows, along any part of it" {
+  half = Drive.from(3.0, -6.0, hours(1)).work_to(3.0, 50.0).coast_to(3.0, 106.0)
+  expect skips_after([(:sweep, half), (:pickup, whole_row(0.0, 2))])
+    == ["1: 0-100 shake overtaken?"]
+}
+
+test "a pass that was left unfinished is a skip, though the machine is at work elsewhere" {
+  drive = Drive.from(0.0, -6.0).work_to(0.0, 60.0).reappear(1h, 21.0, -6.0).work_to(21.0, 60.0)
+  expect skips_after([(:shake, drive)]) == ["1: 60-100 shake rest_of_row"]
 }
 
 test "the ground ahead of a machine that's still working isn't skipped" {
