@@ -25,14 +25,16 @@ pub fn Course.of(offsets: [Int], spacing: Size, piece_size: Int) -> Course {
   }
 
   if offsets.size < 2 * fewest { return :steady }
-  size = max(fewest, max(min(piece_size, offsets.size / 2), size_for_scatter(offsets, spacing)))
-  if size > offsets.size / 2 { return :steady }
+  least_size = max(fewest, min(piece_size, offsets.size / 2))
 
-  // The last piece may overlap the one before it.
-  pieces = List.filled_by(
-    offsets.size.ceil_div(size),
-    at => Piece.of(offsets, min(at * size, offsets.size - size), size),
-  )
+  // Most drives are steady, and this tells so without sorting the whole of one.
+  levels = pieces_of(offsets, least_size).map(piece => piece.level)
+  (some(lowest), some(highest)) = (levels.min(), levels.max()) else panic("there are two pieces")
+  if not is_row_apart(lowest, highest, spacing) { return :steady }
+
+  size = max(least_size, size_for_scatter(offsets, spacing))
+  if size > offsets.size / 2 { return :steady }
+  pieces = pieces_of(offsets, size)
   if crossing(offsets, pieces, spacing) is some(found) { return found }
 
   middle = median(offsets)
@@ -47,6 +49,14 @@ fn is_row_apart(a: Int, b: Int, spacing: Size) -> Bool { (a - b).abs() * 10 > sp
 fn size_for_scatter(offsets: [Int], spacing: Size) -> Int {
   scatter = median(List.filled_by(offsets.size - 1, at => (offsets[at + 1] - offsets[at]).abs()))
   (15 * scatter).pow(2) / spacing.pow(2)
+}
+
+// The last piece may overlap the one before it.
+fn pieces_of(offsets: [Int], size: Int) -> List<Piece> {
+  List.filled_by(
+    offsets.size.ceil_div(size),
+    at => Piece.of(offsets, min(at * size, offsets.size - size), size),
+  )
 }
 
 fn Piece.of(offsets: [Int], from: Int, size: Int) -> Piece {
