@@ -127,7 +127,6 @@ fn passes_by_row(take passes: List<Pass>, rows: Size) -> List<List<Pass>> {
 
   var by_row = List.filled(rows, List<Pass>())
   for at, pass in take passes {
-    invariant by_row.size == rows
     invariant every row in 0..rows { by_row[row] == work_in((old passes)[..at], row) }
 
     if pass.metres_worked() > 0 { by_row[pass.row].push(pass) }

@@ -117,13 +117,8 @@ pub fn History.of(visits: [Visit]) -> History {
     invariant (lying is none or lying?.swept is not none) == is_all_swept(visits[..at])
     invariant if lying is some(lot) { lot.is_open(visits, latest, at) }
     invariant every lot in gathered { lot.was_out(visits) }
-    invariant every shake in 0..at {
-      if visits[shake].step == :shake {
-        (any lot in gathered { lot.takes_in(visits, shake) })
-          or (lying is some(lot) and lot.first_shake <= visits[shake].time)
-      }
-    }
 
+    // The nuts from the latest shake have lain out right up to this visit.
     prove every time: Moment {
       if lying is not none and visits[latest].time <= time < visit.time { lies_out(visits, time) }
     } by {
@@ -155,15 +150,8 @@ pub fn History.of(visits: [Visit]) -> History {
   }
 
   history = History { visits, gathered, lying, progress }
-  prove (lying is none) == is_all_gathered(visits)
   proof all_gathered_follows_order(visits)
-  prove every time: Moment {
-    if lying is not none and visits[latest].time <= time { lies_out(visits, time) }
-  } by {
-    nuts_stay_out(visits, latest, visits.size, time)
-  }
 
-  prove history.takes_in_all(visits)
   prove every time: Moment {
     if lies_out(visits, time) { history.has_lot_out_at(time) }
   } by {

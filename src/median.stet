@@ -40,8 +40,10 @@ proof fn inner_values_are_within(values: [Int], sorted: [Int], at: Int, low: Int
     low <= sorted[at] <= high
   }
 
-  // One step for a value below the range, and one for a value above it.
+  // For a value below the range.
   two_are_counted(sorted, 0, at, value => not low <= value <= high)
+
+  // For a value above it.
   two_are_counted(sorted, at, sorted.size - 1, value => not low <= value <= high)
 }
 

@@ -45,8 +45,6 @@ pub fn Journey.of(log: MachineLog, layout: Layout) -> Journey {
 
     decisions = choice.decide(runs.find(track, layout), layout)
     for decision in decisions {
-      invariant every pass in journey.passes { is_from(pass, log, layout) }
-
       journey.passes.push(Pass.of(decision, log, track.fixes, layout))
     }
 

@@ -61,17 +61,9 @@ pub fn join(metres: [History], spells: [Spell], as_of: Moment) -> List<Stretch> 
   for at, metre in metres {
     invariant 0 <= from <= at and stretches.sum(stretch => stretch.to - stretch.from) == from
     invariant tile(stretches, from)
-    invariant if at == metres.size { from == at }
     invariant every other in from..min(at + 1, metres.size) {
       metres[other].progress == metres[from].progress
         and got_wet(metres[other], spells, as_of) == got_wet(metres[from], spells, as_of)
-    }
-
-    invariant every stretch in stretches {
-      every other in stretch.from..stretch.to {
-        stretch.history.progress == metres[other].progress
-          and stretch.is_wet() == got_wet(metres[other], spells, as_of)
-      }
     }
 
     to = at + 1
@@ -121,11 +113,7 @@ fn dryings(metres: [History], spells: [Spell], as_of: Moment) -> List<Drying> {
   claim (any drying in result { drying.is_rained_on }) == got_wet(metres[0], spells, as_of)
 
   var found = metres[0].lots().map(lot => Drying.of(lot, spells, as_of))
-  spec first = found
   for metre in metres[1..] {
-    invariant found.size == first.size
-      and every at in 0..found.size { found[at].is_rained_on == first[at].is_rained_on }
-
     for at, lot in metre.lots() { found[at] = found[at].merged(Drying.of(lot, spells, as_of)) }
   }
 

@@ -51,12 +51,6 @@ pub proof fn is_real_in_whole(worked: [Moment?], part: [Fix], fixes: [Fix], from
   claim if is_part_of(part, fixes, from) and is_real_work(worked, part, row) {
     is_real_work(worked, fixes, row)
   }
-
-  prove every first: Int, last: Int, metre: Int, time: Moment {
-    if is_part_of(part, fixes, from) and works_between(part, first, last, row, metre, time) {
-      works_between(fixes, from + first, from + last, row, metre, time)
-    }
-  }
 }
 
 // Returns when a drive through `stations` first worked each metre of the row, if it did.

@@ -42,13 +42,6 @@ spec fn Lot.takes_in(self, visits: [Visit], shake: Int) -> Bool {
     }
 }
 
-proof fn gathering_follows_order(visits: [Visit], shake: Int, picked_up: Moment) {
-  require is_in_order(visits), 0 <= shake < visits.size, visits[shake].step == :shake
-  claim gathers(visits, visits[shake].time, picked_up) == any pickup in 0..visits.size {
-    ends_with_pickup(visits, shake, pickup) and visits[pickup].time == picked_up
-  }
-}
-
 proof fn all_gathered_follows_order(visits: [Visit]) {
   require is_in_order(visits)
   claim is_all_gathered(visits) == gathers_every_shake(visits)
@@ -61,14 +54,6 @@ proof fn nuts_stay_out(visits: [Visit], shake: Int, count: Int, time: Moment) {
   require every pickup in 0..count { not ends_with_pickup(visits, shake, pickup) }
   claim if visits[shake].time <= time and (count == visits.size or time < visits[count].time) {
     lies_out(visits, time)
-  }
-
-  prove every picked_up: Moment {
-    if gathers(visits, visits[shake].time, picked_up) {
-      count < visits.size and picked_up >= visits[count].time
-    }
-  } by {
-    gathering_follows_order(visits, shake, picked_up)
   }
 }
 
