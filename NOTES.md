@@ -16,7 +16,8 @@
   still lying out, so that nobody leaves them there.
 
 ## Rules that must always hold
-1. A pass never hops across a tree row because of one stray fix.
+1. A pass never hops across a tree row because of one stray fix. (It can't hold for a dead heat: see the
+   first question, and the limits in README.md.)
 2. Travel with the machinery switched off counts as no work.
 3. Each row's finished, partly harvested and untouched lengths add up to its full length.
 4. No ground is called finished while nuts that were shaken onto it are still to be swept or picked up.

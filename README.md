@@ -57,22 +57,33 @@ There are three limits:
 
 ## What's proved and what's tested
 Proved, for every input:
-- If all but one of the fixes sampled along a pass are within 30% of the row spacing from a row's
-  line, and their median isn't that near to another row, the pass is assigned to that row, whatever
-  the one fix or the turns say. Finding where passes begin and end, picking their samples, and that a
-  stray doesn't move a pass that a turn settled, are only tested.
-- A pass works a metre exactly when one of its moves crosses that metre with the machinery on at every
-  fix, strays included. Cutting the log into those moves is only tested.
-- Each row's finished, partly harvested and untouched lengths add up to its full length, and so do
-  its stretches.
-- A metre is finished exactly when it was shaken, and every shake was followed by a sweep and then a
-  pickup. Putting its visits in time order is only tested.
-- Rain is found between two times exactly when a logged spell covers some moment between them. That
-  those are the times of the shake and the pickup, and the listing of wet stretches, is only tested.
+- **Strays.** Suppose that three or more fixes are sampled along a pass, and all but one are within
+  30% of the row spacing from a row's line. Then the pass isn't taken for a crossing, and unless their
+  median is that near to another row too, it's assigned to that row, whatever the one fix or the turns
+  say. Finding where passes begin and end and picking their samples are only tested. So is all that a
+  stray does to other passes: those with few fixes, those that turns settle, and close calls.
+- **Machinery off.** A pass works a metre only between two fixes of its machine's log that lie on each
+  side of that metre, with the machinery on at both and at every fix between, strays included. Merging
+  a machine's lines puts them in time order, and loses no time at which one says that it was off.
+  Finding a fix's place along the row is only tested. That all travel with the machinery on
+  counts is proved for a pass's moves from fix to fix, but finding those moves is only tested.
+- **Lengths.** Each row's finished, partly harvested and untouched lengths add up to its full length,
+  and its stretches cover each metre once.
+- **Finished ground.** The finished length is just the metres that the row's passes shook, and where
+  each shake was followed in time by a sweep and then a pickup. The untouched length is just those
+  that none of them worked. Each stretch's progress is that of all its metres. A row's passes are all
+  those that were assigned to it and did some work. That they were really driven there is only tested.
+- **Rain.** A stretch is wet if a logged spell covers some moment, before the report's time, when nuts
+  had been shaken onto it and not yet swept and picked up. That's then true of each of its metres, and
+  of no metre in a dry stretch. Which of a stretch's lots got wet, and how much, is only tested.
 
-Only tested: reading the files, the map projection, spotting strays, settling doubt by turns, drying
-times, skips, and the printed tables. The tests put a stray at every fix of a drive, and
-test/season.py checks a simulated season of 1,200 drifting passes against what was really driven. No
-real machine's log has been tried.
+The proofs stop at those figures. Printing them is only tested, as are reading the files, the map
+projection, spotting strays and crossings, settling doubt by turns, the marks of doubt, drying times,
+skips, and that the order of the lines makes no difference.
+
+The tests compare the printed tables with a plain model of each metre, on generated harvests. They put
+a stray at every fix of drives that are clear, sparse, settled by turns or close calls. test/season.py
+checks a simulated season of 1,200 drifting passes against what was really driven. No real machine's
+log has been tried.
 
 Ten million fixes over 6,000 rows take about 20 seconds and 850 MB.
