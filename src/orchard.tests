@@ -72,6 +72,13 @@ pub fn Drive.thinned(self, stride: Int, first: Int) -> Drive {
   Drive { fixes, every: @every * stride }
 }
 
+// The same fixes, at `speed` metres a second.
+pub fn Drive.at_speed(take self, speed: Int) -> Drive {
+  start = @fixes[0].time
+  for edit fix in @fixes { fix.time = start + (fix.time - start) / speed }
+  Drive { fixes: @fixes, every: @every / speed }
+}
+
 // Moves each fix by a random error, whose standard deviation on each axis is `metres`.
 pub fn Drive.jittered(take self, metres: F64, seed: Int) -> Drive {
   var rng = random.new(seed)

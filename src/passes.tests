@@ -111,6 +111,12 @@ test "a detour leaves a hole in the row, unless it's as short as a burst of bad 
   expect work_of(detour(7.0, 10.0), 380.0) == ["1: 0-380"]
 }
 
+test "so does a detour that's two rows away, however soon the machine is back" {
+  drive = Drive.from(0.0, -6.0).work_to(0.0, 100.0).work_to(14.0, 100.0).work_to(14.0, 180.0)
+  expect work_of(drive.work_to(0.0, 180.0).work_to(0.0, 386.0).at_speed(2), 380.0)
+    == ["1: 0-100", "3: 100-180", "1: 180-380"]
+}
+
 test "fixes that drift slowly into the next row leave the pass whole, but doubtful" {
   expect work_of(crossing(220.0, 360.0, 5s), 380.0) == ["1: 0-380"]
   expect doubts_of(crossing(220.0, 360.0, 5s)) == ["1 doubtful 2"]
