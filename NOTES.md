@@ -43,6 +43,9 @@
   doubtful, since a jump of the receiver looks the same. A dodge of under 15 m, or of under three fixes,
   is outvoted and counts in the pass's row. Fixes that drift that far, or that step during a stop of
   over three minutes, leave one doubtful pass.
+- A pass ends where three or more fixes in a row lie over 12 m to its side, unless they leap there and
+  back within a minute, at over twice the machine's usual speed. That's a burst of bad fixes, and the
+  ground in between counts as worked.
 - A pass is doubtful if its row would change were a stray allowed for, in its own fixes or in those of
   the passes that it was settled from. So is a pass that turns settled from a doubtful one.
 - A turn settles doubt only between parallel rows, and only if it took at most three minutes.

@@ -52,9 +52,10 @@ pub fn find(track: Track, layout: Layout) -> List<Run> {
   var runs = List<Run>()
   for visit in visits(track, layout) {
     row = layout.rows[visit.row]
-    stations = stations_of(visit, track, row)
-    for (first, last) in legs(stations, least_travel(row)) {
-      runs.append(runs_in(stations[first..=last], track, row, visit.row))
+    for stations in stations_of(visit, track, row) {
+      for (first, last) in legs(stations, least_travel(row)) {
+        runs.append(runs_in(stations[first..=last], track, row, visit.row))
+      }
     }
   }
 
@@ -97,19 +98,27 @@ fn visits(track: Track, layout: Layout) -> List<Visit> {
 
 // Takes in two fixes on each side of the visit, so that work can be followed right to the row's
 // ends, even if one is a stray. The reach widens past the ends, where a machine may already be
-// turning away.
-fn stations_of(visit: Visit, track: Track, row: Row) -> List<Station> {
-  track.trusted[max(visit.first - 2, 0)..min(visit.last + 3, track.trusted.size)].filter_map(
-    fix => {
-      position = row.locate(track.fixes[fix].point)
-      past_end = max(max(-position.along, position.along - F64(row.length)), 0.0)
-      if position.offset.abs() <= layout.reach + past_end {
-        Station { fix, position }
-      } else {
-        none
-      }
-    }
-  )
+// turning away. Starts a new list wherever the machine went out of reach and came back.
+fn stations_of(visit: Visit, track: Track, row: Row) -> List<List<Station>> {
+  fixes = track.trusted[max(visit.first - 2, 0)..min(visit.last + 3, track.trusted.size)]
+  var lists = List<List<Station>>(), latest: Size = 0
+  for at, fix in fixes {
+    position = row.locate(track.fixes[fix].point)
+    past_end = max(max(-position.along, position.along - F64(row.length)), 0.0)
+    if position.offset.abs() > layout.reach + past_end { continue }
+    if lists.is_empty() or is_departure(fixes[latest..=at], track) { lists.push([]) }
+    lists[lists.size - 1].push(Station { fix, position })
+    latest = at
+  }
+
+  lists
+}
+
+// All but the first and last of `fixes` are out of a row's reach. It takes three to show that the
+// machine left, and if they leap away and back again, they're just a burst of bad ones.
+fn is_departure(fixes: [Size], track: Track) -> Bool {
+  [before, first, _, .., last, after] = fixes else return false
+  not (track.leaps(before, first) and track.leaps(last, after))
 }
 
 // Splits the stations wherever the machine doubles back by more than `slack` metres. Returns the

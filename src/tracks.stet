@@ -80,6 +80,13 @@ fn is_within_reach(fixes: [Fix], at: Size, speed: F64) -> Bool {
   )
 }
 
+// Whether the machine couldn't have driven between these two fixes, even at twice its usual speed.
+pub fn Track.leaps(self, from: Size, to: Size) -> Bool {
+  speed = 2.0 * usual_speed(window(@fixes, from, 10))
+  (@fixes[to].point - @fixes[from].point).length()
+    > wander + speed * (@fixes[to].time - @fixes[from].time).float_seconds()
+}
+
 fn speed_between(from: Fix, to: Fix) -> F64 {
   (to.point - from.point).length() / (to.time - from.time).float_seconds()
 }
