@@ -235,6 +235,12 @@ test "a pass isn't counted twice, even if a turn prefers it to both parts of the
   expect rows_of(serpentine([2.0, 10.7]), ranch) == "1, 2"
 }
 
+test "a pass isn't counted in two staggered rows, even with a long stop at each end" {
+  ranch = layout.read(rows_csv([(0.0, 0.0, 0.0, 100.0), (7.0, 6.0, 7.0, 106.0)]))
+  drive = Drive.from(2.0, -5.0).work_to(2.0, 1.0).stand(10m).work_to(2.0, 103.0).stand(10m)
+  expect passes_of(drive.work_to(2.0, 111.0), ranch) == "1 position"
+}
+
 test "a turn into a block that points another way settles nothing" {
   ranch = layout.read(rows_csv([
     (0.0, 0.0, 0.0, 100.0),
