@@ -82,10 +82,9 @@ fn group(runs: [Run]) -> List<Candidates> {
   passes
 }
 
-// Whether two runs share more than half of the shorter one's time.
+// Whether either run is half done during the other.
 fn is_same_drive(a: Run, b: Run) -> Bool {
-  shared = min(a.exit.time, b.exit.time) - max(a.entry.time, b.entry.time)
-  shared * 2 > min(a.exit.time - a.entry.time, b.exit.time - b.entry.time)
+  a.entry.time < b.halfway < a.exit.time or b.entry.time < a.halfway < b.exit.time
 }
 
 // The middle of a row reaches this many centimetres to each side. The trees are at half the

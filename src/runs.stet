@@ -16,6 +16,7 @@ pub type Run {
   pub readonly stations: List<Station>,  // from one turn to the next, so some may be past the ends
   pub readonly entry: End,
   pub readonly exit: End,
+  pub readonly halfway: Moment,  // by distance, however long it stopped on either side
   // sampled by distance, so that a long stop doesn't outvote the rest
   pub readonly offsets: List<Int>,
   pub readonly offset: Int,
@@ -203,7 +204,15 @@ fn Run.of(leg: [Station], veer: Side?, track: Track, row: Row, row_at: Size) -> 
   // A stray beside a fix from the turn can pull one end aside, so the other samples can overrule.
   is_slanted = (exit.drift - entry.drift).length() > 1.5 + (exit.along - entry.along).abs() / 10.0
   if is_slanted and count_agreeing(offsets, offset) * 2 <= offsets.size { return none }
-  Run { row: row_at, spacing, stations: leg, entry, exit, offsets, offset, veer }
+  halfway = time_halfway(bounds, track)
+  Run { row: row_at, spacing, stations: leg, entry, exit, halfway, offsets, offset, veer }
+}
+
+// A time between the two middle stations.
+fn time_halfway(stations: [Station], track: Track) -> Moment {
+  middle = stations.size / 2
+  (before, after) = (track.fixes[stations[middle - 1].fix], track.fixes[stations[middle].fix])
+  before.time + (after.time - before.time) / 2
 }
 
 // A short row may have just one or two fixes beside it, and all the more so if one was a stray. The
