@@ -111,6 +111,12 @@ test "a detour leaves a hole in the row, unless it's as short as a burst of bad 
   expect work_of(detour(7.0, 10.0), 380.0) == ["1: 0-380"]
 }
 
+test "so does a detour of 24 m" {
+  drive = Drive.from(0.0, -6.0).work_to(0.0, 104.0).work_to(7.0, 104.0).work_to(7.0, 128.0)
+  expect doubts_of(drive.work_to(0.0, 128.0).work_to(0.0, 386.0))
+    == ["1 doubtful 2", "2 doubtful 1", "1 doubtful 2"]
+}
+
 test "so does a detour that's two rows away, however soon the machine is back" {
   drive = Drive.from(0.0, -6.0).work_to(0.0, 100.0).work_to(14.0, 100.0).work_to(14.0, 180.0)
   expect work_of(drive.work_to(0.0, 180.0).work_to(0.0, 386.0).at_speed(2), 380.0)
