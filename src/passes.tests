@@ -123,6 +123,28 @@ test "so does a detour that's two rows away, however soon the machine is back" {
     == ["1: 0-100", "3: 100-180", "1: 180-380"]
 }
 
+test "wherever a detour of 20 m or more begins, its ground counts only where it was driven" {
+  (x, length, every) = (each(7.0, 14.0, -7.0), each(20, 24, 28, 36, 60), each(1s, 2s, 5s))
+  for from in 100..130 {
+    to = from + length
+    drive = Drive.from(0.0, -6.0, every: every)
+      .work_to(0.0, F64(from))
+      .work_to(x, F64(from))
+      .work_to(x, F64(to))
+      .work_to(0.0, F64(to))
+      .work_to(0.0, 386.0)
+    passes = journey_of(drive, 380.0).passes
+
+    // Ground within one fix of the move across may count in either row, or in neither.
+    for metre in 0..380 {
+      if (metre - from).abs() <= 5 or (metre - to).abs() <= 5 { continue }
+      driven: List<F64> = if not from < metre < to { [0.0] } else if x > 0.0 { [x] } else { [] }
+      expect passes.filter(pass => pass.worked[metre] is not none).map(pass => 7.0 * F64(pass.row))
+        == driven
+    }
+  }
+}
+
 test "fixes that drift slowly into the next row leave the pass whole, but doubtful" {
   expect work_of(crossing(220.0, 360.0, 5s), 380.0) == ["1: 0-380"]
   expect doubts_of(crossing(220.0, 360.0, 5s)) == ["1 doubtful 2"]
