@@ -41,8 +41,9 @@
 - A pass ends too where its fixes step sideways by over 60% of the row spacing, and stay there, as when
   a machine crosses where a tree is missing. The move across counts in neither row. Both parts are
   doubtful, since a jump of the receiver looks the same. A dodge of under 15 m, or of under three fixes,
-  is outvoted and counts in the pass's row. Fixes that drift that far, or that step during a stop of
-  over three minutes, leave one doubtful pass.
+  is outvoted and counts in the pass's row. One of up to 20 m may be, and so may a longer one among
+  widely scattered fixes. Fixes that drift that far, or that step during a stop of over three minutes,
+  leave one doubtful pass.
 - A pass ends where three or more fixes in a row lie over 12 m to its side, unless they leap there and
   back within a minute, at over twice the machine's usual speed. That's a burst of bad fixes, and the
   ground in between counts as worked.

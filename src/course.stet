@@ -51,11 +51,12 @@ fn size_for_scatter(offsets: [Int], spacing: Size) -> Int {
   (15 * scatter).pow(2) / spacing.pow(2)
 }
 
-// The last piece may overlap the one before it.
+// Each piece overlaps half of the next, so that a detour can't hide by straddling two.
 fn pieces_of(offsets: [Int], size: Int) -> List<Piece> {
+  stride = size / 2
   List.filled_by(
-    offsets.size.ceil_div(size),
-    at => Piece.of(offsets, min(at * size, offsets.size - size), size),
+    (offsets.size - size).ceil_div(stride) + 1,
+    at => Piece.of(offsets, min(at * stride, offsets.size - size), size),
   )
 }
 
@@ -68,14 +69,14 @@ fn Piece.of(offsets: [Int], from: Int, size: Int) -> Piece {
   Piece { from, to: from + size, level: median(offsets[from..from + size]) }
 }
 
-// Looks two pieces ahead as well as one, since the crossing itself may fill the piece between.
+// Looks as far as two pieces' lengths ahead, since the crossing itself may fill one.
 fn crossing(offsets: [Int], pieces: [Piece], spacing: Size) -> Course? {
   claim result is none or any a in pieces {
     any b in pieces { is_row_apart(a.level, b.level, spacing) }
   }
 
   for first, before in pieces {
-    for after in pieces[first + 1..].first_items(2) {
+    for after in pieces[first + 1..].first_items(4) {
       if not is_row_apart(before.level, after.level, spacing) { continue }
       at = before.from + best_cut(offsets[before.from..after.to], before.level, after.level)
       if fewest <= at <= offsets.size - fewest {
