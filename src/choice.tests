@@ -250,3 +250,29 @@ test "a turn into a block that points another way settles nothing" {
   drive = Drive.from(0.0, -5.0).work_to(0.0, 112.3).work_to(115.0, 112.3)
   expect passes_of(drive, ranch) == "1 position, 2 doubtful"
 }
+
+// Each row lies `stagger` metres further north than the one before it.
+fn slanted_block(stagger: F64) -> layout.Layout {
+  layout.read(
+    rows_csv(
+      List.filled_by(
+        4,
+        at => (7.0 * F64(at), stagger * F64(at), 7.0 * F64(at), stagger * F64(at) + 100.0),
+      )
+    )
+  )
+}
+
+// Drives up row 1 and down row 3, with the fixes too far off for either to be clear. In between,
+// it keeps so close to the rows' ends that it cuts their corners.
+fn round_the_slant(stagger: F64, seed: Int) -> Drive {
+  Drive.from(2.4, -2.0)
+    .work_to(2.4, 102.0)
+    .work_to(16.4, 102.0 + 2.0 * stagger)
+    .work_to(16.4, -2.0 + 2.0 * stagger)
+    .jittered(0.7, seed)
+}
+
+test "a few metres of a slanted headland make no pass" {
+  expect rows_of(round_the_slant(12.0, 37), slanted_block(12.0)) == "1, 3"
+}
