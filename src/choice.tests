@@ -276,3 +276,18 @@ fn round_the_slant(stagger: F64, seed: Int) -> Drive {
 test "a few metres of a slanted headland make no pass" {
   expect rows_of(round_the_slant(12.0, 37), slanted_block(12.0)) == "1, 3"
 }
+
+fn travel_of(pass: Decision) -> F64 {
+  stations = pass.run.stations
+  (stations[stations.size - 1].position.along - stations[0].position.along).abs()
+}
+
+test "round a slanted headland, every pass has 15 m of travel, and the long ones keep their rows" {
+  stagger = each(7.0, 9.0, 12.0)
+  ranch = slanted_block(stagger)
+  for seed in 0..200 {
+    passes = decisions_of(round_the_slant(stagger, seed), ranch)
+    expect passes.filter(pass => travel_of(pass) <= 15.0).map(pass => travel_of(pass)).is_empty()
+    expect passes.filter(pass => travel_of(pass) > 50.0).map(pass => Int(pass.run.row)) == [0, 2]
+  }
+}
