@@ -188,6 +188,9 @@ fn spacing_of(row: Row) -> Size { whole(row.spacing() * 100.0) }
 
 // Returns none for a leg that's too short, too far from the row, or that cuts across it.
 fn Run.of(leg: [Station], veer: Side?, track: Track, row: Row, row_at: Size) -> Run? {
+  travel = leg[leg.size - 1].position.along - leg[0].position.along
+  if travel.abs() <= least_travel(row) { return none }
+
   var samples = sample(leg, row)
   if samples.size < 3 { samples = try sparse_samples(leg, samples, row) }
 
