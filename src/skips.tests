@@ -96,3 +96,14 @@ test "the ground ahead of a machine that's still working isn't skipped" {
   expect skips_after([(:shake, up.coast_to(0.0, 106.0))])
     == ["1: 0-20 shake rest_of_row", "1: 60-100 shake rest_of_row"]
 }
+
+test "nor is it if the machine is standing, or if its log had a gap in the row" {
+  up = Drive.from(0.0, -6.0).work_to(0.0, 40.0)
+  drive = each(up.stand(90s), up.reappear(15m, 0.0, 40.0).work_to(0.0, 70.0))
+  expect skips_after([(:shake, drive)]).is_empty()
+}
+
+test "but the ground behind it is, even if the log ends just after the row" {
+  drive = Drive.from(0.0, -6.0).work_to(0.0, 40.0).coast_to(0.0, 106.0).work_to(7.0, 106.0)
+  expect skips_after([(:shake, drive)]) == ["1: 40-100 shake rest_of_row"]
+}
