@@ -107,3 +107,18 @@ test "but the ground behind it is, even if the log ends just after the row" {
   drive = Drive.from(0.0, -6.0).work_to(0.0, 40.0).coast_to(0.0, 106.0).work_to(7.0, 106.0)
   expect skips_after([(:shake, drive)]) == ["1: 40-100 shake rest_of_row"]
 }
+
+test "whenever a log ends at work, the skips are just the holes that the machine has left behind" {
+  first_hole =
+    Drive.from(0.0, -6.0).work_to(0.0, 20.0).stand(3m).coast_to(0.0, 38.0).work_to(0.0, 40.0)
+  second_hole =
+    first_hole.work_to(0.0, 60.0).reappear(5m, 0.0, 60.0).work_to(0.0, 80.0).coast_to(0.0, 106.0)
+  drive = second_hole.work_to(7.0, 106.0).work_to(7.0, 50.0).stand(3m).work_to(7.0, -6.0)
+  for size in 1..=drive.fixes.size {
+    if not drive.fixes[size - 1].is_working { continue }
+    var expected = List<Text>()
+    if size > first_hole.fixes.size { expected.push("1: 20-40 shake rest_of_row") }
+    if size > second_hole.fixes.size { expected.push("1: 80-100 shake rest_of_row") }
+    expect skips_after([(:shake, Drive { ..drive, fixes: drive.fixes[..size] })]) == expected
+  }
+}
