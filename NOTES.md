@@ -55,7 +55,8 @@
 - A shake after a pickup starts a new lot. Finished ground that this second shake misses stays finished.
 - Unfinished ground is skipped if a later step went over it, or if the step that it's waiting for has
   since been done elsewhere in its row, or in the rows on both sides. Otherwise it's just waiting, as is
-  the ground ahead of a machine whose log ends while it's working.
+  the ground ahead of a machine whose log ends while it's working in that row, unless another machine
+  has passed it by.
 - A stretch ends where its passes change, where a machine paused for over 15 minutes, or between
   wet and dry nuts. The drying table gives its earliest shake, and its latest sweep and pickup, and its
   rain is what fell between that shake and that pickup. The history gives the times at its first metre.

@@ -2,7 +2,8 @@
 import ./choice { Basis, Decision }
 import ./layout { Layout }
 import ./logs { Fix, Machine, MachineLog }
-import ./runs
+import ./plane { Point }
+import ./runs { Run }
 import ./tracks { is_part_of }
 import ./work { is_real_work }
 
@@ -14,7 +15,6 @@ pub data Pass {
   start: Moment,
   end: Moment,
   is_forward: Bool,       // from the row's start toward its end
-  is_under_way: Bool,     // the log ends during it, with the machinery on
   worked: List<Moment?>,  // when it worked each metre of the row, if it did
 }
 
@@ -26,6 +26,14 @@ pub data Journey {
   strays: Int = 0,
   gaps: Int = 0,
   time_astray: Duration = 0s,  // with the machinery on, but outside any pass
+  under_way: UnderWay? = none,
+}
+
+// Where a machine is, if its log ends while it's working in the row of its last pass.
+pub data UnderWay {
+  row: Size,
+  is_forward: Bool,
+  reached: F64,  // the furthest that it has gone, in metres from the row's start
 }
 
 pub spec fn is_from(pass: Pass, log: MachineLog, layout: Layout) -> Bool {
@@ -40,6 +48,7 @@ pub fn Journey.of(log: MachineLog, layout: Layout) -> Journey {
   claim every pass in result.passes { is_from(pass, log, layout) }
 
   var journey = Journey { machine: log.machine, fixes: log.fixes.size }
+  var last_run: Run? = none, last_place: Point? = none
   for at, track in tracks.split(log.fixes) {
     invariant every pass in journey.passes { is_from(pass, log, layout) }
 
@@ -51,6 +60,12 @@ pub fn Journey.of(log: MachineLog, layout: Layout) -> Journey {
     if at > 0 { journey.gaps += 1 }
     journey.strays += track.fixes.size - track.trusted.size
     journey.time_astray += working_time_outside(decisions, track.fixes)
+    if decisions.last() is some(last) { last_run = last.run }
+    if track.trusted.last() is some(last) { last_place = track.fixes[last].point }
+  }
+
+  if log.fixes.last()?.is_working == true and (last_run, last_place) is (some(run), some(place)) {
+    journey.under_way = UnderWay.of(run, place, layout)
   }
 
   journey
@@ -69,7 +84,6 @@ fn Pass.of(decision: Decision, log: MachineLog, fixes: [Fix], layout: Layout) ->
     work.is_real_in_whole(worked, fixes, log.fixes, from, row)
   }
 
-  last = log.fixes[log.fixes.size - 1]
   Pass {
     machine: log.machine,
     row: run.row,
@@ -77,8 +91,7 @@ fn Pass.of(decision: Decision, log: MachineLog, fixes: [Fix], layout: Layout) ->
     rival_row: decision.rival_row,
     start: run.entry.time,
     end: run.exit.time,
-    is_forward: run.exit.along > run.entry.along,
-    is_under_way: last.is_working and last.time - run.exit.time <= tracks.max_gap,
+    is_forward: run.is_forward(),
     worked,
   }
 }
@@ -87,10 +100,22 @@ pub fn Pass.metres_worked(self) -> Int { @worked.count(time => time is not none)
 
 pub fn Pass.is_doubtful_work(self) -> Bool { @basis == :doubtful and @metres_worked() > 0 }
 
-// Whether the machine is still working its way toward the metres from `from` to `to`.
-pub fn Pass.has_yet_to_reach(self, from: Int, to: Int) -> Bool {
-  beyond = if @is_forward { @worked[to..] } else { @worked[..from] }
-  @is_under_way and beyond.all(time => time is none)
+fn UnderWay.of(run: Run, place: Point, layout: Layout) -> UnderWay? {
+  row = layout.rows[run.row]
+  position = row.locate(place)
+  if not row.is_beside(position) { return none }
+
+  // It may have backed up since the run's end, or gone on after a gap in the log.
+  end = run.stations[run.stations.size - 1].position.along
+  reached = if run.is_forward() { max(end, position.along) } else { min(end, position.along) }
+  UnderWay { row: run.row, is_forward: run.is_forward(), reached }
+}
+
+// Whether the machine is still working its way toward some of the row's metres from `from` to `to`.
+pub fn Journey.has_yet_to_reach(self, row: Size, from: Int, to: Int) -> Bool {
+  @under_way is some(now)
+    and now.row == row
+    and if now.is_forward { F64(to) > now.reached } else { F64(from) < now.reached }
 }
 
 fn working_time_outside(decisions: [Decision], fixes: [Fix]) -> Duration {

@@ -65,6 +65,8 @@ pub fn find(track: Track, layout: Layout) -> List<Run> {
 
 fn least_travel(row: Row) -> F64 { min(shortest_run, F64(row.length) / 2.0) }
 
+pub fn Run.is_forward(self) -> Bool { @exit.along > @entry.along }
+
 // Whether too few fixes bear out the run's offset to outvote a stray.
 pub fn Run.is_thin(self) -> Bool { @offsets.size < 3 or count_agreeing(@offsets, @offset) < 2 }
 

@@ -84,8 +84,16 @@ fn sign_of_skip(harvest: Harvest, row: Size, stretch: Stretch, wait: Wait) -> Si
     return :overtaken
   }
 
+  // A machine that's on its way hasn't passed the stretch by, however many passes it has made here.
+  coming = harvest.journeys.filter_map(
+    journey => if journey.has_yet_to_reach(row, stretch.from, stretch.to) {
+      journey.machine
+    } else {
+      none
+    }
+  )
   in_row = harvest.rows[row].passes.filter(pass => wait.could_end_with(pass))
-  if in_row.any(pass => not pass.has_yet_to_reach(stretch.from, stretch.to)) { return :rest_of_row }
+  if in_row.any(pass => not coming.has(pass.machine)) { return :rest_of_row }
   if not in_row.is_empty() { return none }
 
   sides = [harvest.layout.rows[row].left, harvest.layout.rows[row].right]

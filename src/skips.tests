@@ -3,9 +3,9 @@ import ./orchard { Drive, block, hours }
 
 // Each drive is made by a machine of its own.
 fn skips_after(drives: [(Step, Drive)]) -> List<Text> {
-  logs = drives.map(((step, drive)) => MachineLog {
-    machine: Machine { name: "M", step },
-    fixes: drive.fixes,
+  logs = List.filled_by(drives.size, at => MachineLog {
+    machine: Machine { name: "M{at}", step: drives[at].0 },
+    fixes: drives[at].1.fixes,
   })
 
   find(Harvest.of(block(4), logs, [], hours(999))).map(skip => {
@@ -121,4 +121,14 @@ test "whenever a log ends at work, the skips are just the holes that the machine
     if size > second_hole.fixes.size { expected.push("1: 80-100 shake rest_of_row") }
     expect skips_after([(:shake, Drive { ..drive, fixes: drive.fixes[..size] })]) == expected
   }
+}
+
+test "a machine that's on its way doesn't hide the hole that another one left" {
+  coming = Drive.from(0.0, -6.0, hours(1)).work_to(0.0, 20.0)
+  expect skips_after([(:shake, with_hole(0)), (:shake, coming)]) == ["1: 40-60 shake rest_of_row"]
+}
+
+test "a stray last fix doesn't change how far the machine has come" {
+  up = Drive.from(0.0, -6.0).work_to(0.0, 60.0)
+  expect skips_after([(:shake, up.with_stray(up.fixes.size - 1, 0.0, 3000.0))]).is_empty()
 }
