@@ -48,6 +48,12 @@ write(
 )
 
 usual, _ = run([-1])
-seconds, wet = run(range(-SPELLS, 0))
-assert wet == 0
-assert seconds < 3 * usual + 1, f"{seconds:.1f} s, and {usual:.1f} s with one spell"
+before, after = range(-SPELLS, 0), range(3 * 1440, 3 * 1440 + SPELLS)
+for name, rainy_minutes, expected in [
+    ("before the harvest", before, 0),
+    ("after it", after, 0),
+    ("before, during and after it", [*before, 1440, *after], ROWS),
+]:
+    seconds, wet = run(rainy_minutes)
+    assert wet == expected, f"rain {name}: {wet} stretches were wet"
+    assert seconds < 3 * usual + 1, f"rain {name}: {seconds:.1f} s, and {usual:.1f} s with one spell"
