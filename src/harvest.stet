@@ -3,12 +3,12 @@ import ./history { History, Lengths, Visit, has_visit, is_in_order }
 import ./layout { Layout, Length }
 import ./logs { MachineLog, Step }
 import ./passes { Journey, Pass, is_from }
-import ./rain { Spell }
+import ./rain { RainLog }
 import ./stretches { Stretch, rains_before, tile }
 
 pub data Harvest {
   layout: Layout,
-  spells: List<Spell>,
+  rain_log: RainLog,
   as_of: Moment,
   journeys: List<Journey>,
   rows: List<RowHarvest>,  // one for each of the layout's rows
@@ -75,11 +75,11 @@ spec fn has_nuts_out(passes: [Pass], metre: Int, time: Moment) -> Bool {
 }
 
 // Each metre of a wet stretch had nuts out while it rained, and no metre of a dry one did.
-spec fn tells_wet_from_dry(row: RowHarvest, spells: [Spell], as_of: Moment) -> Bool {
+spec fn tells_wet_from_dry(row: RowHarvest, rain_log: RainLog, as_of: Moment) -> Bool {
   every stretch in row.stretches {
     every metre in stretch.from..stretch.to {
       stretch.is_wet() == any time: Moment {
-        rains_before(spells, time, as_of) and has_nuts_out(row.passes, metre, time)
+        rains_before(rain_log, time, as_of) and has_nuts_out(row.passes, metre, time)
       }
     }
   }
@@ -93,7 +93,7 @@ spec fn work_in(passes: [Pass], row: Int) -> [Pass] {
 pub fn Harvest.of(
   take layout: Layout,
   logs: [MachineLog],
-  spells: [Spell],
+  rain_log: RainLog,
   as_of: Moment,
 ) -> Harvest {
   claim result.rows.size == result.layout.rows.size
@@ -110,15 +110,15 @@ pub fn Harvest.of(
   }
 
   // Nuts that lay out in logged rain are in a wet stretch, and no others are.
-  claim every row in result.rows { tells_wet_from_dry(row, spells, as_of) }
+  claim every row in result.rows { tells_wet_from_dry(row, rain_log, as_of) }
 
   journeys = logs.map(log => Journey.of(log, layout))
   by_row = passes_by_row(journeys.flat_map(journey => journey.passes), layout.rows.size)
   rows = List.filled_by(
     layout.rows.size,
-    at => RowHarvest.of(layout.rows[at].length, by_row[at], spells, as_of),
+    at => RowHarvest.of(layout.rows[at].length, by_row[at], rain_log, as_of),
   )
-  Harvest { layout, spells, as_of, journeys, rows }
+  Harvest { layout, rain_log, as_of, journeys, rows }
 }
 
 fn passes_by_row(take passes: List<Pass>, rows: Size) -> List<List<Pass>> {
@@ -135,16 +135,16 @@ fn passes_by_row(take passes: List<Pass>, rows: Size) -> List<List<Pass>> {
   by_row
 }
 
-fn RowHarvest.of(length: Length, passes: [Pass], spells: [Spell], as_of: Moment) -> RowHarvest {
+fn RowHarvest.of(length: Length, passes: [Pass], rain_log: RainLog, as_of: Moment) -> RowHarvest {
   claim result.length == length and result.passes == passes
-  claim tells_wet_from_dry(result, spells, as_of)
+  claim tells_wet_from_dry(result, rain_log, as_of)
 
   metres = List.filled_by(length, metre => history_of(metre, passes))
   RowHarvest {
     length,
     lengths: Lengths.of(metres),
     passes,
-    stretches: stretches.join(metres, spells, as_of),
+    stretches: stretches.join(metres, rain_log, as_of),
   }
 }
 

@@ -7,7 +7,7 @@ import ./harvest { Harvest }
 import ./input
 import ./layout
 import ./logs { Logs }
-import ./rain { Spell }
+import ./rain { RainLog }
 import ./report { Report, Section }
 
 // Turns orchard machines' position logs into the harvest history of each row.
@@ -47,10 +47,10 @@ fn run(options: Options) -> Text {
   var logs = Logs.new()
   for file in options.logs { read_file(file, text => logs.read(text, ranch.plane, local)) }
 
-  spells: List<Spell> = if options.rain is some(file) {
+  rain_log = if options.rain is some(file) {
     read_file(file, text => rain.read(text, local))
   } else {
-    []
+    RainLog.dry()
   }
 
   as_of = if options.as_of is some(text) {
@@ -58,11 +58,11 @@ fn run(options: Options) -> Text {
   } else {
     // Rain stops the machines, so the rain that matters most often comes after the last fix.
     last_fix = logs.last_time() else fail BadInput { message: "the logs have no fixes" }
-    max(last_fix, spells.last()?.end else last_fix)
+    max(last_fix, rain_log.spells.last()?.end else last_fix)
   }
 
   findings = Report {
-    harvest: Harvest.of(ranch, logs.in_order(as_of), spells, as_of),
+    harvest: Harvest.of(ranch, logs.in_order(as_of), rain_log, as_of),
     local,
     has_rain_log: options.rain is not none,
     shortest_skip: options.min_skip,

@@ -2,58 +2,74 @@
 import zone { Zone }
 import ./input { Mistake }
 
-pub data Spell { start: Moment, end: Moment, millimetres: F64 }
+pub data Spell { start: Moment, end: Moment, millimetres: F64 } where start < end
 
-// Returns the spells in time order. Lines that record no rain are left out.
-pub fn read(text: Str, local: Zone) -> List<Spell> {
+pub type RainLog { pub readonly spells: List<Spell> }
+  claim are_in_order(@spells)
+
+// Each spell ends before the next begins.
+spec fn are_in_order(spells: [Spell]) -> Bool {
+  every later, spell in spells {
+    every earlier in 0..later { spells[earlier].end <= spell.start }
+  }
+}
+
+pub fn RainLog.dry() -> RainLog { RainLog { spells: [] } }
+
+// Lines that record no rain are left out.
+pub fn read(text: Str, local: Zone) -> RainLog {
   var found = List<(Spell, Int)>()
   input.each_record(text, ["start", "end", "mm"], record => {
-    spell = Spell {
-      start: record.time("start", local),
-      end: record.time("end", local),
-      millimetres: record.number("mm", 0.0, 100_000.0),
+    (start, end) = (record.time("start", local), record.time("end", local))
+    millimetres = record.number("mm", 0.0, 100_000.0)
+    if end <= start { fail record.mistake("end must be after start") }
+    if millimetres > 0.0 {
+      found.push((Spell { start, end, millimetres }, record.line()))
     }
-
-    if spell.end <= spell.start { fail record.mistake("end must be after start") }
-    if spell.millimetres > 0.0 { found.push((spell, record.line())) }
   })
 
   found.sort_by(((spell, _)) => spell.start)
-  for at in 1..found.size {
-    (earlier, earlier_line) = found[at - 1]
-    (spell, line) = found[at]
-    if spell.start < earlier.end {
-      fail Mistake { line, message: "this rain overlaps the rain on line {earlier_line}" }
+  spells = found.map(((spell, _)) => spell)
+  for at in 1..spells.size {
+    invariant are_in_order(spells.first_items(at))
+
+    if spells[at].start < spells[at - 1].end {
+      fail Mistake {
+        line: found[at].1,
+        message: "this rain overlaps the rain on line {found[at - 1].1}",
+      }
     }
   }
 
-  found.map(((spell, _)) => spell)
+  RainLog { spells }
 }
 
 pub spec fn is_raining(spell: Spell, time: Moment) -> Bool { spell.start <= time < spell.end }
 
-fn Spell.falls_between(self, from: Moment, to: Moment) -> Bool {
-  claim result == any time: Moment { from <= time < to and is_raining(self, time) }
+// The spells that fall between two times, in whole or in part.
+fn RainLog.between(self, from: Moment, to: Moment) -> [Spell] {
+  claim result.is_empty() == every spell in @spells { min(to, spell.end) <= max(from, spell.start) }
 
-  first = max(from, @start)
-  first < min(to, @end)
+  if to <= from { return [] }
+  later = @spells[@spells.partition_point(spell => spell.end <= from)..]
+  later[..later.partition_point(spell => spell.start < to)]
 }
 
-pub fn fell_between(spells: [Spell], from: Moment, to: Moment) -> Bool {
+pub fn RainLog.fell_between(self, from: Moment, to: Moment) -> Bool {
   // Nuts were rained on if, and only if, it was raining at some moment while they lay out.
-  claim result == any spell in spells {
+  claim result == any spell in @spells {
     any time: Moment { from <= time < to and is_raining(spell, time) }
   }
 
-  spells.any(spell => spell.falls_between(from, to))
+  not @between(from, to).is_empty()
 }
 
 // The rain between two times.
 pub data Soaking { start: Moment, duration: Duration, millimetres: F64 }
 
 // A spell that's only partly between the times is taken to have fallen evenly.
-pub fn soaking(spells: [Spell], from: Moment, to: Moment) -> Soaking? {
-  during = spells.filter(spell => spell.falls_between(from, to))
+pub fn RainLog.soaking(self, from: Moment, to: Moment) -> Soaking? {
+  during = @between(from, to)
   var total = Soaking {
     start: max(from, (try during.first()).start),
     duration: 0s,

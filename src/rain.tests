@@ -1,6 +1,6 @@
 import ./orchard { hours }
 
-fn spells_in(lines: Str) -> List<Spell> { read("start,end,mm\n{lines}", Zone.new_utc()) }
+fn spells_in(lines: Str) -> RainLog { read("start,end,mm\n{lines}", Zone.new_utc()) }
 
 fn mistake_in(lines: Str) -> Text {
   _ = spells_in(lines) catch e { return "{e.line}: {e.message}" }
@@ -14,13 +14,13 @@ const showers = """
   """
 
 test "rain that only touches the shake or the pickup wets nothing" {
-  expect not fell_between(spells_in(showers), hours(3), hours(10))
-  expect fell_between(spells_in(showers), hours(3), hours(10) + 1s)
-  expect soaking(spells_in(showers), hours(3), hours(10)) is none
+  expect not spells_in(showers).fell_between(hours(3), hours(10))
+  expect spells_in(showers).fell_between(hours(3), hours(10) + 1s)
+  expect spells_in(showers).soaking(hours(3), hours(10)) is none
 }
 
 test "a spell counts for the part of it that the nuts were out in" {
-  expect soaking(spells_in(showers), hours(0), hours(11))
+  expect spells_in(showers).soaking(hours(0), hours(11))
     == Soaking { start: hours(2), duration: 2h, millimetres: 3.5 }
 }
 

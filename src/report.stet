@@ -3,7 +3,6 @@ import zone { Zone }
 import ./harvest { Harvest }
 import ./history { Lengths }
 import ./passes { Pass }
-import ./rain
 import ./skips
 import ./stretches { Stretch }
 import ./tables { Column, Table, number, words }
@@ -146,7 +145,7 @@ fn Report.rained_on(self) -> Table {
     for stretch in row.stretches {
       for drying in stretch.dryings {
         if not drying.is_rained_on { continue }
-        soaking = rain.soaking(@harvest.spells, drying.shaken, drying.picked_up else @harvest.as_of)
+        soaking = @harvest.rain_log.soaking(drying.shaken, drying.picked_up else @harvest.as_of)
           else panic("a stretch's times take in those of each of its metres")
         table.add(@stretch_line(at, stretch, [
           @time(soaking.start),

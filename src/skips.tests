@@ -1,5 +1,6 @@
 import ./logs { Machine, MachineLog }
 import ./orchard { Drive, block, hours }
+import ./rain { RainLog }
 
 // Each drive is made by a machine of its own.
 fn skips_after(drives: [(Step, Drive)]) -> List<Text> {
@@ -8,7 +9,7 @@ fn skips_after(drives: [(Step, Drive)]) -> List<Text> {
     fixes: drives[at].1.fixes,
   })
 
-  find(Harvest.of(block(4), logs, [], hours(999))).map(skip => {
+  find(Harvest.of(block(4), logs, RainLog.dry(), hours(999))).map(skip => {
     mark = if skip.is_doubtful { "?" } else { "" }
     "{skip.row + 1}: {skip.from}-{skip.to} {skip.step.name} {skip.sign.name}{mark}"
   })

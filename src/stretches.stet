@@ -1,6 +1,6 @@
 // Joins neighboring metres that share a history into stretches.
 import ./history { History, Lot }
-import ./rain { Spell, is_raining }
+import ./rain { RainLog, is_raining }
 
 pub data Stretch {
   from: Int,  // metres from the row's start
@@ -34,18 +34,18 @@ pub spec fn Stretch.is_wet(self) -> Bool {
   any drying in @dryings { drying.is_rained_on }
 }
 
-pub spec fn rains_before(spells: [Spell], time: Moment, as_of: Moment) -> Bool {
-  time < as_of and any spell in spells { is_raining(spell, time) }
+pub spec fn rains_before(rain_log: RainLog, time: Moment, as_of: Moment) -> Bool {
+  time < as_of and any spell in rain_log.spells { is_raining(spell, time) }
 }
 
-pub spec fn got_wet(metre: History, spells: [Spell], as_of: Moment) -> Bool {
+pub spec fn got_wet(metre: History, rain_log: RainLog, as_of: Moment) -> Bool {
   any time: Moment {
-    rains_before(spells, time, as_of) and metre.has_lot_out_at(time)
+    rains_before(rain_log, time, as_of) and metre.has_lot_out_at(time)
   }
 }
 
 // Nuts that haven't been picked up have been drying until `as_of`.
-pub fn join(metres: [History], spells: [Spell], as_of: Moment) -> List<Stretch> {
+pub fn join(metres: [History], rain_log: RainLog, as_of: Moment) -> List<Stretch> {
   claim result.sum(stretch => stretch.to - stretch.from) == metres.size
   claim tile(result, metres.size)
 
@@ -53,7 +53,7 @@ pub fn join(metres: [History], spells: [Spell], as_of: Moment) -> List<Stretch> 
   claim every stretch in result {
     every at in stretch.from..stretch.to {
       stretch.history.progress == metres[at].progress
-        and stretch.is_wet() == got_wet(metres[at], spells, as_of)
+        and stretch.is_wet() == got_wet(metres[at], rain_log, as_of)
     }
   }
 
@@ -63,16 +63,16 @@ pub fn join(metres: [History], spells: [Spell], as_of: Moment) -> List<Stretch> 
     invariant tile(stretches, from)
     invariant every other in from..min(at + 1, metres.size) {
       metres[other].progress == metres[from].progress
-        and got_wet(metres[other], spells, as_of) == got_wet(metres[from], spells, as_of)
+        and got_wet(metres[other], rain_log, as_of) == got_wet(metres[from], rain_log, as_of)
     }
 
     to = at + 1
-    if to < metres.size and is_alike(metre, metres[to], spells, as_of) { continue }
+    if to < metres.size and is_alike(metre, metres[to], rain_log, as_of) { continue }
     stretches.push(Stretch {
       from,
       to,
       history: metres[from],
-      dryings: dryings(metres[from..to], spells, as_of),
+      dryings: dryings(metres[from..to], rain_log, as_of),
     })
 
     from = to
@@ -81,9 +81,9 @@ pub fn join(metres: [History], spells: [Spell], as_of: Moment) -> List<Stretch> 
   stretches
 }
 
-fn is_alike(a: History, b: History, spells: [Spell], as_of: Moment) -> Bool {
+fn is_alike(a: History, b: History, rain_log: RainLog, as_of: Moment) -> Bool {
   claim if result {
-    a.progress == b.progress and got_wet(a, spells, as_of) == got_wet(b, spells, as_of)
+    a.progress == b.progress and got_wet(a, rain_log, as_of) == got_wet(b, rain_log, as_of)
   }
 
   if a.progress != b.progress or a.visits.size != b.visits.size { return false }
@@ -92,35 +92,37 @@ fn is_alike(a: History, b: History, spells: [Spell], as_of: Moment) -> Bool {
     if visit.pass != other.pass or (visit.time - other.time).abs() > longest_pause { return false }
   }
 
-  wet_lots(a, spells, as_of) == wet_lots(b, spells, as_of)
+  wet_lots(a, rain_log, as_of) == wet_lots(b, rain_log, as_of)
 }
 
-fn wet_lots(metre: History, spells: [Spell], as_of: Moment) -> List<Bool> {
-  claim result.has(true) == got_wet(metre, spells, as_of)
+fn wet_lots(metre: History, rain_log: RainLog, as_of: Moment) -> List<Bool> {
+  claim result.has(true) == got_wet(metre, rain_log, as_of)
 
-  metre.lots().map(lot => is_rained_on(lot, spells, as_of))
+  metre.lots().map(lot => is_rained_on(lot, rain_log, as_of))
 }
 
-fn is_rained_on(lot: Lot, spells: [Spell], as_of: Moment) -> Bool {
-  claim result == any time: Moment { rains_before(spells, time, as_of) and lot.is_out_at(time) }
+fn is_rained_on(lot: Lot, rain_log: RainLog, as_of: Moment) -> Bool {
+  claim result == any time: Moment { rains_before(rain_log, time, as_of) and lot.is_out_at(time) }
 
-  rain.fell_between(spells, lot.first_shake, min(lot.picked_up else as_of, as_of))
+  rain_log.fell_between(lot.first_shake, min(lot.picked_up else as_of, as_of))
 }
 
 // The metres had the same passes in the same order, so they have the same lots.
-fn dryings(metres: [History], spells: [Spell], as_of: Moment) -> List<Drying> {
+fn dryings(metres: [History], rain_log: RainLog, as_of: Moment) -> List<Drying> {
   require metres.size > 0
-  claim (any drying in result { drying.is_rained_on }) == got_wet(metres[0], spells, as_of)
+  claim (any drying in result { drying.is_rained_on }) == got_wet(metres[0], rain_log, as_of)
 
-  var found = metres[0].lots().map(lot => Drying.of(lot, spells, as_of))
+  var found = metres[0].lots().map(lot => Drying.of(lot, rain_log, as_of))
   for metre in metres[1..] {
-    for at, lot in metre.lots() { found[at] = found[at].merged(Drying.of(lot, spells, as_of)) }
+    for at, lot in metre.lots() {
+      found[at] = found[at].merged(Drying.of(lot, rain_log, as_of))
+    }
   }
 
   found
 }
 
-fn Drying.of(lot: Lot, spells: [Spell], as_of: Moment) -> Drying {
+fn Drying.of(lot: Lot, rain_log: RainLog, as_of: Moment) -> Drying {
   end = lot.picked_up else as_of
   Drying {
     shaken: lot.first_shake,
@@ -128,7 +130,7 @@ fn Drying.of(lot: Lot, spells: [Spell], as_of: Moment) -> Drying {
     picked_up: lot.picked_up,
     shortest: end - lot.last_shake,
     longest: end - lot.first_shake,
-    is_rained_on: is_rained_on(lot, spells, as_of),
+    is_rained_on: is_rained_on(lot, rain_log, as_of),
   }
 }
 

@@ -1,3 +1,4 @@
+import zone { Zone }
 import ./history { Visit }
 import ./logs { Step }
 import ./orchard { hours }
@@ -8,7 +9,7 @@ fn metre(visits: [(Step, Duration)]) -> History {
 }
 
 fn summary(metres: [History]) -> List<(Int, Int, List<(Duration, Duration)>)> {
-  join(metres, [], hours(500)).map(
+  join(metres, RainLog.dry(), hours(500)).map(
     stretch => (
       stretch.from,
       stretch.to,
@@ -50,14 +51,11 @@ test "a metre is in a wet stretch exactly if it lay out in the rain" (
     metre(visits)
   })
 
-  spells = rainy.map(minute => Spell {
-    start: hours(0) + 1m * minute,
-    end: hours(0) + 1m * (minute + 1),
-    millimetres: 1.0,
-  })
+  lines = Set.of(rainy).map(minute => "{hours(0) + 1m * minute},{hours(0) + 1m * (minute + 1)},1\n")
+  rain_log = rain.read("start,end,mm\n" + lines.join(""), Zone.new_utc())
 
   var is_wet = List<Bool>()
-  for stretch in join(metres, spells, hours(1)) {
+  for stretch in join(metres, rain_log, hours(1)) {
     expect stretch.from == is_wet.size
     is_wet.grow_to(stretch.to, stretch.dryings[0].is_rained_on)
   }
