@@ -66,6 +66,15 @@ fn one_at_a_time(fixes: [Fix], as_of: Moment) -> List<Fix> {
   claim every at in 1..result.size { result[at - 1].time < result[at].time }
   claim every kept in result { kept.time <= as_of }
 
+  // No fix is made up, and no time is lost.
+  claim every kept in result {
+    any fix in fixes { identical(fix, kept) }
+  }
+
+  claim every fix in fixes {
+    fix.time > as_of or any kept in result { kept.time == fix.time }
+  }
+
   // No line that says the machinery was off is lost.
   claim every time: Moment {
     if time <= as_of and is_off_at(fixes, time) { is_off_at(result, time) }
