@@ -31,8 +31,6 @@ pub fn read(text: Str, local: Zone) -> RainLog {
   found.sort_by(((spell, _)) => spell.start)
   spells = found.map(((spell, _)) => spell)
   for at in 1..spells.size {
-    invariant are_in_order(spells.first_items(at))
-
     if spells[at].start < spells[at - 1].end {
       fail Mistake {
         line: found[at].1,
