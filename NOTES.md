@@ -6,6 +6,17 @@
   fix at a time, and some one fix tips it. Here it counts in the likelier row and is marked doubtful, so
   one stray can move it, along with the passes that were guessed from it. Counting it in neither row
   would keep rule 1 to the letter, but its nuts would then be missing from the drying and rain tables.
+- **Should a row count as skipped if only one of its neighbors was done?** Here it takes both. So an
+  edge row that a step missed, or two rows side by side, stay waiting and are never listed. A looser
+  rule would list the rows between two machines, or ahead of one, while the work goes on.
+- **Should the ground ahead of a machine stay waiting for ever, if its log ends at work?** Here it does,
+  even if its logger died and others have long since done the rows around it. A time limit would list
+  it, but would also list the ground ahead of a machine whose log is just older than the rest.
+- **Is a second shake meant to cover every row?** Here it isn't, so a finished row that it misses stays
+  finished, and isn't listed. That's wrong for a ranch that shakes each alley once for each variety.
+- **Which row gets a doubtful pass that goes on far past the end of the nearer one?** Here the nearer
+  row does, and the rest counts in none: 400 m of work just nearer to a row of 40 m counts as 40 m.
+  Giving it to the longer row would credit that row when a machine only drove on over open ground.
 - **Is a row the line of trunks, or the alley beside it?** Here it's the alley: the line that the
   machines drive along, with a tree row on each side. A layout of trunk lines would put every pass
   halfway between two rows.
@@ -33,8 +44,8 @@
 - Travel between two fixes is work only if the signal is on at both. So each switch, even at a stop,
   can leave a sliver unworked. A leap of more than 15 m/s, plus 10 m of wander, isn't work either.
 - A stray fix loses its position, but keeps its signal.
-- A pass needs 15 m of travel (half the row, if that's less), and has to lie within three quarters of
-  the row spacing. Other work shows only in the table of machines.
+- A pass needs 15 m of travel (half the row, if that's less), even if it's one part of a crossing, and
+  has to lie within three quarters of the row spacing. Other work shows only in the table of machines.
 - A pass with under three fixes beside its row is doubtful, and so is one whose fixes all disagree.
   One fix beside the row is enough only if the fixes around it are past both of the row's ends.
 - A pass also ends at a gap in the log, and where the machine backs up, or seems to, by over 15 m.

@@ -46,7 +46,7 @@ next row partway along makes a pass in each. `--show passes` says why a pass got
   it has too few fixes, or they left the row. It counts in the likelier row. The stretches that it
   worked are marked, and so are the skips that it might explain.
 
-There are three limits:
+Its limits are these:
 - One stray fix can move a pass whose evidence is evenly split, and those that were guessed from it.
   NOTES.md says why that can't be avoided. Such passes are marked doubtful, but not without fail: in
   random drives that drifted by about half a row, 1 in 100 of those that a stray moved had no mark.
@@ -54,18 +54,25 @@ There are three limits:
   move a pass or lose it. Log at least four fixes along the shortest row.
 - If the receiver is off by most of a row's spacing, and stays so, a pass looks clear in the wrong row.
   Nothing in a log can show that.
+- A machine that cuts the rows' corners along a steeply slanted headland can get a short pass there, and
+  unclear passes next to it may then be guessed wrongly. They're marked doubtful.
+
+The table of skips doesn't list all unfinished ground. A missed edge row, or two missed rows side by
+side, look like work that's still to come, so check the table of rows too.
 
 ## What's proved and what's tested
 Proved, for every input:
 - **Strays.** Suppose that three or more fixes are sampled along a pass, and all but one are within
   30% of the row spacing from a row's line. Then the pass isn't taken for a crossing, and unless their
   median is that near to another row too, it's assigned to that row, whatever the one fix or the turns
-  say. Finding where passes begin and end and picking their samples are only tested. So is all that a
-  stray does to other passes: those with few fixes, those that turns settle, and close calls.
+  say. Finding where passes begin and end, which rows they might be in, and their samples, is only
+  tested. So is all that a stray does to other passes: those with few fixes, those that turns settle,
+  and close calls.
 - **Machinery off.** A pass works a metre only between two fixes of its machine's log that lie on each
   side of that metre, with the machinery on at both and at every fix between, strays included. Merging
-  a machine's lines puts them in time order, and loses no time at which one says that it was off.
-  Finding a fix's place along the row is only tested. That all travel with the machinery on
+  a machine's lines puts them in time order, makes up no fix, and keeps one for each time, which is off
+  if any at that time was. Finding a fix's place along the row is only tested, and so is that a silence,
+  a leap or a drive elsewhere between the two fixes is no work. That all travel with the machinery on
   counts is proved for a pass's moves from fix to fix, but finding those moves is only tested.
 - **Lengths.** Each row's finished, partly harvested and untouched lengths add up to its full length,
   and its stretches cover each metre once.
@@ -82,8 +89,8 @@ projection, spotting strays and crossings, settling doubt by turns, the marks of
 skips, and that the order of the lines makes no difference.
 
 The tests compare the printed tables with a plain model of each metre, on generated harvests. They put
-a stray at every fix of drives that are clear, sparse, settled by turns or close calls. test/season.py
-checks a simulated season of 1,200 drifting passes against what was really driven. No real machine's
-log has been tried.
+a stray at every fix of drives that are clear, sparse, settled by turns or close calls. They drive
+every short route through a block, and test/season.py checks a simulated season of 1,200 drifting
+passes against what was really driven. No real machine's log has been tried.
 
 Ten million fixes over 6,000 rows take about 20 seconds and 850 MB.
