@@ -38,6 +38,8 @@ pub fn Drive.from(x: F64, y: F64, time: Moment = hours(0), every: Duration = 2s)
 
 fn Drive.last(self) -> Fix { @fixes[@fixes.size - 1] }
 
+pub fn Drive.end(self) -> Moment { @last().time }
+
 fn Drive.go(take self, to: Point, is_working: Bool) -> Drive {
   from = @last()
   steps =

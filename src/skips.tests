@@ -1,15 +1,21 @@
+import ./layout { Layout }
 import ./logs { Machine, MachineLog }
 import ./orchard { Drive, block, hours }
 import ./rain { RainLog }
 
-// Each drive is made by a machine of its own.
-fn skips_after(drives: [(Step, Drive)]) -> List<Text> {
+// Each drive is made by a machine of its own. The report's time is `later` than the last fix.
+fn skips_after(
+  drives: [(Step, Drive)],
+  later: Duration = 0s,
+  ranch: Layout = block(4),
+) -> List<Text> {
   logs = List.filled_by(drives.size, at => MachineLog {
     machine: Machine { name: "M{at}", step: drives[at].0 },
     fixes: drives[at].1.fixes,
   })
 
-  find(Harvest.of(block(4), logs, RainLog.dry(), hours(999))).map(skip => {
+  last_fix = drives.map(((_, drive)) => drive.end()).max() else panic("there's a drive")
+  find(Harvest.of(ranch, logs, RainLog.dry(), last_fix + later)).map(skip => {
     mark = if skip.is_doubtful { "?" } else { "" }
     "{skip.row + 1}: {skip.from}-{skip.to} {skip.step.name} {skip.sign.name}{mark}"
   })
