@@ -2,7 +2,7 @@
 import random
 import server/scenarios { CommandResult, run_command, write_file }
 import ./logs { Step }
-import ./orchard { Drive, block_csv, hours }
+import ./orchard { Drive, block_csv, hours, rows_csv }
 
 // Drives up row 1 and back down row 2.
 fn round_trip(hour: Int) -> Drive {
@@ -82,6 +82,59 @@ test "skips are listed, and those that are too short are added up" with scenario
       """
     expect printed("{everything} --show skipped --min-skip 31")
       == "Skipped stretches\nNone.\nNot listed: 30 m in skips of under 31 m. --min-skip 1 lists them.\n"
+  })
+}
+
+fn skipped(arguments: Str) -> List<Text> {
+  printed("{arguments} --show skipped --csv").lines()[1..].map(line => copy line)
+}
+
+test "a missed edge row is listed" with scenarios {
+  with_tool(() => {
+    write_file("rows.csv", block_csv(4, 40.0))
+    write_file("x.csv", Drive.through([2, 3, 4], length: 40.0).csv("S1", :shake))
+    expect printed("rows.csv x.csv --show skipped") == """
+      Skipped stretches
+      row  from_m  to_m  length_m  missed  sign                   note
+      1         0    40        40  shake   the step has moved on
+
+      """
+    expect printed("rows.csv x.csv --show skipped --min-skip 41").contains("Not listed: 40 m")
+  })
+}
+
+test "so are two missed rows side by side, though they point opposite ways" with scenarios {
+  with_tool(() => {
+    write_file("rows.csv", rows_csv([
+      (0.0, 0.0, 0.0, 40.0),
+      (7.0, 0.0, 7.0, 40.0),
+      (14.0, 40.0, 14.0, 0.0),
+      (21.0, 0.0, 21.0, 40.0),
+      (28.0, 0.0, 28.0, 40.0),
+    ]))
+    write_file("shaker.csv", Drive.through([1, 2, 3, 4, 5], hours(0), 40.0).csv("S1", :shake))
+    write_file("sweeper.csv", Drive.through([1, 2, 3, 4, 5], hours(192), 40.0).csv("W1", :sweep))
+    write_file("pickup.csv", Drive.through([1, 4, 5], hours(240), 40.0).csv("P1", :pickup))
+    expect skipped(everything)
+      == ["2,0,40,40,pickup,the step has moved on,", "3,0,40,40,pickup,the step has moved on,"]
+  })
+}
+
+test "the last three rows are listed once the work beside them is a day old" with scenarios {
+  with_tool(() => {
+    write_file("rows.csv", block_csv(5, 40.0))
+    write_file("x.csv", Drive.through([1, 2], hours(7), 40.0).csv("S1", :shake))
+    expect skipped("rows.csv x.csv --as-of 2026-08-02T06:00").is_empty()
+    expect skipped("rows.csv x.csv --as-of 2026-08-02T08:00")
+      == [3, 4, 5].map(row => "{row},0,40,40,shake,the step has moved on,")
+  })
+}
+
+test "a gap of four rows is still just waiting" with scenarios {
+  with_tool(() => {
+    write_file("rows.csv", block_csv(7, 40.0))
+    write_file("x.csv", Drive.through([1, 6, 7], hours(7), 40.0).csv("S1", :shake))
+    expect skipped("rows.csv x.csv --as-of 2026-08-09T08:00").is_empty()
   })
 }
 

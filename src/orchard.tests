@@ -56,6 +56,18 @@ pub fn Drive.work_to(take self, x: F64, y: F64) -> Drive { @go(Point { x, y }, t
 
 pub fn Drive.coast_to(take self, x: F64, y: F64) -> Drive { @go(Point { x, y }, false) }
 
+// Works these rows of a block, up one and down the next, and is off in the turns.
+pub fn Drive.through(rows: [Int], time: Moment = hours(0), length: F64 = 100.0) -> Drive {
+  var drive = Drive.from(7.0 * F64(rows[0] - 1), -10.0, time)
+  for at, row in rows {
+    x = 7.0 * F64(row - 1)
+    (from, to) = if at % 2 == 0 { (-10.0, length + 10.0) } else { (length + 10.0, -10.0) }
+    drive = drive.coast_to(x, from).work_to(x, to)
+  }
+
+  drive
+}
+
 pub fn Drive.stand(take self, span: Duration) -> Drive {
   from = @last()
   for step in 1..=span / @every { @fixes.push(Fix { ..from, time: from.time + @every * step }) }
