@@ -1,9 +1,6 @@
 # Notes
 
 ## Open questions about the spec
-- **Should a row count as skipped if only one of its neighbors was done?** Here it takes both. So an
-  edge row that a step missed, or two rows side by side, stay waiting and are never listed. A looser
-  rule would list the rows between two machines, or ahead of one, while the work goes on.
 - **Should the ground ahead of a machine stay waiting for ever, if its log ends at work?** Here it does,
   even if its logger died and others have long since done the rows around it. A time limit would list
   it, but would also list the ground ahead of a machine whose log is just older than the rest.
@@ -16,6 +13,10 @@
 4. No ground is called finished while nuts that were shaken onto it are still to be swept or picked up.
 5. Nuts that lay out in logged rain are always listed, and nuts that didn't never are.
 6. The order of the logs, and of the lines in them, makes no difference.
+7. Waiting ground in a gap of up to three rows is skipped once the work beside it is over a day old.
+8. The rows ahead of a lone machine that's working steadily across a block, row by row, are never called
+   skipped.
+9. Listing a skip changes no length, drying time or rain.
 
 ## Other rules
 - Of a machine's fixes that share a time, one is kept, and it's one that's switched off if there is one.
@@ -51,10 +52,10 @@
 - Nuts that are shaken onto others join their lot, which has to be swept again. Its most days of drying,
   and its rain, count from the first shake, and its least days from the last.
 - A shake after a pickup starts a new lot. Finished ground that this second shake misses stays finished.
-- Unfinished ground is skipped if a later step went over it, or if the step that it's waiting for has
-  since been done elsewhere in its row, or in the rows on both sides. Otherwise it's just waiting, as is
-  the ground ahead of a machine whose log ends while it's working in that row, unless another machine
-  has passed it by.
+- A row is done, for some waiting ground, if the step has worked in it since that ground began waiting.
+  README.md gives the signs of a skip. Ground with none of them is just waiting, as is the ground ahead
+  of a machine whose log ends while it's working in that row, unless another machine has passed it by.
+- If several passes tie for last beside a gap, all of their machines have to move on, or a day to pass.
 - A stretch ends where its passes change, where a machine paused for over 15 minutes, or between
   wet and dry nuts. The drying table gives its earliest shake, and its latest sweep and pickup, and its
   rain is what fell between that shake and that pickup. The history gives the times at its first metre.

@@ -14,6 +14,8 @@ That prints [example/report.txt](example/report.txt), which includes:
     Skipped stretches
     row  from_m  to_m  length_m  missed  sign                     note
     2        49    80        31  sweep   a later step went ahead
+    4         0   120       120  pickup  the step has moved on
+    5         0   120       120  shake   the step has moved on
 
 | Option | What it does |
 |-|-|
@@ -57,8 +59,18 @@ Its limits are these:
 - A machine that cuts the rows' corners along a steeply slanted headland can get a short pass there, and
   unclear passes next to it may then be guessed wrongly. They're marked doubtful.
 
-The table of skips doesn't list all unfinished ground. A missed edge row, or two missed rows side by
-side, look like work that's still to come, so check the table of rows too.
+## When ground counts as skipped
+Unfinished ground is listed with the surest of these signs that it has:
+- `a later step went ahead`: a later step has gone over it.
+- `done elsewhere in the row`: the step that it's waiting for has since worked in its row.
+- `done in the rows on both sides`: that step has since worked in both of the rows next to it.
+- `the step has moved on`: it's in a gap of up to three rows that the step hasn't done, between two done
+  rows or between one and the block's edge. Of the step's passes in those done rows, take the one that
+  ended last. Its machine has since worked in another row, or it ended over 24 hours before the report's
+  time.
+
+A gap of four rows or more, or a block that the step hasn't begun, looks like work that's still to come,
+however long it waits. It isn't listed, so check the table of rows too.
 
 ## What's proved and what's tested
 Proved, for every input:

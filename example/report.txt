@@ -19,6 +19,8 @@ row  from_m  to_m  shaken            swept             picked_up         least_d
 Skipped stretches
 row  from_m  to_m  length_m  missed  sign                     note
 2        49    80        31  sweep   a later step went ahead
+4         0   120       120  pickup  the step has moved on
+5         0   120       120  shake   the step has moved on
 
 Nuts that lay out in rain
 row  from_m  to_m  first_rain        rain_hours  rain_mm  picked_up  note

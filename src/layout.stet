@@ -135,6 +135,21 @@ pub fn Layout.rows_beside(self, point: Point) -> List<Size> {
   nearby.filter(at => @rows[at].is_beside(@rows[at].locate(point)))
 }
 
+// The next `count` rows to one side of a row, nearest first, or as many as its block has.
+pub fn Layout.rows_toward(self, from: Size, side: Side, count: Size) -> List<Size> {
+  var found = List<Size>(), at = from, onward = side
+  while found.size < count {
+    next = @rows[at].neighbor(onward)?.row else break
+
+    // A row that points the other way has its left and right swapped.
+    if @rows[at].direction.dot(@rows[next].direction) < 0.0 { onward = onward.opposite() }
+    found.push(next)
+    at = next
+  }
+
+  found
+}
+
 fn Row.point_at(self, along: F64) -> Point { @start + @direction * along }
 
 pub fn Row.locate(self, point: Point) -> Position {

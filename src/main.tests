@@ -78,10 +78,18 @@ test "skips are listed, and those that are too short are added up" with scenario
       Skipped stretches
       row  from_m  to_m  length_m  missed  sign                       note
       1        40    70        30  pickup  done elsewhere in the row
+      3         0   100       100  shake   the step has moved on
 
       """
-    expect printed("{everything} --show skipped --min-skip 31")
-      == "Skipped stretches\nNone.\nNot listed: 30 m in skips of under 31 m. --min-skip 1 lists them.\n"
+    expect printed("{everything} --show skipped --min-skip 31") == """
+      Skipped stretches
+      row  from_m  to_m  length_m  missed  sign                   note
+      3         0   100       100  shake   the step has moved on
+      Not listed: 30 m in skips of under 31 m. --min-skip 1 lists them.
+
+      """
+    expect printed("{everything} --show skipped --min-skip 101")
+      == "Skipped stretches\nNone.\nNot listed: 130 m in skips of under 101 m. --min-skip 1 lists them.\n"
   })
 }
 

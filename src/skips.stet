@@ -1,6 +1,7 @@
 // Tells the ground that a step missed from the ground that it hasn't reached yet.
 import ./harvest { Harvest }
 import ./history { History }
+import ./layout { Side }
 import ./logs { Step }
 import ./passes { Pass }
 import ./stretches { Stretch }
@@ -10,12 +11,22 @@ pub table Sign | text: Str {
   overtaken    | "a later step went ahead"
   rest_of_row  | "done elsewhere in the row"
   both_sides   | "done in the rows on both sides"
+  moved_on     | "the step has moved on"
 }
 
 pub data Skip { row: Size, from: Int, to: Int, step: Step, sign: Sign, is_doubtful: Bool }
 
 // The step that some ground is waiting for. Work that was done before `since` didn't pass it by.
 data Wait { step: Step, since: Moment? }
+
+// Rows side by side that a step hasn't done, and the done rows that border them.
+data Gap { rows: List<Size>, borders: List<Size> }
+
+// A gap of more rows than this looks like work that's still to come.
+const widest_gap = 3
+
+// After a longer break than this, a machine is no longer expected to carry on where it left off.
+const longest_break = 24h
 
 // Stretches that touch, and that missed the same step, make one skip.
 pub fn find(harvest: Harvest) -> List<Skip> {
@@ -96,10 +107,43 @@ fn sign_of_skip(harvest: Harvest, row: Size, stretch: Stretch, wait: Wait) -> Si
   if in_row.any(pass => not coming.has(pass.machine)) { return :rest_of_row }
   if not in_row.is_empty() { return none }
 
-  sides = [harvest.layout.rows[row].left, harvest.layout.rows[row].right]
-  is_passed_by = sides.all(
-    side => side is some(neighbor)
-      and harvest.rows[neighbor.row].passes.any(pass => wait.could_end_with(pass))
+  gap = try Gap.around(harvest, row, wait)
+  if gap.rows.size == 1 and gap.borders.size == 2 { return :both_sides }
+  if has_moved_on(harvest, gap, wait) { :moved_on } else { none }
+}
+
+// Returns none if the gap is too wide.
+fn Gap.around(harvest: Harvest, row: Size, wait: Wait) -> Gap? {
+  var gap = Gap { rows: [row], borders: [] }
+  for side in Side.all {
+    for other in harvest.layout.rows_toward(row, side, widest_gap) {
+      if harvest.rows[other].passes.any(pass => wait.could_end_with(pass)) {
+        gap.borders.push(other)
+        break
+      }
+
+      gap.rows.push(other)
+    }
+  }
+
+  if gap.rows.size <= widest_gap { gap } else { none }
+}
+
+fn has_moved_on(harvest: Harvest, gap: Gap, wait: Wait) -> Bool {
+  beside =
+    gap.borders.flat_map(row => harvest.rows[row].passes.filter(pass => wait.could_end_with(pass)))
+  last_end = beside.map(pass => pass.end).max() else return false
+
+  // If passes tie for last, any of their machines may be about to turn into the gap.
+  harvest.as_of - last_end > longest_break
+    or beside.all(pass => pass.end < last_end or has_since_worked_elsewhere(harvest, pass))
+}
+
+fn has_since_worked_elsewhere(harvest: Harvest, pass: Pass) -> Bool {
+  harvest.journeys.any(
+    journey => journey.machine == pass.machine
+      and journey.passes.any(
+        later => later.end > pass.end and later.row != pass.row and later.metres_worked() > 0
+      )
   )
-  if is_passed_by { :both_sides } else { none }
 }

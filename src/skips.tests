@@ -139,3 +139,38 @@ test "a stray last fix doesn't change how far the machine has come" {
   up = Drive.from(0.0, -6.0).work_to(0.0, 60.0)
   expect skips_after([(:shake, up.with_stray(up.fixes.size - 1, 0.0, 3000.0))]).is_empty()
 }
+
+test "the work beside a gap has to be more than 24 hours old" {
+  // The pass ends at its last fix beside the row, 8 s before the log does.
+  drive = Drive.from(0.0, -5.0).work_to(0.0, 107.0)
+  expect skips_after([(:shake, drive)], 24h - 8s, block(2)).is_empty()
+  expect skips_after([(:shake, drive)], 24h - 7s, block(2)) == ["2: 0-100 shake moved_on"]
+}
+
+test "if two machines end together beside a gap, both have to move on" {
+  (west, east) = (each(false, true), each(false, true))
+  drives: List<(Step, Drive)> = [
+    (:shake, Drive.through(if west { [2, 1] } else { [2] })),
+    (:shake, Drive.through(if east { [5, 6] } else { [5] })),
+  ]
+  expect skips_after(drives, 0s, block(6)).has("3: 0-100 shake moved_on") == (west and east)
+}
+
+test "a missed edge row is doubtful if a doubtful pass may have covered it" {
+  drive = Drive.from(4.0, -6.0).work_to(4.0, 106.0)
+  expect skips_after([(:shake, drive)], 25h, block(3))
+    == ["1: 0-100 shake moved_on?", "3: 0-100 shake moved_on"]
+}
+
+// Wherever the drive's log ends, nothing may be listed.
+fn check_rows_ahead(drive: Drive, ranch: Layout) {
+  for size in 1..=drive.fixes.size {
+    expect skips_after([(:shake, Drive { ..drive, fixes: drive.fixes[..size] })], 0s, ranch)
+      .is_empty()
+  }
+}
+
+test "the rows ahead of a lone machine that's working across a block are never skipped" {
+  route: List<Int> = each([1, 2, 3, 4, 5], [5, 4, 3, 2, 1], [1, 1, 2, 2, 3, 3, 4, 4, 5, 5])
+  check_rows_ahead(Drive.through(route, length: 40.0).jittered(each(0.0, 0.5), 1), block(5, 40.0))
+}
