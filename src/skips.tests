@@ -1,6 +1,6 @@
 import ./layout { Layout }
 import ./logs { Machine, MachineLog }
-import ./orchard { Drive, block, hours }
+import ./orchard { Drive, block, hours, rows_csv }
 import ./rain { RainLog }
 
 // Each drive is made by a machine of its own. The report's time is `later` than the last fix.
@@ -173,4 +173,23 @@ fn check_rows_ahead(drive: Drive, ranch: Layout) {
 test "the rows ahead of a lone machine that's working across a block are never skipped" {
   route: List<Int> = each([1, 2, 3, 4, 5], [5, 4, 3, 2, 1], [1, 1, 2, 2, 3, 3, 4, 4, 5, 5])
   check_rows_ahead(Drive.through(route, length: 40.0).jittered(each(0.0, 0.5), 1), block(5, 40.0))
+}
+
+// Five alleys of 100 m. A pond cuts each of those in `cut` into two rows.
+fn block_with_pond(cut: [Int]) -> Layout {
+  var ends = List<(F64, F64, F64, F64)>()
+  for alley in 1..=5 {
+    x = 7.0 * F64(alley - 1)
+    if cut.has(alley) {
+      ends.extend([(x, 0.0, x, 40.0), (x, 60.0, x, 100.0)])
+    } else {
+      ends.push((x, 0.0, x, 100.0))
+    }
+  }
+
+  layout.read(rows_csv(ends))
+}
+
+test "nor are they when it goes on into the second part of an alley that's cut in two" {
+  expect skips_after([(:shake, Drive.through([1, 2]))], 0s, block_with_pond([2])).is_empty()
 }
