@@ -193,3 +193,18 @@ fn block_with_pond(cut: [Int]) -> Layout {
 test "nor are they when it goes on into the second part of an alley that's cut in two" {
   expect skips_after([(:shake, Drive.through([1, 2]))], 0s, block_with_pond([2])).is_empty()
 }
+
+test "whichever alleys are cut, so long as one whole alley holds the block together" {
+  route: List<Int> = each([1, 2, 3, 4, 5], [5, 4, 3, 2, 1])
+  for chosen in 0..31 {
+    cut = route.filter(alley => ((chosen >> (alley - 1)) & 1) == 1)
+    check_rows_ahead(Drive.through(route).thinned(2, 0), block_with_pond(cut))
+  }
+}
+
+test "but a machine that drives straight on into another block has moved on" {
+  drive = Drive.from(0.0, -10.0).work_to(0.0, 110.0)
+  ranch =
+    layout.read(rows_csv([(0.0, 0.0, 0.0, 40.0), (7.0, 0.0, 7.0, 40.0), (0.0, 60.0, 0.0, 100.0)]))
+  expect skips_after([(:shake, drive)], 0s, ranch) == ["2: 0-40 shake moved_on"]
+}
