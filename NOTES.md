@@ -1,6 +1,11 @@
 # Notes
 
 ## Open questions about the spec
+- **Has a machine moved on when it drives straight into the next row in line?** Within a block, here it
+  hasn't: where a pond cuts an alley into two rows, that would list the rows ahead of it, against rule 8.
+  So work in another part of its last alley, or of one of the gap's, doesn't count as work in some other
+  row. In another block it does. So if a machine works two blocks at once, straight across a road, the
+  last three rows of one are listed while it's in the other.
 - **Should the ground ahead of a machine stay waiting for ever, if its log ends at work?** Here it does,
   even if its logger died and others have long since done the rows around it. A time limit would list
   it, but would also list the ground ahead of a machine whose log is just older than the rest.
@@ -23,6 +28,7 @@
 - A machine that's logged under two steps counts as two machines.
 - A row's length is rounded to whole metres, and every row has to lie within 100 km of the first.
 - A time with no offset is refused in the hour when the clocks change.
+- Rows are neighbors if they run alongside within 12 m, and a block is all the rows that are linked so.
 - Parallel rows that are less than 2 m apart are refused, as one row that was entered twice.
 - Travel between two fixes is work only if the signal is on at both. So each switch, even at a stop,
   can leave a sliver unworked. A leap of more than 15 m/s, plus 10 m of wander, isn't work either.

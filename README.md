@@ -67,7 +67,7 @@ Unfinished ground is listed with the surest of these signs that it has:
 - `the step has moved on`: it's in a gap of up to three rows that the step hasn't done, between two done
   rows or between one and the block's edge. Of the step's passes in those done rows, take the one that
   ended last. Its machine has since worked in another row, or it ended over 24 hours before the report's
-  time.
+  time. If an alley in or beside the gap is cut into two rows, its other part doesn't count as another.
 
 A gap of four rows or more, or a block that the step hasn't begun, looks like work that's still to come,
 however long it waits. It isn't listed, so check the table of rows too.

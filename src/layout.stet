@@ -1,4 +1,5 @@
 // The ranch's rows. A row is the straight alley that the machines drive along.
+import graph { UnionFind }
 import ./input { Mistake }
 import ./plane { Plane, Point, whole }
 
@@ -36,6 +37,7 @@ pub type Layout {
   pub readonly plane: Plane,
   pub readonly rows: List<Row>,
   grid: Map<(Int, Int), List<Size>>,  // the rows that may be within reach of each square
+  blocks: List<Size> = [],            // for each row, a number that's the same throughout its block
 }
 
 // How many metres to each side of a row its neighbors and its fixes are looked for.
@@ -75,6 +77,7 @@ pub fn read(text: Str) -> Layout {
   plane = touching else fail Mistake { line: 1, message: "there are no rows" }
   var layout = Layout { plane, grid: grid_of(rows), rows }
   for at in 0..layout.rows.size { layout.meet_neighbors(at) }
+  layout.blocks = blocks_of(layout.rows)
   layout
 }
 
@@ -128,6 +131,23 @@ fn Layout.meet_neighbors(edit self, at: Size) {
   }
 
   @rows[at] = row
+}
+
+// A block is all the rows that are linked by being neighbors.
+fn blocks_of(rows: [Row]) -> List<Size> {
+  var blocks = UnionFind.new()
+  for at, row in rows {
+    for side in Side.all {
+      if row.neighbor(side) is some(neighbor) { _ = blocks.union(at, neighbor.row) }
+    }
+  }
+
+  blocks.labels(rows.size)
+}
+
+// Whether these are one row, or lie end to end in one block, as on each side of a pond.
+pub fn Layout.is_same_alley(self, a: Size, b: Size) -> Bool {
+  @blocks[a] == @blocks[b] and @rows[a].locate(@rows[b].start).offset.abs() < least_spacing
 }
 
 pub fn Layout.rows_beside(self, point: Point) -> List<Size> {

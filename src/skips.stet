@@ -136,14 +136,18 @@ fn has_moved_on(harvest: Harvest, gap: Gap, wait: Wait) -> Bool {
 
   // If passes tie for last, any of their machines may be about to turn into the gap.
   harvest.as_of - last_end > longest_break
-    or beside.all(pass => pass.end < last_end or has_since_worked_elsewhere(harvest, pass))
+    or beside.all(pass => pass.end < last_end or has_since_worked_elsewhere(harvest, pass, gap))
 }
 
-fn has_since_worked_elsewhere(harvest: Harvest, pass: Pass) -> Bool {
-  harvest.journeys.any(
-    journey => journey.machine == pass.machine
-      and journey.passes.any(
-        later => later.end > pass.end and later.row != pass.row and later.metres_worked() > 0
-      )
+// A machine that's in another part of the pass's alley, or of the gap's, is still on its way
+// across.
+fn has_since_worked_elsewhere(harvest: Harvest, pass: Pass, gap: Gap) -> Bool {
+  here = gap.rows + [pass.row]
+  journey = harvest.journeys.first_where(other => other.machine == pass.machine)
+    else panic("each pass comes from a journey")
+  journey.passes.any(
+    later => later.end > pass.end
+      and later.metres_worked() > 0
+      and not here.any(row => harvest.layout.is_same_alley(row, later.row))
   )
 }
