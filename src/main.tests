@@ -146,6 +146,17 @@ test "a gap of four rows is still just waiting" with scenarios {
   })
 }
 
+test "the ground ahead of a machine is listed once its logger has been dead for a day"
+    with scenarios {
+  with_tool(() => {
+    write_file("rows.csv", block_csv(1))
+    write_file("x.csv", Drive.from(0.0, -10.0, hours(7), 5s).work_to(0.0, 40.0).csv("S1", :shake))
+    expect skipped("rows.csv x.csv --as-of 2026-08-02T07:00:50").is_empty()
+    expect skipped("rows.csv x.csv --as-of 2026-08-02T07:00:51")
+      == ["1,40,100,60,shake,done elsewhere in the row,"]
+  })
+}
+
 test "rain wets what lies out, even after the last fix" with scenarios {
   with_tool(() => {
     write_file("rain.csv", "start,end,mm\n2026-08-12 01:00,2026-08-12 04:00,6\n")
