@@ -130,6 +130,29 @@ test "whenever a log ends at work, the skips are just the holes that the machine
   }
 }
 
+test "wherever a log ends, a day later all that's left of the row is skipped, and not before" {
+  (from, to) = each((-6.0, 106.0), (106.0, -6.0))
+  drive =
+    Drive.from(0.0, from).work_to(0.0, 50.0).stand(3m).reappear(5m, 0.0, 50.0).work_to(0.0, to)
+  for size in 1..=drive.fixes.size {
+    so_far = Drive { ..drive, fixes: drive.fixes[..size] }
+    expect skips_after([(:shake, so_far)], 24h, block(1)).is_empty()
+
+    // It's judged as if the machine had been switched off there.
+    var switched_off = so_far.stand(2s)
+    switched_off.fixes[size].is_working = false
+    expect skips_after([(:shake, so_far)], 24h + 1ms, block(1))
+      == skips_after([(:shake, switched_off)], 0s, block(1))
+  }
+}
+
+test "another machine's later fixes don't keep a dead logger's ground waiting" {
+  dead = Drive.from(0.0, -6.0).work_to(0.0, 40.0)
+  alive = Drive.from(7.0, -6.0, hours(25)).work_to(7.0, 40.0)
+  expect skips_after([(:shake, dead), (:shake, alive)], 0s, block(2))
+    == ["1: 40-100 shake rest_of_row"]
+}
+
 test "a machine that's on its way doesn't hide the hole that another one left" {
   coming = Drive.from(0.0, -6.0, hours(1)).work_to(0.0, 20.0)
   expect skips_after([(:shake, with_hole(0)), (:shake, coming)]) == ["1: 40-60 shake rest_of_row"]
