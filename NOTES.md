@@ -6,9 +6,6 @@
   So work in another part of its last alley, or of one of the gap's, doesn't count as work in some other
   row. In another block it does. So if a machine works two blocks at once, straight across a road, the
   last three rows of one are listed while it's in the other.
-- **Should the ground ahead of a machine stay waiting for ever, if its log ends at work?** Here it does,
-  even if its logger died and others have long since done the rows around it. A time limit would list
-  it, but would also list the ground ahead of a machine whose log is just older than the rest.
 
 ## Rules that must always hold
 1. A pass never hops across a tree row because of one stray fix. (It can't hold for a dead heat: change
@@ -59,8 +56,7 @@
   and its rain, count from the first shake, and its least days from the last.
 - A shake after a pickup starts a new lot. Finished ground that this second shake misses stays finished.
 - A row is done, for some waiting ground, if the step has worked in it since that ground began waiting.
-  README.md gives the signs of a skip. Ground with none of them is just waiting, as is the ground ahead
-  of a machine whose log ends while it's working in that row, unless another machine has passed it by.
+  README.md gives the signs of a skip. Ground with none of them is just waiting.
 - If several passes tie for last beside a gap, all of their machines have to move on, or a day to pass.
 - A stretch ends where its passes change, where a machine paused for over 15 minutes, or between
   wet and dry nuts. The drying table gives its earliest shake, and its latest sweep and pickup, and its

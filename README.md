@@ -69,6 +69,9 @@ Unfinished ground is listed with the surest of these signs that it has:
   ended last. Its machine has since worked in another row, or it ended over 24 hours before the report's
   time. If an alley in or beside the gap is cut into two rows, its other part doesn't count as another.
 
+If a machine's log ends while it's working in a row, the ground ahead of it there isn't skipped, unless
+another machine has passed it by. Over 24 hours after its last fix, that ground is judged like any other.
+
 A gap of four rows or more, or a block that the step hasn't begun, looks like work that's still to come,
 however long it waits. It isn't listed, so check the table of rows too.
 

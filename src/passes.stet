@@ -31,10 +31,14 @@ pub data Journey {
 
 // Where a machine is, if its log ends while it's working in the row of its last pass.
 pub data UnderWay {
+  last_fix: Moment,
   row: Size,
   is_forward: Bool,
   reached: F64,  // the furthest that it has gone, in metres from the row's start
 }
+
+// After a longer break than this, a machine is no longer expected to carry on where it left off.
+pub const longest_break = 24h
 
 pub spec fn is_from(pass: Pass, log: MachineLog, layout: Layout) -> Bool {
   pass.machine == log.machine
@@ -64,8 +68,9 @@ pub fn Journey.of(log: MachineLog, layout: Layout) -> Journey {
     if track.trusted.last() is some(last) { last_place = track.fixes[last].point }
   }
 
-  if log.fixes.last()?.is_working == true and (last_run, last_place) is (some(run), some(place)) {
-    journey.under_way = UnderWay.of(run, place, layout)
+  if (log.fixes.last(), last_run, last_place) is (some(fix), some(run), some(place))
+      and fix.is_working {
+    journey.under_way = UnderWay.of(run, place, fix.time, layout)
   }
 
   journey
@@ -100,7 +105,7 @@ pub fn Pass.metres_worked(self) -> Int { @worked.count(time => time is not none)
 
 pub fn Pass.is_doubtful_work(self) -> Bool { @basis == :doubtful and @metres_worked() > 0 }
 
-fn UnderWay.of(run: Run, place: Point, layout: Layout) -> UnderWay? {
+fn UnderWay.of(run: Run, place: Point, last_fix: Moment, layout: Layout) -> UnderWay? {
   row = layout.rows[run.row]
   position = row.locate(place)
   if not row.is_beside(position) { return none }
@@ -108,12 +113,13 @@ fn UnderWay.of(run: Run, place: Point, layout: Layout) -> UnderWay? {
   // It may have backed up since the run's end, or gone on after a gap in the log.
   end = run.stations[run.stations.size - 1].position.along
   reached = if run.is_forward() { max(end, position.along) } else { min(end, position.along) }
-  UnderWay { row: run.row, is_forward: run.is_forward(), reached }
+  UnderWay { last_fix, row: run.row, is_forward: run.is_forward(), reached }
 }
 
 // Whether the machine is still working its way toward some of the row's metres from `from` to `to`.
-pub fn Journey.has_yet_to_reach(self, row: Size, from: Int, to: Int) -> Bool {
+pub fn Journey.has_yet_to_reach(self, row: Size, from: Int, to: Int, as_of: Moment) -> Bool {
   @under_way is some(now)
+    and as_of - now.last_fix <= longest_break
     and now.row == row
     and if now.is_forward { F64(to) > now.reached } else { F64(from) < now.reached }
 }

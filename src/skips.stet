@@ -3,7 +3,7 @@ import ./harvest { Harvest }
 import ./history { History }
 import ./layout { Side }
 import ./logs { Step }
-import ./passes { Pass }
+import ./passes { Pass, longest_break }
 import ./stretches { Stretch }
 
 // Why a stretch counts as skipped, from the surest sign to the weakest.
@@ -24,9 +24,6 @@ data Gap { rows: List<Size>, borders: List<Size> }
 
 // A gap of more rows than this looks like work that's still to come.
 const widest_gap = 3
-
-// After a longer break than this, a machine is no longer expected to carry on where it left off.
-const longest_break = 24h
 
 // Stretches that touch, and that missed the same step, make one skip.
 pub fn find(harvest: Harvest) -> List<Skip> {
@@ -97,7 +94,7 @@ fn sign_of_skip(harvest: Harvest, row: Size, stretch: Stretch, wait: Wait) -> Si
 
   // A machine that's on its way hasn't passed the stretch by, however many passes it has made here.
   coming = harvest.journeys.filter_map(
-    journey => if journey.has_yet_to_reach(row, stretch.from, stretch.to) {
+    journey => if journey.has_yet_to_reach(row, stretch.from, stretch.to, harvest.as_of) {
       journey.machine
     } else {
       none
