@@ -279,6 +279,23 @@ test "bad input is refused, with its file and line" with scenarios {
   })
 }
 
+test "a log whose times have no seconds is refused" with scenarios {
+  with_tool(() => {
+    write_file(
+      "x.csv",
+      """
+        machine,step,time,lat,lon,working
+        S1,shake,2026-08-01 07:00:55,0.0000,0,1
+        S1,shake,2026-08-01 07:01,0.0001,0,1
+        S1,shake,2026-08-01 07:01,0.0002,0,1
+        """,
+    )
+    expect run_command("rows.csv shaker.csv x.csv") == refusal(
+      "x.csv, line 3: time must be a date and a time, and needs seconds, as in 2026-08-20 14:30:05"
+    )
+  })
+}
+
 test "a wrong command line is refused" with scenarios {
   with_tool(() => {
     expect run_command("rows.csv").exit_code == 2
