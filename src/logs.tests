@@ -71,3 +71,28 @@ test "a mistake is reported with its line" {
   expect mistake_in("A,shake,{each("2026-11-01 01:30", "2026-03-08 02:30")},45,7,1")
     == "2: time falls where the clocks change, so it needs its offset from UTC"
 }
+
+test "a time is read if and only if it has seconds, however it's written" {
+  (date, colon) = each(
+    ("2026-08-10 ", ":"),
+    ("2026-08-10T", ":"),
+    ("2026-W33-1T", ":"),
+    ("2026-222T", ":"),
+    ("20260810T", ""),
+  )
+  offset = each("", "Z", "+02", "-0700", "-07:00", "+01:00[Europe/Tirane]")
+  (clock, has_seconds) = each(
+    ("08", false),
+    ("08:30", false),
+    ("08:30:00", true),
+    ("08:30:05", true),
+    ("08:30:05.25", true),
+  )
+  mistake = mistake_in("A,shake,{date}{clock.replace(":", colon)}{offset},45,7,1")
+  expect if has_seconds { mistake == "none" } else { mistake.contains("needs seconds") }
+}
+
+test "the message asks for seconds, whatever else is wrong with the time" {
+  time = each("2026-08-10", "2026-08-10 08:30 -07:00", "2026-11-01 01:30", "8/10/2026 08:30:05")
+  expect mistake_in("A,shake,{time},45,7,1").contains("needs seconds")
+}
