@@ -36,8 +36,8 @@ All are CSV with a header. Columns may come in any order, and others are ignored
 | Logs | `machine,step,time,lat,lon,working` | `step` is `shake`, `sweep` or `pickup`, and `working` is 1 or 0. Files and lines may come in any order. A fix every few seconds is best, and a silence of over a minute counts as no work. |
 | Rain | `start,end,mm` | One line for each spell. Spells may not overlap. |
 
-A time is `2026-08-20T21:30:00Z`, or with another offset, or `2026-08-20 14:30` in local time. The
-report is in local time, which `TZ` can set.
+A time is `2026-08-20T21:30:00Z`, or with another offset, or `2026-08-20 14:30:00` in local time. A log's
+times need their seconds, and others don't. The report is in local time, which `TZ` can set.
 
 ## How a pass gets its row
 A pass runs from one turn to the next, and goes to one row as a whole. A machine that crosses into the

@@ -64,3 +64,27 @@ pub table BadTime | message: Str {
 pub fn Record.time(self, column: Str, local: Zone) -> Moment {
   parse_time(@text(column), local) catch BadTime(e) { fail @mistake("{column} {e.message}") }
 }
+
+pub fn Record.time_with_seconds(self, column: Str, local: Zone) -> Moment {
+  text = @text(column)
+  {
+    if not has_seconds(text) { fail BadTime.malformed }
+    parse_time(text, local)
+  } catch BadTime(e) {
+    fail @mistake(match e {
+      :malformed =>
+        "{column} must be a date and a time, and needs seconds, as in 2026-08-20 14:30:05"
+      :at_clock_change => "{column} {e.message}"
+    })
+  }
+}
+
+const date_ends = ascii_set("Tt ")
+const clock_characters = ascii_set("0123456789:")
+
+// Goes by the time of day's digits, since its colons are optional, and an offset may have one too.
+fn has_seconds(text: Str) -> Bool {
+  date_end = text.bytes.find_in(date_ends) else return false
+  rest = text.bytes[date_end + 1..]
+  rest[..rest.skip(0, clock_characters)].count(byte => byte.is_digit()) == 6
+}

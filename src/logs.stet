@@ -25,7 +25,7 @@ pub fn Logs.read(edit self, text: Str, plane: Plane, local: Zone) {
     step = Step.from_name(record.text("step").lower_ascii())
       else fail record.mistake("step must be shake, sweep or pickup")
     fix = Fix {
-      time: record.time("time", local),
+      time: record.time_with_seconds("time", local),
       point: plane.point(record.place("lat", "lon")),
       is_working: read_signal(record),
     }

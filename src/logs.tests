@@ -28,8 +28,8 @@ test "files are merged by machine and time, and a time with no offset is local" 
 }
 
 test "where two fixes share a time, the one that's switched off is kept" {
-  on = "A,shake,2026-08-10 08:00,45,7,1"
-  off = "A,shake,2026-08-10 08:00,45.0001,7,0"
+  on = "A,shake,2026-08-10 08:00:00,45,7,1"
+  off = "A,shake,2026-08-10 08:00:00,45.0001,7,0"
   expect read_all([on, off, on])[0].fixes.map(fix => fix.is_working) == [false]
 }
 
@@ -44,7 +44,7 @@ test "each word for the signal is read" {
     ("False", false),
     ("no", false),
   )
-  expect read_all(["A,shake,2026-08-10 08:00,45,7,{word}"])[0].fixes[0].is_working == is_on
+  expect read_all(["A,shake,2026-08-10 08:00:00,45,7,{word}"])[0].fixes[0].is_working == is_on
 }
 
 type Few = Int where 0 <= it <= 2
@@ -56,19 +56,19 @@ test "the order of the lines makes no difference" (drawn: List<(Few, Few, Few, B
       minute,
       north,
       is_working,
-    )) => "M{machine},sweep,2026-08-10 08:0{minute},45.000{north},7,{is_working}"
+    )) => "M{machine},sweep,2026-08-10 08:0{minute}:00,45.000{north},7,{is_working}"
   )
   expect read_all([lines.join("\n")]) == read_all([lines.reversed().join("\n")])
 }
 
 test "a mistake is reported with its line" {
-  expect mistake_in("A,mow,2026-08-10 08:00,45,7,1") == "2: step must be shake, sweep or pickup"
-  expect mistake_in("A,shake,2026-08-10 08:00,45,7,2") == "2: working must be 1 or 0"
-  expect mistake_in("A,shake,2026-08-10 08:00,45,181,1")
+  expect mistake_in("A,mow,2026-08-10 08:00:00,45,7,1") == "2: step must be shake, sweep or pickup"
+  expect mistake_in("A,shake,2026-08-10 08:00:00,45,7,2") == "2: working must be 1 or 0"
+  expect mistake_in("A,shake,2026-08-10 08:00:00,45,181,1")
     == "2: lon must be a number from -180 to 180"
-  expect mistake_in("A,shake,{each("2026-08-10", "8 am", "2026-02-30 08:00")},45,7,1")
+  expect mistake_in("A,shake,{each("2026-08-10", "8 am", "2026-02-30 08:00:00")},45,7,1")
     .starts_with("2: time must be a date and a time")
-  expect mistake_in("A,shake,{each("2026-11-01 01:30", "2026-03-08 02:30")},45,7,1")
+  expect mistake_in("A,shake,{each("2026-11-01 01:30:00", "2026-03-08 02:30:00")},45,7,1")
     == "2: time falls where the clocks change, so it needs its offset from UTC"
 }
 
