@@ -202,6 +202,18 @@ test "--as-of leaves out what came later" with scenarios {
   })
 }
 
+test "one fix that's dated 20 years ahead doesn't become the report's time" with scenarios {
+  with_tool(() => {
+    write_file("x.csv", "{log_header}S1,shake,2046-08-01 07:00:00,0.0002,0,1\n")
+    expect printed("{everything} x.csv --show rows").starts_with("Rows, as of 2026-08-10 20:02\n")
+    expect printed("{everything} x.csv") == printed(everything)
+
+    write_file("rain.csv", "start,end,mm\n2026-08-12 01:00,2026-08-12 04:00,6\n")
+    expect printed("{everything} x.csv --rain rain.csv")
+      .starts_with("Rows, as of 2026-08-12 04:00\n")
+  })
+}
+
 test "the history has every metre, and each visit to it" with scenarios {
   with_tool(() => {
     expect printed("rows.csv shaker.csv sweeper.csv --show history --csv") == """
