@@ -42,7 +42,32 @@ fn read_signal(record: Record) -> Bool {
   }
 }
 
+spec fn Logs.has_fix_at(self, time: Moment) -> Bool {
+  any _, fixes in @by_machine {
+    any fix in fixes { fix.time == time }
+  }
+}
+
+// There's a fix at this time, and an earlier one, from any machine, in the 30 days before it.
+spec fn Logs.bears_out(self, time: Moment) -> Bool {
+  @has_fix_at(time) and any earlier: Moment {
+    @has_fix_at(earlier) and earlier < time and time - earlier <= 720h
+  }
+}
+
 pub fn Logs.last_time(self) -> Moment? {
+  claim if result is some(last) { @has_fix_at(last) }
+
+  // It's the last time that's borne out, so one wrong date can't set it, and no work comes later.
+  claim every time: Moment {
+    if @bears_out(time) { result is some(last) and @bears_out(last) and time <= last }
+  }
+
+  // If no time is borne out, it's the last of all.
+  claim every time: Moment {
+    if @has_fix_at(time) { result is some(last) and (@bears_out(last) or time <= last) }
+  }
+
   @by_machine.filter_map((_, fixes) => fixes.map(fix => fix.time).max()).max()
 }
 
