@@ -22,8 +22,12 @@ That prints [example/report.txt](example/report.txt), which includes:
 | `--rain FILE` | Reads a rain log. |
 | `--show NAME` | Prints just that table: `rows`, `drying`, `skipped`, `rain`, `doubts` or `machines`, which make up the usual report, or `passes` or `history`. It can be repeated. |
 | `--csv` | Prints the one table that `--show` names as CSV. |
-| `--as-of TIME` | Reports on the harvest as it stood then. The default is the last fix, or the end of the last rain if that's later. |
+| `--as-of TIME` | Reports on the harvest as it stood then, and leaves out later fixes. The default is the last fix, or the end of the last rain if that's later. |
 | `--min-skip METRES` | Lists only skips that are at least this long, 5 by default. Raise it if fixes are further apart than that. Shorter skips still count as unfinished. |
+
+In choosing the default time, a fix is passed over as wrongly dated if no machine has an earlier one in the
+30 days before it. If that leaves none, the last fix is used. Several wrongly dated fixes together still
+need `--as-of`.
 
 It exits with 2 for bad input, naming the file and the line, and with 3 if its output was lost.
 

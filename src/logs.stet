@@ -42,6 +42,9 @@ fn read_signal(record: Record) -> Bool {
   }
 }
 
+// A lone fix that comes more than 30 days after all the others probably has the wrong date.
+const longest_lull = 720h
+
 spec fn Logs.has_fix_at(self, time: Moment) -> Bool {
   any _, fixes in @by_machine {
     any fix in fixes { fix.time == time }
@@ -55,10 +58,10 @@ spec fn Logs.bears_out(self, time: Moment) -> Bool {
   }
 }
 
-pub fn Logs.last_time(self) -> Moment? {
+pub fn Logs.last_believable_time(self) -> Moment? {
   claim if result is some(last) { @has_fix_at(last) }
 
-  // It's the last time that's borne out, so one wrong date can't set it, and no work comes later.
+  // It's the last time that's borne out, so one wrong date can't set it.
   claim every time: Moment {
     if @bears_out(time) { result is some(last) and @bears_out(last) and time <= last }
   }
@@ -68,7 +71,32 @@ pub fn Logs.last_time(self) -> Moment? {
     if @has_fix_at(time) { result is some(last) and (@bears_out(last) or time <= last) }
   }
 
-  @by_machine.filter_map((_, fixes) => fixes.map(fix => fix.time).max()).max()
+  times = @sorted_times()
+  for at in reverse 1..times.size {
+    invariant every time: Moment {
+      if @bears_out(time) { time <= times[at - 1] }
+    }
+
+    if 0s < times[at] - times[at - 1] <= longest_lull { return times[at] }
+  }
+
+  times.last()
+}
+
+fn Logs.sorted_times(self) -> List<Moment> {
+  claim every later, time in result {
+    every earlier in 0..later { result[earlier] <= time }
+  }
+
+  claim every time: Moment { result.has(time) == @has_fix_at(time) }
+
+  var times = List<Moment>()
+  for _, fixes in @by_machine {
+    for fix in fixes { times.push(fix.time) }
+  }
+
+  times.sort()
+  times
 }
 
 // Returns the machines by step and then by name, whatever order their lines came in. Fixes that are

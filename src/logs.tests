@@ -1,3 +1,4 @@
+import ./orchard { hours }
 import ./plane { Place }
 
 const header = "machine,step,time,lat,lon,working\n"
@@ -9,7 +10,7 @@ fn read_all(files: [Str]) -> List<MachineLog> {
     logs.read(header + lines, Plane.touching(Place { latitude: 45.0, longitude: 7.0 }), pacific)
   }
 
-  logs.in_order(logs.last_time() else return [])
+  logs.in_order(logs.last_believable_time() else return [])
 }
 
 fn mistake_in(line: Str) -> Text {
@@ -95,4 +96,28 @@ test "a time is read if and only if it has seconds, however it's written" {
 test "the message asks for seconds, whatever else is wrong with the time" {
   time = each("2026-08-10", "2026-08-10 08:30 -07:00", "2026-11-01 01:30", "8/10/2026 08:30:05")
   expect mistake_in("A,shake,{time},45,7,1").contains("needs seconds")
+}
+
+// Each fix is from a machine of its own, so many hours into the season.
+fn last_believable(fix_hours: [Int]) -> Moment? {
+  fix = Fix { time: hours(0), point: Point { x: 0.0, y: 0.0 }, is_working: true }
+  var logs = Logs.new()
+  for at, hour in fix_hours {
+    logs.by_machine[Machine { name: "M{at}", step: :shake }] = [Fix { ..fix, time: hours(hour) }]
+  }
+
+  logs.last_believable_time()
+}
+
+test "a fix is passed over unless there's an earlier one in the 30 days before it" {
+  expect last_believable([721, 0, 1]) == hours(721)
+  expect last_believable([722, 0, 1]) == hours(1)
+  expect last_believable([0, 1, 9000, 9000, 5000]) == hours(1)
+  expect last_believable([0, 1, 9000, 9001]) == hours(9001)
+}
+
+test "if that leaves none, the last fix is used" {
+  expect last_believable([9000, 0]) == hours(9000)
+  expect last_believable([5]) == hours(5)
+  expect last_believable([]) is none
 }

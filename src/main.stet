@@ -57,7 +57,7 @@ fn run(options: Options) -> Text {
     input.parse_time(text, local) catch e { fail BadInput { message: "--as-of {e.message}" } }
   } else {
     // Rain stops the machines, so the rain that matters most often comes after the last fix.
-    last_fix = logs.last_time() else fail BadInput { message: "the logs have no fixes" }
+    last_fix = logs.last_believable_time() else fail BadInput { message: "the logs have no fixes" }
     max(last_fix, rain_log.spells.last()?.end else last_fix)
   }
 
