@@ -102,6 +102,8 @@ Proved, for every input:
 - **Rain.** A stretch is wet if a logged spell covers some moment, before the report's time, when nuts
   had been shaken onto it and not yet swept and picked up. That's then true of each of its metres, and
   of no metre in a dry stretch. Which of a stretch's lots got wet, and how much, is only tested.
+- **Wrong dates.** The fix that sets the default time is the last one with an earlier fix in the 30 days
+  before it, or the last of all if there's no such fix. That later rain extends the time is only tested.
 
 The proofs stop at those figures. Printing them is only tested, as are reading the files, the map
 projection, spotting strays and crossings, settling doubt by turns, the marks of doubt, drying times,
@@ -110,6 +112,8 @@ skips, and that the order of the lines makes no difference.
 The tests compare the printed tables with a plain model of each metre, on generated harvests. They put
 a stray at every fix of drives that are clear, sparse, settled by turns or close calls. They drive
 every short route through a block, and test/season.py checks a simulated season of 1,200 drifting
-passes against what was really driven. No real machine's log has been tried.
+passes against what was really driven. Skips are compared with a model of their own, for every set of
+rows that a step could miss in a block of six, and a steady machine's log is cut short at every fix to
+see that nothing ahead of it is listed. No real machine's log has been tried.
 
 Ten million fixes over 6,000 rows take about 20 seconds and 850 MB.
