@@ -61,7 +61,7 @@ spec fn Logs.bears_out(self, time: Moment) -> Bool {
 pub fn Logs.last_believable_time(self) -> Moment? {
   claim if result is some(last) { @has_fix_at(last) }
 
-  // It's the last time that's borne out, so one wrong date can't set it.
+  // It's the last time that's borne out, so one date far in the future can't set it.
   claim every time: Moment {
     if @bears_out(time) { result is some(last) and @bears_out(last) and time <= last }
   }
