@@ -93,6 +93,11 @@ fn Season.model(self, row: Int, metre: Int) -> (Step, Text)? {
   if has_left or @hour(@jobs.size) - @hour(at) > 24 { (step, "moved_on") } else { none }
 }
 
+fn surer(a: Str, b: Str) -> Text {
+  signs: List<Text> = ["overtaken", "rest_of_row", "both_sides", "moved_on"]
+  signs.first_where(sign => sign == a or sign == b) else panic("those are all the signs")
+}
+
 fn Season.check(self) {
   found = @skips()
   for row in 0..6 {
@@ -100,7 +105,7 @@ fn Season.check(self) {
     if row > 0 and @turned.any(turned => turned == row) { halves.reverse() }
     expected: List<Text> = match halves {
       [some((step, sign)), some((other_step, other_sign))] if step == other_step => [
-        "0-40 {step.name} {if other_sign == "overtaken" { other_sign } else { sign }}",
+        "0-40 {step.name} {surer(sign, other_sign)}",
       ]
       else => [0, 1].filter_map(
         at => halves[at].map(((step, sign)) => "{at * 20}-{at * 20 + 20} {step.name} {sign}")
@@ -136,4 +141,10 @@ test "and on any harvest" (turned: List<RowIndex>, step: Step, jobs: Jobs) {
 
   // Jobs of one step have more to do with each other.
   Season { turned, jobs: jobs_before(step) + jobs.map(job => Job { ..job, step }) }.check()
+}
+
+test "and where the halves of a row began waiting at different times" {
+  steps: List<(Step, RowIndex)> = [(:sweep, 1), (:shake, 1), (:sweep, 2), (:sweep, 0)]
+  jobs = steps.map(((step, row)) => Job { step, row, part: :half })
+  Season { turned: [], jobs: jobs_before(:sweep) + jobs }.check()
 }
