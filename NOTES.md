@@ -1,11 +1,7 @@
 # Notes
 
 ## Open questions about the spec
-- **Has a machine moved on when it drives straight into the next row in line?** Within a block, here it
-  hasn't: where a pond cuts an alley into two rows, that would list the rows ahead of it, against rule 8.
-  So work in another part of its last alley, or of one of the gap's, doesn't count as work in some other
-  row. In another block it does. So if a machine works two blocks at once, straight across a road, the
-  last three rows of one are listed while it's in the other.
+None.
 
 ## Rules that must always hold
 1. A pass never hops across a tree row because of one stray fix. (It can't hold for a dead heat: change
@@ -15,10 +11,16 @@
 4. No ground is called finished while nuts that were shaken onto it are still to be swept or picked up.
 5. Nuts that lay out in logged rain are always listed, and nuts that didn't never are.
 6. The order of the logs, and of the lines in them, makes no difference.
-7. Waiting ground in a gap of up to three rows is skipped once the work beside it is over a day old.
+7. Waiting ground in a gap of up to three of a variety's rows is skipped once the work beside it is over a
+   day old.
 8. The rows ahead of a lone machine that's working steadily across a block, row by row, are never called
    skipped.
 9. Listing a skip changes no length, drying time or rain.
+10. Nuts are never called ready before they've had their days, both since their last shake and since the
+    last rain on them.
+11. A variety that no machine has worked in a block has no skips there.
+12. Apart from the tables `varieties`, `ready` and `early`, varieties change only the skips, and a plan
+    changes nothing.
 
 ## Other rules
 - Of a machine's fixes that share a time, one is kept, and it's one that's switched off if there is one.
@@ -62,3 +64,8 @@
   wet and dry nuts. The drying table gives its earliest shake, and its latest sweep and pickup, and its
   rain is what fell between that shake and that pickup. The history gives the times at its first metre.
 - Rain of 0 mm is no rain. A spell that the nuts were out for only part of is taken to have fallen evenly.
+- A variety's name loses the spaces around it, as any cell does. Its case counts.
+- A plan is checked in full, even its extra varieties, and even if no table that's shown needs it. Its days
+  are kept to the nearest microsecond, and `pickup_days` may be less than `sweep_days`.
+- A pickup is judged against the exact ready time, not the rounded one. A pickup of unswept nuts gathers
+  nothing, so it's never too soon, and they still need a sweep.
