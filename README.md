@@ -20,7 +20,7 @@ That prints [example/report.txt](example/report.txt), which includes:
 | Option | What it does |
 |-|-|
 | `--rain FILE` | Reads a rain log. |
-| `--show NAME` | Prints just that table: `rows`, `drying`, `skipped`, `rain`, `doubts` or `machines`, which make up the usual report, or `passes` or `history`. It can be repeated. |
+| `--show NAME` | Prints just that table: `rows`, `varieties`, `drying`, `skipped`, `rain`, `doubts` or `machines`, which make up the usual report, or `passes` or `history`. It can be repeated. The usual report has `varieties` only if the layout has that column. |
 | `--csv` | Prints the one table that `--show` names as CSV. |
 | `--as-of TIME` | Reports on the harvest as it stood then, and leaves out later fixes. The default is the last fix, or the end of the last rain if that's later. |
 | `--min-skip METRES` | Lists only skips that are at least this long, 5 by default. Raise it if fixes are further apart than that. Shorter skips still count as unfinished. |
@@ -36,7 +36,7 @@ All are CSV with a header. Columns may come in any order, and others are ignored
 
 | File | Columns | |
 |-|-|-|
-| Rows | `row,start_lat,start_lon,end_lat,end_lon` | Each row is **the middle of the alley that the machines drive**, as a straight line. Blocks may point different ways. Places are reported in metres from a row's start. |
+| Rows | `row,start_lat,start_lon,end_lat,end_lon` | Each row is **the middle of the alley that the machines drive**, as a straight line. Blocks may point different ways. Places are reported in metres from a row's start. There may be a `variety` column too, with no blank cells. Names match exactly. Without it, every row's variety is `all`. |
 | Logs | `machine,step,time,lat,lon,working` | `step` is `shake`, `sweep` or `pickup`, and `working` is 1 or 0. Files and lines may come in any order. A fix every few seconds is best, and a silence of over a minute counts as no work. |
 | Rain | `start,end,mm` | One line for each spell. Spells may not overlap. |
 

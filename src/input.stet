@@ -29,6 +29,8 @@ pub fn Record.line(self) -> Int { @reader.line }
 
 pub fn Record.mistake(self, message: Str) -> Mistake { Mistake { line: @line(), message } }
 
+pub fn Record.has(self, column: Str) -> Bool { @reader.names.any(name => name == column) }
+
 pub fn Record.text(self, column: Str) -> Str {
   cell = (@reader.get(column) else panic("each_record checked the header")).trim()
   if cell.is_empty() { fail @mistake("{column} is blank") }

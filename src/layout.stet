@@ -8,6 +8,7 @@ pub type Length = Int where 1 <= it <= 1_000_000
 
 pub data Row {
   name: Text,
+  variety: Text,
   line: Int,  // where the layout's file gives it
   start: Point,
   direction: Point,  // a unit vector
@@ -36,6 +37,7 @@ pub data Position { along: F64, offset: F64 }
 pub type Layout {
   pub readonly plane: Plane,
   pub readonly rows: List<Row>,
+  pub readonly names_varieties: Bool,
   grid: Map<(Int, Int), List<Size>>,  // the rows that may be within reach of each square
   blocks: List<Size> = [],            // for each row, a number that's the same throughout its block
 }
@@ -53,11 +55,14 @@ const least_spacing = 2.0
 const ranch_radius = 100_000.0
 
 pub fn read(text: Str) -> Layout {
-  var touching: Plane? = none, rows = List<Row>(), names = Set<Text>()
+  var touching: Plane? = none, rows = List<Row>(), names = Set<Text>(), names_varieties = false
   input.each_record(text, ["row", "start_lat", "start_lon", "end_lat", "end_lon"], record => {
     name = record.text("row")
     if names.has(name) { fail record.mistake("row {name} is listed twice") }
     names.add(name)
+
+    names_varieties = record.has("variety")
+    variety = if names_varieties { record.text("variety") } else { "all" }
 
     first = record.place("start_lat", "start_lon")
     plane = touching else Plane.touching(first)
@@ -71,11 +76,12 @@ pub fn read(text: Str) -> Layout {
     span = end - start
     length =
       Length.of(whole(span.length() + 0.5)) else fail record.mistake("row {name} has no length")
-    rows.push(Row { name, line: record.line(), start, direction: span / span.length(), length })
+    direction = span / span.length()
+    rows.push(Row { name, variety, line: record.line(), start, direction, length })
   })
 
   plane = touching else fail Mistake { line: 1, message: "there are no rows" }
-  var layout = Layout { plane, grid: grid_of(rows), rows }
+  var layout = Layout { plane, grid: grid_of(rows), rows, names_varieties }
   for at in 0..layout.rows.size { layout.meet_neighbors(at) }
   layout.blocks = blocks_of(layout.rows)
   layout

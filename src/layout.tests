@@ -1,4 +1,4 @@
-import ./orchard { rows_csv }
+import ./orchard { planted, rows_csv }
 
 const header = "row,start_lat,start_lon,end_lat,end_lon\n"
 
@@ -24,6 +24,15 @@ test "a mistake is reported with its line" {
   expect mistake_in(header + "1,45,7,45.001,-7")
     == "2: row 1 reaches more than 100 km from where the first row starts"
   expect mistake_in(header + "\"1,45,7,45.001,7") == "2: a quote isn't closed"
+}
+
+test "a row's variety is all, unless there's a column for it, which can't be blank" {
+  rows = rows_csv([(0.0, 0.0, 0.0, 40.0), (7.0, 0.0, 7.0, 40.0)])
+  expect read(rows).rows.map(row => row.variety) == ["all", "all"]
+  expect read(planted(rows, [" Wood Colony ", "fritz"])).rows.map(row => row.variety)
+    == ["Wood Colony", "fritz"]
+  expect mistake_in(planted(rows, ["Fritz", each("", " ")])) == "3: variety is blank"
+  expect mistake_in(planted(rows, ["Fritz"]) + "3,0,0.1,0.001,0.1").starts_with("4: ")
 }
 
 test "a row that's drawn on top of another is refused" {

@@ -69,7 +69,7 @@ fn run(options: Options) -> Text {
   }
 
   if options.csv { return findings.table(options.show[0]).csv() }
-  sections = if options.show.is_empty() { report.summary } else { options.show }
+  sections = if options.show.is_empty() { findings.summary() } else { options.show }
   sections.map(section => findings.table(section).text()).join("\n")
 }
 

@@ -2,7 +2,7 @@
 import random
 import server/scenarios { CommandResult, run_command, write_file }
 import ./logs { Step }
-import ./orchard { Drive, block_csv, hours, rows_csv }
+import ./orchard { Drive, block_csv, hours, planted, rows_csv }
 
 // Drives up row 1 and back down row 2.
 fn round_trip(hour: Int) -> Drive {
@@ -313,6 +313,56 @@ test "a wrong command line is refused" with scenarios {
     expect run_command("rows.csv").exit_code == 2
     result = run_command("rows.csv shaker.csv --csv")
     expect result.exit_code == 2 and result.stderr.contains("--csv needs exactly one --show")
+  })
+}
+
+// Rows of 40 m, in which two varieties alternate.
+fn two_varieties(count: Size) -> Text { planted(block_csv(count, 40.0), ["Nonpareil", "Monterey"]) }
+
+// Writes log.csv. Each step has one machine, which works these rows of 40 m from this hour on.
+fn write_log(outings: [(Step, List<Int>, Int)]) {
+  lines = outings.map(((step, rows, hour)) => {
+    copy Drive.through(rows, hours(hour), 40.0).at_speed(2).csv("M", step).trim_prefix(log_header)
+  })
+
+  write_file("log.csv", log_header + lines.join(""))
+}
+
+test "each variety's lengths are totalled, in the layout's order" with scenarios {
+  with_tool(() => {
+    write_file("rows.csv", two_varieties(6))
+    write_log([(:shake, [1, 3, 5], 7), (:sweep, [1, 3, 5], 177), (:pickup, [1, 3, 5], 250)])
+    expect printed("rows.csv log.csv --as-of 2026-08-20T07:00 --show varieties") == """
+      Varieties
+      variety    rows  length_m  finished_m  partly_m  untouched_m
+      Nonpareil     3       120         120         0            0
+      Monterey      3       120           0         0          120
+
+      """
+    expect printed("rows.csv log.csv --as-of 2026-08-02T07:00 --show varieties --csv").lines()[1..]
+      == ["Nonpareil,3,120,0,120,0", "Monterey,3,120,0,0,120"]
+  })
+}
+
+test "varieties' names match exactly, and a spreadsheet can't take one for a date" with scenarios {
+  with_tool(() => {
+    expect printed("{everything} --show varieties --csv").lines()[1..] == ["all,3,300,70,130,100"]
+    write_file("rows.csv", planted(block_csv(3), ["Fritz", "fritz", "2-19"]))
+    expect printed("{everything} --show varieties --csv").lines()[1..]
+      == ["Fritz,1,100,70,30,0", "fritz,1,100,0,100,0", `"'2-19","1","100","0","0","100"`]
+  })
+}
+
+// The first word of each table's title.
+fn titles(arguments: Str) -> Text {
+  printed(arguments).split_text("\n\n").filter_map(table => table.words().first()).join(" ")
+}
+
+test "the usual report has the varieties if the layout names any" with scenarios {
+  with_tool(() => {
+    expect titles(everything) == "Rows, Drying Skipped Nuts Doubtful Machines"
+    write_file("rows.csv", planted(block_csv(3), ["all"]))
+    expect titles(everything) == "Rows, Varieties Drying Skipped Nuts Doubtful Machines"
   })
 }
 

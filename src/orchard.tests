@@ -27,6 +27,14 @@ pub fn block_csv(count: Size, length: F64 = 100.0) -> Text {
   rows_csv(List.filled_by(count, at => (7.0 * F64(at), 0.0, 7.0 * F64(at), length)))
 }
 
+// Adds a column of varieties to a layout. The rows take the names in turn.
+pub fn planted(layout_csv: Str, varieties: [Text]) -> Text {
+  lines = layout_csv.lines()
+  var text = "{lines[0]},variety\n"
+  for at, line in lines[1..] { text.add("{line},{varieties[at % varieties.size]}\n") }
+  text
+}
+
 pub fn block(count: Size, length: F64 = 100.0) -> Layout { layout.read(block_csv(count, length)) }
 
 // A machine that drives at 1 m/s, and logs exactly where it is.

@@ -7,16 +7,21 @@ import ./skips
 import ./stretches { Stretch }
 import ./tables { Column, Table, number, words }
 
-pub type Section = rows | drying | skipped | rain | doubts | machines | passes | history
-
-// What's printed unless a table is asked for.
-pub const summary: List<Section> = [:rows, :drying, :skipped, :rain, :doubts, :machines]
+pub type Section = rows | varieties | drying | skipped | rain | doubts | machines | passes | history
 
 pub data Report { harvest: Harvest, local: Zone, has_rain_log: Bool, shortest_skip: Int }
+
+// What's printed unless a table is asked for.
+pub fn Report.summary(self) -> List<Section> {
+  var sections: List<Section> = [:rows]
+  if @harvest.layout.names_varieties { sections.push(:varieties) }
+  sections + [:drying, :skipped, :rain, :doubts, :machines]
+}
 
 pub fn Report.table(self, section: Section) -> Table {
   match section {
     :rows => @rows()
+    :varieties => @varieties()
     :drying => @drying()
     :skipped => @skipped()
     :rain => @rained_on()
@@ -35,6 +40,8 @@ fn Report.time_if_any(self, time: Moment?) -> Text { time.map(known => @time(kno
 fn days(span: Duration) -> Text { (span.float_seconds() / 86_400.0).to_fixed(1) }
 
 fn Report.row_name(self, row: Size) -> Text { @harvest.layout.rows[row].name }
+
+fn Report.variety(self, row: Size) -> Text { @harvest.layout.rows[row].variety }
 
 fn Report.rows(self) -> Table {
   var table = Table {
@@ -60,6 +67,37 @@ fn Report.rows(self) -> Table {
   table.notes.push(
     "In all: {finished} m finished, {partly} m partly harvested, {untouched} m untouched."
   )
+  table
+}
+
+fn Report.varieties(self) -> Table {
+  var table = Table {
+    title: "Varieties",
+    columns: [
+      words("variety"),
+      number("rows"),
+      number("length_m"),
+      number("finished_m"),
+      number("partly_m"),
+      number("untouched_m"),
+    ],
+  }
+
+  rows = @harvest.rows
+  var by_variety = Map<Text, List<Size>>()
+  for at in 0..rows.size { by_variety.get_or_insert(@variety(at), []).push(at) }
+
+  for variety, members in by_variety {
+    table.add([
+      variety,
+      "{members.size}",
+      "{members.sum(at => Int(rows[at].length))}",
+      "{members.sum(at => rows[at].lengths.finished)}",
+      "{members.sum(at => rows[at].lengths.partly)}",
+      "{members.sum(at => rows[at].lengths.untouched)}",
+    ])
+  }
+
   table
 }
 

@@ -35,8 +35,8 @@ pub fn Table.text(self) -> Text {
 }
 
 pub fn Table.csv(self) -> Text {
-  // A spreadsheet would turn a row named 3-4 into a date.
-  formats = @columns.map(column => if column.name.ends_with("row") {
+  // A spreadsheet would turn a row or a variety named 3-4 into a date.
+  formats = @columns.map(column => if column.name.ends_with("row") or column.name == "variety" {
     csv.ColumnFormat.words
   } else {
     :general
