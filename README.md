@@ -73,6 +73,12 @@ Unfinished ground is listed with the surest of these signs that it has:
   ended last. Its machine has since worked in another row, or it ended over 24 hours before the report's
   time. If an alley in or beside the gap is cut into two rows, its other part doesn't count as another.
 
+Skips are judged within a variety. Other varieties' rows are passed over in finding the rows on both sides,
+and a gap and its borders. Only work in the same variety shows that a machine has moved on.
+
+Work in another block can be moving on, even straight across a road. So if a machine works two blocks at
+once, the last three rows of one are listed while it's in the other.
+
 If a machine's log ends while it's working in a row, the ground ahead of it there isn't skipped, unless
 another machine has passed it by. Over 24 hours after its last fix, that ground is judged like any other.
 

@@ -156,19 +156,27 @@ pub fn Layout.is_same_alley(self, a: Size, b: Size) -> Bool {
   @blocks[a] == @blocks[b] and @rows[a].locate(@rows[b].start).offset.abs() < least_spacing
 }
 
+pub fn Layout.is_same_variety(self, a: Size, b: Size) -> Bool {
+  @rows[a].variety == @rows[b].variety
+}
+
 pub fn Layout.rows_beside(self, point: Point) -> List<Size> {
   nearby = @grid.get(square_of(point)) else return []
   nearby.filter(at => @rows[at].is_beside(@rows[at].locate(point)))
 }
 
-// The next `count` rows to one side of a row, nearest first, or as many as its block has.
+// The rows to one side of a row, nearest first, as far as the next `count` of its own variety, or
+// the edge of its block.
 pub fn Layout.rows_toward(self, from: Size, side: Side, count: Size) -> List<Size> {
-  var found = List<Size>(), at = from, onward = side
-  while found.size < count {
+  var found = List<Size>(), at = from, onward = side, alike = 0
+
+  // Rows that fan out in a ring have no edge, and may never lead back to the variety.
+  while alike < count and found.size < @rows.size {
     next = @rows[at].neighbor(onward)?.row else break
 
     // A row that points the other way has its left and right swapped.
     if @rows[at].direction.dot(@rows[next].direction) < 0.0 { onward = onward.opposite() }
+    if @is_same_variety(from, next) { alike += 1 }
     found.push(next)
     at = next
   }

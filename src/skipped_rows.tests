@@ -2,7 +2,7 @@
 import ./harvest { Harvest }
 import ./layout
 import ./logs { Fix, Machine, MachineLog, Step }
-import ./orchard { Drive, hours, rows_csv }
+import ./orchard { Drive, hours, planted, rows_csv }
 import ./rain { RainLog }
 import ./skips
 
@@ -22,20 +22,26 @@ table Part | metres: Int {
 }
 
 // Rows point north, but for those after the first that are `turned`. The report follows the last
-// job's rest.
-data Season { turned: List<RowIndex>, jobs: List<Job> }
+// job's rest. The `pollinizers` are the rows of a second variety.
+data Season { turned: List<RowIndex>, jobs: List<Job>, pollinizers: List<RowIndex> = [] }
+
+fn Season.variety(self, row: Int) -> Text {
+  if @pollinizers.any(other => other == row) { "Monterey" } else { "Nonpareil" }
+}
 
 fn Season.hour(self, job: Int) -> Int { @jobs[..job].sum(earlier => 1 + 5 * earlier.rest) }
 
 fn Season.skips(self) -> List<skips.Skip> {
-  ranch = layout.read(rows_csv(List.filled_by(6, row => {
+  rows = rows_csv(List.filled_by(6, row => {
     x = 7.0 * F64(row)
     if row > 0 and @turned.any(turned => turned == row) {
       (x, 40.0, x, 0.0)
     } else {
       (x, 0.0, x, 40.0)
     }
-  })))
+  }))
+
+  ranch = layout.read(planted(rows, List.filled_by(6, row => @variety(row))))
 
   var fixes = Map<Machine, List<Fix>>()
   for at, job in @jobs {
@@ -71,19 +77,23 @@ fn Season.model(self, row: Int, metre: Int) -> (Step, Text)? {
     return (step, "overtaken")
   }
 
-  // The jobs of that step that have done some work since then, and the rows that they did.
+  // The jobs of that step that have done some work in the variety since then, and the rows that
+  // they did. Only the variety's rows are counted, from the west.
+  alike = [0, 1, 2, 3, 4, 5].filter(other => @variety(other) == @variety(row))
+  place = alike.count(other => other < row)
   work = List
     .filled_by(@jobs.size, at => Int(at))
     .filter(at => at >= since and @jobs[at].step == step and @jobs[at].part != :nothing)
-  done = work.map(at => Int(@jobs[at].row))
-  if done.has(row) { return (step, "rest_of_row") }
-  if done.has(row - 1) and done.has(row + 1) { return (step, "both_sides") }
+    .filter(at => alike.has(@jobs[at].row))
+  done = work.map(at => Int(alike.count(other => other < @jobs[at].row)))
+  if done.has(place) { return (step, "rest_of_row") }
+  if done.has(place - 1) and done.has(place + 1) { return (step, "both_sides") }
 
-  west = done.filter(other => other < row).max() else -1
-  east = done.filter(other => other > row).min() else 6
+  west = done.filter(other => other < place).max() else -1
+  east = done.filter(other => other > place).min() else alike.size
   if east - west - 1 > 3 { return none }
 
-  at = try work.filter(at => @jobs[at].row == west or @jobs[at].row == east).max()
+  at = work[try done.find_last_where(other => other == west or other == east)]
   last = @jobs[at]
   has_left = work.any(
     later => later > at
@@ -141,6 +151,23 @@ test "and on any harvest" (turned: List<RowIndex>, step: Step, jobs: Jobs) {
 
   // Jobs of one step have more to do with each other.
   Season { turned, jobs: jobs_before(step) + jobs.map(job => Job { ..job, step }) }.check()
+}
+
+test "and however two varieties are planted, whichever rows a step misses" {
+  (planting, rest) = (each(1..32), each(0, 5))
+  rows: List<RowIndex> = [0, 1, 2, 3, 4, 5]
+  pollinizers = rows.filter(row => ((planting >> row) & 1) == 1)
+  for chosen in 1..64 {
+    var jobs = rows.filter(row => ((chosen >> row) & 1) == 1).map(row => Job { step: :shake, row })
+    jobs[jobs.size - 1].rest = rest
+    Season { turned: [2, 3], jobs, pollinizers }.check()
+  }
+}
+
+test "and on any harvest of two varieties" (season: Season, step: Step) {
+  season.check()
+  jobs = season.jobs.map(job => Job { ..job, step })
+  Season { ..season, jobs: jobs_before(step) + jobs }.check()
 }
 
 test "and where the halves of a row began waiting at different times" {

@@ -19,7 +19,8 @@ pub data Skip { row: Size, from: Int, to: Int, step: Step, sign: Sign, is_doubtf
 // The step that some ground is waiting for. Work that was done before `since` didn't pass it by.
 data Wait { step: Step, since: Moment? }
 
-// Rows side by side that a step hasn't done, and the done rows that border them.
+// Rows of one variety that a step hasn't done, and that variety's done rows that border them. They
+// lie side by side, but for other varieties' rows.
 data Gap { rows: List<Size>, borders: List<Size> }
 
 // A gap of more rows than this looks like work that's still to come.
@@ -114,6 +115,7 @@ fn Gap.around(harvest: Harvest, row: Size, wait: Wait) -> Gap? {
   var gap = Gap { rows: [row], borders: [] }
   for side in Side.all {
     for other in harvest.layout.rows_toward(row, side, widest_gap) {
+      if not harvest.layout.is_same_variety(row, other) { continue }
       if harvest.rows[other].passes.any(pass => wait.could_end_with(pass)) {
         gap.borders.push(other)
         break
@@ -144,6 +146,7 @@ fn has_since_worked_elsewhere(harvest: Harvest, pass: Pass, gap: Gap) -> Bool {
     else panic("each pass comes from a journey")
   journey.passes.any(
     later => later.end > pass.end
+      and harvest.layout.is_same_variety(pass.row, later.row)
       and later.metres_worked() > 0
       and not here.any(row => harvest.layout.is_same_alley(row, later.row))
   )

@@ -1,6 +1,6 @@
 import ./layout { Layout }
 import ./logs { Machine, MachineLog }
-import ./orchard { Drive, block, hours, rows_csv }
+import ./orchard { Drive, block, block_csv, hours, planted, rows_csv }
 import ./rain { RainLog }
 
 // Each drive is made by a machine of its own. The report's time is `later` than the last fix.
@@ -230,4 +230,48 @@ test "but a machine that drives straight on into another block has moved on" {
   ranch =
     layout.read(rows_csv([(0.0, 0.0, 0.0, 40.0), (7.0, 0.0, 7.0, 40.0), (0.0, 60.0, 0.0, 100.0)]))
   expect skips_after([(:shake, drive)], 0s, ranch) == ["2: 0-40 shake moved_on"]
+}
+
+fn alternating(count: Size) -> Layout { layout.read(planted(block_csv(count), ["A", "B"])) }
+
+test "finishing one of two varieties skips none of the other's rows" {
+  drive = Drive.through(List.filled_by(20, at => 2 * at + 1))
+  expect skips_after([(:shake, drive)], each(0s, 500h), alternating(40)).is_empty()
+}
+
+test "a gap and its borders are found past other varieties' rows, whichever way they point" {
+  var ends = List.filled_by(9, at => (7.0 * F64(at), 0.0, 7.0 * F64(at), 100.0))
+  ends[3] = (21.0, 100.0, 21.0, 0.0)
+  ranch = layout.read(planted(rows_csv(ends), ["A", "B"]))
+  expect skips_after([(:shake, Drive.through([1, 5, 7]))], 48h, ranch)
+    == ["3: 0-100 shake both_sides", "9: 0-100 shake moved_on"]
+}
+
+test "work in another variety isn't moving on, but a day's wait still is" {
+  drive = Drive.through([1, 2, 3, 4])
+  expect skips_after([(:shake, drive)], 0s, alternating(5)).is_empty()
+  expect skips_after([(:shake, drive)], 24h - 1m, alternating(5)) == ["5: 0-100 shake moved_on"]
+}
+
+type RowIndex = Int where 0 <= it < 8
+
+test "a variety that no machine has worked in a block has no skips there" (
+  is_pollinizer: [Bool; 8],
+  jobs: List<(Step, RowIndex)>,
+) {
+  // Two blocks of four rows lie side by side, with a road between them.
+  xs = [0.0, 7.0, 14.0, 21.0, 42.0, 49.0, 56.0, 63.0]
+  varieties = is_pollinizer.map(choice => "{choice}")
+  ranch = layout.read(planted(rows_csv(xs.map(x => (x, 0.0, x, 100.0))), varieties))
+  drives = List.filled_by(jobs.size, at => (jobs[at].0, whole_row(xs[jobs[at].1], at)))
+  if drives.is_empty() { return }
+
+  found = skips_after(drives, 25h, ranch)
+  for row in 0..8 {
+    if jobs.any(((_, worked)) => worked / 4 == row / 4 and varieties[worked] == varieties[row]) {
+      continue
+    }
+
+    expect not found.any(skip => skip.starts_with("{row + 1}:"))
+  }
 }
