@@ -1,7 +1,10 @@
 # Notes
 
 ## Open questions about the spec
-None.
+- **Does a day's wait count while a machine is still crossing other varieties' rows?** If a variety's rows
+  are far apart, as on a block's two edges, that would list a row ahead of a steady machine, against rule 8.
+  So here it doesn't, while the machine is going on toward the gap row by row, with no break of over a day,
+  and has done at least four of those rows in the last 24 hours. Is four a day the right test of "steadily"?
 
 ## Rules that must always hold
 1. A pass never hops across a tree row because of one stray fix. (It can't hold for a dead heat: change
@@ -12,7 +15,7 @@ None.
 5. Nuts that lay out in logged rain are always listed, and nuts that didn't never are.
 6. The order of the logs, and of the lines in them, makes no difference.
 7. Waiting ground in a gap of up to three of a variety's rows is skipped once the work beside it is over a
-   day old.
+   day old, unless rule 8 says otherwise.
 8. The rows ahead of a lone machine that's working steadily across a block, row by row, are never called
    skipped.
 9. Listing a skip changes no length, drying time or rain.

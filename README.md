@@ -74,7 +74,10 @@ Unfinished ground is listed with the surest of these signs that it has:
   time. If an alley in or beside the gap is cut into two rows, its other part doesn't count as another.
 
 Skips are judged within a variety. Other varieties' rows are passed over in finding the rows on both sides,
-and a gap and its borders. Only work in the same variety shows that a machine has moved on.
+and a gap and its borders. Only work in the same variety shows that a machine has moved on. A day's wait
+still does, unless the machine is working row by row toward the gap through other varieties' rows, and has
+done at least four of them in the last 24 hours. The search goes through just one part of an alley that's
+cut in two, so if the parts are of different varieties, it can overlook work in the other.
 
 Work in another block can be moving on, even straight across a road. So if a machine works two blocks at
 once, the last three rows of one are listed while it's in the other.

@@ -21,7 +21,10 @@ data Wait { step: Step, since: Moment? }
 
 // Rows of one variety that a step hasn't done, and that variety's done rows that border them. They
 // lie side by side, but for other varieties' rows.
-data Gap { rows: List<Size>, borders: List<Size> }
+data Gap { rows: List<Size>, borders: List<Border> }
+
+// `approach` has the rows of any variety that lead from the border to the waiting ground, in order.
+data Border { row: Size, approach: List<Size> }
 
 // A gap of more rows than this looks like work that's still to come.
 const widest_gap = 3
@@ -114,10 +117,11 @@ fn sign_of_skip(harvest: Harvest, row: Size, stretch: Stretch, wait: Wait) -> Si
 fn Gap.around(harvest: Harvest, row: Size, wait: Wait) -> Gap? {
   var gap = Gap { rows: [row], borders: [] }
   for side in Side.all {
-    for other in harvest.layout.rows_toward(row, side, widest_gap) {
+    onward = harvest.layout.rows_toward(row, side, widest_gap)
+    for at, other in onward {
       if not harvest.layout.is_same_variety(row, other) { continue }
       if harvest.rows[other].passes.any(pass => wait.could_end_with(pass)) {
-        gap.borders.push(other)
+        gap.borders.push(Border { row: other, approach: onward[..at].reversed() })
         break
       }
 
@@ -129,19 +133,39 @@ fn Gap.around(harvest: Harvest, row: Size, wait: Wait) -> Gap? {
 }
 
 fn has_moved_on(harvest: Harvest, gap: Gap, wait: Wait) -> Bool {
-  beside =
-    gap.borders.flat_map(row => harvest.rows[row].passes.filter(pass => wait.could_end_with(pass)))
+  beside = gap.borders.flat_map(
+    border => harvest.rows[border.row].passes.filter(pass => wait.could_end_with(pass))
+  )
   last_end = beside.map(pass => pass.end).max() else return false
 
   // If passes tie for last, any of their machines may be about to turn into the gap.
-  harvest.as_of - last_end > longest_break
+  has_waited = harvest.as_of - last_end > longest_break
+    and not beside.any(pass => pass.end == last_end and is_still_crossing(harvest, pass, gap))
+  has_waited
     or beside.all(pass => pass.end < last_end or has_since_worked_elsewhere(harvest, pass, gap))
 }
 
-// A machine that's in another part of the pass's alley, or of the gap's, is still on its way
-// across.
+// Other varieties' rows can take over a day to cross. The pass's machine is still at it if it has
+// gone on toward the gap row by row, and has done more than a gap's worth of them in the last day.
+fn is_still_crossing(harvest: Harvest, pass: Pass, gap: Gap) -> Bool {
+  border = gap.borders.first_where(other => other.row == pass.row)
+    else panic("the pass is in one of the gap's borders")
+  var reached = pass.end, recent_rows = 0
+  for row in border.approach {
+    next = harvest.rows[row].passes.first_where(
+      later => later.machine == pass.machine and reached < later.end <= reached + longest_break
+    ) else break
+    reached = next.end
+    if harvest.as_of - reached <= longest_break { recent_rows += 1 }
+  }
+
+  recent_rows > widest_gap
+}
+
+// A machine that's in another part of the pass's alley, the gap's or one between them, is still on
+// its way across.
 fn has_since_worked_elsewhere(harvest: Harvest, pass: Pass, gap: Gap) -> Bool {
-  here = gap.rows + [pass.row]
+  here = gap.rows + [pass.row] + gap.borders.flat_map(border => border.approach)
   journey = harvest.journeys.first_where(other => other.machine == pass.machine)
     else panic("each pass comes from a journey")
   journey.passes.any(

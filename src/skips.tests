@@ -275,3 +275,60 @@ test "a variety that no machine has worked in a block has no skips there" (
     expect not found.any(skip => skip.starts_with("{row + 1}:"))
   }
 }
+
+test "the rows ahead of a steady machine aren't skipped, however two varieties are planted" {
+  planting = each(1..16)
+  varieties = List.filled_by(5, row => "{(planting >> row) & 1}")
+  ranch = layout.read(planted(block_csv(5, 40.0), varieties))
+  route: List<Int> = each([1, 2, 3, 4, 5], [5, 4, 3, 2, 1])
+  for rows in [route, route.filter(row => varieties[row - 1] == "0")] {
+    check_rows_ahead(Drive.through(rows, length: 40.0).thinned(2, 0), ranch)
+  }
+}
+
+test "nor if the two parts of an alley are of different varieties" {
+  rows = rows_csv([
+    (0.0, 0.0, 0.0, 100.0),
+    (7.0, 0.0, 7.0, 40.0),
+    (7.0, 60.0, 7.0, 100.0),
+    (14.0, 0.0, 14.0, 100.0),
+  ])
+  varieties: List<Text> = each(["A", "A", "B", "A"], ["A", "B", "A", "A"])
+  check_rows_ahead(Drive.through([1, 2, 3]), layout.read(planted(rows, varieties)))
+}
+
+// A block whose two edge rows are of one variety, and all the rest of another.
+fn edged(count: Size) -> Layout {
+  varieties = List.filled_by(count - 1, row => "{row == 0}")
+  layout.read(planted(block_csv(count), varieties))
+}
+
+// Starts one of these rows every `pace` hours.
+fn slowly_through(rows: [Int], pace: Int) -> Drive {
+  drives = List.filled_by(rows.size, at => whole_row(7.0 * F64(rows[at] - 1), at * pace))
+  Drive { fixes: drives.flat_map(drive => drive.fixes), every: 2s }
+}
+
+test "nor if it takes over a day to cross the other variety's rows" {
+  route = List.filled_by(9, at => at + 1)
+  check_rows_ahead(slowly_through(each(route, route.reversed()), 5).thinned(3, 0), edged(9))
+}
+
+test "but the day's wait counts if it stops, dawdles, jumps a row or goes the other way" {
+  cases: List<(List<Int>, Int, Duration)> = [
+    ([1, 2, 3, 4, 5, 6, 7, 8], 1, 24h),
+    ([1, 2, 3, 4, 5, 6, 7, 8], 9, 0s),
+    ([1, 2, 4, 5, 6, 7, 8], 5, 0s),
+    ([1, 8, 7, 6, 5, 4, 3, 2], 5, 0s),
+  ]
+  for (route, pace, later) in cases {
+    expect skips_after([(:shake, slowly_through(route, pace))], later, edged(9))
+      .has("9: 0-100 shake moved_on")
+  }
+}
+
+test "or if it comes back for the other variety more than a day later" {
+  fixes = whole_row(0.0, 0).fixes + Drive.through([2, 3, 4, 5, 6, 7, 8], hours(25)).fixes
+  expect skips_after([(:shake, Drive { fixes, every: 2s })], 0s, edged(9))
+    == ["9: 0-100 shake moved_on"]
+}
