@@ -20,6 +20,7 @@ That prints [example/report.txt](example/report.txt), which includes:
 | Option | What it does |
 |-|-|
 | `--rain FILE` | Reads a rain log. |
+| `--plan FILE` | Reads a plan of how long each variety has to dry. |
 | `--show NAME` | Prints just that table: `rows`, `varieties`, `drying`, `skipped`, `rain`, `doubts` or `machines`, which make up the usual report, or `passes` or `history`. It can be repeated. The usual report has `varieties` only if the layout has that column. |
 | `--csv` | Prints the one table that `--show` names as CSV. |
 | `--as-of TIME` | Reports on the harvest as it stood then, and leaves out later fixes. The default is the last fix, or the end of the last rain if that's later. |
@@ -39,6 +40,7 @@ All are CSV with a header. Columns may come in any order, and others are ignored
 | Rows | `row,start_lat,start_lon,end_lat,end_lon` | Each row is **the middle of the alley that the machines drive**, as a straight line. Blocks may point different ways. Places are reported in metres from a row's start. There may be a `variety` column too, with no blank cells. Names match exactly. Without it, every row's variety is `all`. |
 | Logs | `machine,step,time,lat,lon,working` | `step` is `shake`, `sweep` or `pickup`, and `working` is 1 or 0. Files and lines may come in any order. A fix every few seconds is best, and a silence of over a minute counts as no work. |
 | Rain | `start,end,mm` | One line for each spell. Spells may not overlap. |
+| Plan | `variety,sweep_days,pickup_days,rain_days` | One line for each of the layout's varieties, and for any others. Days are of 24 hours, run from 0 to 365, and may have fractions. |
 
 A time is `2026-08-20T21:30:00Z`, or with another offset, or `2026-08-20 14:30:00` in local time. A log's
 times need their seconds, and others don't. The report is in local time, which `TZ` can set.

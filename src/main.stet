@@ -7,6 +7,7 @@ import ./harvest { Harvest }
 import ./input
 import ./layout
 import ./logs { Logs }
+import ./plan
 import ./rain { RainLog }
 import ./report { Report, Section }
 
@@ -15,6 +16,7 @@ data Options {
   rows: cli.File,        // the row layout
   logs: LogFiles,        // the machines' position logs
   rain: cli.File?,       // the rain log
+  plan: cli.File?,       // the days of drying that each variety needs
   as_of: Text?,          // report on the harvest as it stood at this time
   min_skip: Metres = 5,  // list only the skips that are at least this long
   show: List<Section>,   // print this table in place of the summary
@@ -44,6 +46,7 @@ fn read_file<T: Owned>(file: cli.File, parse: fn(Str) -> T fails input.Mistake) 
 fn run(options: Options) -> Text {
   local = zone.local(system.time_zone()) catch e { fail BadInput { message: "{e}" } }
   ranch = read_file(options.rows, layout.read)
+  drying_plan = options.plan.map(file => read_file(file, text => plan.read(text, ranch)))
   var logs = Logs.new()
   for file in options.logs { read_file(file, text => logs.read(text, ranch.plane, local)) }
 
@@ -63,6 +66,7 @@ fn run(options: Options) -> Text {
 
   findings = Report {
     harvest: Harvest.of(ranch, logs.in_order(as_of), rain_log, as_of),
+    plan: drying_plan,
     local,
     has_rain_log: options.rain is not none,
     shortest_skip: options.min_skip,

@@ -366,6 +366,22 @@ test "the usual report has the varieties if the layout names any" with scenarios
   })
 }
 
+fn write_plan(lines: Str) {
+  write_file("plan.csv", "variety,sweep_days,pickup_days,rain_days\n{lines}\n")
+}
+
+test "a plan is refused if it has a bad line, or lacks a variety" with scenarios {
+  with_tool(() => {
+    write_file("rows.csv", two_varieties(2))
+    write_plan("Nonpareil,7,10,3")
+    expect run_command("{everything} --plan plan.csv")
+      == refusal("plan.csv, line 1: the layout's variety Monterey is missing")
+    write_plan("Nonpareil,7,10,3\nMonterey,7,366,3")
+    expect run_command("{everything} --plan plan.csv")
+      == refusal("plan.csv, line 3: pickup_days must be a number from 0 to 365")
+  })
+}
+
 // The rest compares the printed tables with a plain model, for generated harvests.
 type Day = Int where 0 <= it < 5
 type Tens = Int where 0 <= it <= 10

@@ -3,13 +3,20 @@ import zone { Zone }
 import ./harvest { Harvest }
 import ./history { Lengths }
 import ./passes { Pass }
+import ./plan { Plan }
 import ./skips
 import ./stretches { Stretch }
 import ./tables { Column, Table, number, words }
 
 pub type Section = rows | varieties | drying | skipped | rain | doubts | machines | passes | history
 
-pub data Report { harvest: Harvest, local: Zone, has_rain_log: Bool, shortest_skip: Int }
+pub data Report {
+  harvest: Harvest,
+  plan: Plan?,
+  local: Zone,
+  has_rain_log: Bool,
+  shortest_skip: Int,
+}
 
 // What's printed unless a table is asked for.
 pub fn Report.summary(self) -> List<Section> {
