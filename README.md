@@ -21,10 +21,10 @@ That prints [example/report.txt](example/report.txt), which includes:
 |-|-|
 | `--rain FILE` | Reads a rain log. |
 | `--plan FILE` | Reads a plan of how long each variety has to dry. |
-| `--show NAME` | Prints just that table: `rows`, `varieties`, `drying`, `skipped`, `rain`, `doubts` or `machines`, which make up the usual report, or `passes` or `history`. It can be repeated. The usual report has `varieties` only if the layout has that column. |
+| `--show NAME` | Prints just that table: `rows`, `varieties`, `ready`, `drying`, `skipped`, `rain`, `doubts` or `machines`, which make up the usual report, or `passes` or `history`. It can be repeated. The usual report has `varieties` only if the layout has that column, and `ready` needs `--plan`. |
 | `--csv` | Prints the one table that `--show` names as CSV. |
 | `--as-of TIME` | Reports on the harvest as it stood then, and leaves out later fixes. The default is the last fix, or the end of the last rain if that's later. |
-| `--min-skip METRES` | Lists only skips that are at least this long, 5 by default. Raise it if fixes are further apart than that. Shorter skips still count as unfinished. |
+| `--min-skip METRES` | Lists only skips and jobs that are at least this long, 5 by default. Raise it if fixes are further apart than that. Shorter skips still count as unfinished. |
 
 In choosing the default time, a fix is passed over as wrongly dated if no machine has an earlier one in the
 30 days before it. If that leaves none, the last fix is used. Several wrongly dated fixes together still
@@ -89,6 +89,18 @@ another machine has passed it by. Over 24 hours after its last fix, that ground 
 
 A gap of four rows or more, or a block that the step hasn't begun, looks like work that's still to come,
 however long it waits. It isn't listed, so check the table of rows too.
+
+## When nuts are ready
+Each metre is judged by its own times. Its nuts are ready for a step at the later of:
+- their last shake, plus the plan's days for that step;
+- the end of the last spell that rained on them, plus `rain_days`. That's the spell's logged end, even if
+  it's after the pickup or the report's time.
+
+`--show ready` lists the work to do, soonest first. It has a line for each row and each step that nuts lying
+there need next, whether or not they were skipped, and whether or not their metres touch. `ready_at` is the
+latest of their ready times, rounded up to the minute, and the line is `drying` until then.
+
+A line is marked doubtful if a doubtful pass worked any of its metres.
 
 ## What's proved and what's tested
 Proved, for every input:

@@ -177,7 +177,10 @@ fn visits_to(metre: Size, passes: [Pass]) -> List<Visit> {
   visits
 }
 
-// Whether any of the stretch's work may really have been done in another row.
-pub fn RowHarvest.is_doubtful(self, stretch: Stretch) -> Bool {
-  stretch.history.visits.any(visit => @passes[visit.pass].basis == :doubtful)
+// A stretch keeps the times of just its first metre. This works out any metre's own.
+pub fn RowHarvest.history_at(self, metre: Size) -> History { history_of(metre, @passes) }
+
+// Whether any of the work on this ground may really have been done in another row.
+pub fn RowHarvest.is_doubtful(self, ground: History) -> Bool {
+  ground.visits.any(visit => @passes[visit.pass].basis == :doubtful)
 }

@@ -18,10 +18,12 @@ data Options {
   rain: cli.File?,       // the rain log
   plan: cli.File?,       // the days of drying that each variety needs
   as_of: Text?,          // report on the harvest as it stood at this time
-  min_skip: Metres = 5,  // list only the skips that are at least this long
+  min_skip: Metres = 5,  // list only the skips and jobs that are at least this long
   show: List<Section>,   // print this table in place of the summary
   csv: Bool,             // print the table as CSV
-} where not csv or show.size == 1, "--csv needs exactly one --show"
+}
+  where not csv or show.size == 1, "--csv needs exactly one --show",
+    plan is not none or not show.has(:ready), "--show ready needs --plan"
 
 type Metres = Int where it >= 1
 type LogFiles = List<cli.File> where it.size > 0

@@ -28,6 +28,7 @@ fn with_tool(scene: fn()) {
     ("shaker.csv", shaker),
     ("sweeper.csv", sweeper),
     ("pickup.csv", pickup),
+    ("plan.csv", "variety,sweep_days,pickup_days,rain_days\nall,2,3,1\n"),
   ]
   scenarios.run(main, autostart: false, files: files, scene)
 }
@@ -382,6 +383,102 @@ test "a plan is refused if it has a bad line, or lacks a variety" with scenarios
   })
 }
 
+const planned = "rows.csv log.csv --plan plan.csv"
+
+fn work_to_do(options: Str) -> List<Text> {
+  printed("{planned} {options} --show ready --csv").lines()[1..].map(line => copy line)
+}
+
+test "work is listed as it becomes ready, by each variety's days" with scenarios {
+  with_tool(() => {
+    write_file("rows.csv", two_varieties(4))
+    write_log([(:shake, [1, 3], 7), (:sweep, [1], 177), (:shake, [2, 4], 223)])
+    write_plan("Monterey,8.5,12,4\nCarmel,9,13,4\nNonpareil,7,10,3")
+    expect printed("{planned} --as-of 2026-08-11T12:00 --show ready") == """
+      Work to do
+      row  variety    step    length_m  ready_at          status  note
+      3    Nonpareil  sweep         40  2026-08-08 07:02  ready
+      1    Nonpareil  pickup        40  2026-08-11 07:01  ready
+      2    Monterey   sweep         40  2026-08-18 19:01  drying
+      4    Monterey   sweep         40  2026-08-18 19:02  drying
+      No rain log was given. --rain FILE reads one.
+
+      """
+    expect skipped("{planned} --as-of 2026-08-11T12:00")
+      == ["3,0,40,40,sweep,the step has moved on,"]
+    expect titles(planned) == "Rows, Varieties Work Drying Skipped Nuts Doubtful Machines"
+  })
+}
+
+test "nuts wait after their last shake, and after rain that fell on them" with scenarios {
+  with_tool(() => {
+    write_file("rows.csv", block_csv(3, 40.0))
+    write_log([(:shake, [1, 3], 7), (:shake, [2], 127), (:shake, [3], 175)])
+    write_plan("all,3,6,5")
+    write_file(
+      "rain.csv",
+      """
+        start,end,mm
+        2026-08-05 02:00,2026-08-05 06:00,4
+        2026-08-08 20:00,2026-08-08 22:00,0
+        2026-08-12 02:00,2026-08-12 06:00,9
+        """,
+    )
+    expect work_to_do("--rain rain.csv --as-of 2026-08-09T12:00") == [
+      "2,all,sweep,40,2026-08-09 07:01,ready,",
+      "1,all,sweep,40,2026-08-10 06:00,drying,",
+      "3,all,sweep,40,2026-08-11 07:01,drying,",
+    ]
+
+    // A spell counts to its logged end as soon as it has begun.
+    expect work_to_do("--rain rain.csv --as-of 2026-08-12T02:00")
+        .count(line => line.ends_with(",ready,"))
+      == 3
+    expect work_to_do("--rain rain.csv --as-of 2026-08-12T02:01")
+      == [1, 2, 3].map(row => "{row},all,sweep,40,2026-08-17 06:00,drying,")
+  })
+}
+
+test "a job's metres needn't touch, and short jobs are added up" with scenarios {
+  with_tool(() => {
+    write_file("rows.csv", block_csv(3, 40.0))
+    write_log([(:shake, [1, 2], 7)])
+    write_file("x.csv", Drive.from(11.0, -6.0, hours(31)).work_to(11.0, 46.0).csv("S2", :shake))
+    sweeper = Drive.from(0.0, -6.0, hours(151))
+      .work_to(0.0, 14.0)
+      .coast_to(0.0, 24.0)
+      .work_to(0.0, 46.0)
+      .coast_to(7.0, 46.0)
+      .work_to(7.0, 2.0)
+      .coast_to(7.0, -6.0)
+    write_file("y.csv", sweeper.csv("W1", :sweep))
+    write_plan("all,7,7,2")
+    expect printed("{planned} x.csv y.csv --as-of 2026-08-08T07:01 --show ready") == """
+      Work to do
+      row  variety  step    length_m  ready_at          status  note
+      1    all      sweep         12  2026-08-08 07:01  ready
+      1    all      pickup        28  2026-08-08 07:01  ready
+      2    all      pickup        38  2026-08-08 07:01  ready
+      3    all      sweep         40  2026-08-09 07:01  drying  doubtful
+      Not listed: 2 m in jobs of under 5 m. --min-skip 1 lists them.
+      No rain log was given. --rain FILE reads one.
+
+      """
+    expect work_to_do("x.csv y.csv --as-of 2026-08-08T07:00:59 --min-skip 2")[..3] == [
+      "1,all,sweep,12,2026-08-08 07:01,drying,",
+      "1,all,pickup,28,2026-08-08 07:01,drying,",
+      "2,all,sweep,2,2026-08-08 07:01,drying,",
+    ]
+  })
+}
+
+test "a table that needs a plan is refused without one" with scenarios {
+  with_tool(() => {
+    result = run_command("{everything} --show rows --show ready")
+    expect (result.exit_code, result.stdout) == (2, "") and result.stderr.contains("needs --plan")
+  })
+}
+
 // The rest compares the printed tables with a plain model, for generated harvests.
 type Day = Int where 0 <= it < 5
 type Tens = Int where 0 <= it <= 10
@@ -457,7 +554,7 @@ fn rain_lines(rainy: [Day]) -> List<Text> {
   Set.of(rainy).map(day => "{hours(day * 24 + 20)},{hours(day * 24 + 21)},2\n")
 }
 
-const harvest_options = "--rain rain.csv --as-of 2026-08-07T08:00Z --min-skip 1"
+const harvest_options = "--rain rain.csv --plan plan.csv --as-of 2026-08-07T08:00Z --min-skip 1"
 
 fn cells_of(table: Str) -> List<List<Text>> {
   printed("rows.csv log.csv {harvest_options} --csv --show {table}")

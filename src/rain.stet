@@ -62,6 +62,9 @@ pub fn RainLog.fell_between(self, from: Moment, to: Moment) -> Bool {
   not @between(from, to).is_empty()
 }
 
+// The last spell that falls between two times, with its whole logged length.
+pub fn RainLog.last_between(self, from: Moment, to: Moment) -> Spell? { @between(from, to).last() }
+
 // The rain between two times.
 pub data Soaking { start: Moment, duration: Duration, millimetres: F64 }
 

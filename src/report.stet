@@ -4,11 +4,22 @@ import ./harvest { Harvest }
 import ./history { Lengths }
 import ./passes { Pass }
 import ./plan { Plan }
+import ./readiness
 import ./skips
 import ./stretches { Stretch }
 import ./tables { Column, Table, number, words }
 
-pub type Section = rows | varieties | drying | skipped | rain | doubts | machines | passes | history
+pub type Section =
+  | rows
+  | varieties
+  | ready
+  | drying
+  | skipped
+  | rain
+  | doubts
+  | machines
+  | passes
+  | history
 
 pub data Report {
   harvest: Harvest,
@@ -22,6 +33,7 @@ pub data Report {
 pub fn Report.summary(self) -> List<Section> {
   var sections: List<Section> = [:rows]
   if @harvest.layout.names_varieties { sections.push(:varieties) }
+  if @plan is not none { sections.push(:ready) }
   sections + [:drying, :skipped, :rain, :doubts, :machines]
 }
 
@@ -29,6 +41,7 @@ pub fn Report.table(self, section: Section) -> Table {
   match section {
     :rows => @rows()
     :varieties => @varieties()
+    :ready => @ready()
     :drying => @drying()
     :skipped => @skipped()
     :rain => @rained_on()
@@ -108,6 +121,43 @@ fn Report.varieties(self) -> Table {
   table
 }
 
+fn Report.ready(self) -> Table {
+  var table = Table {
+    title: "Work to do",
+    columns: [
+      words("row"),
+      words("variety"),
+      words("step"),
+      number("length_m"),
+      words("ready_at"),
+      words("status"),
+      words("note"),
+    ],
+  }
+
+  var left_out = 0
+  for job in readiness.jobs(@harvest, @plan else panic("the options require a plan")) {
+    if job.length < @shortest_skip {
+      left_out += job.length
+      continue
+    }
+
+    table.add([
+      @row_name(job.row),
+      @variety(job.row),
+      job.step.name,
+      "{job.length}",
+      @time(job.ready_at),
+      if job.is_ready(@harvest.as_of) { "ready" } else { "drying" },
+      note(job.is_doubtful),
+    ])
+  }
+
+  @note_left_out(edit table, left_out, "jobs")
+  @note_missing_rain_log(edit table)
+  table
+}
+
 // A table whose lines are about stretches. `columns` go between the place and the mark of doubt.
 fn stretch_table(title: Str, columns: List<Column>) -> Table {
   place: List<Column> = [words("row"), number("from_m"), number("to_m")]
@@ -116,7 +166,7 @@ fn stretch_table(title: Str, columns: List<Column>) -> Table {
 
 fn Report.stretch_line(self, row: Size, stretch: Stretch, cells: List<Text>) -> List<Text> {
   place: List<Text> = [@row_name(row), "{stretch.from}", "{stretch.to}"]
-  place + cells + [note(@harvest.rows[row].is_doubtful(stretch))]
+  place + cells + [note(@harvest.rows[row].is_doubtful(stretch.history))]
 }
 
 fn note(is_doubtful: Bool) -> Text {
@@ -170,13 +220,16 @@ fn Report.skipped(self) -> Table {
     ])
   }
 
-  if left_out > 0 {
+  @note_left_out(edit table, left_out, "skips")
+  table
+}
+
+fn Report.note_left_out(self, edit table: Table, metres: Int, kind: Str) {
+  if metres > 0 {
     table.notes.push(
-      "Not listed: {left_out} m in skips of under {@shortest_skip} m. --min-skip 1 lists them."
+      "Not listed: {metres} m in {kind} of under {@shortest_skip} m. --min-skip 1 lists them."
     )
   }
-
-  table
 }
 
 fn Report.rained_on(self) -> Table {
@@ -202,11 +255,14 @@ fn Report.rained_on(self) -> Table {
     }
   }
 
+  @note_missing_rain_log(edit table)
+  table
+}
+
+fn Report.note_missing_rain_log(self, edit table: Table) {
   if not @has_rain_log {
     table.notes.push("No rain log was given. --rain FILE reads one.")
   }
-
-  table
 }
 
 fn Report.history(self) -> Table {

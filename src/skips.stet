@@ -37,7 +37,7 @@ pub fn find(harvest: Harvest) -> List<Skip> {
     for stretch in state.stretches {
       wait = Wait.of(stretch.history) else continue
       sign = sign_of_skip(harvest, row, stretch, wait) else continue
-      is_doubtful = unsure.has((row, wait.step)) or state.is_doubtful(stretch)
+      is_doubtful = unsure.has((row, wait.step)) or state.is_doubtful(stretch.history)
       if edit skips.last() is some(last)
           and (last.row, last.to, last.step) == (row, stretch.from, wait.step) {
         last.to = stretch.to
