@@ -21,7 +21,7 @@ That prints [example/report.txt](example/report.txt), which includes:
 |-|-|
 | `--rain FILE` | Reads a rain log. |
 | `--plan FILE` | Reads a plan of how long each variety has to dry. |
-| `--show NAME` | Prints just that table: `rows`, `varieties`, `ready`, `drying`, `skipped`, `rain`, `doubts` or `machines`, which make up the usual report, or `passes` or `history`. It can be repeated. The usual report has `varieties` only if the layout has that column, and `ready` needs `--plan`. |
+| `--show NAME` | Prints just that table: `rows`, `varieties`, `ready`, `early`, `drying`, `skipped`, `rain`, `doubts` or `machines`, which make up the usual report, or `passes` or `history`. It can be repeated. The usual report has `varieties` only if the layout has that column, and `ready` and `early` need `--plan`. |
 | `--csv` | Prints the one table that `--show` names as CSV. |
 | `--as-of TIME` | Reports on the harvest as it stood then, and leaves out later fixes. The default is the last fix, or the end of the last rain if that's later. |
 | `--min-skip METRES` | Lists only skips and jobs that are at least this long, 5 by default. Raise it if fixes are further apart than that. Shorter skips still count as unfinished. |
@@ -100,7 +100,10 @@ Each metre is judged by its own times. Its nuts are ready for a step at the late
 there need next, whether or not they were skipped, and whether or not their metres touch. `ready_at` is the
 latest of their ready times, rounded up to the minute, and the line is `drying` until then.
 
-A line is marked doubtful if a doubtful pass worked any of its metres.
+`--show early` lists each row where nuts were picked up before they were ready, however few the metres.
+`hours_early` is the worst shortfall, rounded up.
+
+In both tables, a line is marked doubtful if a doubtful pass worked any of its metres.
 
 ## What's proved and what's tested
 Proved, for every input:

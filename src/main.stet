@@ -23,7 +23,8 @@ data Options {
   csv: Bool,             // print the table as CSV
 }
   where not csv or show.size == 1, "--csv needs exactly one --show",
-    plan is not none or not show.has(:ready), "--show ready needs --plan"
+    plan is not none or not show.any(section => section is :ready | :early),
+    "--show ready or --show early needs --plan"
 
 type Metres = Int where it >= 1
 type LogFiles = List<cli.File> where it.size > 0

@@ -406,7 +406,7 @@ test "work is listed as it becomes ready, by each variety's days" with scenarios
       """
     expect skipped("{planned} --as-of 2026-08-11T12:00")
       == ["3,0,40,40,sweep,the step has moved on,"]
-    expect titles(planned) == "Rows, Varieties Work Drying Skipped Nuts Doubtful Machines"
+    expect titles(planned) == "Rows, Varieties Work Picked Drying Skipped Nuts Doubtful Machines"
   })
 }
 
@@ -472,9 +472,52 @@ test "a job's metres needn't touch, and short jobs are added up" with scenarios 
   })
 }
 
+test "a pickup is too soon by the days since the shake, or since the end of the rain"
+    with scenarios {
+  with_tool(() => {
+    write_file("rows.csv", planted(block_csv(4, 40.0), ["Nonpareil"]))
+    write_log([
+      (:shake, [1, 2, 3, 4], 7),
+      (:sweep, [1, 2, 3, 4], 177),
+      (:pickup, [1], 225),
+      (:pickup, [2], 249),
+      (:pickup, [3], 297),
+    ])
+    write_plan("Nonpareil,7,10,3")
+    write_file("rain.csv", "start,end,mm\n2026-08-13 09:00,2026-08-13 15:00,6\n")
+    options = "--rain rain.csv --as-of 2026-08-13T12:00"
+    expect printed("{planned} {options} --show early") == """
+      Picked up too soon
+      row  variety    length_m  hours_early  note
+      1    Nonpareil        40           22
+      3    Nonpareil        40           78
+
+      """
+    expect work_to_do(options) == ["4,Nonpareil,pickup,40,2026-08-16 15:00,drying,"]
+    expect printed("{planned} --as-of 2026-08-10T08:00 --show early")
+      == "Picked up too soon\nNone.\nNo rain log was given. --rain FILE reads one.\n"
+  })
+}
+
+test "each metre is judged by its own times, and marked by its own passes" with scenarios {
+  with_tool(() => {
+    // Three days after the shake, the pickup goes the other way, and is early for just two metres.
+    write_file("rows.csv", block_csv(2, 40.0))
+    write_log([(:shake, [1], 7), (:sweep, [1], 31)])
+    pickup = Drive.from(0.0, 50.0, hours(79) + 18s).work_to(0.0, -10.0).at_speed(2)
+    write_file("x.csv", pickup.csv("P1", :pickup))
+    for (reach, mark) in [(20.0, ""), (46.0, "doubtful")] {
+      astride = Drive.from(3.0, -6.0, hours(32)).work_to(3.0, reach).coast_to(3.0, 50.0)
+      write_file("y.csv", astride.csv("W2", :sweep))
+      expect printed("{planned} x.csv y.csv --show early --csv").lines()[1..]
+        == ["1,all,2,1,{mark}"]
+    }
+  })
+}
+
 test "a table that needs a plan is refused without one" with scenarios {
   with_tool(() => {
-    result = run_command("{everything} --show rows --show ready")
+    result = run_command("{everything} --show rows --show {each("ready", "early")}")
     expect (result.exit_code, result.stdout) == (2, "") and result.stderr.contains("needs --plan")
   })
 }
@@ -502,7 +545,13 @@ fn Job.log_lines(self, machine: Str) -> List<Text> {
 }
 
 // Nuts that lay together, by the days of their shakes and their pickup. It rains in the evening.
-data Pile { first: Int, last: Int, is_swept: Bool = false, picked_up: Int = 6, wet_days: Int = 0 }
+data Pile {
+  first: Int,
+  last: Int,
+  is_swept: Bool = false,
+  picked_up: Int = 6,
+  wet_days: List<Int> = [],
+}
 
 data Ground { progress: Text, piles: List<Pile> }
 
@@ -529,7 +578,7 @@ fn model(jobs: [Job], rainy: [Day], row: Int, metre: Int) -> Ground {
       }
     }
 
-    if edit lying is some(pile) and rainy.any(wet => wet == day) { pile.wet_days += 1 }
+    if edit lying is some(pile) and rainy.any(wet => wet == day) { pile.wet_days.push(day) }
   }
 
   progress = if not is_touched {
@@ -592,10 +641,108 @@ test "the printed tables agree with a plain model of each metre" (drawn: Jobs, r
           pile => ("{pile.picked_up - pile.last}.0", "{pile.picked_up - pile.first}.0")
         )
         expect lines_at(rained_on, row, metre).map(line => line[5])
-          == ground.piles.filter(pile => pile.wet_days > 0).map(pile => "{pile.wet_days * 2}.0")
+          == ground.piles
+            .filter(pile => pile.wet_days.size > 0)
+            .map(pile => "{pile.wet_days.size * 2}.0")
         if ground.progress == "finished" { expect lines_at(skipped, row, metre).is_empty() }
       }
     }
+  })
+}
+
+// A plan's waits, in quarters of a day.
+type Quarters = Int where 0 <= it <= 20
+data Wanted { sweep: Quarters, pickup: Quarters, rain: Quarters }
+
+fn Wanted.line(self, variety: Str) -> Text {
+  "{variety},{F64(@sweep) / 4.0},{F64(@pickup) / 4.0},{F64(@rain) / 4.0}"
+}
+
+// When a job of that day passes the middle of the metre.
+fn passing(day: Int, metre: Int) -> Moment { hours(day * 24 + 8) + 10.5s + 1s * metre }
+
+// Every time that the pile has to wait for.
+fn Pile.waits_until(self, step: Step, wanted: Wanted, metre: Int) -> List<Moment> {
+  quarters = if step == :sweep { wanted.sweep } else { wanted.pickup }
+  @wet_days.map(day => hours(day * 24 + 21) + 6h * wanted.rain)
+    + [passing(@last, metre) + 6h * quarters]
+}
+
+// The cells of a line of the work to do, from its step on.
+fn model_job(metres: [Ground], step: Step, wanted: Wanted) -> List<Text>? {
+  var times = List<Moment>(), length = 0
+  for metre, ground in metres {
+    pile = ground.piles.first_where(other => other.picked_up == 6) else continue
+    if pile.is_swept != (step == :pickup) { continue }
+    times += pile.waits_until(step, wanted, metre)
+    length += 1
+  }
+
+  ready_at = (try times.max()).round_up(1m)
+  status = if ready_at <= hours(6 * 24 + 8) { "ready" } else { "drying" }
+  [step.name, "{length}", "{ready_at}"[..16].replace("T", " "), status, ""]
+}
+
+// The cells of a line of the early pickups, from its length on.
+fn model_early(metres: [Ground], wanted: Wanted) -> List<Text>? {
+  var early = Set<Int>(), hours_early = 0
+  for metre, ground in metres {
+    for pile in ground.piles.filter(other => other.picked_up < 6) {
+      for time in pile.waits_until(:pickup, wanted, metre) {
+        if passing(pile.picked_up, metre) < time { early.add(metre) }
+        while passing(pile.picked_up, metre) + 1h * hours_early < time { hours_early += 1 }
+      }
+    }
+  }
+
+  if early.is_empty() { return none }
+  ["{early.size}", "{hours_early}", ""]
+}
+
+test "so do the work to do and the early pickups" (
+  drawn: Jobs,
+  rainy: List<Day>,
+  wanted: [Wanted; 2],
+) with scenarios {
+  jobs = with_usual(drawn)
+  varieties: List<Text> = ["A", "B"]
+  var ready = List<List<Text>>(), early = List<List<Text>>()
+  for row in 0..2 {
+    metres = List.filled_by(100, metre => model(jobs, rainy, row, metre))
+    place: List<Text> = ["{row + 1}", varieties[row]]
+    for step in [Step.sweep, :pickup] {
+      if model_job(metres, step, wanted[row]) is some(cells) { ready.push(place + cells) }
+    }
+
+    if model_early(metres, wanted[row]) is some(cells) { early.push(place + cells) }
+  }
+
+  with_tool(() => {
+    write_file("rows.csv", planted(block_csv(3), varieties))
+    write_file("log.csv", log_header + log_lines(jobs).join(""))
+    write_file("rain.csv", "start,end,mm\n" + rain_lines(rainy).join(""))
+    write_plan("{wanted[1].line("B")}\n{wanted[0].line("A")}")
+    expect cells_of("ready") == ready.sorted_by(line => line[4][..])
+    expect cells_of("early") == early
+  })
+}
+
+test "varieties change only the skips, and a plan changes no other table" (
+  drawn: Jobs,
+  rainy: List<Day>,
+) with scenarios {
+  files = "rows.csv log.csv --rain rain.csv"
+  shown = "--show rows --show drying --show rain --show doubts --show machines --show passes --show history"
+  with_tool(() => {
+    write_file("log.csv", log_header + log_lines(with_usual(drawn)).join(""))
+    write_file("rain.csv", "start,end,mm\n" + rain_lines(rainy).join(""))
+    plain = printed("{files} {shown}")
+
+    write_file("rows.csv", planted(block_csv(3), ["A", "B"]))
+    write_plan("A,2,3,1\nB,0,9,4")
+    expect printed("{files} {shown}") == plain
+    expect printed("{files} {shown} --show skipped --plan plan.csv")
+      == printed("{files} {shown} --show skipped")
   })
 }
 

@@ -4,7 +4,7 @@ import ./harvest { Harvest }
 import ./history { Lengths }
 import ./passes { Pass }
 import ./plan { Plan }
-import ./readiness
+import ./readiness { EarlyPickup }
 import ./skips
 import ./stretches { Stretch }
 import ./tables { Column, Table, number, words }
@@ -13,6 +13,7 @@ pub type Section =
   | rows
   | varieties
   | ready
+  | early
   | drying
   | skipped
   | rain
@@ -33,7 +34,7 @@ pub data Report {
 pub fn Report.summary(self) -> List<Section> {
   var sections: List<Section> = [:rows]
   if @harvest.layout.names_varieties { sections.push(:varieties) }
-  if @plan is not none { sections.push(:ready) }
+  if @plan is not none { sections.extend([:ready, :early]) }
   sections + [:drying, :skipped, :rain, :doubts, :machines]
 }
 
@@ -42,6 +43,7 @@ pub fn Report.table(self, section: Section) -> Table {
     :rows => @rows()
     :varieties => @varieties()
     :ready => @ready()
+    :early => @early()
     :drying => @drying()
     :skipped => @skipped()
     :rain => @rained_on()
@@ -121,6 +123,8 @@ fn Report.varieties(self) -> Table {
   table
 }
 
+fn Report.required_plan(self) -> read Plan { @plan else panic("the options require a plan") }
+
 fn Report.ready(self) -> Table {
   var table = Table {
     title: "Work to do",
@@ -136,7 +140,7 @@ fn Report.ready(self) -> Table {
   }
 
   var left_out = 0
-  for job in readiness.jobs(@harvest, @plan else panic("the options require a plan")) {
+  for job in readiness.jobs(@harvest, @required_plan()) {
     if job.length < @shortest_skip {
       left_out += job.length
       continue
@@ -154,6 +158,33 @@ fn Report.ready(self) -> Table {
   }
 
   @note_left_out(edit table, left_out, "jobs")
+  @note_missing_rain_log(edit table)
+  table
+}
+
+fn Report.early(self) -> Table {
+  var table = Table {
+    title: "Picked up too soon",
+    columns: [
+      words("row"),
+      words("variety"),
+      number("length_m"),
+      number("hours_early"),
+      words("note"),
+    ],
+  }
+
+  for row, waits in @required_plan().rows {
+    early = EarlyPickup.of(@harvest, row, waits) else continue
+    table.add([
+      @row_name(row),
+      @variety(row),
+      "{early.length}",
+      "{early.worst_shortfall.round_up(1h) / 1h}",
+      note(early.is_doubtful),
+    ])
+  }
+
   @note_missing_rain_log(edit table)
   table
 }
