@@ -130,16 +130,21 @@ Proved, for every input:
   of no metre in a dry stretch. Which of a stretch's lots got wet, and how much, is only tested.
 - **Wrong dates.** The fix that sets the default time is the last one with an earlier fix in the 30 days
   before it, or the last of all if there's no such fix. That later rain extends the time is only tested.
+- **Work to do.** A job is never ready before all the nuts on its metres have had their days, both since
+  each shake that left them there and since the end of each spell that had rained on them by the report's
+  time. Its length is just the metres that need its step next, and all such metres have a job. That a job
+  isn't kept waiting too long is only tested, and so is matching each row to its variety's days.
 
 The proofs stop at those figures. Printing them is only tested, as are reading the files, the map
 projection, spotting strays and crossings, settling doubt by turns, the marks of doubt, drying times,
-skips, and that the order of the lines makes no difference.
+skips, the varieties' totals, early pickups, the order of the jobs, that varieties and a plan leave the other
+tables alone, and that the order of the lines makes no difference.
 
 The tests compare the printed tables with a plain model of each metre, on generated harvests. They put
 a stray at every fix of drives that are clear, sparse, settled by turns or close calls. They drive
 every short route through a block, and test/season.py checks a simulated season of 1,200 drifting
 passes against what was really driven. Skips are compared with a model of their own, for every set of
-rows that a step could miss in a block of six, and a steady machine's log is cut short at every fix to
-see that nothing ahead of it is listed. No real machine's log has been tried.
+rows that a step could miss in a block of six, of one variety or two, and a steady machine's log is cut
+short at every fix to see that nothing ahead of it is listed. No real machine's log has been tried.
 
 Ten million fixes over 6,000 rows take about 20 seconds and 850 MB.

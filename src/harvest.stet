@@ -74,6 +74,26 @@ spec fn has_nuts_out(passes: [Pass], metre: Int, time: Moment) -> Bool {
   }
 }
 
+// Nuts were shaken onto the metre at this time, and haven't been swept and picked up.
+pub spec fn still_lie(passes: [Pass], metre: Int, shaken: Moment) -> Bool {
+  did(passes, metre, :shake, shaken)
+    and every picked_up: Moment { not gathered(passes, metre, shaken, picked_up) }
+}
+
+spec fn is_swept(passes: [Pass], metre: Int) -> Bool {
+  every shaken: Moment {
+    if did(passes, metre, :shake, shaken) {
+      any swept: Moment { did(passes, metre, :sweep, swept) and shaken <= swept }
+    }
+  }
+}
+
+// Nuts are lying on the metre, and need this step next.
+pub spec fn needs(passes: [Pass], metre: Int, step: Step) -> Bool {
+  (any shaken: Moment { still_lie(passes, metre, shaken) })
+    and step == if is_swept(passes, metre) { Step.pickup } else { :sweep }
+}
+
 // Each metre of a wet stretch had nuts out while it rained, and no metre of a dry one did.
 spec fn tells_wet_from_dry(row: RowHarvest, rain_log: RainLog, as_of: Moment) -> Bool {
   every stretch in row.stretches {
@@ -153,6 +173,18 @@ fn history_of(metre: Size, passes: [Pass]) -> History {
   claim (result.progress == :untouched) == is_untouched(passes, metre)
   claim every time: Moment {
     result.has_lot_out_at(time) == has_nuts_out(passes, metre, time)
+  }
+
+  claim every step: Step {
+    (result.lying?.next_step() == step) == needs(passes, metre, step)
+  }
+
+  claim every shaken: Moment {
+    if still_lie(passes, metre, shaken) {
+      result.lying is some(lot)
+        and lot.picked_up is none
+        and lot.first_shake <= shaken <= lot.last_shake
+    }
   }
 
   History.of(visits_to(metre, passes))

@@ -14,6 +14,11 @@ pub data Lot {
   picked_up: Moment? = none,
 }
 
+// What a lot that's lying out needs next.
+pub fn Lot.next_step(self) -> Step {
+  if @swept is none { :sweep } else { :pickup }
+}
+
 pub type Progress = finished | partly | untouched
 
 pub data History {
@@ -80,6 +85,12 @@ pub spec fn gathers_every_shake(visits: [Visit]) -> Bool {
   }
 }
 
+// Nuts were shaken at this time, and never swept and picked up.
+pub spec fn is_left(visits: [Visit], shaken: Moment) -> Bool {
+  has_visit(visits, :shake, shaken)
+    and every picked_up: Moment { not gathers(visits, shaken, picked_up) }
+}
+
 // Some nuts had been shaken down by this time, and not yet swept and picked up.
 pub spec fn lies_out(visits: [Visit], time: Moment) -> Bool {
   any shaken: Moment {
@@ -97,6 +108,15 @@ pub spec fn History.has_lot_out_at(self, time: Moment) -> Bool {
   (any lot in @gathered { lot.is_out_at(time) }) or (@lying is some(lot) and lot.is_out_at(time))
 }
 
+pub spec fn sweeps_every_shake(visits: [Visit]) -> Bool {
+  opaque
+  every shaken: Moment {
+    if has_visit(visits, :shake, shaken) {
+      any swept: Moment { has_visit(visits, :sweep, swept) and shaken <= swept }
+    }
+  }
+}
+
 pub fn History.of(visits: [Visit]) -> History {
   proved require is_in_order(visits)
   claim result.visits == visits
@@ -110,13 +130,27 @@ pub fn History.of(visits: [Visit]) -> History {
   // The lots cover just the times when nuts lay on the ground.
   claim every time: Moment { result.has_lot_out_at(time) == lies_out(visits, time) }
 
+  // The lot that's lying out goes by the latest shake, and is swept if a sweep has followed that.
+  claim if result.lying is some(lot) {
+    lot.picked_up is none
+      and (lot.swept is not none) == sweeps_every_shake(visits)
+      and every visit in visits {
+        if visit.step == :shake { visit.time <= lot.last_shake }
+      }
+  }
+
+  // It takes in every shake whose nuts haven't been gathered.
+  claim every shaken: Moment {
+    if is_left(visits, shaken) { result.lying is some(lot) and lot.first_shake <= shaken }
+  }
+
   var gathered = List<Lot>(), lying: Lot? = none
   spec var latest = 0  // the place of the latest shake
   for at, visit in visits {
     // The lot that's lying out counts as swept only if a sweep has followed every shake.
     invariant (lying is none or lying?.swept is not none) == is_all_swept(visits[..at])
     invariant if lying is some(lot) { lot.is_open(visits, latest, at) }
-    invariant every lot in gathered { lot.was_out(visits) }
+    invariant every lot in gathered { lot.was_out(visits) and lot.picked_up is not none }
 
     // The nuts from the latest shake have lain out right up to this visit.
     prove every time: Moment {
@@ -151,6 +185,13 @@ pub fn History.of(visits: [Visit]) -> History {
 
   history = History { visits, gathered, lying, progress }
   proof all_gathered_follows_order(visits)
+  proof all_swept_follows_order(visits)
+
+  prove every shaken: Moment {
+    if is_left(visits, shaken) { lying is some(lot) and lot.first_shake <= shaken }
+  } by {
+    left_nuts_are_lying(history, visits, shaken)
+  }
 
   prove every time: Moment {
     if lies_out(visits, time) { history.has_lot_out_at(time) }

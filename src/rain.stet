@@ -62,8 +62,22 @@ pub fn RainLog.fell_between(self, from: Moment, to: Moment) -> Bool {
   not @between(from, to).is_empty()
 }
 
+pub spec fn falls_between(spell: Spell, from: Moment, to: Moment) -> Bool {
+  max(from, spell.start) < min(to, spell.end)
+}
+
 // The last spell that falls between two times, with its whole logged length.
-pub fn RainLog.last_between(self, from: Moment, to: Moment) -> Spell? { @between(from, to).last() }
+pub fn RainLog.last_between(self, from: Moment, to: Moment) -> Spell? {
+  claim if result is some(last) {
+    any spell in @spells { spell.end == last.end and falls_between(spell, from, to) }
+  }
+
+  claim every spell in @spells {
+    if falls_between(spell, from, to) { result is some(last) and spell.end <= last.end }
+  }
+
+  @between(from, to).last()
+}
 
 // The rain between two times.
 pub data Soaking { start: Moment, duration: Duration, millimetres: F64 }

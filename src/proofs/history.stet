@@ -13,6 +13,7 @@ spec fn Lot.is_open(self, visits: [Visit], latest: Int, count: Int) -> Bool {
   0 <= latest < count <= visits.size
     and visits[latest].step == :shake
     and @first_shake <= visits[latest].time
+    and @last_shake == visits[latest].time
     and @picked_up is none
     and (@swept is none) == (every sweep in latest..count { visits[sweep].step != :sweep })
     and (every shake in latest + 1..count { visits[shake].step != :shake })
@@ -47,6 +48,11 @@ proof fn all_gathered_follows_order(visits: [Visit]) {
   claim is_all_gathered(visits) == gathers_every_shake(visits)
 }
 
+proof fn all_swept_follows_order(visits: [Visit]) {
+  require is_in_order(visits)
+  claim is_all_swept(visits) == sweeps_every_shake(visits)
+}
+
 // Nuts that none of the first `count` visits picked up lie out until the next visit, if there is
 // one.
 proof fn nuts_stay_out(visits: [Visit], shake: Int, count: Int, time: Moment) {
@@ -69,4 +75,24 @@ spec fn History.takes_in_all(self, visits: [Visit]) -> Bool {
 proof fn a_lot_is_out(history: History, visits: [Visit], time: Moment) {
   require is_in_order(visits), history.takes_in_all(visits)
   claim if lies_out(visits, time) { history.has_lot_out_at(time) }
+}
+
+proof fn left_nuts_are_lying(history: History, visits: [Visit], shaken: Moment) {
+  require is_in_order(visits), history.takes_in_all(visits)
+  require every lot in history.gathered { lot.picked_up is not none }
+  claim if is_left(visits, shaken) { history.lying is some(lot) and lot.first_shake <= shaken }
+
+  prove every shake in 0..visits.size {
+    every pickup in 0..visits.size {
+      if ends_with_pickup(visits, shake, pickup) {
+        gathers(visits, visits[shake].time, visits[pickup].time)
+      }
+    }
+  }
+
+  prove every shake in 0..visits.size {
+    every lot in history.gathered {
+      if lot.takes_in(visits, shake) { not is_left(visits, visits[shake].time) }
+    }
+  }
 }
