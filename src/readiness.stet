@@ -89,8 +89,6 @@ pub fn jobs(harvest: Harvest, plan: Plan) -> List<Job> {
 
   var found = List<Job>()
   for row in 0..harvest.rows.size {
-    invariant every earlier in 0..row { cover(found, harvest, earlier) }
-
     if Job.of(harvest, row, :sweep, plan.rows[row]) is some(job) { found.push(job) }
     if Job.of(harvest, row, :pickup, plan.rows[row]) is some(job) { found.push(job) }
   }

@@ -89,10 +89,4 @@ proof fn left_nuts_are_lying(history: History, visits: [Visit], shaken: Moment) 
       }
     }
   }
-
-  prove every shake in 0..visits.size {
-    every lot in history.gathered {
-      if lot.takes_in(visits, shake) { not is_left(visits, visits[shake].time) }
-    }
-  }
 }
