@@ -64,3 +64,15 @@ test "the grid finds the same rows as a look at every row" {
     }
   }
 }
+
+test "the search for a variety's next rows ends, even if the rows fan out in a ring" {
+  ends = List.filled_by(60, at => {
+    angle = F64(6 * at).to_radians()
+    (60.0 * angle.cos(), 60.0 * angle.sin(), 100.0 * angle.cos(), 100.0 * angle.sin())
+  })
+
+  // One more row lies between two of them, and is too short for them to notice.
+  varieties = List.filled_by(61, at => "{at == 60}")
+  layout = read(planted(rows_csv(ends + [(78.0, 4.0, 82.0, 4.2)]), varieties))
+  expect Set.of(layout.rows_toward(60, each(Side.all), 3)).size == 60
+}
