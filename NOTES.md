@@ -1,15 +1,15 @@
 # Notes
 
 ## Open questions about the spec
-- **Does a day's wait count while a machine is still crossing other varieties' rows?** If a variety's rows
-  are far apart, as on a block's two edges, that would list a row ahead of a steady machine, against rule 8.
-  So here it doesn't, while the machine is going on toward the gap row by row, with no break of over a day,
-  and has done at least four of those rows in the last 24 hours. Is four a day the right test of "steadily"?
+- **Is a stray a position, for the limit of a minute?** Here it is, since a log that was accepted before can
+  have work across a stray whose neighbors are over a minute apart, and has to keep its report. So a lone
+  stray between two spells of lost lines, each within the minute, joins them, and the ground counts as worked.
+  Should that be a gap?
 
 ## Rules that must always hold
 1. A pass never hops across a tree row because of one stray fix. (It can't hold for a dead heat: change
    a log from row 1 to row 2 a fix at a time, and some one fix tips it. See the limits in README.md.)
-2. Travel with the machinery switched off counts as no work.
+2. Travel with the machinery switched off counts as no work, even if only a lost line says that it was off.
 3. Each row's finished, partly harvested and untouched lengths add up to its full length.
 4. No ground is called finished while nuts that were shaken onto it are still to be swept or picked up.
 5. Nuts that lay out in logged rain are always listed, and nuts that didn't never are.
@@ -24,9 +24,11 @@
 11. A variety that no machine has worked in a block has no skips there.
 12. Apart from the tables `varieties`, `ready` and `early`, varieties change only the skips, and a plan
     changes nothing.
+13. No ground is counted as worked across more than a minute with no position.
 
 ## Other rules
 - Of a machine's fixes that share a time, one is kept, and it's one that's switched off if there is one.
+  If a lost line at that time is off, the fix keeps its position and counts as off.
 - A machine that's logged under two steps counts as two machines.
 - A row's length is rounded to whole metres, and every row has to lie within 100 km of the first.
 - A time with no offset is refused in the hour when the clocks change.
@@ -35,7 +37,11 @@
 - Travel between two fixes is work only if the signal is on at both. So each switch, even at a stop,
   can leave a sliver unworked. A leap of more than 15 m/s, plus 10 m of wander, isn't work either.
 - So the signal has to stay on between trees, and not just while a trunk is gripped.
-- A stray fix loses its position, but keeps its signal.
+- A stray fix's position isn't used, but its signal is. So is a lost line's: if it's off, none of the
+  travel from the position before it to the one after is work.
+- `minutes_on_outside_passes` goes by lost lines' signals too, but takes in no time in a gap, or before a
+  machine's first position or after its last.
+- In judging skips, lost lines after a machine's last position say nothing, even if they're off.
 - A pass needs 15 m of travel (half the row, if that's less), even if it's one part of a crossing, and
   has to lie within three quarters of the row spacing. Other work shows only in the table of machines.
 - A pass with under three fixes beside its row is doubtful, and so is one whose fixes all disagree.
