@@ -1,6 +1,7 @@
 // Gathers each machine's position fixes from any number of log files.
 import zone { Zone }
 import ./input { Record }
+import ./lost { LostLines, Signal }
 import ./plane { Plane, Point }
 
 // The steps of a harvest, in their order.
@@ -8,11 +9,13 @@ pub type Step = shake | sweep | pickup
 
 pub data Fix { time: Moment, point: Point, is_working: Bool }
 
+pub fn Fix.signal(self) -> Signal { Signal { time: @time, is_working: @is_working } }
+
 // A machine that does two steps counts as two machines.
 pub data Machine { name: Text, step: Step }
 
-// One machine's fixes, in time order and with no two at the same time.
-pub data MachineLog { machine: Machine, fixes: List<Fix> }
+// One machine's fixes and lost lines, each in time order, and with no two at the same time.
+pub data MachineLog { machine: Machine, fixes: List<Fix>, lost: LostLines = LostLines.empty() }
 
 pub type Logs { by_machine: Map<Machine, List<Fix>> }
 

@@ -2,6 +2,7 @@
 import random
 import ./layout { Layout }
 import ./logs { Fix, Step }
+import ./lost { Signal }
 import ./plane { Point }
 
 // 2026-08-01
@@ -38,7 +39,7 @@ pub fn planted(layout_csv: Str, varieties: [Text]) -> Text {
 pub fn block(count: Size, length: F64 = 100.0) -> Layout { layout.read(block_csv(count, length)) }
 
 // A machine that drives at 1 m/s, and logs exactly where it is.
-pub data Drive { fixes: List<Fix>, every: Duration }
+pub data Drive { fixes: List<Fix>, every: Duration, lost: List<Signal> = [] }
 
 pub fn Drive.from(x: F64, y: F64, time: Moment = hours(0), every: Duration = 2s) -> Drive {
   Drive { fixes: [Fix { time, point: Point { x, y }, is_working: true }], every }
@@ -113,6 +114,14 @@ pub fn Drive.jittered(take self, metres: F64, seed: Int) -> Drive {
 
 pub fn Drive.with_stray(take self, at: Int, east: F64, north: F64) -> Drive {
   @fixes[at].point += Point { x: east, y: north }
+  self
+}
+
+// The fixes from `from` to `to` after the first one become lost lines. Call this last.
+pub fn Drive.losing(take self, from: Duration, to: Duration) -> Drive {
+  start = @fixes[0].time
+  @lost += @fixes.filter(fix => from <= fix.time - start <= to).map(fix => fix.signal())
+  @fixes.retain(fix => not from <= fix.time - start <= to)
   self
 }
 

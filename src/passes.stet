@@ -2,6 +2,7 @@
 import ./choice { Basis, Decision }
 import ./layout { Layout }
 import ./logs { Fix, Machine, MachineLog }
+import ./lost { LostLines }
 import ./plane { Point }
 import ./runs { Run }
 import ./tracks { is_part_of }
@@ -63,7 +64,7 @@ pub fn Journey.of(log: MachineLog, layout: Layout) -> Journey {
 
     if at > 0 { journey.gaps += 1 }
     journey.strays += track.fixes.size - track.trusted.size
-    journey.time_astray += working_time_outside(decisions, track.fixes)
+    journey.time_astray += working_time_outside(decisions, track.fixes, log.lost)
     if decisions.last() is some(last) { last_run = last.run }
     if track.trusted.last() is some(last) { last_place = track.fixes[last].point }
   }
@@ -82,7 +83,7 @@ fn Pass.of(decision: Decision, log: MachineLog, fixes: [Fix], layout: Layout) ->
 
   run = decision.run
   row = layout.rows[run.row]
-  worked = work.along(run.stations, fixes, row)
+  worked = work.along(run.stations, fixes, log.lost, row)
   prove every from in 0..=log.fixes.size {
     if is_part_of(fixes, log.fixes, from) { is_real_work(worked, log.fixes, row) }
   } by {
@@ -124,7 +125,7 @@ pub fn Journey.has_yet_to_reach(self, row: Size, from: Int, to: Int, as_of: Mome
     and if now.is_forward { F64(to) > now.reached } else { F64(from) < now.reached }
 }
 
-fn working_time_outside(decisions: [Decision], fixes: [Fix]) -> Duration {
+fn working_time_outside(decisions: [Decision], fixes: [Fix], lost: LostLines) -> Duration {
   var arrives_in_pass = List.filled(fixes.size, false)
   for decision in decisions {
     stations = decision.run.stations
@@ -133,11 +134,19 @@ fn working_time_outside(decisions: [Decision], fixes: [Fix]) -> Duration {
 
   var total = 0s
   for at in 1..fixes.size {
-    (from, to) = (fixes[at - 1], fixes[at])
-    if from.is_working and to.is_working and not arrives_in_pass[at] {
-      total += to.time - from.time
-    }
+    if not arrives_in_pass[at] { total += working_time(fixes[at - 1], fixes[at], lost) }
   }
 
   total
+}
+
+// How long the machinery was on between two fixes, going by the lost lines between them too.
+fn working_time(from: Fix, to: Fix, lost: LostLines) -> Duration {
+  var total = 0s, last = from.signal()
+  for signal in lost.between(from.time, to.time) {
+    total += last.working_time_until(signal)
+    last = signal
+  }
+
+  total + last.working_time_until(to.signal())
 }

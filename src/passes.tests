@@ -1,8 +1,9 @@
 import ./orchard { Drive, block, hours }
 
 fn journey_of(drive: Drive, length: F64 = 100.0) -> Journey {
+  lost = LostLines.of(Map.of(drive.lost, signal => (signal.time, signal.is_working)))
   Journey.of(
-    MachineLog { machine: Machine { name: "A", step: :shake }, fixes: drive.fixes },
+    MachineLog { machine: Machine { name: "A", step: :shake }, fixes: drive.fixes, lost },
     block(3, length),
   )
 }
@@ -49,6 +50,21 @@ test "neither a gap in the log nor a leap is work" {
   start = Drive.from(0.0, -6.0).work_to(0.0, 24.0)
   expect work_of(start.reappear(61s, 0.0, 74.0).work_to(0.0, 106.0)) == ["1: 0-24", "1: 74-100"]
   expect work_of(start.reappear(1s, 0.0, 74.0).work_to(0.0, 106.0)) == ["1: 0-24 74-100"]
+}
+
+test "a pass carries on across lost lines, if the positions around them are within a minute" {
+  drive = Drive.from(0.0, -6.0, every: 1s).work_to(0.0, 106.0)
+  expect work_of(drive.losing(31s, 89s)) == ["1: 0-100"]
+  expect work_of(drive.losing(31s, 90s)) == ["1: 0-24", "1: 85-100"]
+  expect [89s, 90s].map(to => journey_of(drive.losing(31s, to)).gaps) == [0, 1]
+}
+
+test "one lost line that's off leaves all the ground between those positions unworked" {
+  var drive = Drive.from(0.0, -6.0).work_to(0.0, 106.0).losing(48s, 64s)
+  drive.lost[each(0..drive.lost.size)].is_working = false
+  expect work_of(drive) == ["1: 0-40 60-100"]
+  expect work_of(drive.with_stray(23, 50.0, 0.0)) == ["1: 0-38 60-100"]
+  expect work_of(drive.with_stray(24, 50.0, 0.0)) == ["1: 0-40 62-100"]
 }
 
 // Drives up row 1 of 380 m, but crosses to row 2 between `from` and `to`.
@@ -175,4 +191,12 @@ test "strays, gaps and work outside the rows are counted" {
   journey = journey_of(drive.reappear(1h, 500.0, 0.0).work_to(500.0, 120.0).coast_to(500.0, 200.0))
   expect (journey.passes.size, journey.strays, journey.gaps) == (1, 1, 1)
   expect 120s <= journey.time_astray <= 132s  // and at most the 12 m of headland
+}
+
+test "work outside the rows goes by lost lines' signals, but only between positions with no gap" {
+  drive = Drive.from(500.0, 0.0).work_to(500.0, 40.0).coast_to(500.0, 50.0).work_to(500.0, 200.0)
+  expect journey_of(drive).time_astray == 188s
+  expect journey_of(drive.losing(20s, 70s)).time_astray == 188s
+  expect journey_of(drive.losing(100s, 160s)).time_astray == 124s
+  expect journey_of(drive.losing(180s, 200s).losing(0s, 10s)).time_astray == 154s
 }

@@ -1,6 +1,7 @@
 // Works out which metres of its row a pass worked, and when.
 import ./layout { Length, Row }
 import ./logs { Fix }
+import ./lost { LostLines }
 import ./plane { whole }
 import ./runs { Station }
 import ./tracks { is_part_of }
@@ -54,13 +55,14 @@ pub proof fn is_real_in_whole(worked: [Moment?], part: [Fix], fixes: [Fix], from
 }
 
 // Returns when a drive through `stations` first worked each metre of the row, if it did.
-pub fn along(stations: [Station], fixes: [Fix], row: Row) -> List<Moment?> {
+pub fn along(stations: [Station], fixes: [Fix], lost: LostLines, row: Row) -> List<Moment?> {
   claim result.size == row.length and is_real_work(result, fixes, row)
 
-  times(moves_between(stations, fixes, row), fixes, row.length)
+  times(moves_between(stations, fixes, lost, row), fixes, row.length)
 }
 
-fn moves_between(stations: [Station], fixes: [Fix], row: Row) -> List<Move> {
+// Leaves out leaps, and travel during which a lost line says that the machinery was off.
+fn moves_between(stations: [Station], fixes: [Fix], lost: LostLines, row: Row) -> List<Move> {
   claim every move in result {
     move.last < fixes.size
       and move.from == place_of(fixes[move.first], row)
@@ -73,6 +75,10 @@ fn moves_between(stations: [Station], fixes: [Fix], row: Row) -> List<Move> {
     (from, to) = (place_of(fixes[first], row), place_of(fixes[last], row))
     seconds = (fixes[last].time - fixes[first].time).float_seconds()
     if F64((to - from).abs()) / 100.0 > leap_allowance + top_speed * seconds { continue }
+    if lost.between(fixes[first].time, fixes[last].time).any(signal => not signal.is_working) {
+      continue
+    }
+
     moves.push(Move { first, last, from, to })
   }
 
