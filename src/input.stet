@@ -31,8 +31,14 @@ pub fn Record.mistake(self, message: Str) -> Mistake { Mistake { line: @line(), 
 
 pub fn Record.has(self, column: Str) -> Bool { @reader.names.any(name => name == column) }
 
+fn Record.cell(self, column: Str) -> Str {
+  (@reader.get(column) else panic("each_record checked the header")).trim()
+}
+
+pub fn Record.is_blank(self, column: Str) -> Bool { @cell(column).is_empty() }
+
 pub fn Record.text(self, column: Str) -> Str {
-  cell = (@reader.get(column) else panic("each_record checked the header")).trim()
+  cell = @cell(column)
   if cell.is_empty() { fail @mistake("{column} is blank") }
   cell
 }

@@ -17,6 +17,8 @@ test "a mistake is reported with its line" {
   expect mistake_in("") == "1: there's no column named row"
   expect mistake_in(header) == "1: there are no rows"
   expect mistake_in(header + ",45,7,45.001,7") == "2: row is blank"
+  expect mistake_in(header + "1,,,45.001,7") == "2: start_lat is blank"
+  expect mistake_in(header + "1,45,7,,") == "2: end_lat is blank"
   expect mistake_in(header + "1,45,7,45,7") == "2: row 1 has no length"
   expect mistake_in(header + "1,45,7,45.001,7\n1,45,7.1,45.001,7.1") == "3: row 1 is listed twice"
   expect mistake_in(header + "1,{each("91", "NaN", "north")},7,45,7")

@@ -2,7 +2,7 @@
 import zone { Zone }
 import ./input { Record }
 import ./lost { LostLines, Signal }
-import ./plane { Plane, Point }
+import ./plane { Place, Plane, Point }
 
 // The steps of a harvest, in their order.
 pub type Step = shake | sweep | pickup
@@ -17,7 +17,10 @@ pub data Machine { name: Text, step: Step }
 // One machine's fixes and lost lines, each in time order, and with no two at the same time.
 pub data MachineLog { machine: Machine, fixes: List<Fix>, lost: LostLines = LostLines.empty() }
 
-pub type Logs { by_machine: Map<Machine, List<Fix>> }
+// One machine's lines, as they were read.
+data Lines { fixes: List<Fix> = [], lost: List<Signal> = [] }
+
+pub type Logs { by_machine: Map<Machine, Lines> }
 
 pub fn Logs.new() -> Logs { Logs { by_machine: Map() } }
 
@@ -27,14 +30,22 @@ pub fn Logs.read(edit self, text: Str, plane: Plane, local: Zone) {
   input.each_record(text, columns, record => {
     step = Step.from_name(record.text("step").lower_ascii())
       else fail record.mistake("step must be shake, sweep or pickup")
-    fix = Fix {
-      time: record.time_with_seconds("time", local),
-      point: plane.point(record.place("lat", "lon")),
-      is_working: read_signal(record),
-    }
+    time = record.time_with_seconds("time", local)
+    place = read_place(record)
+    is_working = read_signal(record)
 
-    @by_machine.get_or_insert(Machine { name: record.text("machine"), step }, []).push(fix)
+    edit lines = @by_machine.get_or_insert(Machine { name: record.text("machine"), step }, Lines {})
+    if place is some(known) {
+      lines.fixes.push(Fix { time, point: plane.point(known), is_working })
+    } else {
+      lines.lost.push(Signal { time, is_working })
+    }
   })
+}
+
+// Returns none for a lost line.
+fn read_place(record: Record) -> Place? {
+  if record.is_blank("lat") and record.is_blank("lon") { none } else { record.place("lat", "lon") }
 }
 
 fn read_signal(record: Record) -> Bool {
@@ -45,24 +56,25 @@ fn read_signal(record: Record) -> Bool {
   }
 }
 
-// A lone fix that comes more than 30 days after all the others probably has the wrong date.
+// A lone line that comes more than 30 days after all the others probably has the wrong date.
 const longest_lull = 720h
 
-spec fn Logs.has_fix_at(self, time: Moment) -> Bool {
-  any _, fixes in @by_machine {
-    any fix in fixes { fix.time == time }
+spec fn Logs.has_line_at(self, time: Moment) -> Bool {
+  any _, lines in @by_machine {
+    (any fix in lines.fixes { fix.time == time })
+      or any signal in lines.lost { signal.time == time }
   }
 }
 
-// There's a fix at this time, and an earlier one, from any machine, in the 30 days before it.
+// There's a line at this time, and an earlier one, from any machine, in the 30 days before it.
 spec fn Logs.bears_out(self, time: Moment) -> Bool {
-  @has_fix_at(time) and any earlier: Moment {
-    @has_fix_at(earlier) and earlier < time and time - earlier <= 720h
+  @has_line_at(time) and any earlier: Moment {
+    @has_line_at(earlier) and earlier < time and time - earlier <= 720h
   }
 }
 
 pub fn Logs.last_believable_time(self) -> Moment? {
-  claim if result is some(last) { @has_fix_at(last) }
+  claim if result is some(last) { @has_line_at(last) }
 
   // It's the last time that's borne out, so one date far in the future can't set it.
   claim every time: Moment {
@@ -71,7 +83,7 @@ pub fn Logs.last_believable_time(self) -> Moment? {
 
   // If no time is borne out, it's the last of all.
   claim every time: Moment {
-    if @has_fix_at(time) { result is some(last) and (@bears_out(last) or time <= last) }
+    if @has_line_at(time) { result is some(last) and (@bears_out(last) or time <= last) }
   }
 
   times = @sorted_times()
@@ -91,27 +103,46 @@ fn Logs.sorted_times(self) -> List<Moment> {
     every earlier in 0..later { result[earlier] <= time }
   }
 
-  claim every time: Moment { result.has(time) == @has_fix_at(time) }
+  claim every time: Moment { result.has(time) == @has_line_at(time) }
 
   var times = List<Moment>()
-  for _, fixes in @by_machine {
-    for fix in fixes { times.push(fix.time) }
+  for _, lines in @by_machine {
+    for fix in lines.fixes { times.push(fix.time) }
+    for signal in lines.lost { times.push(signal.time) }
   }
 
   times.sort()
   times
 }
 
-// Returns the machines by step and then by name, whatever order their lines came in. Fixes that are
+// Returns the machines by step and then by name, whatever order their lines came in. Lines that are
 // later than `as_of` are left out.
 pub fn Logs.in_order(take self, as_of: Moment) -> List<MachineLog> {
   var logs = List<MachineLog>()
-  for machine, fixes in @by_machine {
-    logs.push(MachineLog { machine, fixes: one_at_a_time(fixes, as_of) })
-  }
+  for machine, lines in @by_machine { logs.push(MachineLog.of(machine, lines, as_of)) }
 
   logs.sort_by(log => (Int(log.machine.step), log.machine.name[..]))
   logs
+}
+
+// Of the lines that share a time, a fix gives the position, and any can say that it was off.
+fn MachineLog.of(machine: Machine, lines: Lines, as_of: Moment) -> MachineLog {
+  var fixes = one_at_a_time(lines.fixes, as_of), lost = signals_by_time(lines.lost, as_of)
+  for edit fix in fixes {
+    if lost.swap_remove(fix.time) == false { fix.is_working = false }
+  }
+
+  MachineLog { machine, fixes, lost: LostLines.of(lost) }
+}
+
+fn signals_by_time(signals: [Signal], as_of: Moment) -> Map<Moment, Bool> {
+  var is_working_at = Map<Moment, Bool>()
+  for signal in signals {
+    if signal.time > as_of { continue }
+    is_working_at[signal.time] = signal.is_working and is_working_at.get(signal.time) != false
+  }
+
+  is_working_at
 }
 
 spec fn is_off_at(fixes: [Fix], time: Moment) -> Bool {

@@ -1,5 +1,4 @@
 import ./orchard { hours }
-import ./plane { Place }
 
 const header = "machine,step,time,lat,lon,working\n"
 
@@ -32,6 +31,40 @@ test "where two fixes share a time, the one that's switched off is kept" {
   on = "A,shake,2026-08-10 08:00:00,45,7,1"
   off = "A,shake,2026-08-10 08:00:00,45.0001,7,0"
   expect read_all([on, off, on])[0].fixes.map(fix => fix.is_working) == [false]
+}
+
+test "a line is lost if both lat and lon are blank, and its other cells are checked" {
+  blank = each(",", " , ", "\"\",\"  \"")
+  [log] = read_all(["A,shake,2026-08-01T00:00:00Z,{blank},1"]) else panic("one machine")
+  expect log.fixes.is_empty() and log.lost.signals == [Signal { time: hours(0), is_working: true }]
+
+  expect mistake_in("A,shake,2026-08-10 08:00:00,45, ,1") == "2: lon is blank"
+  expect mistake_in("A,shake,2026-08-10 08:00:00,,7,1") == "2: lat is blank"
+  expect mistake_in(",shake,2026-08-10 08:00:00,{blank},1") == "2: machine is blank"
+  expect mistake_in("A,mow,2026-08-10 08:00:00,{blank},1").starts_with("2: step must be")
+  expect mistake_in("A,shake,2026-08-10 08:00,{blank},1").contains("needs seconds")
+  expect mistake_in("A,shake,2026-08-10 08:00:00,{blank},") == "2: working is blank"
+  expect mistake_in("A,shake,2026-08-10 08:00:00,{blank},maybe") == "2: working must be 1 or 0"
+}
+
+test "one line is kept for each time, with a position if any has one, and off if any is off" (
+  drawn: List<(Few, Bool, Bool)>,
+) {
+  lines = drawn.map(((hour, is_lost, is_working)) => {
+    "A,shake,{hours(hour)},{if is_lost { "," } else { "45,7" }},{is_working}"
+  })
+
+  var fixes = List<Signal>(), lost = List<Signal>()
+  for hour in 0..=2 {
+    same = drawn.filter(line => line.0 == hour)
+    if same.is_empty() { continue }
+    edit kept = if same.all(line => line.1) { lost } else { fixes }
+    kept.push(Signal { time: hours(hour), is_working: same.all(line => line.2) })
+  }
+
+  logs = read_all([lines.join("\n")])
+  expect logs.flat_map(log => log.fixes.map(fix => fix.signal())) == fixes
+  expect logs.flat_map(log => log.lost.signals) == lost
 }
 
 test "each word for the signal is read" {
@@ -99,11 +132,15 @@ test "the message asks for seconds, whatever else is wrong with the time" {
 }
 
 // Each fix is from a machine of its own, so many hours into the season.
-fn last_believable(fix_hours: [Int]) -> Moment? {
+fn last_believable(fix_hours: [Int], lost_at: [Int] = []) -> Moment? {
   fix = Fix { time: hours(0), point: Point { x: 0.0, y: 0.0 }, is_working: true }
   var logs = Logs.new()
   for at, hour in fix_hours {
-    logs.by_machine[Machine { name: "M{at}", step: :shake }] = [Fix { ..fix, time: hours(hour) }]
+    logs.by_machine[Machine { name: "M{at}", step: :shake }] = if lost_at.has(at) {
+      Lines { lost: [Signal { time: hours(hour), is_working: true }] }
+    } else {
+      Lines { fixes: [Fix { ..fix, time: hours(hour) }] }
+    }
   }
 
   logs.last_believable_time()
@@ -120,4 +157,11 @@ test "if that leaves none, the last fix is used" {
   expect last_believable([9000, 0]) == hours(9000)
   expect last_believable([5]) == hours(5)
   expect last_believable([]) is none
+}
+
+test "lost lines count as fixes do in choosing that time" {
+  lost_at: List<Int> = each([0], [1], [2], [0, 1, 2])
+  expect last_believable([721, 0, 1], lost_at) == hours(721)
+  expect last_believable([722, 0, 1], lost_at) == hours(1)
+  expect last_believable([9000, 0], lost_at) == hours(9000)
 }

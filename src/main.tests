@@ -309,6 +309,29 @@ test "a log whose times have no seconds is refused" with scenarios {
   })
 }
 
+test "a lost line that's off is no work, even if there's a fix at its time" with scenarios {
+  with_tool(() => {
+    write_file("x.csv", "{log_header}S1,shake,2026-08-01 08:00:55,,,0\n")
+    expect skipped("rows.csv shaker.csv x.csv")[0] == "1,40,50,10,shake,done elsewhere in the row,"
+    write_file("x.csv", "{log_header}S1,shake,2026-08-01 08:00:50,,,0\n")
+    expect skipped("rows.csv shaker.csv x.csv")[0] == "1,30,50,20,shake,done elsewhere in the row,"
+    write_file("x.csv", "{log_header}S1,sweep,2026-08-01 08:00:50,,,0\n")
+    expect skipped("rows.csv shaker.csv x.csv") == skipped("rows.csv shaker.csv")
+  })
+}
+
+test "in judging skips, a log ends at its last position" with scenarios {
+  with_tool(() => {
+    write_file("rows.csv", block_csv(1))
+    write_file("x.csv", Drive.from(0.0, -10.0, hours(7), 5s).work_to(0.0, 40.0).csv("S1", :shake))
+    signal = each(0, 1)
+    write_file("y.csv", "{log_header}S1,shake,2026-08-02 07:00:50,,,{signal}\n")
+    expect skipped("rows.csv x.csv y.csv").is_empty()
+    write_file("y.csv", "{log_header}S1,shake,2026-08-02 07:00:51,,,{signal}\n")
+    expect skipped("rows.csv x.csv y.csv") == ["1,40,100,60,shake,done elsewhere in the row,"]
+  })
+}
+
 test "a wrong command line is refused" with scenarios {
   with_tool(() => {
     expect run_command("rows.csv").exit_code == 2

@@ -132,5 +132,9 @@ pub fn Drive.csv(self, machine: Str, step: Step) -> Text {
     text.add("{machine},{step.name},{fix.time},{place},{Int(fix.is_working)}\n")
   }
 
+  for signal in @lost {
+    text.add("{machine},{step.name},{signal.time},,,{Int(signal.is_working)}\n")
+  }
+
   text
 }
