@@ -24,6 +24,7 @@ pub data Journey {
   machine: Machine,
   passes: List<Pass> = [],
   fixes: Size,
+  lost_lines: Size,
   strays: Int = 0,
   gaps: Int = 0,
   time_astray: Duration = 0s,  // with the machinery on, but outside any pass
@@ -52,7 +53,12 @@ pub fn Journey.of(log: MachineLog, layout: Layout) -> Journey {
   // counted.
   claim every pass in result.passes { is_from(pass, log, layout) }
 
-  var journey = Journey { machine: log.machine, fixes: log.fixes.size }
+  var journey = Journey {
+    machine: log.machine,
+    fixes: log.fixes.size,
+    lost_lines: log.lost.signals.size,
+  }
+
   var last_run: Run? = none, last_place: Point? = none
   for at, track in tracks.split(log.fixes) {
     invariant every pass in journey.passes { is_from(pass, log, layout) }

@@ -2,7 +2,7 @@
 import zone { Zone }
 import ./harvest { Harvest }
 import ./history { Lengths }
-import ./passes { Pass }
+import ./passes { Journey, Pass }
 import ./plan { Plan }
 import ./readiness { EarlyPickup }
 import ./skips
@@ -385,7 +385,14 @@ fn Report.machines(self) -> Table {
       "{journey.passes.size}",
       (journey.time_astray.float_seconds() / 60.0).to_fixed(0),
     ])
+    if journey.lost_lines > 0 { table.notes.push(no_position_note(journey)) }
   }
 
   table
+}
+
+fn no_position_note(journey: Journey) -> Text {
+  machine = journey.machine
+  noun = if journey.lost_lines == 1 { "line" } else { "lines" }
+  "No position: {journey.lost_lines} {noun} from {machine.name} ({machine.step.name})."
 }

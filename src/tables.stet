@@ -30,7 +30,8 @@ pub fn Table.text(self) -> Text {
     text.add(unicode.format_table([@columns.map(column => column.name)] + @lines, alignments))
   }
 
-  for note in @notes { text.add("{note}\n") }
+  // A note may have a name in it, so it's made as safe to print as a cell is.
+  text.add(unicode.format_table(@notes.map(note => [note]), []))
   text
 }
 
@@ -53,4 +54,9 @@ test "a name can't run as a formula, or as a terminal's escape code" {
   table.add(["=1\u{1b}", "120"])
   expect table.text() == "Rows\nrow    m\n=1\u{fffd}  120\n"
   expect table.csv() == "row,m\n\"'=1\u{1b}\",\"120\"\n"
+}
+
+test "nor can a name in a note" {
+  table = Table { title: "Rows", columns: [], notes: ["From \u{1b}[2J\nS1.", "Done."] }
+  expect table.text() == "Rows\nNone.\nFrom \u{fffd}[2J\u{fffd}S1.\nDone.\n"
 }
