@@ -909,6 +909,11 @@ test "no shuffling of the lines among the files changes a table" (
   // Jobs of one step share a machine, so some of its fixes have the same time and disagree.
   var lines = with_usual(drawn).flat_map(job => job.log_lines("M")), rain = rain_lines(rainy)
   var rng = random.new(seed)
+  tenths_lost = rng.below(3)
+  for edit line in lines {
+    if rng.below(10) < tenths_lost { line = as_lost(line) }
+  }
+
   options = harvest_options + Section.all.map(section => " --show {section.name}").join("")
   with_tool(() => {
     write_file("log.csv", log_header + lines.join(""))
@@ -921,5 +926,36 @@ test "no shuffling of the lines among the files changes a table" (
     write_file("b.csv", log_header + lines[lines.size / 2..].join(""))
     write_file("rain.csv", "start,end,mm\n" + rain.join(""))
     expect printed("rows.csv b.csv a.csv {options}") == in_order
+  })
+}
+
+// The same line, with no position.
+fn as_lost(line: Str) -> Text {
+  cells = line.split(',').list()
+  "{cells[..3].join(",")},,,{cells[5]}"
+}
+
+test "lost lines that are on leave the harvest as weeding them out would" (drawn: Jobs, seed: Int)
+    with scenarios {
+  var rng = random.new(seed), weeded = log_header + "", lost = log_header + ""
+  tenths = 1 + rng.below(9)
+  for line in log_lines(with_usual(drawn)) {
+    if line.ends_with(",1\n") and rng.below(10) < tenths {
+      lost.add(as_lost(line))
+    } else {
+      weeded.add(line)
+    }
+  }
+
+  options = harvest_options
+    + Section.all
+      .filter(section => section != :machines)
+      .map(section => " --show {section.name}")
+      .join("")
+  with_tool(() => {
+    write_file("log.csv", weeded)
+    write_file("lost.csv", lost)
+    write_file("rain.csv", "start,end,mm\n")
+    expect printed("rows.csv log.csv lost.csv {options}") == printed("rows.csv log.csv {options}")
   })
 }

@@ -67,6 +67,32 @@ test "one lost line that's off leaves all the ground between those positions unw
   expect work_of(drive.with_stray(24, 50.0, 0.0)) == ["1: 0-40 62-100"]
 }
 
+// A spell of lost lines, in seconds, and the one of them that's off, if it has that many.
+type Second = Int where 0 <= it <= 80
+data Outage { after: Second, length: Second, off_at: Second }
+type Outages = List<Outage> where it.size <= 4
+
+test "ground is worked just where its two positions are within a minute, and no line is off" (
+  outages: Outages,
+) {
+  // The machine passes y at y + 6 seconds, and has 20 m in view on each side of each outage.
+  var drive = Drive.from(0.0, -6.0, every: 1s).work_to(0.0, 806.0)
+  var expected = List.filled(800, true), seen = 0
+  for outage in outages {
+    before = seen + 20 + outage.after
+    seen = before + outage.length + 1
+    first_lost = drive.lost.size
+    drive = drive.losing(1s * (before + 7), 1s * (seen + 5))
+    is_off = outage.off_at < outage.length
+    if is_off { drive.lost[first_lost + outage.off_at].is_working = false }
+    for metre in before..seen { expected[metre] = seen - before <= 60 and not is_off }
+  }
+
+  passes = journey_of(drive, 800.0).passes
+  expect List.filled_by(800, metre => passes.any(pass => pass.worked[metre] is not none))
+    == expected
+}
+
 // Drives up row 1 of 380 m, but crosses to row 2 between `from` and `to`.
 fn crossing(from: F64, to: F64, every: Duration = 2s) -> Drive {
   Drive.from(0.0, -6.0, every: every).work_to(0.0, from).work_to(7.0, to).work_to(7.0, 386.0)
