@@ -1,7 +1,7 @@
 // Gathers each machine's position fixes from any number of log files.
 import zone { Zone }
 import ./input { Record }
-import ./lost { LostLines, Signal }
+import ./lost { LostLines, Signal, says_off_at }
 import ./plane { Place, Plane, Point }
 
 // The steps of a harvest, in their order.
@@ -60,10 +60,11 @@ fn read_signal(record: Record) -> Bool {
 const longest_lull = 720h
 
 spec fn Logs.has_line_at(self, time: Moment) -> Bool {
-  any _, lines in @by_machine {
-    (any fix in lines.fixes { fix.time == time })
-      or any signal in lines.lost { signal.time == time }
-  }
+  any _, lines in @by_machine { lines.has_line_at(time) }
+}
+
+spec fn Lines.has_line_at(self, time: Moment) -> Bool {
+  has_fix_at(@fixes, time) or any signal in @lost { signal.time == time }
 }
 
 // There's a line at this time, and an earlier one, from any machine, in the 30 days before it.
@@ -106,13 +107,19 @@ fn Logs.sorted_times(self) -> List<Moment> {
   claim every time: Moment { result.has(time) == @has_line_at(time) }
 
   var times = List<Moment>()
-  for _, lines in @by_machine {
-    for fix in lines.fixes { times.push(fix.time) }
-    for signal in lines.lost { times.push(signal.time) }
-  }
+  for _, lines in @by_machine { lines.add_times(edit times) }
 
   times.sort()
   times
+}
+
+fn Lines.add_times(self, edit times: List<Moment>) {
+  claim every time: Moment {
+    times.has(time) == ((old times).has(time) or @has_line_at(time))
+  }
+
+  for fix in @fixes { times.push(fix.time) }
+  for signal in @lost { times.push(signal.time) }
 }
 
 // Returns the machines by step and then by name, whatever order their lines came in. Lines that are
@@ -127,15 +134,57 @@ pub fn Logs.in_order(take self, as_of: Moment) -> List<MachineLog> {
 
 // Of the lines that share a time, a fix gives the position, and any can say that it was off.
 fn MachineLog.of(machine: Machine, lines: Lines, as_of: Moment) -> MachineLog {
-  var fixes = one_at_a_time(lines.fixes, as_of), lost = signals_by_time(lines.lost, as_of)
-  for edit fix in fixes {
-    if lost.swap_remove(fix.time) == false { fix.is_working = false }
+  claim every at in 1..result.fixes.size { result.fixes[at - 1].time < result.fixes[at].time }
+
+  // No position is made up, and no time that has one is lost.
+  claim every kept in result.fixes {
+    kept.time <= as_of
+      and any fix in lines.fixes { fix.time == kept.time and identical(fix.point, kept.point) }
   }
 
+  claim every fix in lines.fixes { fix.time > as_of or has_fix_at(result.fixes, fix.time) }
+
+  // No line that says the machinery was off is passed over, whether or not it has a position.
+  claim every time: Moment {
+    if time <= as_of and (is_off_at(lines.fixes, time) or says_off_at(lines.lost, time)) {
+      if has_fix_at(result.fixes, time) {
+        is_off_at(result.fixes, time)
+      } else {
+        says_off_at(result.lost.signals, time)
+      }
+    }
+  }
+
+  var fixes = one_at_a_time(lines.fixes, as_of), lost = signals_by_time(lines.lost, as_of)
+  merge_shared_times(edit fixes, edit lost)
   MachineLog { machine, fixes, lost: LostLines.of(lost) }
 }
 
+// A lost line at a fix's time isn't kept, but if it's off, so is the fix.
+fn merge_shared_times(edit fixes: [Fix], edit lost: Map<Moment, Bool>) {
+  claim every at, fix in fixes {
+    before = (old fixes)[at]
+    fix.time == before.time
+      and identical(fix.point, before.point)
+      and fix.is_working == (before.is_working and (old lost).get(fix.time) != false)
+  }
+
+  claim every time: Moment {
+    lost.get(time) == if has_fix_at(fixes, time) { none } else { (old lost).get(time) }
+  }
+
+  for edit fix in fixes {
+    if lost.get(fix.time) == false { fix.is_working = false }
+  }
+
+  for fix in fixes { lost.swap_remove(fix.time) }
+}
+
 fn signals_by_time(signals: [Signal], as_of: Moment) -> Map<Moment, Bool> {
+  claim every time: Moment {
+    (result.get(time) == false) == (time <= as_of and says_off_at(signals, time))
+  }
+
   var is_working_at = Map<Moment, Bool>()
   for signal in signals {
     if signal.time > as_of { continue }
@@ -143,6 +192,10 @@ fn signals_by_time(signals: [Signal], as_of: Moment) -> Map<Moment, Bool> {
   }
 
   is_working_at
+}
+
+spec fn has_fix_at(fixes: [Fix], time: Moment) -> Bool {
+  any fix in fixes { fix.time == time }
 }
 
 spec fn is_off_at(fixes: [Fix], time: Moment) -> Bool {

@@ -45,7 +45,7 @@ pub const longest_break = 24h
 pub spec fn is_from(pass: Pass, log: MachineLog, layout: Layout) -> Bool {
   pass.machine == log.machine
     and pass.row < layout.rows.size
-    and is_real_work(pass.worked, log.fixes, layout.rows[pass.row])
+    and is_real_work(pass.worked, log.fixes, log.lost, layout.rows[pass.row])
 }
 
 pub fn Journey.of(log: MachineLog, layout: Layout) -> Journey {
@@ -91,9 +91,9 @@ fn Pass.of(decision: Decision, log: MachineLog, fixes: [Fix], layout: Layout) ->
   row = layout.rows[run.row]
   worked = work.along(run.stations, fixes, log.lost, row)
   prove every from in 0..=log.fixes.size {
-    if is_part_of(fixes, log.fixes, from) { is_real_work(worked, log.fixes, row) }
+    if is_part_of(fixes, log.fixes, from) { is_real_work(worked, log.fixes, log.lost, row) }
   } by {
-    work.is_real_in_whole(worked, fixes, log.fixes, from, row)
+    work.is_real_in_whole(worked, fixes, log.fixes, from, log.lost, row)
   }
 
   Pass {

@@ -18,9 +18,10 @@ const leap_allowance = 10.0  // metres of wander, which matter if fixes come qui
 pub fn place_of(fix: Fix, row: Row) -> Int { whole(row.locate(fix.point).along * 100.0) }
 
 // From the fix at `first` to the one at `last`, the machine passed the middle of this metre of the
-// row, with the machinery on all the way. `time` is between the two.
+// row, with the machinery on all the way, at lost lines too. `time` is between the two.
 pub spec fn works_between(
   fixes: [Fix],
+  lost: LostLines,
   first: Int,
   last: Int,
   row: Row,
@@ -29,6 +30,7 @@ pub spec fn works_between(
 ) -> Bool {
   0 <= first < last < fixes.size
     and (every at in first..=last { fixes[at].is_working })
+    and lost.is_on_between(fixes[first].time, fixes[last].time)
     and is_between(fixes[first].time, fixes[last].time, time)
     and min(place_of(fixes[first], row), place_of(fixes[last], row)) <= metre * 100 + 50
     and metre * 100 + 50 < max(place_of(fixes[first], row), place_of(fixes[last], row))
@@ -37,26 +39,33 @@ pub spec fn works_between(
 spec fn is_between(a: Moment, b: Moment, time: Moment) -> Bool { min(a, b) <= time <= max(a, b) }
 
 // The fixes bear out all of the work in `worked`.
-pub spec fn is_real_work(worked: [Moment?], fixes: [Fix], row: Row) -> Bool {
+pub spec fn is_real_work(worked: [Moment?], fixes: [Fix], lost: LostLines, row: Row) -> Bool {
   every metre in 0..worked.size {
     if worked[metre] is some(time) {
       any first in 0..fixes.size {
-        any last in 0..fixes.size { works_between(fixes, first, last, row, metre, time) }
+        any last in 0..fixes.size { works_between(fixes, lost, first, last, row, metre, time) }
       }
     }
   }
 }
 
 // Work that a part of a log bears out is borne out by the whole log.
-pub proof fn is_real_in_whole(worked: [Moment?], part: [Fix], fixes: [Fix], from: Int, row: Row) {
-  claim if is_part_of(part, fixes, from) and is_real_work(worked, part, row) {
-    is_real_work(worked, fixes, row)
+pub proof fn is_real_in_whole(
+  worked: [Moment?],
+  part: [Fix],
+  fixes: [Fix],
+  from: Int,
+  lost: LostLines,
+  row: Row,
+) {
+  claim if is_part_of(part, fixes, from) and is_real_work(worked, part, lost, row) {
+    is_real_work(worked, fixes, lost, row)
   }
 }
 
 // Returns when a drive through `stations` first worked each metre of the row, if it did.
 pub fn along(stations: [Station], fixes: [Fix], lost: LostLines, row: Row) -> List<Moment?> {
-  claim result.size == row.length and is_real_work(result, fixes, row)
+  claim result.size == row.length and is_real_work(result, fixes, lost, row)
 
   times(moves_between(stations, fixes, lost, row), fixes, row.length)
 }
@@ -67,6 +76,7 @@ fn moves_between(stations: [Station], fixes: [Fix], lost: LostLines, row: Row) -
     move.last < fixes.size
       and move.from == place_of(fixes[move.first], row)
       and move.to == place_of(fixes[move.last], row)
+      and lost.is_on_between(fixes[move.first].time, fixes[move.last].time)
   }
 
   var moves = List<Move>()
