@@ -5,7 +5,7 @@ import ./logs { Fix, Machine, MachineLog }
 import ./lost { LostLines }
 import ./plane { Point }
 import ./runs { Run }
-import ./tracks { is_part_of }
+import ./tracks { has_no_gap, is_part_of }
 import ./work { is_real_work }
 
 pub data Pass {
@@ -50,7 +50,7 @@ pub spec fn is_from(pass: Pass, log: MachineLog, layout: Layout) -> Bool {
 
 pub fn Journey.of(log: MachineLog, layout: Layout) -> Journey {
   // Travel with the machinery off is no work: the log shows it on across every metre that's
-  // counted.
+  // counted, and never goes over a minute there without a position.
   claim every pass in result.passes { is_from(pass, log, layout) }
 
   var journey = Journey {
@@ -85,6 +85,7 @@ pub fn Journey.of(log: MachineLog, layout: Layout) -> Journey {
 
 fn Pass.of(decision: Decision, log: MachineLog, fixes: [Fix], layout: Layout) -> Pass {
   proved require any from in 0..=log.fixes.size { is_part_of(fixes, log.fixes, from) }
+  proved require has_no_gap(fixes, 0, fixes.size - 1)
   claim is_from(result, log, layout)
 
   run = decision.run

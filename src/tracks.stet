@@ -20,13 +20,24 @@ pub spec fn is_part_of(part: [Fix], fixes: [Fix], from: Int) -> Bool {
     and every at in 0..part.size { identical(part[at], fixes[from + at]) }
 }
 
+// From the fix at `first` to the one at `last`, there's never more than a minute with no position.
+pub spec fn has_no_gap(fixes: [Fix], first: Int, last: Int) -> Bool {
+  0 <= first
+    and last < fixes.size
+    and every at in first + 1..=last { fixes[at].time - fixes[at - 1].time <= 60s }
+}
+
 pub fn split(fixes: [Fix]) -> List<Track> {
   claim every track in result {
     any from in 0..=fixes.size { is_part_of(track.fixes, fixes, from) }
   }
 
+  claim every track in result { has_no_gap(track.fixes, 0, track.fixes.size - 1) }
+
   var tracks = List<Track>(), first = 0
   for end in 1..=fixes.size {
+    invariant fixes.is_empty() or has_no_gap(fixes, first, end - 1)
+
     if end == fixes.size or fixes[end].time - fixes[end - 1].time > max_gap {
       tracks.push(Track.of(fixes[first..end]))
       first = end

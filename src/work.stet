@@ -4,7 +4,7 @@ import ./logs { Fix }
 import ./lost { LostLines }
 import ./plane { whole }
 import ./runs { Station }
-import ./tracks { is_part_of }
+import ./tracks { has_no_gap, is_part_of }
 
 // The travel from one trusted fix to the next. `first` and `last` are indexes in the track's fixes,
 // and may have strays between them. `from` and `to` are in centimetres along the row.
@@ -18,7 +18,8 @@ const leap_allowance = 10.0  // metres of wander, which matter if fixes come qui
 pub fn place_of(fix: Fix, row: Row) -> Int { whole(row.locate(fix.point).along * 100.0) }
 
 // From the fix at `first` to the one at `last`, the machine passed the middle of this metre of the
-// row, with the machinery on all the way, at lost lines too. `time` is between the two.
+// row, with the machinery on all the way, at lost lines too, and no gap in the log.
+// `time` is between the two.
 pub spec fn works_between(
   fixes: [Fix],
   lost: LostLines,
@@ -29,6 +30,7 @@ pub spec fn works_between(
   time: Moment,
 ) -> Bool {
   0 <= first < last < fixes.size
+    and has_no_gap(fixes, first, last)
     and (every at in first..=last { fixes[at].is_working })
     and lost.is_on_between(fixes[first].time, fixes[last].time)
     and is_between(fixes[first].time, fixes[last].time, time)
@@ -65,6 +67,7 @@ pub proof fn is_real_in_whole(
 
 // Returns when a drive through `stations` first worked each metre of the row, if it did.
 pub fn along(stations: [Station], fixes: [Fix], lost: LostLines, row: Row) -> List<Moment?> {
+  proved require has_no_gap(fixes, 0, fixes.size - 1)
   claim result.size == row.length and is_real_work(result, fixes, lost, row)
 
   times(moves_between(stations, fixes, lost, row), fixes, row.length)
