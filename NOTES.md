@@ -2,9 +2,9 @@
 
 ## Open questions about the spec
 - **Is a stray a position, for the limit of a minute?** Here it is, since a log that was accepted before can
-  have work across a stray whose neighbors are over a minute apart, and has to keep its report. So a lone
-  stray between two spells of lost lines, each within the minute, joins them, and the ground counts as worked.
-  Should that be a gap?
+  have work across a stray whose neighbors are over a minute apart, and has to keep its report. So a stray
+  among lost lines starts the minute again, and the ground counts as worked though the good positions around
+  it are further apart. Should that be a gap?
 
 ## Rules that must always hold
 1. A pass never hops across a tree row because of one stray fix. (It can't hold for a dead heat: change

@@ -28,7 +28,7 @@ That prints [example/report.txt](example/report.txt), which includes:
 
 In choosing the default time, a fix is passed over as wrongly dated if no machine has an earlier one in the
 30 days before it. If that leaves none, the last fix is used. Several wrongly dated fixes together still
-need `--as-of`.
+need `--as-of`. In all of this, [lost lines](#when-a-log-loses-its-position) count as fixes do.
 
 It exits with 2 for bad input, naming the file and the line, and with 3 if its output was lost.
 
@@ -38,12 +38,26 @@ All are CSV with a header. Columns may come in any order, and others are ignored
 | File | Columns | |
 |-|-|-|
 | Rows | `row,start_lat,start_lon,end_lat,end_lon` | Each row is **the middle of the alley that the machines drive**, as a straight line. Blocks may point different ways. Places are reported in metres from a row's start. There may be a `variety` column too, with no blank cells. Names match exactly. Without it, every row's variety is `all`. |
-| Logs | `machine,step,time,lat,lon,working` | `step` is `shake`, `sweep` or `pickup`, and `working` is 1 or 0. Files and lines may come in any order. A fix every few seconds is best, and a silence of over a minute counts as no work. |
+| Logs | `machine,step,time,lat,lon,working` | `step` is `shake`, `sweep` or `pickup`, and `working` is 1 or 0. Files and lines may come in any order. A fix every few seconds is best, and over a minute with no position counts as no work. `lat` and `lon` may both be blank, but not just one. |
 | Rain | `start,end,mm` | One line for each spell. Spells may not overlap. |
 | Plan | `variety,sweep_days,pickup_days,rain_days` | One line for each of the layout's varieties, and for any others. Days are of 24 hours, run from 0 to 365, and may have fractions. |
 
 A time is `2026-08-20T21:30:00Z`, or with another offset, or `2026-08-20 14:30:00` in local time. A log's
 times need their seconds, and others don't. The report is in local time, which `TZ` can set.
+
+## When a log loses its position
+A log's line whose `lat` and `lon` are both blank is a *lost line*. Its other cells are checked as usual.
+- A pass carries on from the position before to the position after, if those are at most a minute apart.
+  But if a lost line between them says that the machinery was off, that ground isn't worked.
+- If they're further apart, it's a gap in the log, however many lost lines lie in it.
+- In judging skips, a machine's log ends at its last position.
+
+Lost lines count in neither `fixes` nor `strays`, so a machine that has only those is listed with zeros. They're
+counted below the table of machines, except in CSV:
+
+    No position: 3 lines from S1 (shake).
+
+Each time counts once, and not at all if the machine also has a position then, or it's after the report's time.
 
 ## How a pass gets its row
 A pass runs from one turn to the next, and goes to one row as a whole. A machine that crosses into the
@@ -114,11 +128,14 @@ Proved, for every input:
   tested. So is all that a stray does to other passes: those with few fixes, those that turns settle,
   and close calls.
 - **Machinery off.** A pass works a metre only between two fixes of its machine's log that lie on each
-  side of that metre, with the machinery on at both and at every fix between, strays included. Merging
-  a machine's lines puts them in time order, makes up no fix, and keeps one for each time, which is off
-  if any at that time was. Finding a fix's place along the row is only tested, and so is that a silence,
-  a leap or a drive elsewhere between the two fixes is no work. That all travel with the machinery on
-  counts is proved for a pass's moves from fix to fix, but finding those moves is only tested.
+  side of that metre, with the machinery on at both and at every line between, strays and lost lines
+  included. Merging a machine's lines puts its fixes in time order, makes up no position, and keeps a fix
+  for each time that has one. If any line at some time was off, so is the fix or lost line that's kept.
+  Finding a fix's place along the row is only tested, and so is that a leap or a drive elsewhere between
+  the two fixes is no work. That all travel with the machinery on counts is proved for a pass's moves from
+  fix to fix, but finding those moves is only tested.
+- **No position.** Between those two fixes, the log never goes more than a minute without a position. A stray
+  counts as one. That a pass carries on across a shorter loss is only tested, and so is counting lost lines.
 - **Lengths.** Each row's finished, partly harvested and untouched lengths add up to its full length,
   and its stretches cover each metre once.
 - **Finished ground.** The finished length is just the metres that the row's passes shook, and where
@@ -128,8 +145,9 @@ Proved, for every input:
 - **Rain.** A stretch is wet if a logged spell covers some moment, before the report's time, when nuts
   had been shaken onto it and not yet swept and picked up. That's then true of each of its metres, and
   of no metre in a dry stretch. Which of a stretch's lots got wet, and how much, is only tested.
-- **Wrong dates.** The fix that sets the default time is the last one with an earlier fix in the 30 days
-  before it, or the last of all if there's no such fix. That later rain extends the time is only tested.
+- **Wrong dates.** The line that sets the default time, lost or not, is the last one with an earlier line in
+  the 30 days before it, or the last of all if there's no such line.
+  That later rain extends the time is only tested.
 - **Work to do.** A job is never ready before all the nuts on its metres have had their days, both since
   each shake that left them there and since the end of each spell that had rained on them by the report's
   time. Its length is just the metres that need its step next, and all such metres have a job. That a job
@@ -145,6 +163,7 @@ a stray at every fix of drives that are clear, sparse, settled by turns or close
 every short route through a block, and test/season.py checks a simulated season of 1,200 drifting
 passes against what was really driven. Skips are compared with a model of their own, for every set of
 rows that a step could miss in a block of six, of one variety or two, and a steady machine's log is cut
-short at every fix to see that nothing ahead of it is listed. No real machine's log has been tried.
+short at every fix to see that nothing ahead of it is listed. Lost lines are tried in generated outages,
+and against the same logs with those lines weeded out. No real machine's log has been tried.
 
 Ten million fixes over 6,000 rows take about 20 seconds and 850 MB.
