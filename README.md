@@ -120,43 +120,44 @@ latest of their ready times, rounded up to the minute, and the line is `drying` 
 In both tables, a line is marked doubtful if a doubtful pass worked any of its metres.
 
 ## What's proved and what's tested
+The proofs go by the passes that the program finds in the logs. That it finds every pass that was driven, in
+the right row, and no others, is only tested. So ground can still be called finished, or left out of the rain
+table, because a pass was made up or some work was missed. [REVIEWS.md](REVIEWS.md) has a case of each.
+
 Proved, for every input:
-- **Strays.** Suppose that three or more fixes are sampled along a pass, and all but one are within
-  30% of the row spacing from a row's line. Then the pass isn't taken for a crossing, and unless their
-  median is that near to another row too, it's assigned to that row, whatever the one fix or the turns
-  say. Finding where passes begin and end, which rows they might be in, and their samples, is only
-  tested. So is all that a stray does to other passes: those with few fixes, those that turns settle,
-  and close calls.
-- **Machinery off.** A pass works a metre only between two fixes of its machine's log that lie on each
-  side of that metre, with the machinery on at both and at every line between, strays and lost lines
-  included. Merging a machine's lines puts its fixes in time order, makes up no position, and keeps a fix
-  for each time that has one. If any line at some time was off, so is the fix or lost line that's kept.
-  Finding a fix's place along the row is only tested, and so is that a leap or a drive elsewhere between
-  the two fixes is no work. That all travel with the machinery on counts is proved for a pass's moves from
-  fix to fix, but finding those moves is only tested.
+- **Strays.** One stray fix doesn't change the row that's chosen for a clear pass, whatever the turns say, or
+  make it look like a crossing. A pass is clear if three or more fixes are sampled along it, all but one are
+  within 30% of the row spacing from the row's line, and their median isn't that near to another row too.
+  Picking those samples is only tested. So is what a stray does to other passes: those with few fixes, those
+  that turns settle, and close calls.
+- **Machinery off.** A pass works a metre only between two of its machine's fixes, one short of that metre and
+  one past it. The machinery was on at both and at every line between, strays and lost lines included, and the
+  metre's time lies between theirs. If lines share a time and any is off, that time counts as off. Merging logs
+  makes up no position, and loses no time that has one, up to the report's time.
+  It isn't proved that the two fixes are in the pass's row. That a leap or a drive elsewhere between them is no
+  work is only tested, and so is that no travel with the machinery on is left out.
 - **No position.** Between those two fixes, the log never goes more than a minute without a position. A stray
-  counts as one. That a pass carries on across a shorter loss is only tested, and so is counting lost lines.
+  counts as a position, however far off it is. That a pass carries on across a shorter loss is only tested.
 - **Lengths.** Each row's finished, partly harvested and untouched lengths add up to its full length,
   and its stretches cover each metre once.
-- **Finished ground.** The finished length is just the metres that the row's passes shook, and where
-  each shake was followed in time by a sweep and then a pickup. The untouched length is just those
-  that none of them worked. Each stretch's progress is that of all its metres. A row's passes are all
-  those that were assigned to it and did some work. That they were really driven there is only tested.
-- **Rain.** A stretch is wet if a logged spell covers some moment, before the report's time, when nuts
-  had been shaken onto it and not yet swept and picked up. That's then true of each of its metres, and
-  of no metre in a dry stretch. Which of a stretch's lots got wet, and how much, is only tested.
+- **Finished ground.** A metre is finished if, and only if, it was shaken, and each shake was followed by a
+  sweep and then a pickup. It's untouched if, and only if, no pass worked it. The rows' lengths and the
+  stretches' progress both go by that.
+- **Rain.** Every metre of a wet stretch had nuts lying out in logged rain before the report's time, and no
+  metre of a dry stretch did. Nuts lie out from their shake until they've been swept and picked up. How much
+  rain they got is only tested, and so is which of them got wet, on ground that was harvested twice.
 - **Wrong dates.** The line that sets the default time, lost or not, is the last one with an earlier line in
-  the 30 days before it, or the last of all if there's no such line.
-  That later rain extends the time is only tested.
-- **Work to do.** A job is never ready before all the nuts on its metres have had their days, both since
-  each shake that left them there and since the end of each spell that had rained on them by the report's
-  time. Its length is just the metres that need its step next, and all such metres have a job. That a job
-  isn't kept waiting too long is only tested, and so is matching each row to its variety's days.
+  the 30 days before it, or the last of all if there's no such line. That later rain extends the time is only
+  tested, and the rain's date is taken on trust.
+- **Work to do.** A job is never ready before all its nuts have had their days, both since their last shake and
+  since the end of the last spell that had rained on them by the report's time. A job's length is just the metres
+  that need its step next, and all such metres have a job, though `--min-skip` hides short ones. That a job isn't
+  kept waiting too long is only tested, and so is matching each row to its variety's days.
 
-The proofs stop at those figures. Printing them is only tested, as are reading the files, the map
-projection, spotting strays and crossings, settling doubt by turns, the marks of doubt, drying times,
-skips, the varieties' totals, early pickups, the order of the jobs, that varieties and a plan leave the other
-tables alone, and that the order of the lines makes no difference.
+The proofs stop at those figures. Printing them is only tested, as are reading the files, the map projection,
+finding a fix's place along a row, spotting strays and crossings, settling doubt by turns, the marks of doubt,
+counting lost lines, drying times, skips, the varieties' totals, early pickups, the order of the jobs, that
+varieties and a plan leave the other tables alone, and that the order of the lines makes no difference.
 
 The tests compare the printed tables with a plain model of each metre, on generated harvests. They put
 a stray at every fix of drives that are clear, sparse, settled by turns or close calls. They drive
