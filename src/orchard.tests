@@ -117,6 +117,12 @@ pub fn Drive.with_stray(take self, at: Int, east: F64, north: F64) -> Drive {
   self
 }
 
+// Moves `count` fixes alike, from the one at `first` on.
+pub fn Drive.with_burst(take self, first: Int, count: Int, east: F64, north: F64) -> Drive {
+  for edit fix in @fixes[first..first + count] { fix.point += Point { x: east, y: north } }
+  self
+}
+
 // The fixes from `from` to `to` after the first one become lost lines. Call this last.
 pub fn Drive.losing(take self, from: Duration, to: Duration) -> Drive {
   start = @fixes[0].time
