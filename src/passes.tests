@@ -1,3 +1,4 @@
+import random
 import ./orchard { Drive, block, hours }
 
 fn journey_of(drive: Drive, length: F64 = 100.0) -> Journey {
@@ -91,6 +92,69 @@ test "ground is worked just where its two positions are within a minute, and no 
   passes = journey_of(drive, 800.0).passes
   expect List.filled_by(800, metre => passes.any(pass => pass.worked[metre] is not none))
     == expected
+}
+
+// Whether any pass worked each metre of a row, whose name is `row`.
+fn Journey.worked_in(self, row: Int, length: Size) -> List<Bool> {
+  in_row = @passes.filter(pass => pass.row == row - 1)
+  List.filled_by(length, metre => in_row.any(pass => pass.worked[metre] is not none))
+}
+
+// Bad fixes may all be off alike, all give one place, or each be somewhere else.
+type Fault = shifted | stuck | scattered
+
+// `reach` is from 80 m to 8,000 km, in powers of ten.
+data Burst { fault: Fault, bearing: Degrees, reach: Power, seed: Int }
+type Degrees = Int where 0 <= it < 360
+type Power = Int where 0 <= it <= 5
+
+fn Burst.spoil(self, edit fixes: [Fix]) {
+  var rng = random.new(@seed)
+  angle = F64(@bearing).to_radians()
+  error = Point { x: angle.sin(), y: angle.cos() } * (80.0 * F64(10.pow(@reach)))
+  start = fixes[0].point
+  for edit fix in fixes {
+    fix.point = match @fault {
+      :shifted => fix.point + error
+      :stuck => start + error
+      :scattered => fix.point + error * (1.0 + rng.float()) * F64(rng.below(2) * 2 - 1)
+    }
+  }
+}
+
+test "wherever a burst is thrown, ground is worked just if it's on from one good fix to the next" (
+  burst: Burst,
+  begins: Second,
+  lasts: Second,
+  off_from: Second,
+  off_for: Second,
+) {
+  // The fix at `at` is at y = (at - 1) * every.
+  every = each(1, 2, 5, 10)
+  var drive = Drive.from(0.0, -F64(every), every: 1s * every).work_to(0.0, 210.0)
+  for edit fix in drive.fixes[off_from * 2 / every..].first_items(off_for / every) {
+    fix.is_working = false
+  }
+
+  before = 1 + begins / every
+  after = before + 2 + lasts % (60 / every - 1)
+  burst.spoil(edit drive.fixes[before + 1..after])
+
+  expected = List.filled_by(200, metre => {
+    at = 1 + metre / every
+    lines = if before <= at < after {
+      drive.fixes[before..=after]
+    } else {
+      drive.fixes[at..=at + 1]
+    }
+
+    lines.all(fix => fix.is_working)
+  })
+
+  journey = journey_of(drive, 200.0)
+  expect journey.worked_in(1, 200) == expected
+  expect journey.passes.map(pass => (Int(pass.row), pass.basis)) == [(0, Basis.position)]
+  expect journey.strays == after - before - 1
 }
 
 // Drives up row 1 of 380 m, but crosses to row 2 between `from` and `to`.
