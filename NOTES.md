@@ -53,9 +53,10 @@
   is outvoted and counts in the pass's row. One of up to 20 m may be, and so may a longer one among
   widely scattered fixes. Fixes that drift that far, or that step during a stop of over three minutes,
   leave one doubtful pass.
-- A pass ends where three or more fixes in a row lie over 12 m to its side, unless they leap there and
-  back within a minute, at over twice the machine's usual speed. That's a burst of bad fixes, and the
-  ground in between counts as worked.
+- A pass ends where three or more good fixes in a row lie over 12 m to its side.
+- For a burst, the usual speed is that of the nine moves before it or the nine after, whichever is more, and at
+  least 0.5 m/s. Fixes that keep up the pace of their leaps are real driving, up to 5 m/s. So are fixes that come
+  within 5 m of where the machine would have been. One good fix between two bursts is taken as part of them.
 - A pass is doubtful if its row would change were a stray allowed for, in its own fixes or in those of
   the passes that it was settled from. So is a pass that turns settled from a doubtful one.
 - A dead heat counts in the likelier row, marked doubtful. So does a doubtful pass that runs far past

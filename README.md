@@ -59,6 +59,20 @@ counted below the table of machines, except in CSV:
 
 Each time counts once, and not at all if the machine also has a position then, or it's after the report's time.
 
+## When fixes leap away and back
+Fixes that leap away and back within a minute, at over twice the machine's usual speed, are a *burst* of bad
+fixes, whichever way they leap and however far. Their positions aren't used, and they're counted among the
+`strays`. The ground between the good fixes around them is worked, unless the signal was off at any line from
+the one to the other.
+
+Its limits are these:
+- **The minute runs from the last good fix to the next.** Fixes that don't come back by then, or that begin or
+  end a log, are taken as real, with no mark of doubt. If they lie along the row, they can finish ground that
+  was never worked.
+- A leap has to be 5 m more than twice the usual speed allows. Fixes that slide away more gently are taken as real.
+- A real dash, there and back at over 5 m/s, by a machine that's usually much slower, is taken for a burst.
+- A row that has no good fix beside it gets no pass.
+
 ## How a pass gets its row
 A pass runs from one turn to the next, and goes to one row as a whole. A machine that crosses into the
 next row partway along makes a pass in each. `--show passes` says why a pass got its row:

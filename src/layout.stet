@@ -52,7 +52,7 @@ const typical_spacing = 6.7
 const least_spacing = 2.0
 
 // Beyond this many metres, one flat plane no longer measures the rows well.
-const ranch_radius = 100_000.0
+pub const ranch_radius = 100_000.0
 
 pub fn read(text: Str) -> Layout {
   var touching: Plane? = none, rows = List<Row>(), names = Set<Text>(), names_varieties = false

@@ -157,6 +157,11 @@ test "wherever a burst is thrown, ground is worked just if it's on from one good
   expect journey.strays == after - before - 1
 }
 
+test "a burst may leave a short row with just two good fixes" {
+  drive = Drive.from(0.0, -9.0, every: 5s).work_to(0.0, 51.0)
+  expect work_of(drive.with_burst(3, 6, 0.0, 300.0), 40.0) == ["1: 0-40"]
+}
+
 // Drives up row 1 of 380 m, but crosses to row 2 between `from` and `to`.
 fn crossing(from: F64, to: F64, every: Duration = 2s) -> Drive {
   Drive.from(0.0, -6.0, every: every).work_to(0.0, from).work_to(7.0, to).work_to(7.0, 386.0)

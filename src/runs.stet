@@ -46,8 +46,11 @@ const agreement = 150
 // After a longer time than this, the receiver's drift may have changed.
 pub const drift_lasts = 3m
 
-// Fixes may leave a row's side for this long, as in a burst of bad ones, without ending a run.
+// Fixes may leave a row's side for this long, as in a turn, without ending a visit.
 const longest_absence = 60s
+
+// It takes more fixes in a row than this, out of a row's reach, to show that the machine left.
+const most_out_of_reach = 2
 
 pub fn find(track: Track, layout: Layout) -> List<Run> {
   var runs = List<Run>()
@@ -109,19 +112,12 @@ fn stations_of(visit: Visit, track: Track, row: Row) -> List<List<Station>> {
     position = row.locate(track.fixes[fix].point)
     past_end = max(max(-position.along, position.along - F64(row.length)), 0.0)
     if position.offset.abs() > layout.reach + past_end { continue }
-    if lists.is_empty() or is_departure(fixes[latest..=at], track) { lists.push([]) }
+    if lists.is_empty() or at - latest > most_out_of_reach + 1 { lists.push([]) }
     lists[lists.size - 1].push(Station { fix, position })
     latest = at
   }
 
   lists
-}
-
-// All but the first and last of `fixes` are out of a row's reach. It takes three to show that the
-// machine left, and if they leap away and back again, they're just a burst of bad ones.
-fn is_departure(fixes: [Size], track: Track) -> Bool {
-  [before, first, _, .., last, after] = fixes else return false
-  not (track.leaps(before, first) and track.leaps(last, after))
 }
 
 // Splits the stations wherever the machine doubles back by more than `slack` metres. Returns the
@@ -194,7 +190,7 @@ fn Run.of(leg: [Station], veer: Side?, track: Track, row: Row, row_at: Size) -> 
   if travel.abs() <= least_travel(row) { return none }
 
   var samples = sample(leg, row)
-  if samples.size < 3 { samples = try sparse_samples(leg, samples, row) }
+  if samples.size < 3 { samples = try sparse_samples(leg, samples, track, row) }
 
   offsets = offsets_of(samples)
   offset = median(offsets)
@@ -223,11 +219,11 @@ fn time_halfway(stations: [Station], track: Track) -> Moment {
 // A short row may have just one or two fixes beside it, and all the more so if one was a stray. The
 // leg then counts if the fixes past the ends show that the machine drove through. Returns those of
 // `beside` that can be believed.
-fn sparse_samples(leg: [Station], beside: [Station], row: Row) -> List<Station>? {
+fn sparse_samples(leg: [Station], beside: [Station], track: Track, row: Row) -> List<Station>? {
   (first, last) = (leg[0], leg[leg.size - 1])
   length = F64(row.length)
   travel = last.position.along.clamp(0.0, length) - first.position.along.clamp(0.0, length)
-  missing = last.fix - first.fix + 1 - leg.size
+  missing = track.is_in_burst[first.fix..=last.fix].count(is_bad => not is_bad) - leg.size
   if leg.size < 3 or missing > 1 or travel.abs() <= least_travel(row) { return none }
 
   if offsets_of(beside) is [one, other] and (one - other).abs() <= agreement { return beside }

@@ -1,19 +1,21 @@
 // Splits a machine's log where it falls silent, and picks out the fixes that strayed.
+import ./bursts
 import ./logs { Fix }
 import ./median { median }
 import ./plane { Point, whole }
 
-// A part of a log with no gap in it. A stray fix stays in `fixes`, since its signal still counts.
+// A part of a log with no gap in it. Strays and bursts stay in `fixes`, since their signals count.
 pub data Track {
   fixes: List<Fix>,
-  trusted: List<Size>,  // the indexes of the fixes that didn't stray
+  trusted: List<Size>,      // the indexes of the others
+  is_in_burst: List<Bool>,  // for each fix
 }
 
 // Nothing is assumed about what a machine did in a longer silence than this.
 pub const max_gap = 60s
 
 // How many metres a fix may be from where it's expected, even if the machine is standing still.
-const wander = 5.0
+pub const wander = 5.0
 
 pub spec fn is_part_of(part: [Fix], fixes: [Fix], from: Int) -> Bool {
   0 <= from <= fixes.size - part.size
@@ -48,12 +50,19 @@ pub fn split(fixes: [Fix]) -> List<Track> {
 }
 
 fn Track.of(fixes: [Fix]) -> Track {
+  seems_stray = List.filled_by(fixes.size, at => is_stray(fixes, at))
+  is_in_burst = bursts.find(fixes, seems_stray)
+
+  // A burst can make the good fixes beside it look like strays, so they're judged again without it.
+  kept = List.filled_by(fixes.size, at => at).filter(at => not is_in_burst[at])
+  rest = kept.map(at => fixes[at])
   var trusted = List<Size>()
-  for at in 0..fixes.size {
-    if not is_stray(fixes, at) { trusted.push(at) }
+  for at, index in kept {
+    is_bad = if rest.size == fixes.size { seems_stray[at] } else { is_stray(rest, at) }
+    if not is_bad { trusted.push(index) }
   }
 
-  Track { fixes, trusted }
+  Track { fixes, trusted, is_in_burst }
 }
 
 // A fix is a stray if no two of its four nearest neighbors account for it. So the fix next to a
@@ -91,14 +100,7 @@ fn is_within_reach(fixes: [Fix], at: Size, speed: F64) -> Bool {
   )
 }
 
-// Whether the machine couldn't have driven between these two fixes, even at twice its usual speed.
-pub fn Track.leaps(self, from: Size, to: Size) -> Bool {
-  speed = 2.0 * usual_speed(window(@fixes, from, 10))
-  (@fixes[to].point - @fixes[from].point).length()
-    > wander + speed * (@fixes[to].time - @fixes[from].time).float_seconds()
-}
-
-fn speed_between(from: Fix, to: Fix) -> F64 {
+pub fn speed_between(from: Fix, to: Fix) -> F64 {
   (to.point - from.point).length() / (to.time - from.time).float_seconds()
 }
 
@@ -116,6 +118,6 @@ fn usual_speed(fixes: [Fix]) -> F64 {
 }
 
 // Where a machine that drives steadily through `a` and `b` is at `time`.
-fn steady_course(a: Fix, b: Fix, time: Moment) -> Point {
+pub fn steady_course(a: Fix, b: Fix, time: Moment) -> Point {
   a.point.mix(b.point, (time - a.time).float_seconds() / (b.time - a.time).float_seconds())
 }

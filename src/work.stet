@@ -11,7 +11,7 @@ import ./tracks { has_no_gap, is_part_of }
 data Move { first: Size, last: Size, from: Int, to: Int } where first < last
 
 // No harvester moves faster than this, in metres a second. A leap is the receiver's doing.
-const top_speed = 15.0
+pub const top_speed = 15.0
 const leap_allowance = 10.0  // metres of wander, which matter if fixes come quickly
 
 // How many centimetres along the row a fix is.

@@ -1,0 +1,173 @@
+// Finds the bursts of bad fixes in a log: those that leap away and back within a minute.
+import ./layout { ranch_radius }
+import ./logs { Fix }
+import ./median { median }
+import ./plane { whole }
+import ./tracks { speed_between, steady_course, wander }
+import ./work { top_speed }
+
+// From the last good fix to the next.
+const longest_burst = 60s
+
+// In metres a second. A machine that stops at every tree seems to be standing, so none is taken to
+// be slower than a crawl. Fixes that go on as fast as they left may be a real dash, as round a
+// headland, up to a trot.
+const crawl = 0.5
+const trot = 2.5
+
+// How many moves to each side show a machine's usual speed.
+const moves_around = 9
+
+// The fixes from one leap to the next, and the usual speed up to its last and on from its first.
+data Piece { first: Size, last: Size, speed_at_last: F64, speed_at_first: F64 }
+
+// A way to read the log as far as some piece, which it takes to be good.
+data Reading {
+  previous: Size = 0,  // the good piece before that one
+  leaps: Int = 0,      // how many its bursts account for
+  support: Int = 0,    // how many good fixes lie around them
+}
+
+// Each burst has to earn this much support, so that one or two fixes in the midst of a burst don't
+// pass for the machine's return.
+const support_for_burst = 5
+
+// Returns whether each fix is in a burst. `seems_stray` has a verdict on each fix by itself, which
+// may be wrong beside a burst.
+pub fn find(fixes: [Fix], seems_stray: [Bool]) -> List<Bool> {
+  // The good fixes between two strays leap away and back too, so lone strays are set aside.
+  kept = List
+    .filled_by(fixes.size, at => at)
+    .filter(at => not (seems_stray[at] and is_bypassed(fixes, at)))
+  var is_in_burst = List.filled(fixes.size, false)
+  for (before, after) in ends_of_bursts(kept.map(at => fixes[at])) {
+    for at in kept[before] + 1..kept[after] { is_in_burst[at] = true }
+  }
+
+  is_in_burst
+}
+
+// Whether the machine could have driven straight from the fix before this one to the fix after it.
+fn is_bypassed(fixes: [Fix], at: Size) -> Bool {
+  0 < at < fixes.size - 1
+    and not is_leap(fixes[at - 1], fixes[at + 1], least_speed(fixes, at - 1, at + 1))
+}
+
+// Returns the good fixes on each side of each burst. Those between two bursts look like one as
+// well, so this takes the reading that accounts for the most leaps, and then the best supported.
+fn ends_of_bursts(fixes: [Fix]) -> List<(Size, Size)> {
+  pieces = pieces_of(fixes)
+  var best: List<Reading> = [Reading {}]
+  for at in 1..pieces.size { best.push(best_reading(fixes, pieces[..=at], best)) }
+
+  var ends = List<(Size, Size)>(), good = best.size - 1
+  while good > 0 {
+    previous = best[good].previous
+    if previous < good - 1 { ends.push((pieces[previous].last, pieces[good].first)) }
+    good = previous
+  }
+
+  ends
+}
+
+// `earlier` has the best reading as far as each piece but the last.
+fn best_reading(fixes: [Fix], pieces: [Piece], earlier: [Reading]) -> Reading {
+  last = pieces.size - 1
+  after = pieces[last]
+  var best = Reading { ..earlier[last - 1], previous: last - 1 }
+  for previous, before in reverse pieces[..last - 1] {
+    if fixes[after.first].time - fixes[before.last].time > longest_burst { break }
+
+    leaps = earlier[previous].leaps + last - previous
+    support = earlier[previous].support + before.size() + after.size() - support_for_burst
+    if (leaps, support) > (best.leaps, best.support) and has_burst_between(fixes, before, after) {
+      best = Reading { previous, leaps, support }
+    }
+  }
+
+  best
+}
+
+fn Piece.size(self) -> Int { @last - @first + 1 }
+
+fn has_burst_between(fixes: [Fix], before: Piece, after: Piece) -> Bool {
+  (from, to) = (fixes[before.last], fixes[after.first])
+  bad = fixes[before.last + 1..after.first]
+  (first, last) = (bad[0], bad[bad.size - 1])
+
+  // Good fixes between two spells at latitude and longitude 0 are no burst.
+  if max(from.point.length(), to.point.length()) > 2.0 * ranch_radius { return false }
+
+  usual = max(before.speed_at_last, after.speed_at_first)
+  if not is_leap(from, first, usual) or not is_leap(last, to, usual) { return false }
+
+  is_back = not is_leap(from, to, surest_speed(before, after))
+    or 2.0 * distance(from, to) < min(distance(from, first), distance(last, to))
+  if not is_back { return false }
+
+  nearby = [fixes[..=before.last].last_items(3), bad, fixes[after.first..].first_items(3)]
+  dash = min(F64(nearby.flat_map(part => speeds_in(part)).max() else 0) / 1000.0, trot)
+  is_leap(from, first, dash)
+    and is_leap(last, to, dash)
+    and bad.all(fix => (fix.point - steady_course(from, to, fix.time)).length() > wander)
+}
+
+// A short piece's speed comes partly from the fixes beyond it, so a high one may be their scatter.
+fn surest_speed(before: Piece, after: Piece) -> F64 {
+  (early, late) = (before.speed_at_last, after.speed_at_first)
+  faster = if early > late { before } else { after }
+  is_sure = max(early, late) <= 2.0 * trot or faster.size() > moves_around
+  if is_sure { max(early, late) } else { min(early, late) }
+}
+
+fn pieces_of(fixes: [Fix]) -> List<Piece> {
+  var pieces = List<Piece>(), first: Size = 0
+  for last in 0..fixes.size {
+    if last + 1 < fixes.size and not may_leap_after(fixes, last) { continue }
+    pieces.push(Piece {
+      first,
+      last,
+      speed_at_last: speed_up_to(fixes, last),
+      speed_at_first: speed_on_from(fixes, first),
+    })
+
+    first = last + 1
+  }
+
+  pieces
+}
+
+fn may_leap_after(fixes: [Fix], at: Size) -> Bool {
+  (from, to) = (fixes[at], fixes[at + 1])
+  is_leap(from, to, crawl) and is_leap(from, to, least_speed(fixes, at, at + 1))
+}
+
+// This errs low, since a burst's scattered fixes can make the speeds around them seem high.
+fn least_speed(fixes: [Fix], before: Size, after: Size) -> F64 {
+  min(min(speed_up_to(fixes, before), speed_on_from(fixes, after)), trot)
+}
+
+// Whether a machine couldn't have driven between these two fixes, even at twice this speed.
+fn is_leap(from: Fix, to: Fix, speed: F64) -> Bool {
+  distance(from, to) > wander + 2.0 * speed * (to.time - from.time).float_seconds()
+}
+
+fn distance(from: Fix, to: Fix) -> F64 { (to.point - from.point).length() }
+
+fn speed_up_to(fixes: [Fix], at: Size) -> F64 { pace_of(fixes[..=at].last_items(moves_around + 1)) }
+
+fn speed_on_from(fixes: [Fix], at: Size) -> F64 {
+  pace_of(fixes[at..].first_items(moves_around + 1))
+}
+
+fn pace_of(fixes: [Fix]) -> F64 {
+  if fixes.size < 2 { crawl } else { max(F64(median(speeds_in(fixes))) / 1000.0, crawl) }
+}
+
+// In millimetres a second. A move that no machine could have made is no travel.
+fn speeds_in(fixes: [Fix]) -> List<Int> {
+  List.filled_by(fixes.size - 1, at => {
+    speed = speed_between(fixes[at], fixes[at + 1])
+    if speed <= top_speed { whole(speed * 1000.0) } else { 0 }
+  })
+}
