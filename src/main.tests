@@ -509,6 +509,46 @@ test "the ground under a burst is worked, unless one of its fixes is off" with s
   })
 }
 
+test "a loss across a turn makes up no pass, even if its lines are weeded out" with scenarios {
+  with_tool(() => {
+    write_swept_block([1, 2, 3])
+    write_file("rows.csv", rows_csv([0.0, 6.7, 13.4].map(x => (x, 0.0, x, 120.0))))
+    var pickup = Drive.from(0.0, 122.0, hours(175), 20s)
+      .work_to(0.0, 82.0)
+      .reappear(20s, 1.6, 62.0)
+      .stand(80s)
+      .reappear(20s, 13.4, 4.0)
+      .reappear(20s, 13.4, 3.0)
+      .coast_to(13.4, 43.0)
+      .work_to(13.4, 123.0)
+      .at_speed(2)
+      .losing(40s, 70s)
+    if each(false, true) { pickup.lost.clear() }
+    write_file("pickup.csv", pickup.csv("P1", :pickup))
+    expect printed("{everything} {nuts_left}") == """
+      Rows, as of 2026-08-10 03:00
+      row  length_m  finished_m  partly_m  untouched_m
+      1         120          58        62            0
+      2         120           0       120            0
+      3         120          57        63            0
+      In all: 115 m finished, 245 m partly harvested, 0 m untouched.
+
+      Skipped stretches
+      row  from_m  to_m  length_m  missed  sign                            note
+      1         0    62        62  pickup  done elsewhere in the row
+      2         0   120       120  pickup  done in the rows on both sides
+      3         0    63        63  pickup  done elsewhere in the row
+
+      Nuts that lay out in rain
+      row  from_m  to_m  first_rain        rain_hours  rain_mm  picked_up  note
+      1         0    62  2026-08-10 02:00         1.0      6.0
+      2         0   120  2026-08-10 02:00         1.0      6.0
+      3         0    63  2026-08-10 02:00         1.0      6.0
+
+      """
+  })
+}
+
 test "a wrong command line is refused" with scenarios {
   with_tool(() => {
     expect run_command("rows.csv").exit_code == 2
