@@ -94,6 +94,45 @@ test "ground is worked just where its two positions are within a minute, and no 
     == expected
 }
 
+// How far east of its row a machine's fixes are. Any of these is in the row's middle.
+type Decimetres = Int where -20 <= it <= 20
+
+// A machine is seen in a row, so many metres past 60, and heading north or south.
+data Sighting { along: Second, drift: Decimetres, is_northward: Bool }
+
+fn Sighting.x(self, row: Int) -> F64 { 7.0 * F64(row - 1) + F64(@drift) / 10.0 }
+
+fn Sighting.y(self) -> F64 { F64(60 + @along) }
+
+// The metres of a row of 200 m that lie to the north of the sighting, or to the south.
+fn Sighting.side(self, is_north: Bool) -> List<Bool> {
+  List.filled_by(200, metre => (F64(metre) >= @y()) == is_north)
+}
+
+test "if a loss ends in another alley, each row has just the ground where the machine was seen" (
+  last_seen: Sighting,
+  found: Sighting,
+  pauses: Bool,
+  is_weeded: Bool,
+) {
+  (row, every) = (each(2, 3), each(1s, 5s, 10s))
+  (start, end) = (
+    if last_seen.is_northward { -6.0 } else { 206.0 },
+    if found.is_northward { 206.0 } else { -6.0 },
+  )
+  var drive = Drive.from(last_seen.x(1), start, every: every).work_to(last_seen.x(1), last_seen.y())
+  lost_at = drive.end() - hours(0)
+  drive = drive.stand(50s).reappear(10s, found.x(row), found.y())
+  if pauses { drive = drive.stand(20s) }
+  drive = drive.work_to(found.x(row), end).losing(lost_at + 1s, lost_at + 59s)
+  if is_weeded { drive.lost.clear() }
+
+  journey = journey_of(drive, 200.0)
+  expect journey.passes.map(pass => pass.row + 1) == [1, row]
+  expect journey.worked_in(1, 200) == last_seen.side(not last_seen.is_northward)
+  expect journey.worked_in(row, 200) == found.side(found.is_northward)
+}
+
 // Whether any pass worked each metre of a row, whose name is `row`.
 fn Journey.worked_in(self, row: Int, length: Size) -> List<Bool> {
   in_row = @passes.filter(pass => pass.row == row - 1)
