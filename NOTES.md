@@ -39,6 +39,13 @@
 - So the signal has to stay on between trees, and not just while a trunk is gripped.
 - A stray fix's position isn't used, but its signal is. So is a lost line's: if it's off, none of the
   travel from the position before it to the one after is work.
+- Where lost lines were weeded out, a loss is a wait between fixes that's at least half as long again as one of
+  the nine around it.
+- The positions around a loss are in different alleys if they're over 60% of the row spacing apart sideways, or
+  over 40% with a tree row between them. One stray beside the loss is outvoted by the next two fixes. If the machine
+  goes on the same way in the next row, it has crossed, and both parts are doubtful.
+- A position past the rows' ends is in no alley. A loss that begins or ends there still takes a pass to its row's
+  end, but if it moved the machine aside, it doesn't count toward the pass's least travel.
 - `minutes_on_outside_passes` goes by lost lines' signals too, but takes in no time in a gap, or before a
   machine's first position or after its last.
 - In judging skips, lost lines after a machine's last position say nothing, even if they're off.

@@ -49,7 +49,9 @@ times need their seconds, and others don't. The report is in local time, which `
 A log's line whose `lat` and `lon` are both blank is a *lost line*. Its other cells are checked as usual.
 - A pass carries on from the position before to the position after, if those are at most a minute apart.
   But if a lost line between them says that the machinery was off, that ground isn't worked.
-- If they're further apart, it's a gap in the log, however many lost lines lie in it.
+- If the two positions are in different alleys, the way between them is work in neither. That holds too if the
+  lost lines were weeded out, or if a burst hides the way.
+- If they're over a minute apart, it's a gap in the log, however many lost lines lie in it.
 - In judging skips, a machine's log ends at its last position.
 
 Lost lines count in neither `fixes` nor `strays`, so a machine that has only those is listed with zeros. They're

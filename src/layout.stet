@@ -165,6 +165,11 @@ pub fn Layout.rows_beside(self, point: Point) -> List<Size> {
   nearby.filter(at => @rows[at].is_beside(@rows[at].locate(point)))
 }
 
+// Whether a point is between some row's ends, and between its trees.
+pub fn Layout.is_in_alley(self, point: Point) -> Bool {
+  @rows_beside(point).any(at => @rows[at].locate(point).offset.abs() <= @rows[at].spacing() / 2.0)
+}
+
 // The rows to one side of a row, nearest first, as far as the next `count` of its own variety, or
 // the edge of its block.
 pub fn Layout.rows_toward(self, from: Size, side: Side, count: Size) -> List<Size> {

@@ -63,7 +63,7 @@ pub fn Journey.of(log: MachineLog, layout: Layout) -> Journey {
   for at, track in tracks.split(log.fixes) {
     invariant every pass in journey.passes { is_from(pass, log, layout) }
 
-    decisions = choice.decide(runs.find(track, layout), layout)
+    decisions = choice.decide(runs.find(track, log.lost, layout), layout)
     for decision in decisions {
       journey.passes.push(Pass.of(decision, log, track.fixes, layout))
     }

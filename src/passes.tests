@@ -133,6 +133,29 @@ test "if a loss ends in another alley, each row has just the ground where the ma
   expect journey.worked_in(row, 200) == found.side(found.is_northward)
 }
 
+test "a loss within one alley costs nothing, beside a stray or with the fixes near the trees" {
+  drive = Drive.from(0.0, -5.0, every: 5s).work_to(0.0, 105.0)
+  expect work_of(drive.with_stray(each(6, 14), each(7.0, -7.0), 0.0).losing(35s, 65s))
+    == ["1: 0-100"]
+  expect work_of(drive.with_burst(0, 23, 3.0, 0.0).with_burst(17, 6, 1.0, 0.0).losing(50s, 80s))
+    == ["1: 0-100"]
+}
+
+test "a loss that ends in the headland can finish a pass, but can't make one" {
+  up = Drive.from(0.0, -5.0, every: 5s).work_to(0.0, 105.0)
+  drive = up.work_to(7.0, 105.0).work_to(7.0, -5.0)
+  expect work_of(drive.losing(80s, 115s)) == ["1: 0-100", "2: 0-100"]
+
+  paused = Drive.from(0.0, 105.0, every: 5s).coast_to(0.0, 55.0).work_to(0.0, 50.0)
+  turned = paused.work_to(0.0, 51.0).work_to(0.0, 52.0).reappear(55s, 7.0, 103.0)
+  expect work_of(turned.work_to(7.0, -5.0)) == ["1:", "2: 0-100"]
+}
+
+test "nor is the way between two alleys work if a burst hides it" {
+  drive = Drive.from(0.0, -5.0, every: 5s).work_to(0.0, 90.0).work_to(7.0, 90.0).work_to(7.0, -5.0)
+  expect work_of(drive.with_burst(16, 7, 0.0, 300.0)) == ["1: 0-70", "2: 0-80"]
+}
+
 // Whether any pass worked each metre of a row, whose name is `row`.
 fn Journey.worked_in(self, row: Int, length: Size) -> List<Bool> {
   in_row = @passes.filter(pass => pass.row == row - 1)
@@ -237,6 +260,10 @@ test "wherever it crosses, neither row gets ground that was driven in the other"
       expect not in_first and (in_second or F64(metre) < to + 12.0)
     }
   }
+}
+
+test "a crossing during a loss is doubtful too" {
+  expect doubts_of(crossing(190.0, 198.0).losing(180s, 220s)) == ["1 doubtful 2", "2 doubtful 1"]
 }
 
 test "no stray hides a crossing" {

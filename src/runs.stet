@@ -1,13 +1,16 @@
 // Finds where a track runs along a row. A machine that seems to drive between two rows makes a run
 // along each of them, and the module choice decides which is real.
 import ./course { Course }
-import ./layout { Layout, Position, Row, Side }
+import ./layout { Layout, Position, Row, Side, reach }
+import ./losses { Arrival }
+import ./lost { LostLines }
 import ./median { all_but_one_within, leeway, median }
 import ./plane { Point, whole }
 import ./tracks { Track }
 
-// A trusted fix, as seen from one row. `fix` is its index in the track's fixes.
-pub data Station { fix: Size, position: Position }
+// A trusted fix, as seen from one row. `fix` is its index in the track's fixes, and `arrival` is
+// from the station before it.
+pub data Station { fix: Size, position: Position, arrival: Arrival }
 
 // A drive along one row in one direction. Its offsets are in centimetres to the row's left.
 pub type Run {
@@ -52,11 +55,11 @@ const longest_absence = 60s
 // It takes more fixes in a row than this, out of a row's reach, to show that the machine left.
 const most_out_of_reach = 2
 
-pub fn find(track: Track, layout: Layout) -> List<Run> {
+pub fn find(track: Track, lost: LostLines, layout: Layout) -> List<Run> {
   var runs = List<Run>()
   for visit in visits(track, layout) {
     row = layout.rows[visit.row]
-    for stations in stations_of(visit, track, row) {
+    for stations in stations_of(visit, track, lost, layout) {
       for (first, last) in legs(stations, least_travel(row)) {
         runs.append(runs_in(stations[first..=last], track, row, visit.row))
       }
@@ -87,7 +90,7 @@ fn visits(track: Track, layout: Layout) -> List<Visit> {
     for row in layout.rows_beside(fix.point) {
       if latest.get(row) is some(visit_at) {
         edit visit = found[visit_at]
-        absence = fix.time - track.fixes[track.trusted[visit.last]].time
+        absence = fix.time - track.trusted_fix(visit.last).time
         if at - visit.last <= 2 or absence <= longest_absence {
           visit.last = at
           continue
@@ -105,16 +108,20 @@ fn visits(track: Track, layout: Layout) -> List<Visit> {
 // Takes in two fixes on each side of the visit, so that work can be followed right to the row's
 // ends, even if one is a stray. The reach widens past the ends, where a machine may already be
 // turning away. Starts a new list wherever the machine went out of reach and came back.
-fn stations_of(visit: Visit, track: Track, row: Row) -> List<List<Station>> {
-  fixes = track.trusted[max(visit.first - 2, 0)..min(visit.last + 3, track.trusted.size)]
-  var lists = List<List<Station>>(), latest: Size = 0
-  for at, fix in fixes {
-    position = row.locate(track.fixes[fix].point)
+fn stations_of(visit: Visit, track: Track, lost: LostLines, layout: Layout) -> List<List<Station>> {
+  row = layout.rows[visit.row]
+  var lists = List<List<Station>>(), latest: Size = 0, arrival = Arrival.followed
+  for at in max(visit.first - 2, 0)..min(visit.last + 3, track.trusted.size) {
+    here = Arrival.of(at, track, lost, row, layout)
+    if Int(here) > Int(arrival) { arrival = here }
+
+    position = row.locate(track.trusted_fix(at).point)
     past_end = max(max(-position.along, position.along - F64(row.length)), 0.0)
-    if position.offset.abs() > layout.reach + past_end { continue }
+    if position.offset.abs() > reach + past_end { continue }
     if lists.is_empty() or at - latest > most_out_of_reach + 1 { lists.push([]) }
-    lists[lists.size - 1].push(Station { fix, position })
+    lists[lists.size - 1].push(Station { fix: track.trusted[at], position, arrival })
     latest = at
+    arrival = :followed
   }
 
   lists
@@ -145,14 +152,15 @@ fn legs(stations: [Station], slack: F64) -> List<(Size, Size)> {
   List.filled_by(turns.size - 1, at => (turns[at], turns[at + 1]))
 }
 
-// Cuts a leg wherever it crosses to another row. The move across belongs to neither part.
+// Cuts a leg wherever it crosses to another row, seen or unseen. The move across belongs to neither
+// part.
 fn runs_in(leg: [Station], track: Track, row: Row, row_at: Size) -> List<Run> {
   var runs = List<Run>(), first: Size = 0, came_from: Side? = none
   while first < leg.size {
-    rest = leg[first..]
+    rest = in_one_alley(leg[first..])
     samples = sample(rest, row)
     (size, veer): (Int, Side?) = match course_of(samples, track, row) {
-      :steady => (rest.size, none)
+      :steady => (rest.size, unseen_crossing(rest, leg[first + rest.size..], row))
       :wanders(side) => (rest.size, some(side))
       :crosses(at, toward) => (rest.count(station => station.fix < samples[at].fix), some(toward))
     }
@@ -163,6 +171,33 @@ fn runs_in(leg: [Station], track: Track, row: Row, row_at: Size) -> List<Run> {
   }
 
   runs
+}
+
+// The first of these stations, up to any loss that ends in another alley.
+fn in_one_alley(stations: [Station]) -> [Station] {
+  next =
+    stations[1..].find_where(station => station.arrival == :from_other_alley) else return stations
+  stations[..=next]
+}
+
+// A machine that carries on the same way in another alley after a loss has crossed, and not turned.
+fn unseen_crossing(before: [Station], after: [Station], row: Row) -> Side? {
+  found = try after.first()
+  travel = min(followed_travel(before), followed_travel(in_one_alley(after)))
+  if travel <= least_travel(row) { return none }
+  Side.of(found.offset() - before[before.size - 1].offset())
+}
+
+// A loss that takes a machine aside can finish a run at a row's end, but can't make one.
+fn followed_travel(leg: [Station]) -> F64 {
+  var travel = (leg[leg.size - 1].position.along - leg[0].position.along).abs()
+  for at in 1..leg.size {
+    if leg[at].arrival != :followed {
+      travel -= (leg[at].position.along - leg[at - 1].position.along).abs()
+    }
+  }
+
+  travel
 }
 
 // A step that comes with a long stop may be just the drift that built up meanwhile, so it's no cut.
@@ -186,8 +221,7 @@ fn spacing_of(row: Row) -> Size { whole(row.spacing() * 100.0) }
 
 // Returns none for a leg that's too short, too far from the row, or that cuts across it.
 fn Run.of(leg: [Station], veer: Side?, track: Track, row: Row, row_at: Size) -> Run? {
-  travel = leg[leg.size - 1].position.along - leg[0].position.along
-  if travel.abs() <= least_travel(row) { return none }
+  if followed_travel(leg) <= least_travel(row) { return none }
 
   var samples = sample(leg, row)
   if samples.size < 3 { samples = try sparse_samples(leg, samples, track, row) }

@@ -65,6 +65,8 @@ fn Track.of(fixes: [Fix]) -> Track {
   Track { fixes, trusted, is_in_burst }
 }
 
+pub fn Track.trusted_fix(self, at: Size) -> Fix { @fixes[@trusted[at]] }
+
 // A fix is a stray if no two of its four nearest neighbors account for it. So the fix next to a
 // stray is still trusted, and so is one where the machine stops, starts or turns. Near a turn, some
 // two of them point almost anywhere, so it also has to be within the machine's reach.
@@ -105,7 +107,7 @@ pub fn speed_between(from: Fix, to: Fix) -> F64 {
 }
 
 // Returns the `size` fixes that are nearest to `at`, or all of them if there are fewer.
-fn window(fixes: [Fix], at: Size, size: Size) -> [Fix] {
+pub fn window(fixes: [Fix], at: Size, size: Size) -> [Fix] {
   first = max(0, min(at - size / 2, fixes.size - size))
   fixes[first..].first_items(size)
 }

@@ -1,0 +1,65 @@
+// Tells whether a machine changed alleys while it had no position.
+import ./layout { Layout, Row }
+import ./logs { Fix }
+import ./lost { LostLines }
+import ./median { median }
+import ./plane { whole }
+import ./tracks { Track }
+
+// How a machine came to a trusted fix, from the most to the least that's known of its way there.
+pub type Arrival =
+  | followed     // with no loss, or with one that kept to an alley
+  | by_headland  // after a loss that took it aside, but began or ended outside the alleys
+  | from_other_alley
+
+// `at` is an index in the track's trusted fixes, and `row` is any that lies near.
+pub fn Arrival.of(at: Size, track: Track, lost: LostLines, row: Row, layout: Layout) -> Arrival {
+  if at == 0 { return :followed }
+  (before, after) = (track.trusted_fix(at - 1).point, track.trusted_fix(at).point)
+  is_aside = are_apart(row.locate(before).offset, row.locate(after).offset, row.spacing())
+    and follows_loss(at, track, lost)
+    and are_apart(
+      line_from(at - 1, -1, track, lost, row),
+      line_from(at, 1, track, lost, row),
+      row.spacing(),
+    )
+  if not is_aside { return :followed }
+  if layout.is_in_alley(before) and layout.is_in_alley(after) {
+    :from_other_alley
+  } else {
+    :by_headland
+  }
+}
+
+// Whether two offsets from a row are in different alleys. Drift can put a tree row between two that
+// are close together, or put two that are a row apart on one side of it.
+fn are_apart(a: F64, b: F64, spacing: F64) -> Bool {
+  rows = (a - b).abs() / spacing
+  rows > 0.6 or (rows > 0.4 and (a / spacing).round() != (b / spacing).round())
+}
+
+// The offset that the fix at `at` and the next two in this direction agree on, so that one stray
+// beside a loss is outvoted. Fixes beyond another loss have no vote.
+fn line_from(at: Size, step: Int, track: Track, lost: LostLines, row: Row) -> F64 {
+  has_voters =
+    0 <= at + 2 * step < track.trusted.size and not follows_loss(max(at, at + step), track, lost)
+  centimetres = List.filled_by(
+    if has_voters { 3 } else { 1 },
+    nth => whole(row.locate(track.trusted_fix(at + nth * step).point).offset * 100.0),
+  )
+  F64(median(centimetres)) / 100.0
+}
+
+// A loss shows as lost lines, as a burst, or where the lines were weeded out, as a wait that's half
+// as long again as one nearby.
+fn follows_loss(at: Size, track: Track, lost: LostLines) -> Bool {
+  (before, after) = (track.trusted[at - 1], track.trusted[at])
+  nearby = waits_in(tracks.window(track.fixes, after, 10))
+  not lost.between(track.fixes[before].time, track.fixes[after].time).is_empty()
+    or track.is_in_burst[before..after].count(is_bad => is_bad) > 1
+    or waits_in(track.fixes[before..=after]).any(wait => nearby.any(other => wait * 2 >= other * 3))
+}
+
+fn waits_in(fixes: [Fix]) -> List<Duration> {
+  List.filled_by(fixes.size - 1, at => fixes[at + 1].time - fixes[at].time)
+}
