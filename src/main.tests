@@ -549,6 +549,59 @@ test "a loss across a turn makes up no pass, even if its lines are weeded out" w
   })
 }
 
+// Writes rows 1 and 2, of 200 m, and a third alley that's cut into rows 3 and 4. Returns a drive
+// along all three, whose fixes drift until only the turn settles the last.
+fn along_cut_alley(start: F64) -> Drive {
+  write_file("rows.csv", rows_csv([
+    (0.0, 0.0, 0.0, 200.0),
+    (6.7, 0.0, 6.7, 200.0),
+    (13.4, 0.0, 13.4, 90.0),
+    (13.4, 110.0, 13.4, 200.0),
+  ]))
+  end = 200.0 - start
+  Drive.from(0.0, start, hours(7), 5s)
+    .work_to(0.0, end)
+    .work_to(4.9, end)
+    .work_to(4.9, start)
+    .work_to(9.9, start)
+}
+
+test "a pass that a turn settles counts in both parts of a cut alley" with scenarios {
+  with_tool(() => {
+    write_file("x.csv", along_cut_alley(205.0).work_to(9.9, -5.0).csv("S1", :shake))
+    write_file("rain.csv", "start,end,mm\n2026-08-10 02:00,2026-08-10 03:00,6\n")
+    expect printed("rows.csv x.csv {nuts_left}") == """
+      Rows, as of 2026-08-10 03:00
+      row  length_m  finished_m  partly_m  untouched_m
+      1         200           0       200            0
+      2         200           0       200            0
+      3          90           0        90            0
+      4          90           0        90            0
+      In all: 0 m finished, 580 m partly harvested, 0 m untouched.
+
+      Skipped stretches
+      None.
+
+      Nuts that lay out in rain
+      row  from_m  to_m  first_rain        rain_hours  rain_mm  picked_up  note
+      1         0   200  2026-08-10 02:00         1.0      6.0
+      2         0   200  2026-08-10 02:00         1.0      6.0
+      3         0    90  2026-08-10 02:00         1.0      6.0
+      4         0    90  2026-08-10 02:00         1.0      6.0
+
+      """
+  })
+}
+
+test "but only as far as the machinery was on" with scenarios {
+  with_tool(() => {
+    drive = along_cut_alley(-5.0).work_to(9.9, 150.0).coast_to(9.9, 205.0)
+    write_file("x.csv", drive.csv("S1", :shake))
+    expect printed("rows.csv x.csv --show rows --csv").lines()[1..]
+      == ["1,200,0,200,0", "2,200,0,200,0", "3,90,0,90,0", "4,90,0,40,50"]
+  })
+}
+
 test "a wrong command line is refused" with scenarios {
   with_tool(() => {
     expect run_command("rows.csv").exit_code == 2
