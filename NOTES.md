@@ -25,6 +25,7 @@
 12. Apart from the tables `varieties`, `ready` and `early`, varieties change only the skips, and a plan
     changes nothing.
 13. No ground is counted as worked across more than a minute with no position.
+14. A pass along a cut alley counts in each part that it worked.
 
 ## Other rules
 - Of a machine's fixes that share a time, one is kept, and it's one that's switched off if there is one.
@@ -68,6 +69,9 @@
   the passes that it was settled from. So is a pass that turns settled from a doubtful one.
 - A dead heat counts in the likelier row, marked doubtful. So does a doubtful pass that runs far past
   that row's end, and the rest of it counts in no row.
+- An alley's parts may point either way, and be up to 2 m out of line. A swerve in the cut between them ends the
+  pass, but casts no doubt. A doubtful pass beside a cut alley names one part as its other row, and marks the skips
+  in all of them.
 - A turn settles doubt only between parallel rows, and only if it took at most three minutes.
 - Drying ends at pickup. Ground that was picked up but never swept isn't finished: its nuts count as
   still lying out.

@@ -84,7 +84,10 @@ next row partway along makes a pass in each. `--show passes` says why a pass got
   it has too few fixes, or they left the row. It counts in the likelier row. The stretches that it
   worked are marked, and so are the skips that it might explain.
 
-Its limits are these:
+An alley may be entered as several rows that lie end to end in one block, as on each side of a pond. A drive along
+it is settled as if it were one row, and is listed as a pass in each part where it has a pass's least travel.
+
+The limits of all this are:
 - One stray fix can move a pass whose evidence is evenly split, and those that were guessed from it.
   NOTES.md says why that can't be avoided. Such passes are marked doubtful, but not without fail: in
   random drives that drifted by about half a row, 1 in 100 of those that a stray moved had no mark.

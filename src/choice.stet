@@ -1,10 +1,11 @@
-// Decides which row each pass was on. A pass goes to one row as a whole.
+// Decides which row each pass was on. A pass goes to one alley as a whole, and so to each of its
+// rows that it ran along.
 //
 // A receiver's error drifts slowly, so it's much the same before and after a turn. The width of the
 // turn therefore tells how many rows the machine moved over, even where its position doesn't.
 import ./layout { Layout }
 import ./median { all_but_one_within, leeway }
-import ./runs { Run, drift_lasts }
+import ./runs { Portion, Run, drift_lasts }
 
 // What a choice rests on.
 pub type Basis =
@@ -12,7 +13,7 @@ pub type Basis =
   | turn      // turns lead to it from a pass that was clear
   | doubtful  // it's the best guess
 
-pub data Decision { run: Run, basis: Basis, rival_row: Size? }
+pub data Decision { portion: Portion, basis: Basis, rival_row: Size? }
 
 // The runs that one pass may have been, nearest first.
 data Candidates { runs: List<Run> } where runs.size > 0
@@ -45,23 +46,45 @@ const contradicting_jump = 0.6
 // Takes the runs of one track, and returns its passes in time order.
 pub fn decide(runs: [Run], layout: Layout) -> List<Decision> {
   passes = group(runs)
-  var decisions = List<Decision>()
+  var decisions = List<Decision>(), previous: read Run? = none
   for at, choice in choose(passes, layout) {
     candidates = passes[at].runs
-    run = candidates[choice.run]
+    chosen = candidates[choice.run]
+    rival = candidates.find_where(other => other.alley != chosen.alley)
 
-    // A run can be a candidate for two passes, where the row beside it is in two parts.
-    if decisions.last() is some(previous) and is_same_drive(previous.run, run) { continue }
-    rival_row = if run.veer is some(side) {
-      layout.rows[run.row].neighbor(side)?.row
-    } else {
-      candidates.first_where(other => other.row != run.row)?.row
+    // A swerve, as round a cut, can make two runs in one alley and just one in the next. Then both
+    // of the two are candidates for one pass, or the one is a candidate for two.
+    in_alley = List
+      .filled_by(candidates.size, index => index)
+      .filter(index => index == choice.run or is_rest_of(chosen, candidates[index]))
+    for index in in_alley.sorted_by(index => candidates[index].entry.time) {
+      run = candidates[index]
+      if previous is some(before) and is_same_drive(before, run) { continue }
+      previous = run
+      for portion in run.portions {
+        rival_row = if run.veer is some(side) {
+          toward = if portion.part.is_reversed { side.opposite() } else { side }
+          layout.rows[portion.part.row].neighbor(toward)?.row
+        } else {
+          rival.map(other => row_beside(portion, candidates[other]))
+        }
+
+        decisions.push(Decision { portion, basis: choice.basis, rival_row })
+      }
     }
-
-    decisions.push(Decision { run, basis: choice.basis, rival_row })
   }
 
   decisions
+}
+
+fn is_rest_of(chosen: Run, other: Run) -> Bool {
+  other.alley == chosen.alley and other.veer is none
+}
+
+// The row that the machine was in when it began this portion, or came to next, if `rival` is real.
+fn row_beside(portion: Portion, rival: Run) -> Size {
+  at = rival.portions.find_where(other => other.end > portion.start) else rival.portions.size - 1
+  rival.portions[at].part.row
 }
 
 fn group(runs: [Run]) -> List<Candidates> {
@@ -220,7 +243,8 @@ fn by_turn(known: Run, pass: Candidates, layout: Layout, reading: Reading) -> Si
 fn drift_jump(a: Run, b: Run, layout: Layout, reading: Reading) -> F64? {
   (end, start) = if a.entry.time < b.entry.time { (a.exit, b.entry) } else { (b.exit, a.entry) }
   if start.time - end.time > drift_lasts { return none }
-  if not layout.rows[a.row].is_parallel_to(layout.rows[b.row]) { return none }
+  (row_a, row_b) = (a.portions[0].part.row, b.portions[0].part.row)
+  if not layout.rows[row_a].is_parallel_to(layout.rows[row_b]) { return none }
   allowance = reading.allowance(max(start.leeway, end.leeway))
   ((start.drift - end.drift).length() * 100.0 - F64(allowance)) / F64(min(a.spacing, b.spacing))
 }

@@ -12,12 +12,12 @@ fn decisions_of(drive: Drive, ranch: layout.Layout) -> List<Decision> {
 // Each pass as its row's name and its basis.
 fn passes_of(drive: Drive, ranch: layout.Layout = block(5)) -> Text {
   decisions_of(drive, ranch)
-    .map(pass => "{ranch.rows[pass.run.row].name} {pass.basis.name}")
+    .map(pass => "{ranch.rows[pass.portion.part.row].name} {pass.basis.name}")
     .join(", ")
 }
 
 fn rows_of(drive: Drive, ranch: layout.Layout) -> Text {
-  decisions_of(drive, ranch).map(pass => ranch.rows[pass.run.row].name).join(", ")
+  decisions_of(drive, ranch).map(pass => ranch.rows[pass.portion.part.row].name).join(", ")
 }
 
 // Drives up and down, where the fixes show each pass at the next of `xs`.
@@ -148,7 +148,7 @@ test "a pass in a dead heat is doubtful and names both rows, whichever way a str
 
   [pass] = decisions_of(drive.with_stray(each(0..32), each(0.0, 3000.0, -4.0), 0.0), ranch)
     else panic("one pass")
-  expect pass.basis == :doubtful and pass.rival_row == 1 - pass.run.row
+  expect pass.basis == :doubtful and pass.rival_row == 1 - pass.portion.part.row
 }
 
 // Drives rows 2, 3 and 4, with the fixes in each off by its drift, and by 15 cm to each side in
@@ -189,8 +189,8 @@ test "a pass that a stray moves is doubtful, and names the row that it was moved
         passes = decisions_of(drive.with_stray(at, east, 0.0), ranch)
         expect passes.size == 3
         for pass_at, pass in passes {
-          row = clean[pass_at].run.row
-          if pass.run.row == row { continue }
+          row = clean[pass_at].portion.part.row
+          if pass.portion.part.row == row { continue }
           moved += 1
           expect pass.basis == :doubtful and pass.rival_row == row
         }
@@ -280,7 +280,7 @@ test "a few metres of a slanted headland make no pass" {
 }
 
 fn travel_of(pass: Decision) -> F64 {
-  stations = pass.run.stations
+  stations = pass.portion.stations
   (stations[stations.size - 1].position.along - stations[0].position.along).abs()
 }
 
@@ -290,6 +290,7 @@ test "round a slanted headland, every pass has 15 m of travel, and the long ones
   for seed in 0..200 {
     passes = decisions_of(round_the_slant(stagger, seed), ranch)
     expect passes.filter(pass => travel_of(pass) <= 15.0).map(pass => travel_of(pass)).is_empty()
-    expect passes.filter(pass => travel_of(pass) > 50.0).map(pass => Int(pass.run.row)) == [0, 2]
+    expect passes.filter(pass => travel_of(pass) > 50.0).map(pass => Int(pass.portion.part.row))
+      == [0, 2]
   }
 }

@@ -76,3 +76,64 @@ test "a drive along cut alleys is settled as along whole ones, and counts in eve
     (parts[pass.row], pass.is_forward, pass.basis, rival, pass.metres_worked())
   })
 }
+
+// Rows 1 and 2 are 200 m long. The third alley is cut from 80 m to 120 m, into rows 3 and 4.
+fn pond_rows() -> List<(F64, F64, F64, F64)> {
+  [
+    (0.0, 0.0, 0.0, 200.0),
+    (7.0, 0.0, 7.0, 200.0),
+    (14.0, 0.0, 14.0, 80.0),
+    (14.0, 120.0, 14.0, 200.0),
+  ]
+}
+
+// Each pass as its row's name, its basis and the metres that it worked.
+fn passes_of(drive: Drive, rows: [(F64, F64, F64, F64)] = pond_rows()) -> List<Text> {
+  passes_in(layout.read(rows_csv(rows)), drive)
+    .map(pass => "{pass.row + 1} {pass.basis.name} {pass.metres_worked()}")
+}
+
+// Works row 2, and turns into the third alley with its fixes nearer to row 2.
+fn settled_by_turn(every: Duration = 1s) -> Drive {
+  Drive.from(5.2, 205.0, every: every).work_to(5.2, -5.0).work_to(10.3, -5.0)
+}
+
+test "each part still needs a pass's least travel" {
+  expect passes_of(settled_by_turn().work_to(10.3, 130.0))[1..] == ["3 turn 80"]
+  expect passes_of(settled_by_turn().work_to(10.3, 140.0))[1..] == ["3 turn 80", "4 turn 20"]
+}
+
+test "a part gets its pass though it's short, out of line, or has no fix beside it" {
+  var rows = pond_rows()
+  rows[3] = (14.3, 121.0, 14.0, 129.0)
+  rows.push((13.6, 170.0, 14.0, 200.0))
+  drive = settled_by_turn(each(1s, 15s)).work_to(10.3, 205.0)
+  expect passes_of(drive, rows)[1..] == ["3 turn 80", "4 turn 8", "5 turn 30"]
+}
+
+test "a part gets its pass though its own fixes have drifted out of its reach" {
+  drive = settled_by_turn().work_to(8.0, 205.0)
+  expect passes_of(drive)[1..] == ["3 turn 80", "4 turn 80"]
+}
+
+test "going round the cut casts no doubt, and work in the next alley counts there" {
+  x = each(7.0, 0.0, 21.0, 40.0)
+  drive = Drive.from(14.0, -5.0).work_to(14.0, 83.0).work_to(x, 83.0).work_to(x, 117.0)
+  passes = passes_of(drive.work_to(14.0, 117.0).work_to(14.0, 205.0))
+  expect (passes.first(), passes.last()) == (some("3 position 80"), some("4 position 80"))
+  expect passes[1..passes.size - 1].map(pass => pass[..1].to_int())
+    == if x == 7.0 { [2] } else if x == 0.0 { [1] } else { [] }
+}
+
+test "a pass carries on across a loss from one part to the other" {
+  drive = Drive.from(14.0, -5.0).work_to(14.0, 205.0).losing(77s, 133s)
+  expect passes_of(drive) == ["3 position 80", "4 position 80"]
+}
+
+test "both parts count if the way round a narrow cut leaves their reach, but not the next row's" {
+  var rows = pond_rows()
+  rows[3] = (14.0, 88.0, 14.0, 200.0)
+  drive = settled_by_turn().work_to(10.3, 81.0).work_to(-3.0, 81.0).work_to(-3.0, 87.0)
+  expect passes_of(drive.work_to(10.3, 87.0).work_to(10.3, 205.0), rows)[1..]
+    == ["3 turn 80", "4 turn 112"]
+}

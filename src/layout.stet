@@ -1,5 +1,6 @@
 // The ranch's rows. A row is the straight alley that the machines drive along.
 import graph { UnionFind }
+import ./alleys { Alley }
 import ./input { Mistake }
 import ./plane { Plane, Point, whole }
 
@@ -38,8 +39,10 @@ pub type Layout {
   pub readonly plane: Plane,
   pub readonly rows: List<Row>,
   pub readonly names_varieties: Bool,
+  pub readonly alleys: List<Alley> = [],
+  pub readonly alley_of: List<Size> = [],  // for each row, an index in `alleys`
   grid: Map<(Int, Int), List<Size>>,  // the rows that may be within reach of each square
-  blocks: List<Size> = [],            // for each row, a number that's the same throughout its block
+  blocks: List<Size> = [],  // for each row, a number that's the same throughout its block
 }
 
 // How many metres to each side of a row its neighbors and its fixes are looked for.
@@ -84,6 +87,7 @@ pub fn read(text: Str) -> Layout {
   var layout = Layout { plane, grid: grid_of(rows), rows, names_varieties }
   for at in 0..layout.rows.size { layout.meet_neighbors(at) }
   layout.blocks = blocks_of(layout.rows)
+  layout.find_alleys()
   layout
 }
 
@@ -151,6 +155,17 @@ fn blocks_of(rows: [Row]) -> List<Size> {
   blocks.labels(rows.size)
 }
 
+fn Layout.find_alleys(edit self) {
+  var by_block = Map<Size, List<Size>>()
+  for row, block in @blocks { by_block.get_or_insert(block, []).push(row) }
+
+  @alleys = alleys.find(by_block.values(), self)
+  @alley_of = List.filled(@rows.size, 0)
+  for at, alley in @alleys {
+    for part in alley.parts { @alley_of[part.row] = at }
+  }
+}
+
 // Whether these are one row, or lie end to end in one block, as on each side of a pond.
 pub fn Layout.is_same_alley(self, a: Size, b: Size) -> Bool {
   @blocks[a] == @blocks[b] and @rows[a].locate(@rows[b].start).offset.abs() < least_spacing
@@ -189,7 +204,7 @@ pub fn Layout.rows_toward(self, from: Size, side: Side, count: Size) -> List<Siz
   found
 }
 
-fn Row.point_at(self, along: F64) -> Point { @start + @direction * along }
+pub fn Row.point_at(self, along: F64) -> Point { @start + @direction * along }
 
 pub fn Row.locate(self, point: Point) -> Position {
   Position { along: @direction.dot(point - @start), offset: @direction.cross(point - @start) }

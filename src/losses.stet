@@ -1,5 +1,6 @@
 // Tells whether a machine changed alleys while it had no position.
-import ./layout { Layout, Row }
+import ./alleys { Alley }
+import ./layout { Layout }
 import ./logs { Fix }
 import ./lost { LostLines }
 import ./median { median }
@@ -12,16 +13,22 @@ pub type Arrival =
   | by_headland  // after a loss that took it aside, but began or ended outside the alleys
   | from_other_alley
 
-// `at` is an index in the track's trusted fixes, and `row` is any that lies near.
-pub fn Arrival.of(at: Size, track: Track, lost: LostLines, row: Row, layout: Layout) -> Arrival {
+// `at` is an index in the track's trusted fixes, and `alley` is any that lies near.
+pub fn Arrival.of(
+  at: Size,
+  track: Track,
+  lost: LostLines,
+  alley: Alley,
+  layout: Layout,
+) -> Arrival {
   if at == 0 { return :followed }
   (before, after) = (track.trusted_fix(at - 1).point, track.trusted_fix(at).point)
-  is_aside = are_apart(row.locate(before).offset, row.locate(after).offset, row.spacing())
+  is_aside = are_apart(alley.locate(before).offset, alley.locate(after).offset, alley.spacing)
     and follows_loss(at, track, lost)
     and are_apart(
-      line_from(at - 1, -1, track, lost, row),
-      line_from(at, 1, track, lost, row),
-      row.spacing(),
+      line_from(at - 1, -1, track, lost, alley),
+      line_from(at, 1, track, lost, alley),
+      alley.spacing,
     )
   if not is_aside { return :followed }
   if layout.is_in_alley(before) and layout.is_in_alley(after) {
@@ -31,8 +38,8 @@ pub fn Arrival.of(at: Size, track: Track, lost: LostLines, row: Row, layout: Lay
   }
 }
 
-// Whether two offsets from a row are in different alleys. Drift can put a tree row between two that
-// are close together, or put two that are a row apart on one side of it.
+// Whether two offsets from a line are in different alleys. Drift can put a tree row between two
+// that are close together, or put two that are a row apart on one side of it.
 fn are_apart(a: F64, b: F64, spacing: F64) -> Bool {
   rows = (a - b).abs() / spacing
   rows > 0.6 or (rows > 0.4 and (a / spacing).round() != (b / spacing).round())
@@ -40,12 +47,12 @@ fn are_apart(a: F64, b: F64, spacing: F64) -> Bool {
 
 // The offset that the fix at `at` and the next two in this direction agree on, so that one stray
 // beside a loss is outvoted. Fixes beyond another loss have no vote.
-fn line_from(at: Size, step: Int, track: Track, lost: LostLines, row: Row) -> F64 {
+fn line_from(at: Size, step: Int, track: Track, lost: LostLines, alley: Alley) -> F64 {
   has_voters =
     0 <= at + 2 * step < track.trusted.size and not follows_loss(max(at, at + step), track, lost)
   centimetres = List.filled_by(
     if has_voters { 3 } else { 1 },
-    nth => whole(row.locate(track.trusted_fix(at + nth * step).point).offset * 100.0),
+    nth => whole(alley.locate(track.trusted_fix(at + nth * step).point).offset * 100.0),
   )
   F64(median(centimetres)) / 100.0
 }

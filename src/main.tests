@@ -549,15 +549,19 @@ test "a loss across a turn makes up no pass, even if its lines are weeded out" w
   })
 }
 
-// Writes rows 1 and 2, of 200 m, and a third alley that's cut into rows 3 and 4. Returns a drive
-// along all three, whose fixes drift until only the turn settles the last.
-fn along_cut_alley(start: F64) -> Drive {
+// Rows 1 and 2 are 200 m long, and the third alley is cut into rows 3 and 4.
+fn write_cut_block() {
   write_file("rows.csv", rows_csv([
     (0.0, 0.0, 0.0, 200.0),
     (6.7, 0.0, 6.7, 200.0),
     (13.4, 0.0, 13.4, 90.0),
     (13.4, 110.0, 13.4, 200.0),
   ]))
+}
+
+// Works rows 1 and 2, and turns into the third alley. Its fixes drift until only the turn shows
+// that.
+fn into_cut_alley(start: F64) -> Drive {
   end = 200.0 - start
   Drive.from(0.0, start, hours(7), 5s)
     .work_to(0.0, end)
@@ -568,7 +572,8 @@ fn along_cut_alley(start: F64) -> Drive {
 
 test "a pass that a turn settles counts in both parts of a cut alley" with scenarios {
   with_tool(() => {
-    write_file("x.csv", along_cut_alley(205.0).work_to(9.9, -5.0).csv("S1", :shake))
+    write_cut_block()
+    write_file("x.csv", into_cut_alley(205.0).work_to(9.9, -5.0).csv("S1", :shake))
     write_file("rain.csv", "start,end,mm\n2026-08-10 02:00,2026-08-10 03:00,6\n")
     expect printed("rows.csv x.csv {nuts_left}") == """
       Rows, as of 2026-08-10 03:00
@@ -595,10 +600,20 @@ test "a pass that a turn settles counts in both parts of a cut alley" with scena
 
 test "but only as far as the machinery was on" with scenarios {
   with_tool(() => {
-    drive = along_cut_alley(-5.0).work_to(9.9, 150.0).coast_to(9.9, 205.0)
+    write_cut_block()
+    drive = into_cut_alley(-5.0).work_to(9.9, 150.0).coast_to(9.9, 205.0)
     write_file("x.csv", drive.csv("S1", :shake))
     expect printed("rows.csv x.csv --show rows --csv").lines()[1..]
       == ["1,200,0,200,0", "2,200,0,200,0", "3,90,0,90,0", "4,90,0,40,50"]
+  })
+}
+
+test "a doubtful pass beside a cut alley marks the skips in both of its parts" with scenarios {
+  with_tool(() => {
+    write_cut_block()
+    write_file("x.csv", Drive.from(9.9, -5.0).work_to(9.9, 205.0).csv("S1", :shake))
+    expect skipped("rows.csv x.csv --as-of 2026-08-03T00:00")[1..]
+      == [3, 4].map(row => "{row},0,90,90,shake,the step has moved on,doubtful")
   })
 }
 

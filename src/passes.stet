@@ -4,7 +4,7 @@ import ./layout { Layout }
 import ./logs { Fix, Machine, MachineLog }
 import ./lost { LostLines }
 import ./plane { Point }
-import ./runs { Run }
+import ./runs { Portion }
 import ./tracks { has_no_gap, is_part_of }
 import ./work { is_real_work }
 
@@ -59,7 +59,7 @@ pub fn Journey.of(log: MachineLog, layout: Layout) -> Journey {
     lost_lines: log.lost.signals.size,
   }
 
-  var last_run: Run? = none, last_place: Point? = none
+  var last_portion: Portion? = none, last_place: Point? = none
   for at, track in tracks.split(log.fixes) {
     invariant every pass in journey.passes { is_from(pass, log, layout) }
 
@@ -71,13 +71,13 @@ pub fn Journey.of(log: MachineLog, layout: Layout) -> Journey {
     if at > 0 { journey.gaps += 1 }
     journey.strays += track.fixes.size - track.trusted.size
     journey.time_astray += working_time_outside(decisions, track.fixes, log.lost)
-    if decisions.last() is some(last) { last_run = last.run }
+    if decisions.last() is some(last) { last_portion = last.portion }
     if track.trusted.last() is some(last) { last_place = track.fixes[last].point }
   }
 
-  if (log.fixes.last(), last_run, last_place) is (some(fix), some(run), some(place))
+  if (log.fixes.last(), last_portion, last_place) is (some(fix), some(portion), some(place))
       and fix.is_working {
-    journey.under_way = UnderWay.of(run, place, fix.time, layout)
+    journey.under_way = UnderWay.of(portion, place, fix.time, layout)
   }
 
   journey
@@ -88,9 +88,9 @@ fn Pass.of(decision: Decision, log: MachineLog, fixes: [Fix], layout: Layout) ->
   proved require has_no_gap(fixes, 0, fixes.size - 1)
   claim is_from(result, log, layout)
 
-  run = decision.run
-  row = layout.rows[run.row]
-  worked = work.along(run.stations, fixes, log.lost, row)
+  portion = decision.portion
+  row = layout.rows[portion.part.row]
+  worked = work.along(portion.stations, fixes, log.lost, row)
   prove every from in 0..=log.fixes.size {
     if is_part_of(fixes, log.fixes, from) { is_real_work(worked, log.fixes, log.lost, row) }
   } by {
@@ -99,12 +99,12 @@ fn Pass.of(decision: Decision, log: MachineLog, fixes: [Fix], layout: Layout) ->
 
   Pass {
     machine: log.machine,
-    row: run.row,
+    row: portion.part.row,
     basis: decision.basis,
     rival_row: decision.rival_row,
-    start: run.entry.time,
-    end: run.exit.time,
-    is_forward: run.is_forward(),
+    start: portion.start,
+    end: portion.end,
+    is_forward: portion.is_forward,
     worked,
   }
 }
@@ -113,15 +113,16 @@ pub fn Pass.metres_worked(self) -> Int { @worked.count(time => time is not none)
 
 pub fn Pass.is_doubtful_work(self) -> Bool { @basis == :doubtful and @metres_worked() > 0 }
 
-fn UnderWay.of(run: Run, place: Point, last_fix: Moment, layout: Layout) -> UnderWay? {
-  row = layout.rows[run.row]
+fn UnderWay.of(portion: Portion, place: Point, last_fix: Moment, layout: Layout) -> UnderWay? {
+  (at, is_forward) = (portion.part.row, portion.is_forward)
+  row = layout.rows[at]
   position = row.locate(place)
   if not row.is_beside(position) { return none }
 
   // It may have backed up since the run's end, or gone on after a gap in the log.
-  end = run.stations[run.stations.size - 1].position.along
-  reached = if run.is_forward() { max(end, position.along) } else { min(end, position.along) }
-  UnderWay { last_fix, row: run.row, is_forward: run.is_forward(), reached }
+  end = portion.part.along_row(portion.stations[portion.stations.size - 1].position)
+  reached = if is_forward { max(end, position.along) } else { min(end, position.along) }
+  UnderWay { last_fix, row: at, is_forward, reached }
 }
 
 // Whether the machine is still working its way toward some of the row's metres from `from` to `to`.
@@ -135,7 +136,7 @@ pub fn Journey.has_yet_to_reach(self, row: Size, from: Int, to: Int, as_of: Mome
 fn working_time_outside(decisions: [Decision], fixes: [Fix], lost: LostLines) -> Duration {
   var arrives_in_pass = List.filled(fixes.size, false)
   for decision in decisions {
-    stations = decision.run.stations
+    stations = decision.portion.stations
     for at in stations[0].fix + 1..=stations[stations.size - 1].fix { arrives_in_pass[at] = true }
   }
 

@@ -1,22 +1,23 @@
-// Finds where a track runs along a row. A machine that seems to drive between two rows makes a run
-// along each of them, and the module choice decides which is real.
+// Finds where a track runs along an alley. A machine that seems to drive between two alleys makes a
+// run along each of them, and the module choice decides which is real.
+import ./alleys { Alley, Part, Span }
 import ./course { Course }
-import ./layout { Layout, Position, Row, Side, reach }
+import ./layout { Layout, Position, Side, reach }
 import ./losses { Arrival }
 import ./lost { LostLines }
 import ./median { all_but_one_within, leeway, median }
 import ./plane { Point, whole }
 import ./tracks { Track }
 
-// A trusted fix, as seen from one row. `fix` is its index in the track's fixes, and `arrival` is
+// A trusted fix, as seen from one alley. `fix` is its index in the track's fixes, and `arrival` is
 // from the station before it.
 pub data Station { fix: Size, position: Position, arrival: Arrival }
 
-// A drive along one row in one direction. Its offsets are in centimetres to the row's left.
+// A drive along one alley in one direction. Its offsets are in centimetres to the alley's left.
 pub type Run {
-  pub readonly row: Size,
-  pub readonly spacing: Size,            // the row's, in centimetres
-  pub readonly stations: List<Station>,  // from one turn to the next, so some may be past the ends
+  pub readonly alley: Size,
+  pub readonly spacing: Size,            // the alley's, in centimetres
+  pub readonly portions: List<Portion>,  // one for each row, in the order that they were driven
   pub readonly entry: End,
   pub readonly exit: End,
   pub readonly halfway: Moment,  // by distance, however long it stopped on either side
@@ -29,6 +30,15 @@ pub type Run {
   claim every low: Int, high: Int {
     if all_but_one_within(@offsets, low, high) { low <= @offset <= high }
   }
+
+// As much of a run as lies along one row.
+pub data Portion {
+  part: Part,
+  stations: List<Station>,  // some may be past the row's ends
+  start: Moment,
+  end: Moment,
+  is_forward: Bool,  // from the row's start toward its end
+}
 
 // Where a run begins or ends. `drift` is how far off the fixes were there, if it's the right row.
 // One fix could change that by `leeway` centimetres.
@@ -58,10 +68,11 @@ const most_out_of_reach = 2
 pub fn find(track: Track, lost: LostLines, layout: Layout) -> List<Run> {
   var runs = List<Run>()
   for visit in visits(track, layout) {
-    row = layout.rows[visit.row]
-    for stations in stations_of(visit, track, lost, layout) {
-      for (first, last) in legs(stations, least_travel(row)) {
-        runs.append(runs_in(stations[first..=last], track, row, visit.row))
+    alley_at = layout.alley_of[visit.row]
+    alley = layout.alleys[alley_at]
+    for stations in stations_of(visit, track, lost, alley, layout) {
+      for (first, last) in legs(stations, least_travel(extent_of(stations, alley))) {
+        runs.append(runs_in(stations[first..=last], track, alley, alley_at))
       }
     }
   }
@@ -69,9 +80,22 @@ pub fn find(track: Track, lost: LostLines, layout: Layout) -> List<Run> {
   runs
 }
 
-fn least_travel(row: Row) -> F64 { min(shortest_run, F64(row.length) / 2.0) }
+fn least_travel(span: Span) -> F64 { min(shortest_run, span.length() / 2.0) }
 
-pub fn Run.is_forward(self) -> Bool { @exit.along > @entry.along }
+// The parts of the alley that the stations come to, and the cuts between them, count as one row.
+fn extent_of(stations: [Station], alley: Alley) -> Span {
+  if alley.parts is [only] { return only.span }
+
+  var reached = Span { from: F64.infinity(), to: -F64.infinity() }
+  for station in stations {
+    along = station.position.along
+    reached = Span { from: min(reached.from, along), to: max(reached.to, along) }
+  }
+
+  found = alley.parts_in(reached)
+  parts = if found.is_empty() { alley.parts[..1] } else { found }
+  Span { from: parts[0].span.from, to: parts[parts.size - 1].span.to }
+}
 
 // Whether too few fixes bear out the run's offset to outvote a stray.
 pub fn Run.is_thin(self) -> Bool { @offsets.size < 3 or count_agreeing(@offsets, @offset) < 2 }
@@ -80,24 +104,24 @@ fn count_agreeing(offsets: [Int], offset: Int) -> Int {
   offsets.count(other => (other - offset).abs() <= agreement)
 }
 
-// A spell that a track spends beside a row. `first` and `last` are indexes in `trusted`.
+// A spell that a track spends beside an alley. `first` and `last` are indexes in `trusted`, and
+// `row` is the one that it was last beside.
 data Visit { row: Size, first: Size, last: Size }
 
 fn visits(track: Track, layout: Layout) -> List<Visit> {
   var found = List<Visit>(), latest = Map<Size, Size>()
   for at, fix_at in track.trusted {
-    fix = track.fixes[fix_at]
-    for row in layout.rows_beside(fix.point) {
-      if latest.get(row) is some(visit_at) {
+    for row in layout.rows_beside(track.fixes[fix_at].point) {
+      alley = layout.alley_of[row]
+      if latest.get(alley) is some(visit_at) {
         edit visit = found[visit_at]
-        absence = fix.time - track.trusted_fix(visit.last).time
-        if at - visit.last <= 2 or absence <= longest_absence {
-          visit.last = at
+        if visit.goes_on_to(at, row, track, layout.alleys[alley]) {
+          visit = Visit { row, first: visit.first, last: at }
           continue
         }
       }
 
-      latest[row] = found.size
+      latest[alley] = found.size
       found.push(Visit { row, first: at, last: at })
     }
   }
@@ -105,19 +129,41 @@ fn visits(track: Track, layout: Layout) -> List<Visit> {
   found
 }
 
+// A visit goes on across a cut, however long that takes, unless the machine leaves the alley's
+// line.
+fn Visit.goes_on_to(self, at: Size, row: Size, track: Track, alley: Alley) -> Bool {
+  if row == @row {
+    absence = track.trusted_fix(at).time - track.trusted_fix(@last).time
+    return at - @last <= 2 or absence <= longest_absence
+  }
+
+  var out_of_reach = 0
+  for between in @last + 1..at {
+    is_out = alley.locate(track.trusted_fix(between).point).offset.abs() > reach
+    out_of_reach = if is_out { out_of_reach + 1 } else { 0 }
+    if out_of_reach > most_out_of_reach { return false }
+  }
+
+  true
+}
+
 // Takes in two fixes on each side of the visit, so that work can be followed right to the row's
 // ends, even if one is a stray. The reach widens past the ends, where a machine may already be
 // turning away. Starts a new list wherever the machine went out of reach and came back.
-fn stations_of(visit: Visit, track: Track, lost: LostLines, layout: Layout) -> List<List<Station>> {
-  row = layout.rows[visit.row]
+fn stations_of(
+  visit: Visit,
+  track: Track,
+  lost: LostLines,
+  alley: Alley,
+  layout: Layout,
+) -> List<List<Station>> {
   var lists = List<List<Station>>(), latest: Size = 0, arrival = Arrival.followed
   for at in max(visit.first - 2, 0)..min(visit.last + 3, track.trusted.size) {
-    here = Arrival.of(at, track, lost, row, layout)
+    here = Arrival.of(at, track, lost, alley, layout)
     if Int(here) > Int(arrival) { arrival = here }
 
-    position = row.locate(track.trusted_fix(at).point)
-    past_end = max(max(-position.along, position.along - F64(row.length)), 0.0)
-    if position.offset.abs() > reach + past_end { continue }
+    position = alley.locate(track.trusted_fix(at).point)
+    if position.offset.abs() > reach + alley.past_ends(position) { continue }
     if lists.is_empty() or at - latest > most_out_of_reach + 1 { lists.push([]) }
     lists[lists.size - 1].push(Station { fix: track.trusted[at], position, arrival })
     latest = at
@@ -154,18 +200,25 @@ fn legs(stations: [Station], slack: F64) -> List<(Size, Size)> {
 
 // Cuts a leg wherever it crosses to another row, seen or unseen. The move across belongs to neither
 // part.
-fn runs_in(leg: [Station], track: Track, row: Row, row_at: Size) -> List<Run> {
+fn runs_in(leg: [Station], track: Track, alley: Alley, alley_at: Size) -> List<Run> {
   var runs = List<Run>(), first: Size = 0, came_from: Side? = none
   while first < leg.size {
     rest = in_one_alley(leg[first..])
-    samples = sample(rest, row)
-    (size, veer): (Int, Side?) = match course_of(samples, track, row) {
-      :steady => (rest.size, unseen_crossing(rest, leg[first + rest.size..], row))
+    span = extent_of(rest, alley)
+    samples = sample(rest, span)
+    (size, veer): (Int, Side?) = match course_of(samples, track, alley) {
+      :steady => (rest.size, unseen_crossing(rest, leg[first + rest.size..], span))
       :wanders(side) => (rest.size, some(side))
-      :crosses(at, toward) => (rest.count(station => station.fix < samples[at].fix), some(toward))
+      :crosses(at, toward) => {
+        // There are no trees in a cut, so a swerve there casts no doubt.
+        is_in_cut = samples[at - 1..=at].any(station => alley.past_ends(station.position) > 0.0)
+        size_before = rest.count(station => station.fix < samples[at].fix)
+        (size_before, if is_in_cut { none } else { some(toward) })
+      }
     }
 
-    if Run.of(rest[..size], veer else came_from, track, row, row_at) is some(run) { runs.push(run) }
+    found = Run.of(rest[..size], veer else came_from, track, alley, alley_at)
+    if found is some(run) { runs.push(run) }
     first += size
     came_from = veer?.opposite()
   }
@@ -181,10 +234,10 @@ fn in_one_alley(stations: [Station]) -> [Station] {
 }
 
 // A machine that carries on the same way in another alley after a loss has crossed, and not turned.
-fn unseen_crossing(before: [Station], after: [Station], row: Row) -> Side? {
+fn unseen_crossing(before: [Station], after: [Station], span: Span) -> Side? {
   found = try after.first()
   travel = min(followed_travel(before), followed_travel(in_one_alley(after)))
-  if travel <= least_travel(row) { return none }
+  if travel <= least_travel(span) { return none }
   Side.of(found.offset() - before[before.size - 1].offset())
 }
 
@@ -201,11 +254,11 @@ fn followed_travel(leg: [Station]) -> F64 {
 }
 
 // A step that comes with a long stop may be just the drift that built up meanwhile, so it's no cut.
-fn course_of(samples: [Station], track: Track, row: Row) -> Course {
+fn course_of(samples: [Station], track: Track, alley: Alley) -> Course {
   [first, .., last] = samples else return :steady
   length = max((last.position.along - first.position.along).abs(), piece_length)
   piece_size = whole(F64(samples.size) * piece_length / length)
-  match Course.of(offsets_of(samples), spacing_of(row), piece_size) {
+  match Course.of(offsets_of(samples), spacing_of(alley), piece_size) {
     :crosses(at, toward) if has_long_stop(samples[at - 3..at + 3], track) =>
       :wanders(if at * 2 >= samples.size { toward } else { toward.opposite() })
     other => other
@@ -217,30 +270,79 @@ fn has_long_stop(samples: [Station], track: Track) -> Bool {
   List.filled_by(times.size - 1, at => times[at + 1] - times[at]).any(wait => wait > drift_lasts)
 }
 
-fn spacing_of(row: Row) -> Size { whole(row.spacing() * 100.0) }
+fn spacing_of(alley: Alley) -> Size { whole(alley.spacing * 100.0) }
 
-// Returns none for a leg that's too short, too far from the row, or that cuts across it.
-fn Run.of(leg: [Station], veer: Side?, track: Track, row: Row, row_at: Size) -> Run? {
-  if followed_travel(leg) <= least_travel(row) { return none }
+// Returns none for a leg that's too short, too far from the alley, or that cuts across it.
+fn Run.of(leg: [Station], veer: Side?, track: Track, alley: Alley, alley_at: Size) -> Run? {
+  span = extent_of(leg, alley)
+  if followed_travel(leg) <= least_travel(span) { return none }
 
-  var samples = sample(leg, row)
-  if samples.size < 3 { samples = try sparse_samples(leg, samples, track, row) }
+  var samples = sample(leg, span)
+  if samples.size < 3 { samples = try sparse_samples(leg, samples, track, span) }
 
   offsets = offsets_of(samples)
   offset = median(offsets)
-  spacing = spacing_of(row)
+  spacing = spacing_of(alley)
   if offset.abs() > spacing * 3 / 4 { return none }
 
   // One or two samples say little about when the run began and ended.
   bounds = if samples.size < 3 { leg } else { samples[..] }
-  entry = End.of(bounds[0], samples, track, row)
-  exit = End.of(bounds[bounds.size - 1], samples.reversed(), track, row)
+  entry = End.of(bounds[0], samples, track, alley)
+  exit = End.of(bounds[bounds.size - 1], samples.reversed(), track, alley)
 
   // A stray beside a fix from the turn can pull one end aside, so the other samples can overrule.
   is_slanted = (exit.drift - entry.drift).length() > 1.5 + (exit.along - entry.along).abs() / 10.0
   if is_slanted and count_agreeing(offsets, offset) * 2 <= offsets.size { return none }
+
+  portions = portions_of(leg, track, alley.parts_in(span))
+  if portions.is_empty() { return none }
+
   halfway = time_halfway(bounds, track)
-  Run { row: row_at, spacing, stations: leg, entry, exit, halfway, offsets, offset, veer }
+  Run { alley: alley_at, spacing, portions, entry, exit, halfway, offsets, offset, veer }
+}
+
+// Shares a leg out among the parts that it comes to. Each takes in two stations past any cut.
+fn portions_of(leg: [Station], track: Track, parts: [Part]) -> List<Portion> {
+  is_ascending = leg[leg.size - 1].position.along > leg[0].position.along
+  var portions = List<Portion>()
+  for at, part in if is_ascending { copy parts } else { parts.reversed() } {
+    (low, high) = (part.span.from, part.span.to)
+    entered = leg.find_where(station => if is_ascending {
+      station.position.along >= low
+    } else {
+      station.position.along <= high
+    }) else continue
+
+    left = leg.find_last_where(station => if is_ascending {
+      station.position.along <= high
+    } else {
+      station.position.along >= low
+    }) else continue
+
+    from = if at == 0 { 0 } else { max(entered - 2, 0) }
+    to = if at == parts.size - 1 { leg.size } else { min(left + 3, leg.size) }
+    found = Portion.of(leg[from..to], track, part, is_ascending != part.is_reversed)
+    if found is some(portion) { portions.push(portion) }
+  }
+
+  portions
+}
+
+// Returns none if the row has too little of the run for a pass.
+fn Portion.of(stations: [Station], track: Track, part: Part, is_forward: Bool) -> Portion? {
+  samples = sample(stations, part.span)
+  is_sparse = samples.size < 3
+  travel = if is_sparse { travel_within(stations, part.span) } else { followed_travel(stations) }
+  if travel <= least_travel(part.span) { return none }
+
+  bounds = if is_sparse { stations } else { samples[..] }
+  (start, end) = (track.fixes[bounds[0].fix].time, track.fixes[bounds[bounds.size - 1].fix].time)
+  Portion { part, stations, start, end, is_forward }
+}
+
+fn travel_within(leg: [Station], span: Span) -> F64 {
+  (first, last) = (leg[0].position.along, leg[leg.size - 1].position.along)
+  (last.clamp(span.from, span.to) - first.clamp(span.from, span.to)).abs()
 }
 
 // A time between the two middle stations.
@@ -253,32 +355,31 @@ fn time_halfway(stations: [Station], track: Track) -> Moment {
 // A short row may have just one or two fixes beside it, and all the more so if one was a stray. The
 // leg then counts if the fixes past the ends show that the machine drove through. Returns those of
 // `beside` that can be believed.
-fn sparse_samples(leg: [Station], beside: [Station], track: Track, row: Row) -> List<Station>? {
+fn sparse_samples(leg: [Station], beside: [Station], track: Track, span: Span) -> List<Station>? {
   (first, last) = (leg[0], leg[leg.size - 1])
-  length = F64(row.length)
-  travel = last.position.along.clamp(0.0, length) - first.position.along.clamp(0.0, length)
+  travel = travel_within(leg, span)
   missing = track.is_in_burst[first.fix..=last.fix].count(is_bad => not is_bad) - leg.size
-  if leg.size < 3 or missing > 1 or travel.abs() <= least_travel(row) { return none }
+  if leg.size < 3 or missing > 1 or travel <= least_travel(span) { return none }
 
   if offsets_of(beside) is [one, other] and (one - other).abs() <= agreement { return beside }
 
   // A stray alone mustn't make a pass, so one fix will do only if the leg runs from end to end.
-  if travel.abs() < length { return none }
+  if travel < span.length() { return none }
   [try beside.max_by(station => count_agreeing(offsets_of(leg), station.offset()))]
 }
 
 // Keeps a station each time that the machine has made some headway beside the row, or on a short
 // leg all that are beside it.
-fn sample(leg: [Station], row: Row) -> List<Station> {
+fn sample(leg: [Station], span: Span) -> List<Station> {
   if leg.size <= short_leg {
-    return leg.filter(station => row.is_beside(station.position))
+    return leg.filter(station => span.is_beside(station.position))
   }
 
   sign = if leg[leg.size - 1].position.along > leg[0].position.along { 1.0 } else { -1.0 }
   var samples = List<Station>(), reached = -F64.infinity()
   for station in leg {
     headway = sign * station.position.along
-    if row.is_beside(station.position) and headway >= reached + sample_gap {
+    if span.is_beside(station.position) and headway >= reached + sample_gap {
       samples.push(station)
       reached = headway
     }
@@ -293,10 +394,10 @@ fn offsets_of(samples: [Station]) -> List<Int> { samples.map(station => station.
 
 // `samples` start at this end. At least three are used if there are that many, so that one can't
 // decide the drift.
-fn End.of(bound: Station, samples: [Station], track: Track, row: Row) -> End {
+fn End.of(bound: Station, samples: [Station], track: Track, alley: Alley) -> End {
   along = bound.position.along
   near = samples.count(station => (station.position.along - along).abs() <= end_zone)
   offsets = offsets_of(samples.first_items(max(3, min(near, samples.size / 2))))
-  drift = row.direction.perpendicular() * (F64(median(offsets)) / 100.0)
+  drift = alley.direction.perpendicular() * (F64(median(offsets)) / 100.0)
   End { time: track.fixes[bound.fix].time, along, drift, leeway: leeway(offsets) }
 }

@@ -6,9 +6,9 @@ fn runs_of(drive: Drive) -> List<Text> {
   ranch = block(3)
   found = tracks.split(drive.fixes).flat_map(track => find(track, LostLines.empty(), ranch))
   found
-    .sorted_by(run => (run.entry.time, run.row))
+    .sorted_by(run => (run.entry.time, run.portions[0].part.row))
     .map(
-      run => "{ranch.rows[run.row].name}: {run.entry.along.to_fixed(0)} to {run.exit.along.to_fixed(0)} at {run.offset}"
+      run => "{ranch.rows[run.portions[0].part.row].name}: {run.entry.along.to_fixed(0)} to {run.exit.along.to_fixed(0)} at {run.offset}"
     )
 }
 
@@ -53,5 +53,6 @@ test "a quick trip down a distant row makes no run in the row that the machine c
   up = Drive.from(0.0, -6.0, every: 5s).work_to(0.0, 36.0)
   drive = up.work_to(14.0, 36.0).work_to(14.0, -6.0).work_to(0.0, -6.0).work_to(0.0, 36.0)
   found = find(tracks.split(drive.fixes)[0], LostLines.empty(), block(3, 30.0))
-  expect found.sorted_by(run => run.entry.time).map(run => Int(run.row)) == [0, 2, 0]
+  expect found.sorted_by(run => run.entry.time).map(run => Int(run.portions[0].part.row))
+    == [0, 2, 0]
 }

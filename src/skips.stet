@@ -66,7 +66,10 @@ fn unsure_steps(harvest: Harvest) -> Set<(Size, Step)> {
     for pass in row.passes {
       if pass.basis != :doubtful { continue }
       unsure.add((pass.row, pass.machine.step))
-      if pass.rival_row is some(rival) { unsure.add((rival, pass.machine.step)) }
+      rival = pass.rival_row else continue
+      for part in harvest.layout.alleys[harvest.layout.alley_of[rival]].parts {
+        unsure.add((part.row, pass.machine.step))
+      }
     }
   }
 
