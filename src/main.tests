@@ -625,6 +625,33 @@ test "a wrong command line is refused" with scenarios {
   })
 }
 
+test "an option that takes one value is refused if it's given twice" with scenarios {
+  with_tool(() => {
+    write_file("rain.csv", "start,end,mm\n2026-08-10 02:00,2026-08-10 03:00,6\n")
+    write_file("july.csv", "start,end,mm\n2026-07-20 02:00,2026-07-20 03:00,1\n")
+    (option, first, second) = each(
+      ("--rain", "rain.csv", "july.csv"),
+      ("--rain", "rain.csv", "rain.csv"),
+      ("--plan", "plan.csv", "plan.csv"),
+      ("--as-of", "2026-08-04T08:00", "2026-08-04T08:00"),
+      ("--min-skip", "5", "5"),
+    )
+    result = run_command(
+      "{option}{each(" ", "=")}{first} {everything} {option}{each(" ", "=")}{second} --show rain"
+    )
+    expect (result.exit_code, result.stdout) == (2, "") and result.stderr.contains(option)
+  })
+}
+
+test "--show and --csv may be repeated" with scenarios {
+  with_tool(() => {
+    rows = printed("{everything} --show rows")
+    expect printed("{everything} --show rows --show=rows") == "{rows}\n{rows}"
+    expect printed("{everything} --csv --show rows --csv")
+      == printed("{everything} --show rows --csv")
+  })
+}
+
 // Rows of 40 m, in which two varieties alternate.
 fn two_varieties(count: Size) -> Text { planted(block_csv(count, 40.0), ["Nonpareil", "Monterey"]) }
 
