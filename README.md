@@ -26,6 +26,8 @@ That prints [example/report.txt](example/report.txt), which includes:
 | `--as-of TIME` | Reports on the harvest as it stood then, and leaves out later fixes. The default is the last fix, or the end of the last rain if that's later. |
 | `--min-skip METRES` | Lists only skips and jobs that are at least this long, 5 by default. Raise it if fixes are further apart than that. Shorter skips still count as unfinished. |
 
+`--rain`, `--plan`, `--as-of` and `--min-skip` are refused if they're given more than once, even with the same value.
+
 In choosing the default time, a fix is passed over as wrongly dated if no machine has an earlier one in the
 30 days before it. If that leaves none, the last fix is used. Several wrongly dated fixes together still
 need `--as-of`. In all of this, [lost lines](#when-a-log-loses-its-position) count as fixes do.

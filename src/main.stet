@@ -81,7 +81,7 @@ fn run(options: Options) -> Text {
 }
 
 fn main() -> u8 {
-  options = cli.read<Options>("almonds") catch e { return cli.report(e) }
+  options = cli.read<Options>("almonds", reject_repeats: true) catch e { return cli.report(e) }
   output = run(options) catch e {
     return io.report(2, "almonds: {system.unquoted_line(e.message)}")
   }
