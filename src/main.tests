@@ -398,6 +398,41 @@ test "over a minute with no position is a gap, however many lost lines lie in it
   })
 }
 
+// Works a row of 120 m. It has no good position from `last_good` until 95 s, but one wild fix.
+fn write_long_loss(last_good: Duration) {
+  write_file("rows.csv", block_csv(1, 120.0))
+  drive = Drive.from(0.0, -5.0, hours(7), 5s).work_to(0.0, 125.0).with_stray(12, 900.0, 845.0)
+  write_file("x.csv", drive.losing(last_good + 5s, 55s).losing(65s, 90s).csv("S1", :shake))
+}
+
+test "one wild fix doesn't hide a long loss" with scenarios {
+  with_tool(() => {
+    write_long_loss(25s)
+    expect printed("rows.csv x.csv --show rows --show skipped --show machines") == """
+      Rows, as of 2026-08-01 07:02
+      row  length_m  finished_m  partly_m  untouched_m
+      1         120           0        50           70
+      In all: 0 m finished, 50 m partly harvested, 70 m untouched.
+
+      Skipped stretches
+      row  from_m  to_m  length_m  missed  sign                       note
+      1        20    90        70  shake   done elsewhere in the row
+
+      {machines_header}
+      S1       shake     15       1     1       2                          0
+      No position: 12 lines from S1 (shake).
+
+      """
+  })
+}
+
+test "at exactly a minute, the pass carries on" with scenarios {
+  with_tool(() => {
+    write_long_loss(35s)
+    expect printed("rows.csv x.csv --show rows --csv").lines()[1..] == ["1,120,0,120,0"]
+  })
+}
+
 test "a lost time counts once, unless it has a position or is after the report's time"
     with scenarios {
   with_tool(() => {
