@@ -35,6 +35,10 @@ pub spec fn LostLines.is_on_between(self, from: Moment, to: Moment) -> Bool {
   every signal in @signals { signal.is_working or not from < signal.time < to }
 }
 
+pub spec fn LostLines.has_any_between(self, from: Moment, to: Moment) -> Bool {
+  any signal in @signals { from < signal.time < to }
+}
+
 // Those that are later than `from` and earlier than `to`, in time order.
 pub fn LostLines.between(self, from: Moment, to: Moment) -> [Signal] {
   claim every signal in @signals { result.has(signal) == (from < signal.time < to) }

@@ -224,6 +224,52 @@ test "a burst may leave a short row with just two good fixes" {
   expect work_of(drive.with_burst(3, 6, 0.0, 300.0), 40.0) == ["1: 0-40"]
 }
 
+// Some seconds with no good position. The lines in them are lost, or have bad fixes.
+data Spell { is_lost: Bool, length: Brief }
+type Brief = Int where 1 <= it <= 45
+type Spells = List<Spell> where it.size <= 5
+
+test "over a minute between good positions is one gap, whatever lies among its lost lines" (
+  burst: Burst,
+  spells: Spells,
+) {
+  every = each(1, 2, 5)
+
+  // The machine passes y at y + 10 seconds. It's last seen at 40 m, and its next line is lost.
+  var drive = Drive.from(0.0, -10.0, every: 1s * every).work_to(0.0, 350.0)
+  before = 50 / every
+  var after = before + 2, bad = 0
+  var lost: List<(Int, Int)> = [(before + 1, before + 1)]
+  for spell in spells {
+    count = spell.length.ceil_div(every)
+    if spell.is_lost or (bad + count + 2) * every > 60 {
+      lost.push((after, after + count - 1))
+    } else {
+      // Any nearer, and the machine could have driven there while it was lost.
+      Burst { ..burst, reach: max(burst.reach, 1) }.spoil(edit drive.fixes[after..after + count])
+      bad += count
+    }
+
+    after += count
+  }
+
+  for (first, last) in lost {
+    drive = drive.losing(1s * (first * every), 1s * (last * every))
+  }
+
+  (from, to) = (before * every - 10, after * every - 10)
+  is_gap = to - from > 60
+  journey = journey_of(drive, 340.0)
+  expect journey.worked_in(1, 340) == List.filled_by(340, at => not (is_gap and from <= at < to))
+  expect (journey.gaps, journey.strays) == (Int(is_gap), bad)
+}
+
+test "with no lost line between them, a pass carries on across a stray, however long that takes" {
+  drive = Drive.from(0.0, -20.0, every: 40s).work_to(0.0, 420.0).with_stray(5, 900.0, 900.0)
+  expect work_of(drive, 400.0) == ["1: 0-400"]
+  expect journey_of(drive, 400.0).gaps == 0
+}
+
 // Drives up row 1 of 380 m, but crosses to row 2 between `from` and `to`.
 fn crossing(from: F64, to: F64, every: Duration = 2s) -> Drive {
   Drive.from(0.0, -6.0, every: every).work_to(0.0, from).work_to(7.0, to).work_to(7.0, 386.0)

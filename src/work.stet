@@ -33,9 +33,15 @@ pub spec fn works_between(
     and has_no_gap(fixes, first, last)
     and (every at in first..=last { fixes[at].is_working })
     and lost.is_on_between(fixes[first].time, fixes[last].time)
+    and has_no_long_loss(lost, fixes[first].time, fixes[last].time)
     and is_between(fixes[first].time, fixes[last].time, time)
     and min(place_of(fixes[first], row), place_of(fixes[last], row)) <= metre * 100 + 50
     and metre * 100 + 50 < max(place_of(fixes[first], row), place_of(fixes[last], row))
+}
+
+// Whatever other fixes lie between these times, they don't start the minute again.
+spec fn has_no_long_loss(lost: LostLines, from: Moment, to: Moment) -> Bool {
+  to - from <= 60s or not lost.has_any_between(from, to)
 }
 
 spec fn is_between(a: Moment, b: Moment, time: Moment) -> Bool { min(a, b) <= time <= max(a, b) }
