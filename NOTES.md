@@ -1,15 +1,16 @@
 # Notes
 
 ## Open questions about the spec
-- **Is a stray a position, for the limit of a minute?** Here it is, since a log that was accepted before can
-  have work across a stray whose neighbors are over a minute apart, and has to keep its report. So a stray
-  among lost lines starts the minute again, and the ground counts as worked though the good positions around
-  it are further apart. Should that be a gap?
+- **Where does a burst's minute begin and end?** Here it runs from the last good fix to the next, as it does for a
+  loss. So with a fix every 5 s, eleven bad fixes are a burst and twelve aren't.
+- **Is a position in the headland in an alley, for a loss across a turn?** Here it isn't. So if a machine is last seen
+  working partway along a row, and is found past the end of the next, the rest of its row still counts as worked.
 
 ## Rules that must always hold
 1. A pass never hops across a tree row because of one stray fix. (It can't hold for a dead heat: change
    a log from row 1 to row 2 a fix at a time, and some one fix tips it. See the limits in README.md.)
-2. Travel with the machinery switched off counts as no work, even if only a lost line says that it was off.
+2. Travel with the machinery switched off counts as no work, even beside a burst of bad fixes or a loss of position,
+   and even if only a lost line says that it was off.
 3. Each row's finished, partly harvested and untouched lengths add up to its full length.
 4. No ground is called finished while nuts that were shaken onto it are still to be swept or picked up.
 5. Nuts that lay out in logged rain are always listed, and nuts that didn't never are.
@@ -24,7 +25,8 @@
 11. A variety that no machine has worked in a block has no skips there.
 12. Apart from the tables `varieties`, `ready` and `early`, varieties change only the skips, and a plan
     changes nothing.
-13. No ground is counted as worked across more than a minute with no position.
+13. No ground is counted as worked across more than a minute with no position, or across lost lines with over a
+    minute between good positions.
 14. A pass along a cut alley counts in each part that it worked.
 
 ## Other rules
@@ -47,6 +49,7 @@
   goes on the same way in the next row, it has crossed, and both parts are doubtful.
 - A position past the rows' ends is in no alley. A loss that begins or ends there still takes a pass to its row's
   end, but if it moved the machine aside, it doesn't count toward the pass's least travel.
+- Time on lost lines doesn't count toward a burst's minute, so a burst within a long loss is still one.
 - `minutes_on_outside_passes` goes by lost lines' signals too, but takes in no time in a gap, or before a
   machine's first position or after its last.
 - In judging skips, lost lines after a machine's last position say nothing, even if they're off.
@@ -82,8 +85,9 @@
   README.md gives the signs of a skip. Ground with none of them is just waiting.
 - If several passes tie for last beside a gap, all of their machines have to move on, or a day to pass.
 - A stretch ends where its passes change, where a machine paused for over 15 minutes, or between
-  wet and dry nuts. The drying table gives its earliest shake, and its latest sweep and pickup, and its
+  wet and dry nuts. The drying table gives its earliest shake, and the latest of its metres' sweeps and pickups. Its
   rain is what fell between that shake and that pickup. The history gives the times at its first metre.
+- If nuts are swept twice, the drying table gives the first sweep since their last shake.
 - Rain of 0 mm is no rain. A spell that the nuts were out for only part of is taken to have fallen evenly.
 - A variety's name loses the spaces around it, as any cell does. Its case counts.
 - A plan is checked in full, even its extra varieties, and even if no table that's shown needs it. Its days

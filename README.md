@@ -53,7 +53,8 @@ A log's line whose `lat` and `lon` are both blank is a *lost line*. Its other ce
   But if a lost line between them says that the machinery was off, that ground isn't worked.
 - If the two positions are in different alleys, the way between them is work in neither. That holds too if the
   lost lines were weeded out, or if a burst hides the way.
-- If they're over a minute apart, it's a gap in the log, however many lost lines lie in it.
+- If they're over a minute apart, it's a gap in the log, however many lost lines lie in it, and whatever strays or
+  bursts lie there too. With no lost line between them, a pass carries on across a stray.
 - In judging skips, a machine's log ends at its last position.
 
 Lost lines count in neither `fixes` nor `strays`, so a machine that has only those is listed with zeros. They're
@@ -157,8 +158,9 @@ Proved, for every input:
   makes up no position, and loses no time that has one, up to the report's time.
   It isn't proved that the two fixes are in the pass's row. That a leap or a drive elsewhere between them is no
   work is only tested, and so is that no travel with the machinery on is left out.
-- **No position.** Between those two fixes, the log never goes more than a minute without a position. A stray
-  counts as a position, however far off it is. That a pass carries on across a shorter loss is only tested.
+- **No position.** Between those two fixes, the log never goes more than a minute without a position. If a lost
+  line lies between them, they're at most a minute apart, whatever other fixes lie there too. That the two are good
+  positions, and not strays or part of a burst, is only tested. So is that a pass carries on across a shorter loss.
 - **Lengths.** Each row's finished, partly harvested and untouched lengths add up to its full length,
   and its stretches cover each metre once.
 - **Finished ground.** A metre is finished if, and only if, it was shaken, and each shake was followed by a

@@ -1,12 +1,14 @@
 // Finds the bursts of bad fixes in a log: those that leap away and back within a minute.
 import ./layout { ranch_radius }
 import ./logs { Fix }
+import ./lost { LostLines }
 import ./median { median }
 import ./plane { whole }
 import ./tracks { speed_between, steady_course, wander }
 import ./work { top_speed }
 
-// From the last good fix to the next.
+// From the last good fix to the next. Time on lost lines is left out, so that a burst among them is
+// still found, and can't hide a gap.
 const longest_burst = 60s
 
 // In metres a second. A machine that stops at every tree seems to be standing, so none is taken to
@@ -34,13 +36,13 @@ const support_for_burst = 5
 
 // Returns whether each fix is in a burst. `seems_stray` has a verdict on each fix by itself, which
 // may be wrong beside a burst.
-pub fn find(fixes: [Fix], seems_stray: [Bool]) -> List<Bool> {
+pub fn find(fixes: [Fix], seems_stray: [Bool], lost: LostLines) -> List<Bool> {
   // The good fixes between two strays leap away and back too, so lone strays are set aside.
   kept = List
     .filled_by(fixes.size, at => at)
     .filter(at => not (seems_stray[at] and is_bypassed(fixes, at)))
   var is_in_burst = List.filled(fixes.size, false)
-  for (before, after) in ends_of_bursts(kept.map(at => fixes[at])) {
+  for (before, after) in ends_of_bursts(kept.map(at => fixes[at]), lost) {
     for at in kept[before] + 1..kept[after] { is_in_burst[at] = true }
   }
 
@@ -55,10 +57,10 @@ fn is_bypassed(fixes: [Fix], at: Size) -> Bool {
 
 // Returns the good fixes on each side of each burst. Those between two bursts look like one as
 // well, so this takes the reading that accounts for the most leaps, and then the best supported.
-fn ends_of_bursts(fixes: [Fix]) -> List<(Size, Size)> {
-  pieces = pieces_of(fixes)
+fn ends_of_bursts(fixes: [Fix], lost: LostLines) -> List<(Size, Size)> {
+  (pieces, clock) = (pieces_of(fixes), clock_of(fixes, lost))
   var best: List<Reading> = [Reading {}]
-  for at in 1..pieces.size { best.push(best_reading(fixes, pieces[..=at], best)) }
+  for at in 1..pieces.size { best.push(best_reading(fixes, clock, pieces[..=at], best)) }
 
   var ends = List<(Size, Size)>(), good = best.size - 1
   while good > 0 {
@@ -70,13 +72,24 @@ fn ends_of_bursts(fixes: [Fix]) -> List<(Size, Size)> {
   ends
 }
 
+// The time up to each fix, by a clock that stops at a lost line and starts again at the next fix.
+fn clock_of(fixes: [Fix], lost: LostLines) -> List<Duration> {
+  var clock: List<Duration> = [0s]
+  for at in 1..fixes.size {
+    (from, to) = (fixes[at - 1].time, fixes[at].time)
+    clock.push(clock[at - 1] + ((lost.between(from, to).first()?.time else to) - from))
+  }
+
+  clock
+}
+
 // `earlier` has the best reading as far as each piece but the last.
-fn best_reading(fixes: [Fix], pieces: [Piece], earlier: [Reading]) -> Reading {
+fn best_reading(fixes: [Fix], clock: [Duration], pieces: [Piece], earlier: [Reading]) -> Reading {
   last = pieces.size - 1
   after = pieces[last]
   var best = Reading { ..earlier[last - 1], previous: last - 1 }
   for previous, before in reverse pieces[..last - 1] {
-    if fixes[after.first].time - fixes[before.last].time > longest_burst { break }
+    if clock[after.first] - clock[before.last] > longest_burst { break }
 
     leaps = earlier[previous].leaps + last - previous
     support = earlier[previous].support + before.size() + after.size() - support_for_burst

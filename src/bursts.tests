@@ -3,7 +3,7 @@ import ./tracks
 
 // The fixes whose positions aren't used.
 fn bad_fixes(drive: Drive) -> List<Int> {
-  [track] = tracks.split(drive.fixes) else panic("the drive has no gap")
+  [track] = tracks.split(drive.fixes, LostLines.empty()) else panic("the drive has no gap")
   indexes(0, drive.fixes.size).filter(at => not track.trusted.any(kept => kept == at))
 }
 

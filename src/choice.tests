@@ -5,7 +5,7 @@ import ./runs
 import ./tracks
 
 fn decisions_of(drive: Drive, ranch: layout.Layout) -> List<Decision> {
-  tracks.split(drive.fixes)
+  tracks.split(drive.fixes, LostLines.empty())
     .flat_map(track => decide(runs.find(track, LostLines.empty(), ranch), ranch))
 }
 

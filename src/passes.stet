@@ -25,7 +25,7 @@ pub data Journey {
   passes: List<Pass> = [],
   fixes: Size,
   lost_lines: Size,
-  strays: Int = 0,
+  strays: Int,  // those in bursts too
   gaps: Int = 0,
   time_astray: Duration = 0s,  // with the machinery on, but outside any pass
   under_way: UnderWay? = none,
@@ -57,10 +57,11 @@ pub fn Journey.of(log: MachineLog, layout: Layout) -> Journey {
     machine: log.machine,
     fixes: log.fixes.size,
     lost_lines: log.lost.signals.size,
+    strays: log.fixes.size,  // until a track trusts them
   }
 
   var last_portion: Portion? = none, last_place: Point? = none
-  for at, track in tracks.split(log.fixes) {
+  for at, track in tracks.split(log.fixes, log.lost) {
     invariant every pass in journey.passes { is_from(pass, log, layout) }
 
     decisions = choice.decide(runs.find(track, log.lost, layout), layout)
@@ -69,7 +70,7 @@ pub fn Journey.of(log: MachineLog, layout: Layout) -> Journey {
     }
 
     if at > 0 { journey.gaps += 1 }
-    journey.strays += track.fixes.size - track.trusted.size
+    journey.strays -= track.trusted.size
     journey.time_astray += working_time_outside(decisions, track.fixes, log.lost)
     if decisions.last() is some(last) { last_portion = last.portion }
     if track.trusted.last() is some(last) { last_place = track.fixes[last].point }

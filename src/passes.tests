@@ -264,6 +264,11 @@ test "over a minute between good positions is one gap, whatever lies among its l
   expect (journey.gaps, journey.strays) == (Int(is_gap), bad)
 }
 
+test "nor does a fix that's too far aside to be in the pass start the minute again" {
+  drive = Drive.from(0.0, -5.0, every: 5s).work_to(0.0, 105.0).with_stray(12, -14.0, 0.0)
+  expect work_of(drive.losing(30s, 55s).losing(65s, 90s)) == ["1: 0-20 90-100"]
+}
+
 test "with no lost line between them, a pass carries on across a stray, however long that takes" {
   drive = Drive.from(0.0, -20.0, every: 40s).work_to(0.0, 420.0).with_stray(5, 900.0, 900.0)
   expect work_of(drive, 400.0) == ["1: 0-400"]

@@ -4,7 +4,8 @@ import ./tracks
 // Each run as its row's name, where it enters and leaves, and its offset.
 fn runs_of(drive: Drive) -> List<Text> {
   ranch = block(3)
-  found = tracks.split(drive.fixes).flat_map(track => find(track, LostLines.empty(), ranch))
+  found = tracks.split(drive.fixes, LostLines.empty())
+    .flat_map(track => find(track, LostLines.empty(), ranch))
   found
     .sorted_by(run => (run.entry.time, run.portions[0].part.row))
     .map(
@@ -52,7 +53,7 @@ test "the headland, the road outside, a crossing and a parked machine make no ru
 test "a quick trip down a distant row makes no run in the row that the machine comes back to" {
   up = Drive.from(0.0, -6.0, every: 5s).work_to(0.0, 36.0)
   drive = up.work_to(14.0, 36.0).work_to(14.0, -6.0).work_to(0.0, -6.0).work_to(0.0, 36.0)
-  found = find(tracks.split(drive.fixes)[0], LostLines.empty(), block(3, 30.0))
+  found = find(tracks.split(drive.fixes, LostLines.empty())[0], LostLines.empty(), block(3, 30.0))
   expect found.sorted_by(run => run.entry.time).map(run => Int(run.portions[0].part.row))
     == [0, 2, 0]
 }

@@ -1,7 +1,7 @@
 import ./orchard { Drive }
 
 fn strays(drive: Drive) -> List<Int> {
-  [track] = split(drive.fixes) else panic("the drive has no gap")
+  [track] = split(drive.fixes, LostLines.empty()) else panic("the drive has no gap")
   List
     .filled_by(track.fixes.size, at => Int(at))
     .filter(at => not track.trusted.any(kept => kept == at))
@@ -13,8 +13,8 @@ fn up_and_back(every: Duration) -> Drive {
 
 test "a silence of over a minute splits a log" {
   drive = Drive.from(0.0, 0.0).reappear(60s, 0.0, 60.0).reappear(61s, 0.0, 121.0)
-  expect split(drive.fixes).map(track => Int(track.fixes.size)) == [2, 1]
-  expect split([]).is_empty()
+  expect split(drive.fixes, LostLines.empty()).map(track => Int(track.fixes.size)) == [2, 1]
+  expect split([], LostLines.empty()).is_empty()
 }
 
 test "turns, stops and ordinary wander make no strays" {

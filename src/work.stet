@@ -4,7 +4,7 @@ import ./logs { Fix }
 import ./lost { LostLines }
 import ./plane { whole }
 import ./runs { Station }
-import ./tracks { has_no_gap, is_part_of }
+import ./tracks { has_no_gap, is_long_loss, is_part_of }
 
 // The travel from one trusted fix to the next. `first` and `last` are indexes in the track's fixes,
 // and may have strays between them. `from` and `to` are in centimetres along the row.
@@ -79,13 +79,15 @@ pub fn along(stations: [Station], fixes: [Fix], lost: LostLines, row: Row) -> Li
   times(moves_between(stations, fixes, lost, row), fixes, row.length)
 }
 
-// Leaves out leaps, and travel during which a lost line says that the machinery was off.
+// Leaves out leaps, travel during which a lost line says that the machinery was off, and long
+// losses. A track may still have one of those, around a fix that's out of this row's reach.
 fn moves_between(stations: [Station], fixes: [Fix], lost: LostLines, row: Row) -> List<Move> {
   claim every move in result {
     move.last < fixes.size
       and move.from == place_of(fixes[move.first], row)
       and move.to == place_of(fixes[move.last], row)
       and lost.is_on_between(fixes[move.first].time, fixes[move.last].time)
+      and has_no_long_loss(lost, fixes[move.first].time, fixes[move.last].time)
   }
 
   var moves = List<Move>()
@@ -94,6 +96,7 @@ fn moves_between(stations: [Station], fixes: [Fix], lost: LostLines, row: Row) -
     (from, to) = (place_of(fixes[first], row), place_of(fixes[last], row))
     seconds = (fixes[last].time - fixes[first].time).float_seconds()
     if F64((to - from).abs()) / 100.0 > leap_allowance + top_speed * seconds { continue }
+    if is_long_loss(fixes[first].time, fixes[last].time, lost) { continue }
     if lost.between(fixes[first].time, fixes[last].time).any(signal => not signal.is_working) {
       continue
     }
