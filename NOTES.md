@@ -42,11 +42,12 @@
 - So the signal has to stay on between trees, and not just while a trunk is gripped.
 - A stray fix's position isn't used, but its signal is. So is a lost line's: if it's off, none of the
   travel from the position before it to the one after is work.
-- Where lost lines were weeded out, a loss is a wait between fixes that's at least half as long again as one of
-  the nine around it.
+- Where lost lines were weeded out, a loss is a long wait between fixes, judged by the nine waits around it. One of
+  10 s or more has to be half as long again as the shortest, and a shorter one three times their median.
 - The positions around a loss are in different alleys if they're over 60% of the row spacing apart sideways, or
-  over 40% with a tree row between them. One stray beside the loss is outvoted by the next two fixes. If the machine
-  goes on the same way in the next row, it has crossed, and both parts are doubtful.
+  over 40% with a tree row between them. The fixes within 15 s of each, and at least three, have to bear that out,
+  so a lone fix in another alley is outvoted. If the machine goes on the same way in the next row, it has crossed,
+  and both parts are doubtful.
 - A position past the rows' ends is in no alley. A loss that begins or ends there still takes a pass to its row's
   end, but if it moved the machine aside, it doesn't count toward the pass's least travel.
 - Time on lost lines doesn't count toward a burst's minute, so a burst within a long loss is still one.

@@ -13,6 +13,9 @@ pub type Arrival =
   | by_headland  // after a loss that took it aside, but began or ended outside the alleys
   | from_other_alley
 
+// The fixes within this time of a loss, and at least three, show which alley the machine was in.
+const voting_time = 15s
+
 // `at` is an index in the track's trusted fixes, and `alley` is any that lies near.
 pub fn Arrival.of(
   at: Size,
@@ -26,8 +29,8 @@ pub fn Arrival.of(
   is_aside = are_apart(alley.locate(before).offset, alley.locate(after).offset, alley.spacing)
     and follows_loss(at, track, lost)
     and are_apart(
-      line_from(at - 1, -1, track, lost, alley),
-      line_from(at, 1, track, lost, alley),
+      line_from(at - 1, -1, track, alley),
+      line_from(at, 1, track, alley),
       alley.spacing,
     )
   if not is_aside { return :followed }
@@ -45,26 +48,37 @@ fn are_apart(a: F64, b: F64, spacing: F64) -> Bool {
   rows > 0.6 or (rows > 0.4 and (a / spacing).round() != (b / spacing).round())
 }
 
-// The offset that the fix at `at` and the next two in this direction agree on, so that one stray
-// beside a loss is outvoted. Fixes beyond another loss have no vote.
-fn line_from(at: Size, step: Int, track: Track, lost: LostLines, alley: Alley) -> F64 {
-  has_voters =
-    0 <= at + 2 * step < track.trusted.size and not follows_loss(max(at, at + step), track, lost)
-  centimetres = List.filled_by(
-    if has_voters { 3 } else { 1 },
-    nth => whole(alley.locate(track.trusted_fix(at + nth * step).point).offset * 100.0),
-  )
-  F64(median(centimetres)) / 100.0
+// The offset that the fix at `at` and the next ones in this direction agree on, so that a stray or
+// some scatter beside a loss is outvoted.
+fn line_from(at: Size, step: Int, track: Track, alley: Alley) -> F64 {
+  start = track.trusted_fix(at).time
+  var centimetres = List<Int>(), next = Int(at)
+  while 0 <= next < track.trusted.size {
+    fix = track.trusted_fix(next)
+    if centimetres.size >= 3 and (fix.time - start).abs() > voting_time { break }
+    centimetres.push(whole(alley.locate(fix.point).offset * 100.0))
+    next += step
+  }
+
+  F64(if centimetres.size < 3 { centimetres[0] } else { median(centimetres) }) / 100.0
 }
 
-// A loss shows as lost lines, as a burst, or where the lines were weeded out, as a wait that's half
-// as long again as one nearby.
+// A loss shows as lost lines, as a burst, or where the lines were weeded out, as a long wait.
 fn follows_loss(at: Size, track: Track, lost: LostLines) -> Bool {
   (before, after) = (track.trusted[at - 1], track.trusted[at])
-  nearby = waits_in(tracks.window(track.fixes, after, 10))
+  nearby = waits_in(tracks.window(track.fixes, after, 10)).sorted()
   not lost.between(track.fixes[before].time, track.fixes[after].time).is_empty()
     or track.is_in_burst[before..after].count(is_bad => is_bad) > 1
-    or waits_in(track.fixes[before..=after]).any(wait => nearby.any(other => wait * 2 >= other * 3))
+    or waits_in(track.fixes[before..=after]).any(wait => is_long(wait, nearby))
+}
+
+// A logger may be a few seconds uneven, so a short wait has to stand out more.
+fn is_long(wait: Duration, sorted_waits: [Duration]) -> Bool {
+  if wait >= 10s {
+    wait * 2 >= sorted_waits[0] * 3
+  } else {
+    wait >= sorted_waits[sorted_waits.size / 2] * 3
+  }
 }
 
 fn waits_in(fixes: [Fix]) -> List<Duration> {

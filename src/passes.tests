@@ -141,6 +141,18 @@ test "a loss within one alley costs nothing, beside a stray or with the fixes ne
     == ["1: 0-100"]
 }
 
+test "nor do many short losses among scattered fixes" {
+  var drive = Drive.from(7.0, -10.0, every: 1s).work_to(7.0, 110.0).jittered(1.5, each(0..20))
+  for second in 1..120 by 3 { drive = drive.losing(1s * second, 1s * second) }
+  expect work_of(drive) == ["2: 0-100"]
+}
+
+test "a logger that's a few seconds uneven has no losses" {
+  var drive = Drive.from(7.0, -10.0, every: 1s).work_to(7.0, 390.0).jittered(2.0, each(0..20))
+  drive.fixes.retain(fix => (fix.time - hours(0)).seconds() % 15 is 0 | 3 | 9 | 13)
+  expect work_of(drive, 380.0) == ["2: 0-380"]
+}
+
 test "a loss that ends in the headland can finish a pass, but can't make one" {
   up = Drive.from(0.0, -5.0, every: 5s).work_to(0.0, 105.0)
   drive = up.work_to(7.0, 105.0).work_to(7.0, -5.0)
