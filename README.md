@@ -144,17 +144,18 @@ In both tables, a line is marked doubtful if a doubtful pass worked any of its m
 ## What's proved and what's tested
 The proofs go by the passes that the program finds in the logs. That it finds every pass that was driven, in
 the right row, and no others, is only tested. So ground can still be called finished, or left out of the rain
-table, because a pass was made up or some work was missed. [REVIEWS.md](REVIEWS.md) has a case of each.
+table, because a pass was made up or some work was missed. The limits above and [REVIEWS.md](REVIEWS.md) have
+the known cases.
 
 Proved, for every input:
 - **Strays.** One stray fix doesn't change the row that's chosen for a clear pass, whatever the turns say, or
   make it look like a crossing. A pass is clear if three or more fixes are sampled along it, all but one are
   within 30% of the row spacing from the row's line, and their median isn't that near to another row too.
   Picking those samples is only tested. So is what a stray does to other passes: those with few fixes, those
-  that turns settle, and close calls.
+  that turns settle, and close calls. So is that one beside a loss isn't taken for a change of alleys.
 - **Machinery off.** A pass works a metre only between two of its machine's fixes, one short of that metre and
-  one past it. The machinery was on at both and at every line between, strays and lost lines included, and the
-  metre's time lies between theirs. If lines share a time and any is off, that time counts as off. Merging logs
+  one past it. The machinery was on at both and at every line between, strays, bursts and lost lines included, and
+  the metre's time lies between theirs. If lines share a time and any is off, that time counts as off. Merging logs
   makes up no position, and loses no time that has one, up to the report's time.
   It isn't proved that the two fixes are in the pass's row. That a leap or a drive elsewhere between them is no
   work is only tested, and so is that no travel with the machinery on is left out.
@@ -178,7 +179,8 @@ Proved, for every input:
   kept waiting too long is only tested, and so is matching each row to its variety's days.
 
 The proofs stop at those figures. Printing them is only tested, as are reading the files, the map projection,
-finding a fix's place along a row, spotting strays and crossings, settling doubt by turns, the marks of doubt,
+finding a fix's place along a row, spotting strays, bursts, crossings and changes of alley during a loss,
+settling doubt by turns, sharing a pass among a cut alley's parts, the marks of doubt,
 counting lost lines, drying times, skips, the varieties' totals, early pickups, the order of the jobs, that
 varieties and a plan leave the other tables alone, and that the order of the lines makes no difference.
 
@@ -188,6 +190,8 @@ every short route through a block, and test/season.py checks a simulated season 
 passes against what was really driven. Skips are compared with a model of their own, for every set of
 rows that a step could miss in a block of six, of one variety or two, and a steady machine's log is cut
 short at every fix to see that nothing ahead of it is listed. Lost lines are tried in generated outages,
-and against the same logs with those lines weeded out. No real machine's log has been tried.
+with bad fixes among them, across turns, and against the same logs with those lines weeded out. Bursts are drawn
+in any direction, beside any switch. Drives along cut alleys are compared with the same drives along whole ones.
+No real machine's log has been tried.
 
 Ten million fixes over 6,000 rows take about 20 seconds and 850 MB.

@@ -1,5 +1,8 @@
 # Reviews
 
+Still open are bugs 2 and 3 of the first review, and 4, 6 and 7 of the second. The other bugs are fixed, and the owner
+has settled all the questions.
+
 ## 2027-01-09, after lost lines were added
 All of it was tried on the built program:
 - About 57,000 simulated drives with losses of up to a minute, in rows and across turns, compared with what
