@@ -76,6 +76,7 @@ Its limits are these:
   was never worked.
 - A leap has to be 5 m more than twice the usual speed allows. Fixes that slide away more gently are taken as real.
 - A real dash, there and back at over 5 m/s, by a machine that's usually much slower, is taken for a burst.
+- A burst can be missed, or take in good fixes beside it, if the fixes are very scattered or some 30 m apart.
 - A row that has no good fix beside it gets no pass.
 
 ## How a pass gets its row

@@ -114,7 +114,7 @@ fn has_burst_between(fixes: [Fix], before: Piece, after: Piece) -> Bool {
   usual = max(before.speed_at_last, after.speed_at_first)
   if not is_leap(from, first, usual) or not is_leap(last, to, usual) { return false }
 
-  is_back = not is_leap(from, to, surest_speed(before, after))
+  is_back = not is_leap(from, to, surest_speed(fixes, before, after))
     or 2.0 * distance(from, to) < min(distance(from, first), distance(last, to))
   if not is_back { return false }
 
@@ -122,15 +122,29 @@ fn has_burst_between(fixes: [Fix], before: Piece, after: Piece) -> Bool {
   dash = min(F64(nearby.flat_map(part => speeds_in(part)).max() else 0) / 1000.0, trot)
   is_leap(from, first, dash)
     and is_leap(last, to, dash)
-    and bad.all(fix => (fix.point - steady_course(from, to, fix.time)).length() > wander)
+    and not bad.any(fix => is_on_course(fix, from, to))
 }
 
-// A short piece's speed comes partly from the fixes beyond it, so a high one may be their scatter.
-fn surest_speed(before: Piece, after: Piece) -> F64 {
+// A short piece may lie in the midst of a burst, where what seems to be speed is just scatter.
+fn surest_speed(fixes: [Fix], before: Piece, after: Piece) -> F64 {
   (early, late) = (before.speed_at_last, after.speed_at_first)
   faster = if early > late { before } else { after }
-  is_sure = max(early, late) <= 2.0 * trot or faster.size() > moves_around
+  is_sure = faster.size() > moves_around
+    or (max(early, late) <= 2.0 * trot and is_steady(fixes[faster.first..=faster.last]))
   if is_sure { max(early, late) } else { min(early, late) }
+}
+
+// It takes three fixes to show a course.
+fn is_steady(fixes: [Fix]) -> Bool {
+  for at in 2..fixes.size {
+    if not is_on_course(fixes[at], fixes[at - 2], fixes[at - 1]) { return false }
+  }
+
+  fixes.size >= 3
+}
+
+fn is_on_course(fix: Fix, a: Fix, b: Fix) -> Bool {
+  (fix.point - steady_course(a, b, fix.time)).length() <= wander
 }
 
 fn pieces_of(fixes: [Fix]) -> List<Piece> {

@@ -231,6 +231,13 @@ test "wherever a burst is thrown, ground is worked just if it's on from one good
   expect journey.strays == after - before - 1
 }
 
+test "scattered fixes that happen to bunch up aren't taken for the machine's return" {
+  var drive = Drive.from(0.0, -2.0).work_to(0.0, 210.0)
+  drive.fixes[1].is_working = false
+  Burst { fault: :scattered, bearing: 146, reach: 0, seed: 150 }.spoil(edit drive.fixes[2..30])
+  expect work_of(drive, 200.0) == ["1: 58-200"]
+}
+
 test "a burst may leave a short row with just two good fixes" {
   drive = Drive.from(0.0, -9.0, every: 5s).work_to(0.0, 51.0)
   expect work_of(drive.with_burst(3, 6, 0.0, 300.0), 40.0) == ["1: 0-40"]
