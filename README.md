@@ -35,7 +35,9 @@ need `--as-of`. In all of this, [lost lines](#when-a-log-loses-its-position) cou
 It exits with 2 for bad input, naming the file and the line, and with 3 if its output was lost.
 
 ## The files
-All are CSV with a header. Columns may come in any order, and others are ignored.
+All are CSV with a header. Columns may come in any order, and others are ignored. The working signal has to stay
+on between trees, and not just while a trunk is gripped. Rows are neighbors if they run alongside within 12 m, and a
+block is all the rows that are linked so.
 
 | File | Columns | |
 |-|-|-|
@@ -71,7 +73,7 @@ fixes, whichever way they leap and however far. Their positions aren't used, and
 the one to the other.
 
 Its limits are these:
-- **The minute runs from the last good fix to the next.** Fixes that don't come back by then, or that begin or
+- Fixes that don't come back within the minute, or that begin or
   end a log, are taken as real, with no mark of doubt. If they lie along the row, they can finish ground that
   was never worked.
 - A leap has to be 5 m more than twice the usual speed allows. Fixes that slide away more gently are taken as real.
