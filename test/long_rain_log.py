@@ -4,6 +4,8 @@ import datetime
 import os
 import subprocess
 
+from ranch_files import write_log, write_rain, write_rows
+
 ROWS, SPELLS = 300, 30_000
 START = datetime.datetime(2026, 8, 1, tzinfo=datetime.timezone.utc)
 
@@ -16,14 +18,9 @@ def place(row, metres):
     return f"{metres / 110_574.276:.8f},{row * 7 / 111_319.491:.8f}"
 
 
-def write(name, header, lines):
-    with open(name, "w") as file:
-        file.writelines(f"{line}\n" for line in [header, *lines])
-
-
 def run(rainy_minutes):
     """Returns the seconds of processor time that the report took, and how many stretches were wet."""
-    write("rain.csv", "start,end,mm", (f"{time(at)},{time(at + 1)},0.1" for at in rainy_minutes))
+    write_rain(f"{time(at)},{time(at + 1)},0.1" for at in rainy_minutes)
     command = [os.environ["PROGRAM"], "rows.csv", "log.csv", "--rain", "rain.csv", "--show", "rain", "--csv"]
     before = os.times().children_user
     output = subprocess.run(command, check=True, stdout=subprocess.PIPE, text=True).stdout
@@ -31,14 +28,9 @@ def run(rainy_minutes):
 
 
 # Each row is shaken on the first day, swept on the second and picked up on the third.
-write(
-    "rows.csv",
-    "row,start_lat,start_lon,end_lat,end_lon",
-    (f"{row},{place(row, 0)},{place(row, 400)}" for row in range(ROWS)),
-)
-write(
+write_rows(f"{row},{place(row, 0)},{place(row, 400)}" for row in range(ROWS))
+write_log(
     "log.csv",
-    "machine,step,time,lat,lon,working",
     (
         f"M,{step},{time(day * 1440 + row * 4 + fix / 10)},{place(row, fix * 20 - 10)},1"
         for day, step in enumerate(["shake", "sweep", "pickup"])

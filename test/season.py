@@ -11,6 +11,8 @@ import os
 import random
 import subprocess
 
+from ranch_files import write_log, write_rows
+
 ROWS = 300
 SPACING = 6.7
 INTERVAL = 2  # seconds between fixes
@@ -46,7 +48,7 @@ class Machine:
         error = 40 if rng.random() < 0.005 else JITTER
         seen = [p + d + rng.gauss(0, error) for p, d in zip(self.place, self.drift)]
         time = (START + datetime.timedelta(seconds=self.seconds)).isoformat()
-        self.lines.append(f"{self.step}-1,{self.step},{time},{degrees(*seen)},{int(is_working)}\n")
+        self.lines.append(f"{self.step}-1,{self.step},{time},{degrees(*seen)},{int(is_working)}")
 
     def drive(self, across, along, is_working):
         x, y = self.place
@@ -70,8 +72,7 @@ class Machine:
             self.rows.append(row)
             if row in holed_rows:
                 self.holes.append(row)
-        with open(f"{self.step}.csv", "w") as file:
-            file.writelines(["machine,step,time,lat,lon,working\n"] + self.lines)
+        write_log(f"{self.step}.csv", self.lines)
         return self
 
 
@@ -81,10 +82,7 @@ def table(name):
     return list(csv.DictReader(output.stdout.splitlines()))
 
 
-with open("rows.csv", "w") as file:
-    file.write("row,start_lat,start_lon,end_lat,end_lon\n")
-    for row in range(ROWS):
-        file.write(f"{row},{degrees(row * SPACING, 0)},{degrees(row * SPACING, length(row))}\n")
+write_rows(f"{row},{degrees(row * SPACING, 0)},{degrees(row * SPACING, length(row))}" for row in range(ROWS))
 
 # The sweeper does each row twice, and the pickup machine does every other row and then comes back.
 rows = list(range(ROWS))
