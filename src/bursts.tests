@@ -14,14 +14,14 @@ fn steady() -> Drive { Drive.from(0.0, 0.0, every: 5s).work_to(0.0, 300.0) }
 
 test "a burst lasts a minute at most, from one good fix to the next" {
   expect bad_fixes(steady().with_burst(20, 11, 0.0, 70.0)) == indexes(20, 11)
-  expect bad_fixes(steady().with_burst(20, 12, 0.0, 70.0)).is_empty()
+  expect bad_fixes(steady().shifted(20, 12, 0.0, 70.0)).is_empty()
 }
 
 test "one good fix on each side is enough, but fixes that never come back are no burst" {
   expect bad_fixes(steady().with_burst(1, 5, 0.0, 70.0)) == indexes(1, 5)
   expect bad_fixes(steady().with_burst(55, 5, 0.0, 70.0)) == indexes(55, 5)
-  expect bad_fixes(steady().with_burst(each(0, 56), 5, 0.0, 70.0)).is_empty()
-  expect bad_fixes(steady().with_burst(20, 41, 0.0, 70.0).with_burst(24, 37, 0.0, 70.0)).is_empty()
+  expect bad_fixes(steady().shifted(each(0, 56), 5, 0.0, 70.0)).is_empty()
+  expect bad_fixes(steady().shifted(20, 41, 0.0, 70.0).shifted(24, 37, 0.0, 70.0)).is_empty()
 }
 
 test "the good fixes between two bursts are kept" {
@@ -41,12 +41,12 @@ test "so are those between two strays, even round a turn" {
 
 test "and those between a burst and a bad start, or a bad spell of over a minute" {
   (start, count) = each((0, 4), (5, 14))
-  drive = steady().with_burst(start, count, 500.0, 0.0).with_burst(start + count + 5, 3, 500.0, 0.0)
+  drive = steady().shifted(start, count, 500.0, 0.0).with_burst(start + count + 5, 3, 500.0, 0.0)
   expect bad_fixes(drive) == indexes(start + count + 5, 3)
 }
 
 test "or between two long spells on the far side of the earth" {
-  expect bad_fixes(steady().with_burst(0, 28, 9e6, 0.0).with_burst(33, 28, 9e6, 0.0)).is_empty()
+  expect bad_fixes(steady().shifted(0, 28, 9e6, 0.0).shifted(33, 28, 9e6, 0.0)).is_empty()
 }
 
 test "a burst that leaps again on its way is one burst" {

@@ -20,53 +20,30 @@ fn rows_of(drive: Drive, ranch: layout.Layout) -> Text {
   decisions_of(drive, ranch).map(pass => ranch.rows[pass.portion.part.row].name).join(", ")
 }
 
-// Drives up and down, where the fixes show each pass at the next of `xs`.
-fn serpentine(xs: [F64], every: Duration = 2s) -> Drive {
-  var drive = Drive.from(xs[0], -5.0, every: every)
-  for at, x in xs {
-    (from, to) = if at % 2 == 0 { (-5.0, 105.0) } else { (105.0, -5.0) }
-    drive = drive.work_to(x, from).work_to(x, to)
-  }
-
-  drive
-}
-
 test "a pass in the middle of a row goes to that row" {
-  expect passes_of(serpentine([1.0, 15.0, 8.0])) == "1 position, 3 position, 2 position"
+  expect passes_of(Drive.up_and_down([1.0, 15.0, 8.0])) == "1 position, 3 position, 2 position"
 }
 
 test "a pass that's near the trees is doubtful" {
-  expect passes_of(serpentine([10.0])) == "2 doubtful"
-  expect passes_of(serpentine([11.0])) == "3 doubtful"
-}
-
-// Drives up and down the rows at `xs`, while the error in x drifts steadily through `drifts`, which
-// has a value for the start and for the end of each pass.
-fn drifting(xs: [F64], drifts: [F64]) -> Drive {
-  var drive = Drive.from(xs[0] + drifts[0], -5.0)
-  for at, x in xs {
-    (from, to) = if at % 2 == 0 { (-5.0, 105.0) } else { (105.0, -5.0) }
-    drive = drive.work_to(x + drifts[at], from).work_to(x + drifts[at + 1], to)
-  }
-
-  drive
+  expect passes_of(Drive.up_and_down([10.0])) == "2 doubtful"
+  expect passes_of(Drive.up_and_down([11.0])) == "3 doubtful"
 }
 
 test "turns settle passes that drifted nearer to the wrong row, before or after a clear one" {
-  expect passes_of(drifting([0.0, 7.0, 14.0, 21.0], [0.0, 2.0, 4.0, 4.5, 4.0]))
+  expect passes_of(Drive.up_and_down([0.0, 7.0, 14.0, 21.0], [0.0, 2.0, 4.0, 4.5, 4.0]))
     == "1 position, 2 turn, 3 turn, 4 turn"
-  expect passes_of(drifting([7.0, 14.0, 21.0], [-4.0, -4.0, -2.0, 0.0]))
+  expect passes_of(Drive.up_and_down([7.0, 14.0, 21.0], [-4.0, -4.0, -2.0, 0.0]))
     == "2 turn, 3 turn, 4 position"
 }
 
 test "turns tell a row that was driven twice from one that was jumped" {
   drifts = [0.0, 3.0, 4.0, 4.0]
-  expect passes_of(drifting([0.0, 7.0, 7.0], drifts)) == "1 position, 2 turn, 2 turn"
-  expect passes_of(drifting([0.0, 7.0, 21.0], drifts)) == "1 position, 2 turn, 4 turn"
+  expect passes_of(Drive.up_and_down([0.0, 7.0, 7.0], drifts)) == "1 position, 2 turn, 2 turn"
+  expect passes_of(Drive.up_and_down([0.0, 7.0, 21.0], drifts)) == "1 position, 2 turn, 4 turn"
 }
 
 test "with no clear pass, the guesses agree with each other and stay doubtful" {
-  expect passes_of(serpentine([3.4, 10.6, 17.0])) == "1 doubtful, 2 doubtful, 3 doubtful"
+  expect passes_of(Drive.up_and_down([3.4, 10.6, 17.0])) == "1 doubtful, 2 doubtful, 3 doubtful"
 }
 
 test "a long wait at the end of a row is no turn" {
@@ -77,12 +54,12 @@ test "a long wait at the end of a row is no turn" {
 
 test "turns that disagree leave doubt, but don't move a clear pass" {
   // The drift grows to a whole row, so that the last pass looks clear in the wrong one.
-  expect passes_of(drifting([0.0, 7.0, 14.0, 21.0], [0.0, 1.0, 3.5, 5.0, 7.0]))
+  expect passes_of(Drive.up_and_down([0.0, 7.0, 14.0, 21.0], [0.0, 1.0, 3.5, 5.0, 7.0]))
     == "1 doubtful, 2 doubtful, 3 doubtful, 5 doubtful"
 }
 
 test "no stray fix, of any size and anywhere, moves a pass or splits it" {
-  drive = serpentine([8.5, 15.5, 22.5], each(2s, 10s, 20s))
+  drive = Drive.up_and_down([8.5, 15.5, 22.5], every: each(2s, 10s, 20s))
   for at in 0..drive.fixes.size {
     for metres in [4.0, 7.0, 14.0, 25.0, 60.0, 5000.0] {
       for (east, north) in [(1.0, 0.0), (-1.0, 0.0), (0.0, 1.0), (0.0, -1.0), (0.7, 0.7)] {
@@ -131,7 +108,7 @@ test "so is a pass whose few fixes are all in different rows" {
 }
 
 test "no stray fix moves a pass that a turn settled" {
-  drive = drifting([0.0, 7.0, 14.0], [0.0, 2.5, 4.0, 4.0])
+  drive = Drive.up_and_down([0.0, 7.0, 14.0], [0.0, 2.5, 4.0, 4.0])
   (east, north) = each((4.0, 0.0), (-6.0, 0.0), (7.0, 7.0), (0.0, -7.0), (-20.0, 0.0), (0.0, 40.0))
   for at in 0..drive.fixes.size {
     expect passes_of(drive.with_stray(at, east, north)) == "1 position, 2 turn, 3 turn"
@@ -154,9 +131,9 @@ test "a pass in a dead heat is doubtful and names both rows, whichever way a str
 // Drives rows 2, 3 and 4, with the fixes in each off by its drift, and by 15 cm to each side in
 // turn.
 fn wavering(drifts: [F64; 3]) -> Drive {
-  var drive = serpentine([7.0 + drifts[0], 14.0 + drifts[1], 21.0 + drifts[2]], 10s)
+  var drive = Drive.up_and_down([7.0 + drifts[0], 14.0 + drifts[1], 21.0 + drifts[2]], every: 10s)
   for at in 0..drive.fixes.size {
-    drive = drive.with_stray(at, if at % 2 == 0 { 0.15 } else { -0.15 }, 0.0)
+    drive = drive.shifted(at, 1, if at % 2 == 0 { 0.15 } else { -0.15 }, 0.0)
   }
 
   drive
@@ -202,7 +179,7 @@ test "a pass that a stray moves is doubtful, and names the row that it was moved
 }
 
 test "a turn from a pass that another turn contradicts is doubtful too" {
-  expect passes_of(serpentine([8.5, 17.0])) == "2 position, 3 turn"
+  expect passes_of(Drive.up_and_down([8.5, 17.0])) == "2 position, 3 turn"
 
   // The first pass ends 3 m to one side, and the second starts 1.5 m to the other.
   drive = Drive.from(1.0, 105.0).work_to(-4.0, -5.0).work_to(8.5, -5.0).work_to(8.5, 105.0)
@@ -223,8 +200,8 @@ test "a drive straight on into another block is a pass in each" {
 test "a row in two parts gets a pass in each, and the whole row beside it gets one" {
   ranch =
     layout.read(rows_csv([(0.0, 0.0, 0.0, 100.0), (7.0, 0.0, 7.0, 40.0), (7.0, 60.0, 7.0, 100.0)]))
-  expect passes_of(serpentine([5.1]), ranch) == "2 position, 3 position"
-  expect passes_of(serpentine([1.9]), ranch) == "1 position"
+  expect passes_of(Drive.up_and_down([5.1]), ranch) == "2 position, 3 position"
+  expect passes_of(Drive.up_and_down([1.9]), ranch) == "1 position"
 }
 
 test "a pass isn't counted twice, even if a turn prefers it to both parts of the row beside it" {
@@ -234,7 +211,7 @@ test "a pass isn't counted twice, even if a turn prefers it to both parts of the
     (14.0, 0.0, 14.0, 40.0),
     (14.0, 60.0, 14.0, 100.0),
   ]))
-  expect rows_of(serpentine([2.0, 10.7]), ranch) == "1, 2"
+  expect rows_of(Drive.up_and_down([2.0, 10.7]), ranch) == "1, 2"
 }
 
 test "a pass isn't counted in two staggered rows, even with a long stop at each end" {

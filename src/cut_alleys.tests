@@ -55,12 +55,7 @@ test "a drive along cut alleys is settled as along whole ones, and counts in eve
     7.0 * F64(legs[at].alley) + 0.3 * F64(legs[at].drift) + 0.02 * F64(at + 1)
   })
 
-  var drive = Drive.from(xs[0], -5.0, every: each(2s, 5s))
-  for at, x in xs {
-    (from, to) = if at % 2 == 0 { (-5.0, 305.0) } else { (305.0, -5.0) }
-    drive = drive.work_to(x, from).work_to(x, to)
-  }
-
+  drive = Drive.up_and_down(xs, every: each(2s, 5s), length: 300.0)
   var expected = List<(Part, Bool, Basis, Int?, Int)>()
   for pass in passes_in(block(4, 300.0), drive) {
     driven = parts.filter(part => part.alley == pass.row)

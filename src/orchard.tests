@@ -65,16 +65,34 @@ pub fn Drive.work_to(take self, x: F64, y: F64) -> Drive { @go(Point { x, y }, t
 
 pub fn Drive.coast_to(take self, x: F64, y: F64) -> Drive { @go(Point { x, y }, false) }
 
-// Works these rows of a block, up one and down the next, and is off in the turns.
-pub fn Drive.through(rows: [Int], time: Moment = hours(0), length: F64 = 100.0) -> Drive {
-  var drive = Drive.from(7.0 * F64(rows[0] - 1), -10.0, time)
-  for at, row in rows {
-    x = 7.0 * F64(row - 1)
-    (from, to) = if at % 2 == 0 { (-10.0, length + 10.0) } else { (length + 10.0, -10.0) }
-    drive = drive.coast_to(x, from).work_to(x, to)
+// Works up and down a block, with one pass at each of `xs`, and turns `headland` metres past the
+// rows' ends. `drifts` has the receiver's error in x at the start and at the end of each pass, and
+// it changes steadily in between.
+pub fn Drive.up_and_down(
+  xs: [F64],
+  drifts: List<F64> = [],
+  time: Moment = hours(0),
+  every: Duration = 2s,
+  length: F64 = 100.0,
+  headland: F64 = 5.0,
+  is_on_in_turns: Bool = true,
+) -> Drive {
+  errors = if drifts.is_empty() { List.filled(xs.size + 1, 0.0) } else { drifts }
+  (south, north) = (-headland, length + headland)
+  var drive = Drive.from(xs[0] + errors[0], south, time, every)
+  for at, x in xs {
+    (from, to) = if at % 2 == 0 { (south, north) } else { (north, south) }
+    drive = drive.go(Point { x: x + errors[at], y: from }, is_on_in_turns)
+    drive = drive.work_to(x + errors[at + 1], to)
   }
 
   drive
+}
+
+// Works the rows of a block that have these names, and is off in the turns.
+pub fn Drive.through(rows: [Int], time: Moment = hours(0), length: F64 = 100.0) -> Drive {
+  xs = rows.map(row => 7.0 * F64(row - 1))
+  Drive.up_and_down(xs, time: time, length: length, headland: 10.0, is_on_in_turns: false)
 }
 
 pub fn Drive.stand(take self, span: Duration) -> Drive {
@@ -112,15 +130,21 @@ pub fn Drive.jittered(take self, metres: F64, seed: Int) -> Drive {
   self
 }
 
-pub fn Drive.with_stray(take self, at: Int, east: F64, north: F64) -> Drive {
-  @fixes[at].point += Point { x: east, y: north }
+// Moves `count` fixes alike, from the one at `first` on, as drift or a lasting fault would.
+pub fn Drive.shifted(take self, first: Int, count: Int, east: F64, north: F64) -> Drive {
+  for edit fix in @fixes[first..first + count] { fix.point += Point { x: east, y: north } }
   self
 }
 
-// Moves `count` fixes alike, from the one at `first` on.
+pub fn Drive.with_stray(take self, at: Int, east: F64, north: F64) -> Drive {
+  @shifted(at, 1, east, north)
+}
+
+// Some fixes leap away, and the rest of the log comes back.
 pub fn Drive.with_burst(take self, first: Int, count: Int, east: F64, north: F64) -> Drive {
-  for edit fix in @fixes[first..first + count] { fix.point += Point { x: east, y: north } }
-  self
+  require first > 0, first + count < @fixes.size
+
+  @shifted(first, count, east, north)
 }
 
 // The fixes from `from` to `to` after the first one become lost lines. Call this last.

@@ -137,7 +137,7 @@ test "a loss within one alley costs nothing, beside a stray or with the fixes ne
   drive = Drive.from(0.0, -5.0, every: 5s).work_to(0.0, 105.0)
   expect work_of(drive.with_stray(each(6, 14), each(7.0, -7.0), 0.0).losing(35s, 65s))
     == ["1: 0-100"]
-  expect work_of(drive.with_burst(0, 23, 3.0, 0.0).with_burst(17, 6, 1.0, 0.0).losing(50s, 80s))
+  expect work_of(drive.shifted(0, 23, 3.0, 0.0).shifted(17, 6, 1.0, 0.0).losing(50s, 80s))
     == ["1: 0-100"]
 }
 
