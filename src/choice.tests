@@ -1,12 +1,12 @@
 import ./layout
-import ./lost { LostLines }
 import ./orchard { Drive, block, rows_csv }
 import ./runs
 import ./tracks
 
 fn decisions_of(drive: Drive, ranch: layout.Layout) -> List<Decision> {
-  tracks.split(drive.fixes, LostLines.empty())
-    .flat_map(track => decide(runs.find(track, LostLines.empty(), ranch), ranch))
+  log = drive.log()
+  tracks.split(log.fixes, log.lost)
+    .flat_map(track => decide(runs.find(track, log.lost, ranch), ranch))
 }
 
 // Each pass as its row's name and its basis.

@@ -1,9 +1,7 @@
 // Drives through blocks whose alleys are cut into several rows, and through the same blocks uncut.
 import ./choice { Basis }
 import ./layout
-import ./logs { Machine, MachineLog }
 import ./orchard { Drive, block, rows_csv }
-import ./passes { Journey, Pass }
 
 // A row of the alley at x = 7 * `alley`, which lies from y = `south` to `north`.
 data Part { alley: Int, south: Int, north: Int, points_south: Bool = false }
@@ -11,11 +9,6 @@ data Part { alley: Int, south: Int, north: Int, points_south: Bool = false }
 fn Part.ends(self) -> (F64, F64, F64, F64) {
   (x, south, north) = (7.0 * F64(@alley), F64(@south), F64(@north))
   if @points_south { (x, north, x, south) } else { (x, south, x, north) }
-}
-
-fn passes_in(ranch: layout.Layout, drive: Drive) -> List<Pass> {
-  log = MachineLog { machine: Machine { name: "A", step: :shake }, fixes: drive.fixes }
-  Journey.of(log, ranch).passes
 }
 
 fn layout_of(parts: [Part]) -> layout.Layout {
@@ -57,7 +50,7 @@ test "a drive along cut alleys is settled as along whole ones, and counts in eve
 
   drive = Drive.up_and_down(xs, every: each(2s, 5s), length: 300.0)
   var expected = List<(Part, Bool, Basis, Int?, Int)>()
-  for pass in passes_in(block(4, 300.0), drive) {
+  for pass in drive.journey(block(4, 300.0)).passes {
     driven = parts.filter(part => part.alley == pass.row)
     for part in if pass.is_forward { driven } else { driven.reversed() } {
       rival = pass.rival_row.map(row => Int(row))
@@ -66,7 +59,7 @@ test "a drive along cut alleys is settled as along whole ones, and counts in eve
     }
   }
 
-  expect expected == passes_in(layout_of(parts), drive).map(pass => {
+  expect expected == drive.journey(layout_of(parts)).passes.map(pass => {
     rival = pass.rival_row.map(row => parts[row].alley)
     (parts[pass.row], pass.is_forward, pass.basis, rival, pass.metres_worked())
   })
@@ -84,7 +77,7 @@ fn pond_rows() -> List<(F64, F64, F64, F64)> {
 
 // Each pass as its row's name, its basis and the metres that it worked.
 fn passes_of(drive: Drive, rows: [(F64, F64, F64, F64)] = pond_rows()) -> List<Text> {
-  passes_in(layout.read(rows_csv(rows)), drive)
+  drive.journey(layout.read(rows_csv(rows))).passes
     .map(pass => "{pass.row + 1} {pass.basis.name} {pass.metres_worked()}")
 }
 
@@ -121,8 +114,12 @@ test "going round the cut casts no doubt, and work in the next alley counts ther
 }
 
 test "a pass carries on across a loss from one part to the other" {
-  drive = Drive.from(14.0, -5.0).work_to(14.0, 205.0).losing(77s, 133s)
+  var drive = Drive.from(14.0, -5.0).work_to(14.0, 205.0).losing(77s, 133s)
   expect passes_of(drive) == ["3 position 80", "4 position 80"]
+
+  // The loss runs from 71 m to 129 m, and none of it is work if one of its lines is off.
+  drive.lost[10].is_working = false
+  expect passes_of(drive) == ["3 position 71", "4 position 71"]
 }
 
 test "both parts count if the way round a narrow cut leaves their reach, but not the next row's" {

@@ -1,12 +1,10 @@
-import ./orchard { hours }
-
-const header = "machine,step,time,lat,lon,working\n"
+import ./orchard { hours, log_header }
 
 fn read_all(files: [Str]) -> List<MachineLog> {
   pacific = zone.parse_posix("PST8PDT,M3.2.0,M11.1.0") else panic("that's a zone")
   var logs = Logs.new()
   for lines in files {
-    logs.read(header + lines, Plane.touching(Place { latitude: 45.0, longitude: 7.0 }), pacific)
+    logs.read(log_header + lines, Plane.touching(Place { latitude: 45.0, longitude: 7.0 }), pacific)
   }
 
   logs.in_order(logs.last_believable_time() else return [])

@@ -2,7 +2,7 @@
 import random
 import server/scenarios { CommandResult, run_command, write_file }
 import ./logs { Fix, Step }
-import ./orchard { Drive, block_csv, hours, planted, rows_csv }
+import ./orchard { Drive, block_csv, hours, log_header, planted, rows_csv }
 
 // Drives up row 1 and back down row 2.
 fn round_trip(hour: Int) -> Drive {
@@ -285,7 +285,7 @@ test "bad input is refused, with its file and line" with scenarios {
     expect run_command("rows.csv x.csv") == refusal("x.csv: no such file or folder")
     expect run_command("shaker.csv rows.csv")
       == refusal("shaker.csv, line 1: there's no column named row")
-    write_file("x.csv", "machine,step,time,lat,lon,working\n")
+    write_file("x.csv", log_header)
     expect run_command("rows.csv x.csv") == refusal("the logs have no fixes")
     write_file("x.csv", block_csv(1) + "2,0,0,0,0\n")
     expect run_command("x.csv shaker.csv") == refusal("x.csv, line 3: row 2 has no length")
@@ -296,8 +296,7 @@ test "a log whose times have no seconds is refused" with scenarios {
   with_tool(() => {
     write_file(
       "x.csv",
-      """
-        machine,step,time,lat,lon,working
+      log_header + """
         S1,shake,2026-08-01 07:00:55,0.0000,0,1
         S1,shake,2026-08-01 07:01,0.0001,0,1
         S1,shake,2026-08-01 07:01,0.0002,0,1
@@ -441,8 +440,7 @@ test "a lost time counts once, unless it has a position or is after the report's
     write_file("y.csv", up_row(7.0, 55).losing(20s, 20s).csv("S1", :shake))
     write_file(
       "more.csv",
-      """
-        machine,step,time,lat,lon,working
+      log_header + """
         S1,shake,2026-08-01 07:00:25,,,1
         S0,shake,2026-08-01 08:00:00,,,1
         S0,shake,2026-08-01 08:00:05,,,1
@@ -962,8 +960,6 @@ fn model(jobs: [Job], rainy: [Day], row: Int, metre: Int) -> Ground {
   if lying is some(pile) { piles.push(pile) }
   Ground { progress, piles }
 }
-
-const log_header = "machine,step,time,lat,lon,working\n"
 
 fn log_lines(jobs: [Job]) -> List<Text> {
   List.filled_by(jobs.size, at => jobs[at].log_lines("M{at}")).flatten()

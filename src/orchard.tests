@@ -1,9 +1,11 @@
 // Helpers for tests, which lay out rows and drive machines in metres.
 import random
 import ./layout { Layout }
-import ./logs { Fix, Step }
-import ./lost { Signal }
+import ./logs { Fix, Machine, MachineLog, Step }
+import ./lost { LostLines, Signal }
+import ./passes { Journey }
 import ./plane { Point }
+import ./tracks
 
 // 2026-08-01
 pub fn hours(count: Int) -> Moment { Moment.from_seconds(1_785_542_400) + 1h * count }
@@ -155,8 +157,25 @@ pub fn Drive.losing(take self, from: Duration, to: Duration) -> Drive {
   self
 }
 
+// The drive as the program has it once it's read, lost lines and all.
+pub fn Drive.log(self, machine: Str = "A", step: Step = :shake) -> MachineLog {
+  lost = LostLines.of(Map.of(@lost, signal => (signal.time, signal.is_working)))
+  MachineLog { machine: Machine { name: machine, step }, fixes: @fixes, lost }
+}
+
+pub fn Drive.journey(self, ranch: Layout) -> Journey { Journey.of(@log(), ranch) }
+
+// The indexes of the fixes whose positions aren't used.
+pub fn Drive.bad_fixes(self) -> List<Int> {
+  log = @log()
+  [track] = tracks.split(log.fixes, log.lost) else panic("the drive has no gap")
+  List.filled_by(@fixes.size, at => Int(at)).filter(at => not track.trusted.any(kept => kept == at))
+}
+
+pub const log_header = "machine,step,time,lat,lon,working\n"
+
 pub fn Drive.csv(self, machine: Str, step: Step) -> Text {
-  var text = "machine,step,time,lat,lon,working\n"
+  var text: Text = log_header
   for fix in @fixes {
     place = degrees(fix.point.x, fix.point.y)
     text.add("{machine},{step.name},{fix.time},{place},{Int(fix.is_working)}\n")

@@ -1,8 +1,6 @@
 // Drives every short route through a block, and checks that the passes are those that were driven.
 import ./layout
-import ./logs { Machine, MachineLog }
 import ./orchard { Drive, rows_csv }
-import ./passes { Journey }
 
 const rows = 5
 
@@ -48,8 +46,7 @@ fn Outing.drive(self) -> Drive {
 // Each row that's driven has to get one whole pass, and no other row may get any.
 fn Outing.check(self) {
   ranch = layout.read(rows_csv(List.filled_by(rows, row => @place(row))))
-  log = MachineLog { machine: Machine { name: "A", step: :shake }, fixes: @drive().fixes }
-  expect Journey.of(log, ranch).passes.map(pass => (Int(pass.row), pass.metres_worked()))
+  expect @drive().journey(ranch).passes.map(pass => (Int(pass.row), pass.metres_worked()))
     == @route.map(row => (row, @length))
 }
 

@@ -1,17 +1,9 @@
 import random
 import ./orchard { Drive, block, hours }
 
-fn journey_of(drive: Drive, length: F64 = 100.0) -> Journey {
-  lost = LostLines.of(Map.of(drive.lost, signal => (signal.time, signal.is_working)))
-  Journey.of(
-    MachineLog { machine: Machine { name: "A", step: :shake }, fixes: drive.fixes, lost },
-    block(3, length),
-  )
-}
-
 // Each pass as its row's name, and the ranges of metres that it worked.
 fn work_of(drive: Drive, length: F64 = 100.0) -> List<Text> {
-  journey_of(drive, length).passes.map(pass => {
+  drive.journey(block(3, length)).passes.map(pass => {
     var text = "{pass.row + 1}:", at = 0
     for chunk in pass.worked.chunks_by(time => time is none) {
       if chunk[0] is not none { text.add(" {at}-{at + chunk.size}") }
@@ -36,7 +28,7 @@ test "a move is work only if the machinery is on at both of its ends" {
 test "no stray fix turns travel with the machinery off into work" {
   drive = Drive.from(0.0, -6.0).work_to(0.0, 40.0).coast_to(0.0, 60.0).work_to(0.0, 106.0)
   (east, north) = each((0.0, 20.0), (0.0, -20.0), (30.0, 0.0))
-  [pass] = journey_of(drive.with_stray(each(0..drive.fixes.size), east, north)).passes
+  [pass] = drive.with_stray(each(0..drive.fixes.size), east, north).journey(block(3)).passes
     else panic("one pass")
   expect pass.worked[40..62].all(time => time is none)
   expect pass.metres_worked() >= 76  // A stray at the switch costs the move beside it.
@@ -57,7 +49,7 @@ test "a pass carries on across lost lines, if the positions around them are with
   drive = Drive.from(0.0, -6.0, every: 1s).work_to(0.0, 106.0)
   expect work_of(drive.losing(31s, 89s)) == ["1: 0-100"]
   expect work_of(drive.losing(31s, 90s)) == ["1: 0-24", "1: 85-100"]
-  expect [89s, 90s].map(to => journey_of(drive.losing(31s, to)).gaps) == [0, 1]
+  expect [89s, 90s].map(to => drive.losing(31s, to).journey(block(3)).gaps) == [0, 1]
 }
 
 test "one lost line that's off leaves all the ground between those positions unworked" {
@@ -89,7 +81,7 @@ test "ground is worked just where its two positions are within a minute, and no 
     for metre in before..seen { expected[metre] = seen - before <= 60 and not is_off }
   }
 
-  passes = journey_of(drive, 800.0).passes
+  passes = drive.journey(block(3, 800.0)).passes
   expect List.filled_by(800, metre => passes.any(pass => pass.worked[metre] is not none))
     == expected
 }
@@ -127,7 +119,7 @@ test "if a loss ends in another alley, each row has just the ground where the ma
   drive = drive.work_to(found.x(row), end).losing(lost_at + 1s, lost_at + 59s)
   if is_weeded { drive.lost.clear() }
 
-  journey = journey_of(drive, 200.0)
+  journey = drive.journey(block(3, 200.0))
   expect journey.passes.map(pass => pass.row + 1) == [1, row]
   expect journey.worked_in(1, 200) == last_seen.side(not last_seen.is_northward)
   expect journey.worked_in(row, 200) == found.side(found.is_northward)
@@ -225,7 +217,7 @@ test "wherever a burst is thrown, ground is worked just if it's on from one good
     lines.all(fix => fix.is_working)
   })
 
-  journey = journey_of(drive, 200.0)
+  journey = drive.journey(block(3, 200.0))
   expect journey.worked_in(1, 200) == expected
   expect journey.passes.map(pass => (Int(pass.row), pass.basis)) == [(0, Basis.position)]
   expect journey.strays == after - before - 1
@@ -278,7 +270,7 @@ test "over a minute between good positions is one gap, whatever lies among its l
 
   (from, to) = (before * every - 10, after * every - 10)
   is_gap = to - from > 60
-  journey = journey_of(drive, 340.0)
+  journey = drive.journey(block(3, 340.0))
   expect journey.worked_in(1, 340) == List.filled_by(340, at => not (is_gap and from <= at < to))
   expect (journey.gaps, journey.strays) == (Int(is_gap), bad)
 }
@@ -291,7 +283,7 @@ test "nor does a fix that's too far aside to be in the pass start the minute aga
 test "with no lost line between them, a pass carries on across a stray, however long that takes" {
   drive = Drive.from(0.0, -20.0, every: 40s).work_to(0.0, 420.0).with_stray(5, 900.0, 900.0)
   expect work_of(drive, 400.0) == ["1: 0-400"]
-  expect journey_of(drive, 400.0).gaps == 0
+  expect drive.journey(block(3, 400.0)).gaps == 0
 }
 
 // Drives up row 1 of 380 m, but crosses to row 2 between `from` and `to`.
@@ -301,7 +293,7 @@ fn crossing(from: F64, to: F64, every: Duration = 2s) -> Drive {
 
 // Each pass as its row, its basis and its other row.
 fn doubts_of(drive: Drive) -> List<Text> {
-  journey_of(drive, 380.0).passes
+  drive.journey(block(3, 380.0)).passes
     .map(pass => "{pass.row + 1} {pass.basis.name} {pass.rival_row.map(row => row + 1) else 0}")
 }
 
@@ -318,7 +310,7 @@ test "wherever it crosses, neither row gets ground that was driven in the other"
   expect doubts_of(drive) == ["1 doubtful 2", "2 doubtful 1"]
 
   // Ground within 12 m of the crossing may count in neither row, and within 2 m in either.
-  passes = journey_of(drive, 380.0).passes
+  passes = drive.journey(block(3, 380.0)).passes
   for metre in 0..380 {
     (in_first, in_second) =
       (passes[0].worked[metre] is not none, passes[1].worked[metre] is not none)
@@ -380,7 +372,7 @@ test "wherever a detour of 20 m or more begins, its ground counts only where it 
       .work_to(x, F64(to))
       .work_to(0.0, F64(to))
       .work_to(0.0, 386.0)
-    passes = journey_of(drive, 380.0).passes
+    passes = drive.journey(block(3, 380.0)).passes
 
     // Ground within one fix of the move across may count in either row, or in neither.
     for metre in 0..380 {
@@ -411,7 +403,7 @@ test "widely scattered fixes are no crossing" {
 
 test "each metre has the time that the machine passed it" {
   drive = Drive.from(0.0, 110.0, every: 10s).work_to(0.0, 50.0).stand(2h).work_to(0.0, -10.0)
-  [pass] = journey_of(drive).passes else panic("one pass")
+  [pass] = drive.journey(block(3)).passes else panic("one pass")
   expect [99, 50, 49].map(metre => pass.worked[metre].map(time => (time - hours(0)).seconds()))
     == [10, 59, 7260]
   expect not pass.is_forward
@@ -419,15 +411,16 @@ test "each metre has the time that the machine passed it" {
 
 test "strays, gaps and work outside the rows are counted" {
   drive = Drive.from(0.0, -6.0).work_to(0.0, 106.0).with_stray(9, 50.0, 0.0)
-  journey = journey_of(drive.reappear(1h, 500.0, 0.0).work_to(500.0, 120.0).coast_to(500.0, 200.0))
+  journey =
+    drive.reappear(1h, 500.0, 0.0).work_to(500.0, 120.0).coast_to(500.0, 200.0).journey(block(3))
   expect (journey.passes.size, journey.strays, journey.gaps) == (1, 1, 1)
   expect 120s <= journey.time_astray <= 132s  // and at most the 12 m of headland
 }
 
 test "work outside the rows goes by lost lines' signals, but only between positions with no gap" {
   drive = Drive.from(500.0, 0.0).work_to(500.0, 40.0).coast_to(500.0, 50.0).work_to(500.0, 200.0)
-  expect journey_of(drive).time_astray == 188s
-  expect journey_of(drive.losing(20s, 70s)).time_astray == 188s
-  expect journey_of(drive.losing(100s, 160s)).time_astray == 124s
-  expect journey_of(drive.losing(180s, 200s).losing(0s, 10s)).time_astray == 154s
+  expect drive.journey(block(3)).time_astray == 188s
+  expect drive.losing(20s, 70s).journey(block(3)).time_astray == 188s
+  expect drive.losing(100s, 160s).journey(block(3)).time_astray == 124s
+  expect drive.losing(180s, 200s).losing(0s, 10s).journey(block(3)).time_astray == 154s
 }

@@ -1,12 +1,15 @@
 import ./orchard { Drive, block }
 import ./tracks
 
+fn runs_in_block(drive: Drive, ranch: Layout) -> List<Run> {
+  log = drive.log()
+  tracks.split(log.fixes, log.lost).flat_map(track => find(track, log.lost, ranch))
+}
+
 // Each run as its row's name, where it enters and leaves, and its offset.
 fn runs_of(drive: Drive) -> List<Text> {
   ranch = block(3)
-  found = tracks.split(drive.fixes, LostLines.empty())
-    .flat_map(track => find(track, LostLines.empty(), ranch))
-  found
+  runs_in_block(drive, ranch)
     .sorted_by(run => (run.entry.time, run.portions[0].part.row))
     .map(
       run => "{ranch.rows[run.portions[0].part.row].name}: {run.entry.along.to_fixed(0)} to {run.exit.along.to_fixed(0)} at {run.offset}"
@@ -53,7 +56,7 @@ test "the headland, the road outside, a crossing and a parked machine make no ru
 test "a quick trip down a distant row makes no run in the row that the machine comes back to" {
   up = Drive.from(0.0, -6.0, every: 5s).work_to(0.0, 36.0)
   drive = up.work_to(14.0, 36.0).work_to(14.0, -6.0).work_to(0.0, -6.0).work_to(0.0, 36.0)
-  found = find(tracks.split(drive.fixes, LostLines.empty())[0], LostLines.empty(), block(3, 30.0))
+  found = runs_in_block(drive, block(3, 30.0))
   expect found.sorted_by(run => run.entry.time).map(run => Int(run.portions[0].part.row))
     == [0, 2, 0]
 }

@@ -1,5 +1,4 @@
 import ./layout { Layout }
-import ./logs { Machine, MachineLog }
 import ./orchard { Drive, block, block_csv, hours, planted, rows_csv }
 import ./rain { RainLog }
 
@@ -9,11 +8,7 @@ fn skips_after(
   later: Duration = 0s,
   ranch: Layout = block(4),
 ) -> List<Text> {
-  logs = List.filled_by(drives.size, at => MachineLog {
-    machine: Machine { name: "M{at}", step: drives[at].0 },
-    fixes: drives[at].1.fixes,
-  })
-
+  logs = List.filled_by(drives.size, at => drives[at].1.log("M{at}", drives[at].0))
   last_fix = drives.map(((_, drive)) => drive.end()).max() else panic("there's a drive")
   find(Harvest.of(ranch, logs, RainLog.dry(), last_fix + later)).map(skip => {
     mark = if skip.is_doubtful { "?" } else { "" }
