@@ -10,7 +10,7 @@ test "a burst lasts a minute at most, from one good fix to the next" {
   expect steady().shifted(20, 12, 0.0, 70.0).bad_fixes().is_empty()
 }
 
-test "one good fix on each side is enough, but fixes that never come back are no burst" {
+test "a burst needs just one good fix on each side, but fixes that never come back are no burst" {
   expect steady().with_burst(1, 5, 0.0, 70.0).bad_fixes() == indexes(1, 5)
   expect steady().with_burst(55, 5, 0.0, 70.0).bad_fixes() == indexes(55, 5)
   expect steady().shifted(each(0, 56), 5, 0.0, 70.0).bad_fixes().is_empty()
@@ -25,7 +25,7 @@ test "the good fixes between two bursts are kept" {
   expect drive.bad_fixes() == indexes(start, first) + indexes(resumes, second)
 }
 
-test "so are those between two strays, even round a turn" {
+test "the good fixes between two strays are kept, even round a turn" {
   drive = Drive.from(0.0, 0.0).work_to(0.0, 100.0).work_to(7.0, 100.0).work_to(7.0, 0.0)
   (first, second) = (each(0.0, 9.0, -9.0, 40.0), each(0.0, 9.0, -9.0, 40.0))
   expect drive
@@ -35,13 +35,13 @@ test "so are those between two strays, even round a turn" {
     .all(at => at is 40 | 64)
 }
 
-test "and those between a burst and a bad start, or a bad spell of over a minute" {
+test "the good fixes are kept between a burst and a bad start, or a bad spell of over a minute" {
   (start, count) = each((0, 4), (5, 14))
   drive = steady().shifted(start, count, 500.0, 0.0).with_burst(start + count + 5, 3, 500.0, 0.0)
   expect drive.bad_fixes() == indexes(start + count + 5, 3)
 }
 
-test "or between two long spells on the far side of the earth" {
+test "the good fixes between two long spells on the far side of the earth are kept" {
   expect steady().shifted(0, 28, 9e6, 0.0).shifted(33, 28, 9e6, 0.0).bad_fixes().is_empty()
 }
 

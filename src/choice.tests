@@ -103,7 +103,7 @@ test "a pass with under three fixes beside its row is doubtful" {
   expect passes_of(drive.with_stray(2, 3000.0, 0.0), block(3, 30.0)) == "2 doubtful"
 }
 
-test "so is a pass whose few fixes are all in different rows" {
+test "a pass whose few fixes are all in different rows is doubtful" {
   expect passes_of(Drive.from(0.0, 40.0, every: 12s).work_to(14.0, 58.0)) == "2 doubtful"
 }
 
@@ -115,7 +115,7 @@ test "no stray fix moves a pass that a turn settled" {
   }
 }
 
-// No way of choosing can keep one fix from tipping a dead heat. See NOTES.md.
+// No way of choosing can keep one fix from tipping a dead heat. See rule 1 in NOTES.md.
 test "a pass in a dead heat is doubtful and names both rows, whichever way a stray tips it" {
   ranch = layout.read(rows_csv([(0.0, 0.0, 0.0, 300.0), (6.7, 0.0, 6.7, 300.0)]))
   var drive = Drive.from(3.4, -5.0, every: 10s)
@@ -178,7 +178,7 @@ test "a pass that a stray moves is doubtful, and names the row that it was moved
   expect moved > 0
 }
 
-test "a turn from a pass that another turn contradicts is doubtful too" {
+test "a turn from a pass that another turn contradicts is doubtful" {
   expect passes_of(Drive.up_and_down([8.5, 17.0])) == "2 position, 3 turn"
 
   // The first pass ends 3 m to one side, and the second starts 1.5 m to the other.

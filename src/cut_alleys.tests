@@ -86,12 +86,12 @@ fn settled_by_turn(every: Duration = 1s) -> Drive {
   Drive.from(5.2, 205.0, every: every).work_to(5.2, -5.0).work_to(10.3, -5.0)
 }
 
-test "each part still needs a pass's least travel" {
+test "each part of a cut alley needs a pass's least travel" {
   expect passes_of(settled_by_turn().work_to(10.3, 130.0))[1..] == ["3 turn 80"]
   expect passes_of(settled_by_turn().work_to(10.3, 140.0))[1..] == ["3 turn 80", "4 turn 20"]
 }
 
-test "a part gets its pass though it's short, out of line, or has no fix beside it" {
+test "an alley's part gets its pass though it's short, out of line, or has no fix beside it" {
   var rows = pond_rows()
   rows[3] = (14.3, 121.0, 14.0, 129.0)
   rows.push((13.6, 170.0, 14.0, 200.0))
@@ -99,12 +99,12 @@ test "a part gets its pass though it's short, out of line, or has no fix beside 
   expect passes_of(drive, rows)[1..] == ["3 turn 80", "4 turn 8", "5 turn 30"]
 }
 
-test "a part gets its pass though its own fixes have drifted out of its reach" {
+test "an alley's part gets its pass though its own fixes have drifted out of its reach" {
   drive = settled_by_turn().work_to(8.0, 205.0)
   expect passes_of(drive)[1..] == ["3 turn 80", "4 turn 80"]
 }
 
-test "going round the cut casts no doubt, and work in the next alley counts there" {
+test "going round an alley's cut casts no doubt, and work in the next alley counts there" {
   x = each(7.0, 0.0, 21.0, 40.0)
   drive = Drive.from(14.0, -5.0).work_to(14.0, 83.0).work_to(x, 83.0).work_to(x, 117.0)
   passes = passes_of(drive.work_to(14.0, 117.0).work_to(14.0, 205.0))
@@ -113,7 +113,7 @@ test "going round the cut casts no doubt, and work in the next alley counts ther
     == if x == 7.0 { [2] } else if x == 0.0 { [1] } else { [] }
 }
 
-test "a pass carries on across a loss from one part to the other" {
+test "a pass carries on across a loss from one part of a cut alley to the other" {
   var drive = Drive.from(14.0, -5.0).work_to(14.0, 205.0).losing(77s, 133s)
   expect passes_of(drive) == ["3 position 80", "4 position 80"]
 

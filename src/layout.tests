@@ -7,13 +7,13 @@ fn mistake_in(text: Str) -> Text {
   "none"
 }
 
-test "columns may come in any order and case, among others" {
+test "a layout's columns may come in any order and case, among others" {
   layout =
     read("End_Lat, end_lon,variety,ROW,start_lat,start_lon\r\n45.001, 7,Nonpareil, A1 ,45,7\r\n")
   expect layout.rows.map(row => "{row.name} {row.length}") == ["A1 111"]
 }
 
-test "a mistake is reported with its line" {
+test "a mistake in the layout is reported with its line" {
   expect mistake_in("") == "1: there's no column named row"
   expect mistake_in(header) == "1: there are no rows"
   expect mistake_in(header + ",45,7,45.001,7") == "2: row is blank"

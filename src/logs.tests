@@ -81,7 +81,7 @@ test "each word for the signal is read" {
 
 type Few = Int where 0 <= it <= 2
 
-test "the order of the lines makes no difference" (drawn: List<(Few, Few, Few, Bool)>) {
+test "the order of a log's lines makes no difference" (drawn: List<(Few, Few, Few, Bool)>) {
   lines = drawn.map(
     ((
       machine,
@@ -93,7 +93,7 @@ test "the order of the lines makes no difference" (drawn: List<(Few, Few, Few, B
   expect read_all([lines.join("\n")]) == read_all([lines.reversed().join("\n")])
 }
 
-test "a mistake is reported with its line" {
+test "a mistake in a log is reported with its line" {
   expect mistake_in("A,mow,2026-08-10 08:00:00,45,7,1") == "2: step must be shake, sweep or pickup"
   expect mistake_in("A,shake,2026-08-10 08:00:00,45,7,2") == "2: working must be 1 or 0"
   expect mistake_in("A,shake,2026-08-10 08:00:00,45,181,1")
@@ -104,7 +104,7 @@ test "a mistake is reported with its line" {
     == "2: time falls where the clocks change, so it needs its offset from UTC"
 }
 
-test "a time is read if and only if it has seconds, however it's written" {
+test "a log's time is read if and only if it has seconds, however it's written" {
   (date, colon) = each(
     ("2026-08-10 ", ":"),
     ("2026-08-10T", ":"),
@@ -124,7 +124,7 @@ test "a time is read if and only if it has seconds, however it's written" {
   expect if has_seconds { mistake == "none" } else { mistake.contains("needs seconds") }
 }
 
-test "the message asks for seconds, whatever else is wrong with the time" {
+test "the message for a log's bad time asks for seconds, whatever else is wrong with it" {
   time = each("2026-08-10", "2026-08-10 08:30 -07:00", "2026-11-01 01:30", "8/10/2026 08:30:05")
   expect mistake_in("A,shake,{time},45,7,1").contains("needs seconds")
 }
@@ -144,20 +144,20 @@ fn last_believable(fix_hours: [Int], lost_at: [Int] = []) -> Moment? {
   logs.last_believable_time()
 }
 
-test "a fix is passed over unless there's an earlier one in the 30 days before it" {
+test "a fix can't set the report's time unless there's an earlier one in the 30 days before it" {
   expect last_believable([721, 0, 1]) == hours(721)
   expect last_believable([722, 0, 1]) == hours(1)
   expect last_believable([0, 1, 9000, 9000, 5000]) == hours(1)
   expect last_believable([0, 1, 9000, 9001]) == hours(9001)
 }
 
-test "if that leaves none, the last fix is used" {
+test "the last fix sets the report's time if none has another in the 30 days before it" {
   expect last_believable([9000, 0]) == hours(9000)
   expect last_believable([5]) == hours(5)
   expect last_believable([]) is none
 }
 
-test "lost lines count as fixes do in choosing that time" {
+test "lost lines count as fixes do in choosing the report's time" {
   lost_at: List<Int> = each([0], [1], [2], [0, 1, 2])
   expect last_believable([721, 0, 1], lost_at) == hours(721)
   expect last_believable([722, 0, 1], lost_at) == hours(1)

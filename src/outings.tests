@@ -55,7 +55,7 @@ test "the passes are those that were driven, however soon the machine comes back
   for route in routes(4) { Outing { route, length, stagger, headland, speed }.check() }
 }
 
-test "nor does it matter where the machine stops, even if its fixes could be in either of two rows" {
+test "the passes are those that were driven, wherever a machine with drifting fixes stops" {
   (stagger, drift) = (each(0, 3, 5), each(2.0, -2.0))
   stops: List<Int> = [each(-4, 1, 4, 7, 20), 60 - each(-4, 1, 4, 7, 30)]
   for route in routes(2) {

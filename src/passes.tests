@@ -39,7 +39,7 @@ test "a stray fix still says that the machinery was off" {
   expect work_of(drive.with_stray(24, 50.0, 0.0)) == ["1: 0-40 44-100"]
 }
 
-test "neither a gap in the log nor a leap is work" {
+test "neither a gap in the log nor a move that's too fast for any machine is work" {
   start = Drive.from(0.0, -6.0).work_to(0.0, 24.0)
   expect work_of(start.reappear(61s, 0.0, 74.0).work_to(0.0, 106.0)) == ["1: 0-24", "1: 74-100"]
   expect work_of(start.reappear(1s, 0.0, 74.0).work_to(0.0, 106.0)) == ["1: 0-24 74-100"]
@@ -52,7 +52,7 @@ test "a pass carries on across lost lines, if the positions around them are with
   expect [89s, 90s].map(to => drive.losing(31s, to).journey(block(3)).gaps) == [0, 1]
 }
 
-test "one lost line that's off leaves all the ground between those positions unworked" {
+test "one lost line that's off leaves all the ground between the positions around it unworked" {
   var drive = Drive.from(0.0, -6.0).work_to(0.0, 106.0).losing(48s, 64s)
   drive.lost[each(0..drive.lost.size)].is_working = false
   expect work_of(drive) == ["1: 0-40 60-100"]
@@ -133,7 +133,7 @@ test "a loss within one alley costs nothing, beside a stray or with the fixes ne
     == ["1: 0-100"]
 }
 
-test "nor do many short losses among scattered fixes" {
+test "many short losses among scattered fixes cost no work" {
   var drive = Drive.from(7.0, -10.0, every: 1s).work_to(7.0, 110.0).jittered(1.5, each(0..20))
   for second in 1..120 by 3 { drive = drive.losing(1s * second, 1s * second) }
   expect work_of(drive) == ["2: 0-100"]
@@ -155,7 +155,7 @@ test "a loss that ends in the headland can finish a pass, but can't make one" {
   expect work_of(turned.work_to(7.0, -5.0)) == ["1:", "2: 0-100"]
 }
 
-test "nor is the way between two alleys work if a burst hides it" {
+test "the way between two alleys is no work if a burst hides it" {
   drive = Drive.from(0.0, -5.0, every: 5s).work_to(0.0, 90.0).work_to(7.0, 90.0).work_to(7.0, -5.0)
   expect work_of(drive.with_burst(16, 7, 0.0, 300.0)) == ["1: 0-70", "2: 0-80"]
 }
@@ -275,7 +275,7 @@ test "over a minute between good positions is one gap, whatever lies among its l
   expect (journey.gaps, journey.strays) == (Int(is_gap), bad)
 }
 
-test "nor does a fix that's too far aside to be in the pass start the minute again" {
+test "a fix that's too far aside to be in the pass doesn't hide a loss of over a minute" {
   drive = Drive.from(0.0, -5.0, every: 5s).work_to(0.0, 105.0).with_stray(12, -14.0, 0.0)
   expect work_of(drive.losing(30s, 55s).losing(65s, 90s)) == ["1: 0-20 90-100"]
 }
@@ -303,7 +303,7 @@ test "a machine that crosses to the next row works a part of each, and both are 
   expect doubts_of(crossing(189.0, 194.0, 10s)) == ["1 doubtful 2", "2 doubtful 1"]
 }
 
-test "wherever it crosses, neither row gets ground that was driven in the other" {
+test "wherever a machine crosses, neither row gets ground that was driven in the other" {
   from = each(44.0, 77.0, 185.0, 260.0, 325.0)
   to = from + each(0.0, 8.0, 20.0)
   drive = crossing(from, to, each(1s, 4s, 10s)).jittered(each(0.0, 0.7), 1)
@@ -324,7 +324,7 @@ test "wherever it crosses, neither row gets ground that was driven in the other"
   }
 }
 
-test "a crossing during a loss is doubtful too" {
+test "a crossing during a loss is doubtful" {
   expect doubts_of(crossing(190.0, 198.0).losing(180s, 220s)) == ["1 doubtful 2", "2 doubtful 1"]
 }
 
@@ -350,13 +350,13 @@ test "a detour leaves a hole in the row, unless it's as short as a burst of bad 
   expect work_of(detour(7.0, 10.0), 380.0) == ["1: 0-380"]
 }
 
-test "so does a detour of 24 m" {
+test "a detour of 24 m cuts a pass into three doubtful ones" {
   drive = Drive.from(0.0, -6.0).work_to(0.0, 104.0).work_to(7.0, 104.0).work_to(7.0, 128.0)
   expect doubts_of(drive.work_to(0.0, 128.0).work_to(0.0, 386.0))
     == ["1 doubtful 2", "2 doubtful 1", "1 doubtful 2"]
 }
 
-test "so does a detour that's two rows away, however soon the machine is back" {
+test "a detour that's two rows away leaves a hole in the row, however soon the machine is back" {
   drive = Drive.from(0.0, -6.0).work_to(0.0, 100.0).work_to(14.0, 100.0).work_to(14.0, 180.0)
   expect work_of(drive.work_to(0.0, 180.0).work_to(0.0, 386.0).at_speed(2), 380.0)
     == ["1: 0-100", "3: 100-180", "1: 180-380"]
@@ -389,7 +389,7 @@ test "fixes that drift slowly into the next row leave the pass whole, but doubtf
   expect doubts_of(crossing(220.0, 360.0, 5s)) == ["1 doubtful 2"]
 }
 
-test "so do fixes that drift there while the machine is stopped" {
+test "fixes that drift into the next row during a stop leave the pass whole, but doubtful" {
   stop = each(100.0, 300.0)
   drive =
     Drive.from(0.0, -6.0).work_to(0.0, stop).stand(10m).reappear(2s, 7.0, stop).work_to(7.0, 386.0)

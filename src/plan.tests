@@ -17,7 +17,7 @@ test "each row gets its variety's days, and extra varieties are allowed" {
     == [nonpareil, monterey, nonpareil]
 }
 
-test "a mistake is reported with its line, even in an extra variety" {
+test "a mistake in the plan is reported with its line, even in an extra variety" {
   bad = each("-0.1", "365.1", "NaN", "inf", "week")
   expect mistake_in("Carmel,{bad},1,1") == "2: sweep_days must be a number from 0 to 365"
   expect mistake_in("Carmel,1,{bad},1") == "2: pickup_days must be a number from 0 to 365"
@@ -27,7 +27,7 @@ test "a mistake is reported with its line, even in an extra variety" {
     == "4: variety Carmel is listed twice"
 }
 
-test "each of the layout's varieties has to be there, by its exact name" {
+test "each of the layout's varieties has to be in the plan, by its exact name" {
   expect mistake_in("Nonpareil,7,10,3\nmonterey,7,10,3")
     == "1: the layout's variety Monterey is missing"
 }

@@ -24,7 +24,7 @@ test "a spell counts for the part of it that the nuts were out in" {
     == Soaking { start: hours(2), duration: 2h, millimetres: 3.5 }
 }
 
-test "a mistake is reported with its line" {
+test "a mistake in the rain log is reported with its line" {
   expect mistake_in("2026-08-01 10:00,2026-08-01 10:00,1") == "2: end must be after start"
   expect mistake_in("2026-08-01 10:00,2026-08-01 11:00,-1")
     == "2: mm must be a number from 0 to 100000"

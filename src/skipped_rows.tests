@@ -146,14 +146,18 @@ test "the skips agree with the model, whichever rows a step misses" {
   }
 }
 
-test "and on any harvest" (turned: List<RowIndex>, step: Step, jobs: Jobs) {
+test "the skips agree with the model on any harvest" (
+  turned: List<RowIndex>,
+  step: Step,
+  jobs: Jobs,
+) {
   Season { turned, jobs: jobs_before(step) + jobs }.check()
 
   // Jobs of one step have more to do with each other.
   Season { turned, jobs: jobs_before(step) + jobs.map(job => Job { ..job, step }) }.check()
 }
 
-test "and however two varieties are planted, whichever rows a step misses" {
+test "the skips agree with the model however two varieties are planted, whichever rows are missed" {
   (planting, rest) = (each(1..32), each(0, 5))
   rows: List<RowIndex> = [0, 1, 2, 3, 4, 5]
   pollinizers = rows.filter(row => ((planting >> row) & 1) == 1)
@@ -164,13 +168,13 @@ test "and however two varieties are planted, whichever rows a step misses" {
   }
 }
 
-test "and on any harvest of two varieties" (season: Season, step: Step) {
+test "the skips agree with the model on any harvest of two varieties" (season: Season, step: Step) {
   season.check()
   jobs = season.jobs.map(job => Job { ..job, step })
   Season { ..season, jobs: jobs_before(step) + jobs }.check()
 }
 
-test "and where the halves of a row began waiting at different times" {
+test "the skips agree with the model where the halves of a row began waiting at different times" {
   steps: List<(Step, RowIndex)> = [(:sweep, 1), (:shake, 1), (:sweep, 2), (:sweep, 0)]
   jobs = steps.map(((step, row)) => Job { step, row, part: :half })
   Season { turned: [], jobs: jobs_before(:sweep) + jobs }.check()

@@ -58,7 +58,7 @@ test "touching stretches make one skip, with the surest sign" {
   ]) == ["1: 30-100 shake overtaken"]
 }
 
-test "the surest sign counts, even if it isn't the first" {
+test "a skip has the surest of its stretches' signs, even if that isn't the first" {
   expect skips_after([
     (:shake, Drive.from(0.0, -6.0).work_to(0.0, 40.0).coast_to(0.0, 106.0)),
     (:sweep, with_hole(1)),
@@ -75,12 +75,12 @@ test "a skip that a doubtful pass may have covered is doubtful" {
     == ["2: 0-100 shake both_sides?"]
 }
 
-test "so is a hole in a doubtful pass" {
+test "a hole in a doubtful pass is a doubtful skip" {
   drive = Drive.from(3.0, -6.0).work_to(3.0, 40.0).coast_to(3.0, 58.0).work_to(3.0, 106.0)
   expect skips_after([(:shake, drive)]) == ["1: 40-60 shake rest_of_row?"]
 }
 
-test "so is a skip that only a doubtful pass shows, along any part of it" {
+test "a skip is doubtful if only a doubtful pass shows it, along any part of it" {
   half = Drive.from(3.0, -6.0, hours(1)).work_to(3.0, 50.0).coast_to(3.0, 106.0)
   expect skips_after([(:sweep, half), (:pickup, whole_row(0.0, 2))])
     == ["1: 0-100 shake overtaken?"]
@@ -99,13 +99,13 @@ test "the ground ahead of a machine that's still working isn't skipped" {
     == ["1: 0-20 shake rest_of_row", "1: 60-100 shake rest_of_row"]
 }
 
-test "nor is it if the machine is standing, or if its log had a gap in the row" {
+test "the ground ahead of a machine isn't skipped if it's standing, or its log had a gap in the row" {
   up = Drive.from(0.0, -6.0).work_to(0.0, 40.0)
   drive = each(up.stand(90s), up.reappear(15m, 0.0, 40.0).work_to(0.0, 70.0))
   expect skips_after([(:shake, drive)]).is_empty()
 }
 
-test "but the ground behind it is, even if the log ends just after the row" {
+test "a hole behind a working machine is skipped, even if the log ends just after the row" {
   drive = Drive.from(0.0, -6.0).work_to(0.0, 40.0).coast_to(0.0, 106.0).work_to(7.0, 106.0)
   expect skips_after([(:shake, drive)]) == ["1: 40-100 shake rest_of_row"]
 }
@@ -158,14 +158,14 @@ test "a stray last fix doesn't change how far the machine has come" {
   expect skips_after([(:shake, up.with_stray(up.fixes.size - 1, 0.0, 3000.0))]).is_empty()
 }
 
-test "the work beside a gap has to be more than 24 hours old" {
+test "an undone row is skipped only once the work beside it is more than 24 hours old" {
   // The pass ends at its last fix beside the row, 8 s before the log does.
   drive = Drive.from(0.0, -5.0).work_to(0.0, 107.0)
   expect skips_after([(:shake, drive)], 24h - 8s, block(2)).is_empty()
   expect skips_after([(:shake, drive)], 24h - 7s, block(2)) == ["2: 0-100 shake moved_on"]
 }
 
-test "if two machines end together beside a gap, both have to move on" {
+test "if two machines end together beside undone rows, both have to move on" {
   (west, east) = (each(false, true), each(false, true))
   drives: List<(Step, Drive)> = [
     (:shake, Drive.through(if west { [2, 1] } else { [2] })),
@@ -208,11 +208,11 @@ fn block_with_pond(cut: [Int]) -> Layout {
   layout.read(rows_csv(ends))
 }
 
-test "nor are they when it goes on into the second part of an alley that's cut in two" {
+test "the rows ahead of a machine aren't skipped when it goes on into a cut alley's second part" {
   expect skips_after([(:shake, Drive.through([1, 2]))], 0s, block_with_pond([2])).is_empty()
 }
 
-test "whichever alleys are cut, so long as one whole alley holds the block together" {
+test "the rows ahead of a machine aren't skipped, whichever alleys are cut, if one is whole" {
   route: List<Int> = each([1, 2, 3, 4, 5], [5, 4, 3, 2, 1])
   for chosen in 0..31 {
     cut = route.filter(alley => ((chosen >> (alley - 1)) & 1) == 1)
@@ -220,7 +220,7 @@ test "whichever alleys are cut, so long as one whole alley holds the block toget
   }
 }
 
-test "but a machine that drives straight on into another block has moved on" {
+test "a machine that drives straight on into another block has moved on" {
   drive = Drive.from(0.0, -10.0).work_to(0.0, 110.0)
   ranch =
     layout.read(rows_csv([(0.0, 0.0, 0.0, 40.0), (7.0, 0.0, 7.0, 40.0), (0.0, 60.0, 0.0, 100.0)]))
@@ -234,7 +234,7 @@ test "finishing one of two varieties skips none of the other's rows" {
   expect skips_after([(:shake, drive)], each(0s, 500h), alternating(40)).is_empty()
 }
 
-test "a gap and its borders are found past other varieties' rows, whichever way they point" {
+test "undone rows and their borders are found past other varieties' rows, whichever way they point" {
   var ends = List.filled_by(9, at => (7.0 * F64(at), 0.0, 7.0 * F64(at), 100.0))
   ends[3] = (21.0, 100.0, 21.0, 0.0)
   ranch = layout.read(planted(rows_csv(ends), ["A", "B"]))
@@ -281,7 +281,7 @@ test "the rows ahead of a steady machine aren't skipped, however two varieties a
   }
 }
 
-test "nor if the two parts of an alley are of different varieties" {
+test "the rows ahead of a machine aren't skipped if an alley's parts are of different varieties" {
   rows = rows_csv([
     (0.0, 0.0, 0.0, 100.0),
     (7.0, 0.0, 7.0, 40.0),
@@ -304,12 +304,12 @@ fn slowly_through(rows: [Int], pace: Int) -> Drive {
   Drive { fixes: drives.flat_map(drive => drive.fixes), every: 2s }
 }
 
-test "nor if it takes over a day to cross the other variety's rows" {
+test "the rows ahead of a machine aren't skipped if it takes over a day to cross another variety" {
   route = List.filled_by(9, at => at + 1)
   check_rows_ahead(slowly_through(each(route, route.reversed()), 5).thinned(3, 0), edged(9))
 }
 
-test "but the day's wait counts if it stops, dawdles, jumps a row or goes the other way" {
+test "a day's wait counts if a machine in another variety stops, dawdles, jumps a row or turns back" {
   cases: List<(List<Int>, Int, Duration)> = [
     ([1, 2, 3, 4, 5, 6, 7, 8], 1, 24h),
     ([1, 2, 3, 4, 5, 6, 7, 8], 9, 0s),
@@ -322,7 +322,7 @@ test "but the day's wait counts if it stops, dawdles, jumps a row or goes the ot
   }
 }
 
-test "or if it comes back for the other variety more than a day later" {
+test "a day's wait counts if the machine comes back for another variety more than a day later" {
   fixes = whole_row(0.0, 0).fixes + Drive.through([2, 3, 4, 5, 6, 7, 8], hours(25)).fixes
   expect skips_after([(:shake, Drive { fixes, every: 2s })], 0s, edged(9))
     == ["9: 0-100 shake moved_on"]

@@ -56,7 +56,7 @@ test "a name can't run as a formula, or as a terminal's escape code" {
   expect table.csv() == "row,m\n\"'=1\u{1b}\",\"120\"\n"
 }
 
-test "nor can a name in a note" {
+test "a name in a note can't run as a terminal's escape code" {
   table = Table { title: "Rows", columns: [], notes: ["From \u{1b}[2J\nS1.", "Done."] }
   expect table.text() == "Rows\nNone.\nFrom \u{fffd}[2J\u{fffd}S1.\nDone.\n"
 }

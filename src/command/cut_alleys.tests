@@ -54,7 +54,7 @@ test "a pass that a turn settles counts in both parts of a cut alley" {
   })
 }
 
-test "but only as far as the machinery was on" {
+test "a pass along a cut alley counts only as far as the machinery was on" {
   with_tool(() => {
     write_cut_block()
     drive = into_cut_alley(-5.0).work_to(9.9, 150.0).coast_to(9.9, 205.0)

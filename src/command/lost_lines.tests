@@ -123,7 +123,7 @@ test "one wild fix doesn't hide a long loss" {
   })
 }
 
-test "at exactly a minute, the pass carries on" {
+test "a pass carries on across a loss of exactly a minute, with a wild fix in it" {
   with_tool(() => {
     write_long_loss(35s)
     expect printed("rows.csv x.csv --show rows --csv").lines()[1..] == ["1,120,0,120,0"]

@@ -149,7 +149,7 @@ test "the printed tables agree with a plain model of each metre" (drawn: Jobs, r
   })
 }
 
-test "so do the work to do and the early pickups" (
+test "the work to do and the early pickups agree with a plain model of each metre" (
   drawn: Jobs,
   rainy: List<Day>,
   wanted: [Wanted; 2],

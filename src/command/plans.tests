@@ -134,7 +134,7 @@ test "a pickup is too soon by the days since the shake, or since the end of the 
   })
 }
 
-test "each metre is judged by its own times, and marked by its own passes" {
+test "an early pickup is judged by each metre's own times, and marked by its own passes" {
   with_tool(() => {
     // Three days after the shake, the pickup goes the other way, and is early for just two metres.
     write_file("rows.csv", block_csv(2, 40.0))

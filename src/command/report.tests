@@ -5,7 +5,7 @@ import ./scene { everything, printed, with_tool }
 
 with scenarios
 
-test "each row's length is shared out" {
+test "each row's length is shared out as finished, partly harvested and untouched" {
   with_tool(() => {
     expect printed("{everything} --show rows") == """
       Rows, as of 2026-08-10 20:02

@@ -40,7 +40,7 @@ test "a missed edge row is listed" {
   })
 }
 
-test "so are two missed rows side by side, though they point opposite ways" {
+test "two missed rows side by side are listed, though they point opposite ways" {
   with_tool(() => {
     write_file("rows.csv", rows_csv([
       (0.0, 0.0, 0.0, 40.0),
@@ -67,7 +67,7 @@ test "the last three rows are listed once the work beside them is a day old" {
   })
 }
 
-test "a gap of four rows is still just waiting" {
+test "four undone rows side by side are still just waiting" {
   with_tool(() => {
     write_file("rows.csv", block_csv(7, 40.0))
     write_file("x.csv", Drive.through([1, 6, 7], hours(7), 40.0).csv("S1", :shake))
