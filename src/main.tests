@@ -33,6 +33,17 @@ test "a log whose times have no seconds is refused" {
   })
 }
 
+test "a rain log whose spells overlap is refused" {
+  with_tool(() => {
+    write_file(
+      "rain.csv",
+      "start,end,mm\n2026-08-03 02:00,2026-08-03 06:00,4\n2026-08-03 05:00,2026-08-03 08:00,2\n",
+    )
+    expect run_command("rows.csv shaker.csv --rain rain.csv")
+      == refusal("rain.csv, line 3: this rain overlaps the rain on line 2")
+  })
+}
+
 test "a wrong command line is refused" {
   with_tool(() => {
     expect run_command("rows.csv").exit_code == 2

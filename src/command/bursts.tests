@@ -39,3 +39,24 @@ test "the ground under a burst is worked, unless one of its fixes is off" {
     expect skipped("rows.csv x.csv") == ["1,80,100,20,shake,done elsewhere in the row,"]
   })
 }
+
+test "at a fix every 5 s, eleven bad fixes are a burst and twelve aren't" {
+  with_tool(() => {
+    write_file("rows.csv", block_csv(2, 160.0))
+    first = Drive.from(0.0, -3.0, hours(7), 5s).work_to(0.0, 162.0)
+    second = Drive.from(7.0, -3.0, hours(8), 5s).work_to(7.0, 162.0)
+    write_file("x.csv", first.shifted(11, 11, 500.0, 0.0).csv("S1", :shake))
+    write_file("y.csv", second.shifted(11, 12, 500.0, 0.0).csv("S2", :shake))
+    expect printed("rows.csv x.csv y.csv --show skipped --show machines") == """
+      Skipped stretches
+      row  from_m  to_m  length_m  missed  sign                       note
+      2        47   112        65  shake   done elsewhere in the row
+
+      Machines
+      machine  step   fixes  strays  gaps  passes  minutes_on_outside_passes
+      S1       shake     34      11     0       1                          0
+      S2       shake     34       0     0       2                          1
+
+      """
+  })
+}

@@ -72,3 +72,24 @@ test "a doubtful pass beside a cut alley marks the skips in both of its parts" {
       == [3, 4].map(row => "{row},0,90,90,shake,the step has moved on,doubtful")
   })
 }
+
+test "each part of a cut alley reports a pass's direction and its skips from its own start" {
+  with_tool(() => {
+    rows = rows_csv([(0.0, 0.0, 0.0, 200.0), (7.0, 0.0, 7.0, 90.0), (7.0, 200.0, 7.0, 110.0)])
+    write_file("rows.csv", rows.replace("\n2,", "\n2a,").replace("\n3,", "\n2b,"))
+    drive = Drive.from(4.0, -5.0, hours(7), 10s).work_to(4.0, 145.0).coast_to(4.0, 205.0)
+    write_file("x.csv", drive.csv("S1", :shake))
+    expect printed("rows.csv x.csv --as-of 2026-08-03T07:00 --show passes --show skipped") == """
+      Passes
+      machine  step   start             end               row  direction  worked_m  settled_by  other_row
+      S1       shake  2026-08-01 07:00  2026-08-01 07:01  2a   forward          90  doubtful    1
+      S1       shake  2026-08-01 07:02  2026-08-01 07:03  2b   back             35  doubtful    1
+
+      Skipped stretches
+      row  from_m  to_m  length_m  missed  sign                       note
+      1         0   200       200  shake   the step has moved on      doubtful
+      2b        0    55        55  shake   done elsewhere in the row  doubtful
+
+      """
+  })
+}

@@ -2,21 +2,12 @@
 import server/scenarios { write_file }
 import /src/logs { Fix }
 import /src/orchard { Drive, block_csv, hours, log_header, rows_csv }
-import ./scene { everything, nuts_left, printed, skipped, with_tool, write_swept_block }
+import ./scene { everything, nuts_left, printed, skipped, up_row, with_tool, write_swept_block }
 
 with scenarios
 
-// Goes up a row at 1.2 m/s, with a fix every 5 s. It's off at the first fix and the last.
-fn up_row(x: F64, hour: Int, length: Int = 40) -> Drive {
-  end = F64((length + 20).round_up(6) - 10)
-  var drive = Drive.from(x, -10.0, hours(hour), 6s).work_to(x, end - 6.0).coast_to(x, end)
-  for at, edit fix in drive.fixes { fix.time = hours(hour) + 5s * at }
-  drive.fixes[0].is_working = false
-  drive
-}
-
-// Goes up row 1 in that way, and starts back down row 2 so long after it began.
-fn up_and_down(hour: Int, back_after: Duration, length: Int = 40) -> Drive {
+// Goes up row 1 as up_row does, and starts back down row 2 so long after it began.
+fn up_and_back(hour: Int, back_after: Duration, length: Int = 40) -> Drive {
   var drive = up_row(0.0, hour, length)
   for at, fix in up_row(7.0, hour, length).fixes.reversed() {
     drive.fixes.push(Fix { ..fix, time: hours(hour) + back_after + 5s * at })
@@ -61,10 +52,10 @@ test "in judging skips, a log ends at its last position" {
 test "a few lost lines cost no work, and are counted below the machines" {
   with_tool(() => {
     write_file("rows.csv", block_csv(2, 40.0))
-    shaker = up_and_down(7, 60s).losing(20s, 25s).losing(85s, 85s)
+    shaker = up_and_back(7, 60s).losing(20s, 25s).losing(85s, 85s)
     write_file("shaker.csv", shaker.csv("S1", :shake))
-    write_file("sweeper.csv", up_and_down(175, 60s).losing(25s, 25s).csv("W1", :sweep))
-    write_file("pickup.csv", up_and_down(247, 60s).csv("P1", :pickup))
+    write_file("sweeper.csv", up_and_back(175, 60s).losing(25s, 25s).csv("W1", :sweep))
+    write_file("pickup.csv", up_and_back(247, 60s).csv("P1", :pickup))
     expect printed("{everything} --show rows --show skipped --show machines") == """
       Rows, as of 2026-08-11 07:01
       row  length_m  finished_m  partly_m  untouched_m
@@ -90,7 +81,7 @@ test "a few lost lines cost no work, and are counted below the machines" {
 test "over a minute with no position is a gap, however many lost lines lie in it" {
   with_tool(() => {
     write_file("rows.csv", block_csv(2, 200.0))
-    drive = up_and_down(7, 200s, 200).losing(55s, 105s).losing(260s, 315s)
+    drive = up_and_back(7, 200s, 200).losing(55s, 105s).losing(260s, 315s)
     write_file("x.csv", drive.csv("S1", :shake))
     expect skipped("rows.csv x.csv") == ["2,68,146,78,shake,done elsewhere in the row,"]
     expect printed("rows.csv x.csv --show machines") == """
@@ -229,6 +220,27 @@ test "a loss across a turn makes up no pass, even if its lines are weeded out" {
       1         0    62  2026-08-10 02:00         1.0      6.0
       2         0   120  2026-08-10 02:00         1.0      6.0
       3         0    63  2026-08-10 02:00         1.0      6.0
+
+      """
+  })
+}
+
+test "a loss that ends in the next row's headland leaves the rest of its own row worked" {
+  with_tool(() => {
+    write_file("rows.csv", block_csv(2, 120.0))
+    drive = Drive.up_and_down([0.0, 7.0], time: hours(7), every: 10s, length: 120.0)
+    write_file("x.csv", drive.losing(100s, 130s).csv("S1", :shake))
+    expect printed("rows.csv x.csv --show rows --show machines") == """
+      Rows, as of 2026-08-01 07:04
+      row  length_m  finished_m  partly_m  untouched_m
+      1         120           0       120            0
+      2         120           0       120            0
+      In all: 0 m finished, 240 m partly harvested, 0 m untouched.
+
+      Machines
+      machine  step   fixes  strays  gaps  passes  minutes_on_outside_passes
+      S1       shake     24       0     0       2                          0
+      No position: 4 lines from S1 (shake).
 
       """
   })

@@ -149,3 +149,26 @@ test "an early pickup is judged by each metre's own times, and marked by its own
     }
   })
 }
+
+test "--min-skip hides both a short job and a short skip, and each table says so" {
+  with_tool(() => {
+    write_file("rows.csv", block_csv(1))
+    write_file("log.csv", Drive.up_and_down([0.0], time: hours(7), every: 10s).csv("S1", :shake))
+    var sweeper = Drive.up_and_down([0.0], time: hours(199), every: 10s)
+    sweeper.fixes[5].is_working = false
+    write_file("x.csv", sweeper.csv("W1", :sweep))
+    write_plan("all,7,10,2")
+    expect printed("{planned} x.csv --min-skip 21 --show ready --show skipped") == """
+      Work to do
+      row  variety  step    length_m  ready_at          status  note
+      1    all      pickup        80  2026-08-11 07:02  drying
+      Not listed: 20 m in jobs of under 21 m. --min-skip 1 lists them.
+      No rain log was given. --rain FILE reads one.
+
+      Skipped stretches
+      None.
+      Not listed: 20 m in skips of under 21 m. --min-skip 1 lists them.
+
+      """
+  })
+}

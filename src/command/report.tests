@@ -1,7 +1,7 @@
 // The tables of lengths, drying, rain, history and passes, and the report's time.
 import server/scenarios { run_command, write_file }
-import /src/orchard { Drive, hours, log_header }
-import ./scene { everything, printed, with_tool }
+import /src/orchard { Drive, block_csv, hours, log_header }
+import ./scene { everything, printed, up_row, with_tool }
 
 with scenarios
 
@@ -150,5 +150,85 @@ test "a log that's given twice counts once" {
     expect printed("rows.csv shaker.csv shaker.csv") == printed("rows.csv shaker.csv")
     expect printed("rows.csv shaker.csv --show machines --csv").lines()[1..]
       == ["S1,shake,26,0,0,2,0"]
+  })
+}
+
+test "a pass that a turn settled names its other row, but only a doubtful one marks a skip" {
+  with_tool(() => {
+    write_file("rows.csv", block_csv(4))
+    write_file(
+      "x.csv",
+      Drive.up_and_down([1.6, 10.7], time: hours(7), every: 10s).csv("S1", :shake),
+    )
+    write_file("y.csv", Drive.up_and_down([17.0], time: hours(175), every: 10s).csv("W1", :sweep))
+    expect printed("rows.csv x.csv y.csv --show passes --show doubts --show skipped") == """
+      Passes
+      machine  step   start             end               row  direction  worked_m  settled_by  other_row
+      S1       shake  2026-08-01 07:00  2026-08-01 07:01  1    forward         100  position
+      S1       shake  2026-08-01 07:02  2026-08-01 07:03  2    back            100  turn        3
+      W1       sweep  2026-08-08 07:00  2026-08-08 07:01  3    forward         100  doubtful    4
+
+      Doubtful passes, counted in the likelier row
+      machine  step   start             end               row  direction  worked_m  settled_by  other_row
+      W1       sweep  2026-08-08 07:00  2026-08-08 07:01  3    forward         100  doubtful    4
+
+      Skipped stretches
+      row  from_m  to_m  length_m  missed  sign                     note
+      3         0   100       100  shake   a later step went ahead  doubtful
+      4         0   100       100  shake   the step has moved on
+
+      """
+  })
+}
+
+test "a crossing is listed as a doubtful pass in each row, and its skips are marked" {
+  with_tool(() => {
+    write_file("rows.csv", block_csv(2, 200.0))
+    drive = Drive.from(0.0, -5.0, hours(7), 10s).work_to(0.0, 95.0).reappear(10s, 7.0, 105.0)
+    write_file("x.csv", drive.work_to(7.0, 205.0).csv("S1", :shake))
+    expect printed("rows.csv x.csv --show passes --show skipped") == """
+      Passes
+      machine  step   start             end               row  direction  worked_m  settled_by  other_row
+      S1       shake  2026-08-01 07:00  2026-08-01 07:01  1    forward          95  doubtful    2
+      S1       shake  2026-08-01 07:01  2026-08-01 07:03  2    forward          95  doubtful    1
+
+      Skipped stretches
+      row  from_m  to_m  length_m  missed  sign                       note
+      1        95   200       105  shake   done elsewhere in the row  doubtful
+      2         0   105       105  shake   done elsewhere in the row  doubtful
+
+      """
+  })
+}
+
+test "drying gives a lot's first sweep, and a later shake starts a lot with its own rain" {
+  with_tool(() => {
+    write_file("rows.csv", block_csv(1, 40.0))
+    write_file("shaker.csv", up_row(0.0, 7).csv("S1", :shake))
+    write_file("sweeper.csv", up_row(0.0, 127).csv("W1", :sweep))
+    write_file("x.csv", up_row(0.0, 199).csv("W1", :sweep))
+    write_file("pickup.csv", up_row(0.0, 223).csv("P1", :pickup))
+    write_file("y.csv", up_row(0.0, 271).csv("S1", :shake))
+    write_file("rain.csv", "start,end,mm\n2026-08-12 05:00,2026-08-12 09:00,8\n")
+    shown = "--show history --show drying --show rain"
+    expect printed("{everything} x.csv y.csv --rain rain.csv {shown}") == """
+      History of each stretch
+      row  from_m  to_m  progress  step    machine  time              note
+      1         0    40  partly    shake   S1       2026-08-01 07:00
+      1         0    40  partly    sweep   W1       2026-08-06 07:00
+      1         0    40  partly    sweep   W1       2026-08-09 07:00
+      1         0    40  partly    pickup  P1       2026-08-10 07:00
+      1         0    40  partly    shake   S1       2026-08-12 07:00
+
+      Drying times, from shake to pickup or so far
+      row  from_m  to_m  shaken            swept             picked_up         least_days  most_days  note
+      1         0    40  2026-08-01 07:00  2026-08-06 07:00  2026-08-10 07:00         9.0        9.0
+      1         0    40  2026-08-12 07:00                                             0.1        0.1
+
+      Nuts that lay out in rain
+      row  from_m  to_m  first_rain        rain_hours  rain_mm  picked_up  note
+      1         0    40  2026-08-12 07:00         2.0      4.0
+
+      """
   })
 }

@@ -82,3 +82,12 @@ pub fn write_log(outings: [(Step, List<Int>, Int)]) {
 pub fn write_plan(lines: Str) {
   write_file("plan.csv", "variety,sweep_days,pickup_days,rain_days\n{lines}\n")
 }
+
+// Goes up a row at 1.2 m/s, with a fix every 5 s. It's off at the first fix and the last.
+pub fn up_row(x: F64, hour: Int, length: Int = 40) -> Drive {
+  end = F64((length + 20).round_up(6) - 10)
+  var drive = Drive.from(x, -10.0, hours(hour), 6s).work_to(x, end - 6.0).coast_to(x, end)
+  for at, edit fix in drive.fixes { fix.time = hours(hour) + 5s * at }
+  drive.fixes[0].is_working = false
+  drive
+}
