@@ -21,11 +21,11 @@ const trot = 2.5
 const moves_around = 9
 
 // The fixes from one leap to the next, and the usual speed up to its last and on from its first.
-data Piece { first: Size, last: Size, speed_at_last: F64, speed_at_first: F64 }
+data Segment { first: Size, last: Size, speed_at_last: F64, speed_at_first: F64 }
 
-// A way to read the log as far as some piece, which it takes to be good.
-data Reading {
-  previous: Size = 0,  // the good piece before that one
+// A way to explain the log as far as some segment, which it takes to be good.
+data Explanation {
+  previous: Size = 0,  // the good segment before that one
   leaps: Int = 0,      // how many its bursts account for
   support: Int = 0,    // how many good fixes lie around them
 }
@@ -56,16 +56,18 @@ fn is_bypassed(fixes: [Fix], at: Size) -> Bool {
 }
 
 // Returns the good fixes on each side of each burst. Those between two bursts look like one as
-// well, so this takes the reading that accounts for the most leaps, and then the best supported.
+// well, so this takes the explanation that covers the most leaps, and then the best supported.
 fn ends_of_bursts(fixes: [Fix], lost: LostLines) -> List<(Size, Size)> {
-  (pieces, clock) = (pieces_of(fixes), clock_of(fixes, lost))
-  var best: List<Reading> = [Reading {}]
-  for at in 1..pieces.size { best.push(best_reading(fixes, clock, pieces[..=at], best)) }
+  (segments, clock) = (segments_of(fixes), clock_of(fixes, lost))
+  var best: List<Explanation> = [Explanation {}]
+  for at in 1..segments.size {
+    best.push(best_explanation(fixes, clock, segments[..=at], best))
+  }
 
   var ends = List<(Size, Size)>(), good = best.size - 1
   while good > 0 {
     previous = best[good].previous
-    if previous < good - 1 { ends.push((pieces[previous].last, pieces[good].first)) }
+    if previous < good - 1 { ends.push((segments[previous].last, segments[good].first)) }
     good = previous
   }
 
@@ -83,27 +85,32 @@ fn clock_of(fixes: [Fix], lost: LostLines) -> List<Duration> {
   clock
 }
 
-// `earlier` has the best reading as far as each piece but the last.
-fn best_reading(fixes: [Fix], clock: [Duration], pieces: [Piece], earlier: [Reading]) -> Reading {
-  last = pieces.size - 1
-  after = pieces[last]
-  var best = Reading { ..earlier[last - 1], previous: last - 1 }
-  for previous, before in reverse pieces[..last - 1] {
+// `earlier` has the best explanation as far as each segment but the last.
+fn best_explanation(
+  fixes: [Fix],
+  clock: [Duration],
+  segments: [Segment],
+  earlier: [Explanation],
+) -> Explanation {
+  last = segments.size - 1
+  after = segments[last]
+  var best = Explanation { ..earlier[last - 1], previous: last - 1 }
+  for previous, before in reverse segments[..last - 1] {
     if clock[after.first] - clock[before.last] > longest_burst { break }
 
     leaps = earlier[previous].leaps + last - previous
     support = earlier[previous].support + before.size() + after.size() - support_for_burst
     if (leaps, support) > (best.leaps, best.support) and has_burst_between(fixes, before, after) {
-      best = Reading { previous, leaps, support }
+      best = Explanation { previous, leaps, support }
     }
   }
 
   best
 }
 
-fn Piece.size(self) -> Int { @last - @first + 1 }
+fn Segment.size(self) -> Int { @last - @first + 1 }
 
-fn has_burst_between(fixes: [Fix], before: Piece, after: Piece) -> Bool {
+fn has_burst_between(fixes: [Fix], before: Segment, after: Segment) -> Bool {
   (from, to) = (fixes[before.last], fixes[after.first])
   bad = fixes[before.last + 1..after.first]
   (first, last) = (bad[0], bad[bad.size - 1])
@@ -125,8 +132,8 @@ fn has_burst_between(fixes: [Fix], before: Piece, after: Piece) -> Bool {
     and not bad.any(fix => is_on_course(fix, from, to))
 }
 
-// A short piece may lie in the midst of a burst, where what seems to be speed is just scatter.
-fn surest_speed(fixes: [Fix], before: Piece, after: Piece) -> F64 {
+// A short segment may lie in the midst of a burst, where what seems to be speed is just scatter.
+fn surest_speed(fixes: [Fix], before: Segment, after: Segment) -> F64 {
   (early, late) = (before.speed_at_last, after.speed_at_first)
   faster = if early > late { before } else { after }
   is_sure = faster.size() > moves_around
@@ -147,11 +154,11 @@ fn is_on_course(fix: Fix, a: Fix, b: Fix) -> Bool {
   (fix.point - steady_course(a, b, fix.time)).length() <= wander
 }
 
-fn pieces_of(fixes: [Fix]) -> List<Piece> {
-  var pieces = List<Piece>(), first: Size = 0
+fn segments_of(fixes: [Fix]) -> List<Segment> {
+  var segments = List<Segment>(), first: Size = 0
   for last in 0..fixes.size {
     if last + 1 < fixes.size and not may_leap_after(fixes, last) { continue }
-    pieces.push(Piece {
+    segments.push(Segment {
       first,
       last,
       speed_at_last: speed_up_to(fixes, last),
@@ -161,7 +168,7 @@ fn pieces_of(fixes: [Fix]) -> List<Piece> {
     first = last + 1
   }
 
-  pieces
+  segments
 }
 
 fn may_leap_after(fixes: [Fix], at: Size) -> Bool {

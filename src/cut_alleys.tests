@@ -4,14 +4,14 @@ import ./layout
 import ./orchard { Drive, block, rows_csv }
 
 // A row of the alley at x = 7 * `alley`, which lies from y = `south` to `north`.
-data Part { alley: Int, south: Int, north: Int, points_south: Bool = false }
+data PlacedRow { alley: Int, south: Int, north: Int, points_south: Bool = false }
 
-fn Part.ends(self) -> (F64, F64, F64, F64) {
+fn PlacedRow.ends(self) -> (F64, F64, F64, F64) {
   (x, south, north) = (7.0 * F64(@alley), F64(@south), F64(@north))
   if @points_south { (x, north, x, south) } else { (x, south, x, north) }
 }
 
-fn layout_of(parts: [Part]) -> layout.Layout {
+fn layout_of(parts: [PlacedRow]) -> layout.Layout {
   layout.read(rows_csv(parts.map(part => part.ends())))
 }
 
@@ -19,11 +19,11 @@ fn layout_of(parts: [Part]) -> layout.Layout {
 data Cuts { first: Bool, second: Bool, width: Width, points_south: [Bool; 3] }
 type Width = Int where 0 <= it <= 70
 
-fn Cuts.parts(self, alley: Int) -> List<Part> {
-  var parts = List<Part>(), south = 0
+fn Cuts.parts(self, alley: Int) -> List<PlacedRow> {
+  var parts = List<PlacedRow>(), south = 0
   for (is_cut, north) in [(@first, 100), (@second, 200), (true, 300)] {
     if not is_cut { continue }
-    parts.push(Part { alley, south, north, points_south: @points_south[parts.size] })
+    parts.push(PlacedRow { alley, south, north, points_south: @points_south[parts.size] })
     south = north + @width
   }
 
@@ -31,25 +31,25 @@ fn Cuts.parts(self, alley: Int) -> List<Part> {
 }
 
 // A machine drives all of an alley, with its fixes so many steps of 0.3 m to the east.
-data Leg { alley: Alley, drift: Drift }
-type Alley = Int where 0 <= it <= 3
+data Lane { alley: AlleyIndex, drift: Drift }
+type AlleyIndex = Int where 0 <= it <= 3
 type Drift = Int where -16 <= it <= 16
-type Legs = List<Leg> where 1 <= it.size <= 4
+type Lanes = List<Lane> where 1 <= it.size <= 4
 
 test "a drive along cut alleys is settled as along whole ones, and counts in every part" (
   cuts: [Cuts; 3],
-  legs: Legs,
+  lanes: Lanes,
 ) {
-  var parts: List<Part> = [Part { alley: 0, south: 0, north: 300 }]
+  var parts: List<PlacedRow> = [PlacedRow { alley: 0, south: 0, north: 300 }]
   for at, cut in cuts { parts += cut.parts(at + 1) }
 
   // No two passes are equally far off, so no tie decides which is settled first.
-  xs = List.filled_by(legs.size, at => {
-    7.0 * F64(legs[at].alley) + 0.3 * F64(legs[at].drift) + 0.02 * F64(at + 1)
+  xs = List.filled_by(lanes.size, at => {
+    7.0 * F64(lanes[at].alley) + 0.3 * F64(lanes[at].drift) + 0.02 * F64(at + 1)
   })
 
   drive = Drive.up_and_down(xs, every: each(2s, 5s), length: 300.0)
-  var expected = List<(Part, Bool, Basis, Int?, Int)>()
+  var expected = List<(PlacedRow, Bool, Basis, Int?, Int)>()
   for pass in drive.journey(block(4, 300.0)).passes {
     driven = parts.filter(part => part.alley == pass.row)
     for part in if pass.is_forward { driven } else { driven.reversed() } {

@@ -72,7 +72,7 @@ fn run(options: Options) -> Text {
     plan: drying_plan,
     local,
     has_rain_log: options.rain is not none,
-    shortest_skip: options.min_skip,
+    shortest_listed: options.min_skip,
   }
 
   if options.csv { return findings.table(options.show[0]).csv() }

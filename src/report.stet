@@ -27,7 +27,7 @@ pub data Report {
   plan: Plan?,
   local: Zone,
   has_rain_log: Bool,
-  shortest_skip: Int,
+  shortest_listed: Int,  // in metres, for both skips and jobs
 }
 
 // What's printed unless a table is asked for.
@@ -141,7 +141,7 @@ fn Report.ready(self) -> Table {
 
   var left_out = 0
   for job in readiness.jobs(@harvest, @required_plan()) {
-    if job.length < @shortest_skip {
+    if job.length < @shortest_listed {
       left_out += job.length
       continue
     }
@@ -235,7 +235,7 @@ fn Report.skipped(self) -> Table {
   var left_out = 0
   for skip in skips.find(@harvest) {
     length = skip.to - skip.from
-    if length < @shortest_skip {
+    if length < @shortest_listed {
       left_out += length
       continue
     }
@@ -258,7 +258,7 @@ fn Report.skipped(self) -> Table {
 fn Report.note_left_out(self, edit table: Table, metres: Int, kind: Str) {
   if metres > 0 {
     table.notes.push(
-      "Not listed: {metres} m in {kind} of under {@shortest_skip} m. --min-skip 1 lists them."
+      "Not listed: {metres} m in {kind} of under {@shortest_listed} m. --min-skip 1 lists them."
     )
   }
 }

@@ -59,7 +59,7 @@ const agreement = 150
 // After a longer time than this, the receiver's drift may have changed.
 pub const drift_lasts = 3m
 
-// Fixes may leave a row's side for this long, as in a turn, without ending a visit.
+// Fixes may leave a row's side for this long, as in a turn, without ending a stay.
 const longest_absence = 60s
 
 // It takes more fixes in a row than this, out of a row's reach, to show that the machine left.
@@ -67,10 +67,10 @@ const most_out_of_reach = 2
 
 pub fn find(track: Track, lost: LostLines, layout: Layout) -> List<Run> {
   var runs = List<Run>()
-  for visit in visits(track, layout) {
-    alley_at = layout.alley_of[visit.row]
+  for stay in stays(track, layout) {
+    alley_at = layout.alley_of[stay.row]
     alley = layout.alleys[alley_at]
-    for stations in stations_of(visit, track, lost, alley, layout) {
+    for stations in stations_of(stay, track, lost, alley, layout) {
       for (first, last) in legs(stations, least_travel(extent_of(stations, alley))) {
         runs.append(runs_in(stations[first..=last], track, alley, alley_at))
       }
@@ -106,32 +106,32 @@ fn count_agreeing(offsets: [Int], offset: Int) -> Int {
 
 // A spell that a track spends beside an alley. `first` and `last` are indexes in `trusted`, and
 // `row` is the one that it was last beside.
-data Visit { row: Size, first: Size, last: Size }
+data Stay { row: Size, first: Size, last: Size }
 
-fn visits(track: Track, layout: Layout) -> List<Visit> {
-  var found = List<Visit>(), latest = Map<Size, Size>()
+fn stays(track: Track, layout: Layout) -> List<Stay> {
+  var found = List<Stay>(), latest = Map<Size, Size>()
   for at, fix_at in track.trusted {
     for row in layout.rows_beside(track.fixes[fix_at].point) {
       alley = layout.alley_of[row]
-      if latest.get(alley) is some(visit_at) {
-        edit visit = found[visit_at]
-        if visit.goes_on_to(at, row, track, layout.alleys[alley]) {
-          visit = Visit { row, first: visit.first, last: at }
+      if latest.get(alley) is some(stay_at) {
+        edit stay = found[stay_at]
+        if stay.goes_on_to(at, row, track, layout.alleys[alley]) {
+          stay = Stay { row, first: stay.first, last: at }
           continue
         }
       }
 
       latest[alley] = found.size
-      found.push(Visit { row, first: at, last: at })
+      found.push(Stay { row, first: at, last: at })
     }
   }
 
   found
 }
 
-// A visit goes on across a cut, however long that takes, unless the machine leaves the alley's
+// A stay goes on across a cut, however long that takes, unless the machine leaves the alley's
 // line.
-fn Visit.goes_on_to(self, at: Size, row: Size, track: Track, alley: Alley) -> Bool {
+fn Stay.goes_on_to(self, at: Size, row: Size, track: Track, alley: Alley) -> Bool {
   if row == @row {
     absence = track.trusted_fix(at).time - track.trusted_fix(@last).time
     return at - @last <= 2 or absence <= longest_absence
@@ -147,18 +147,18 @@ fn Visit.goes_on_to(self, at: Size, row: Size, track: Track, alley: Alley) -> Bo
   true
 }
 
-// Takes in two fixes on each side of the visit, so that work can be followed right to the row's
+// Takes in two fixes on each side of the stay, so that work can be followed right to the row's
 // ends, even if one is a stray. The reach widens past the ends, where a machine may already be
 // turning away. Starts a new list wherever the machine went out of reach and came back.
 fn stations_of(
-  visit: Visit,
+  stay: Stay,
   track: Track,
   lost: LostLines,
   alley: Alley,
   layout: Layout,
 ) -> List<List<Station>> {
   var lists = List<List<Station>>(), latest: Size = 0, arrival = Arrival.followed
-  for at in max(visit.first - 2, 0)..min(visit.last + 3, track.trusted.size) {
+  for at in max(stay.first - 2, 0)..min(stay.last + 3, track.trusted.size) {
     here = Arrival.of(at, track, lost, alley, layout)
     if Int(here) > Int(arrival) { arrival = here }
 

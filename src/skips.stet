@@ -17,17 +17,17 @@ pub table Sign | text: Str {
 pub data Skip { row: Size, from: Int, to: Int, step: Step, sign: Sign, is_doubtful: Bool }
 
 // The step that some ground is waiting for. Work that was done before `since` didn't pass it by.
-data Wait { step: Step, since: Moment? }
+data Pending { step: Step, since: Moment? }
 
 // Rows of one variety that a step hasn't done, and that variety's done rows that border them. They
 // lie side by side, but for other varieties' rows.
-data Gap { rows: List<Size>, borders: List<Border> }
+data UndoneRows { rows: List<Size>, borders: List<Border> }
 
 // `approach` has the rows of any variety that lead from the border to the waiting ground, in order.
 data Border { row: Size, approach: List<Size> }
 
-// A gap of more rows than this looks like work that's still to come.
-const widest_gap = 3
+// More undone rows than this, side by side, look like work that's still to come.
+const most_undone_rows = 3
 
 // Stretches that touch, and that missed the same step, make one skip.
 pub fn find(harvest: Harvest) -> List<Skip> {
@@ -35,11 +35,11 @@ pub fn find(harvest: Harvest) -> List<Skip> {
   var skips = List<Skip>()
   for row, state in harvest.rows {
     for stretch in state.stretches {
-      wait = Wait.of(stretch.history) else continue
-      sign = sign_of_skip(harvest, row, stretch, wait) else continue
-      is_doubtful = unsure.has((row, wait.step)) or state.is_doubtful(stretch.history)
+      pending = Pending.of(stretch.history) else continue
+      sign = sign_of_skip(harvest, row, stretch, pending) else continue
+      is_doubtful = unsure.has((row, pending.step)) or state.is_doubtful(stretch.history)
       if edit skips.last() is some(last)
-          and (last.row, last.to, last.step) == (row, stretch.from, wait.step) {
+          and (last.row, last.to, last.step) == (row, stretch.from, pending.step) {
         last.to = stretch.to
         last.sign = if Int(sign) < Int(last.sign) { sign } else { last.sign }
         last.is_doubtful = last.is_doubtful or is_doubtful
@@ -48,7 +48,7 @@ pub fn find(harvest: Harvest) -> List<Skip> {
           row,
           from: stretch.from,
           to: stretch.to,
-          step: wait.step,
+          step: pending.step,
           sign,
           is_doubtful,
         })
@@ -76,25 +76,25 @@ fn unsure_steps(harvest: Harvest) -> Set<(Size, Step)> {
   unsure
 }
 
-fn Wait.of(history: History) -> Wait? {
+fn Pending.of(history: History) -> Pending? {
   if history.progress == :finished { return none }
-  lot = history.lying else return Wait { step: :shake, since: none }
+  lot = history.lying else return Pending { step: :shake, since: none }
   if lot.swept is some(time) {
-    Wait { step: :pickup, since: time }
+    Pending { step: :pickup, since: time }
   } else {
-    Wait { step: :sweep, since: lot.last_shake }
+    Pending { step: :sweep, since: lot.last_shake }
   }
 }
 
-fn Wait.had_begun(self, time: Moment) -> Bool { time >= (@since else time) }
+fn Pending.had_begun(self, time: Moment) -> Bool { time >= (@since else time) }
 
-fn Wait.could_end_with(self, pass: Pass) -> Bool {
+fn Pending.could_end_with(self, pass: Pass) -> Bool {
   pass.machine.step == @step and @had_begun(pass.end)
 }
 
-fn sign_of_skip(harvest: Harvest, row: Size, stretch: Stretch, wait: Wait) -> Sign? {
+fn sign_of_skip(harvest: Harvest, row: Size, stretch: Stretch, pending: Pending) -> Sign? {
   if stretch.history.visits.any(
-    visit => Int(visit.step) > Int(wait.step) and wait.had_begun(visit.time)
+    visit => Int(visit.step) > Int(pending.step) and pending.had_begun(visit.time)
   ) {
     return :overtaken
   }
@@ -107,52 +107,53 @@ fn sign_of_skip(harvest: Harvest, row: Size, stretch: Stretch, wait: Wait) -> Si
       none
     }
   )
-  in_row = harvest.rows[row].passes.filter(pass => wait.could_end_with(pass))
+  in_row = harvest.rows[row].passes.filter(pass => pending.could_end_with(pass))
   if in_row.any(pass => not coming.has(pass.machine)) { return :rest_of_row }
   if not in_row.is_empty() { return none }
 
-  gap = try Gap.around(harvest, row, wait)
-  if gap.rows.size == 1 and gap.borders.size == 2 { return :both_sides }
-  if has_moved_on(harvest, gap, wait) { :moved_on } else { none }
+  undone = try UndoneRows.around(harvest, row, pending)
+  if undone.rows.size == 1 and undone.borders.size == 2 { return :both_sides }
+  if has_moved_on(harvest, undone, pending) { :moved_on } else { none }
 }
 
-// Returns none if the gap is too wide.
-fn Gap.around(harvest: Harvest, row: Size, wait: Wait) -> Gap? {
-  var gap = Gap { rows: [row], borders: [] }
+// Returns none if there are too many of them.
+fn UndoneRows.around(harvest: Harvest, row: Size, pending: Pending) -> UndoneRows? {
+  var undone = UndoneRows { rows: [row], borders: [] }
   for side in Side.all {
-    onward = harvest.layout.rows_toward(row, side, widest_gap)
+    onward = harvest.layout.rows_toward(row, side, most_undone_rows)
     for at, other in onward {
       if not harvest.layout.is_same_variety(row, other) { continue }
-      if harvest.rows[other].passes.any(pass => wait.could_end_with(pass)) {
-        gap.borders.push(Border { row: other, approach: onward[..at].reversed() })
+      if harvest.rows[other].passes.any(pass => pending.could_end_with(pass)) {
+        undone.borders.push(Border { row: other, approach: onward[..at].reversed() })
         break
       }
 
-      gap.rows.push(other)
+      undone.rows.push(other)
     }
   }
 
-  if gap.rows.size <= widest_gap { gap } else { none }
+  if undone.rows.size <= most_undone_rows { undone } else { none }
 }
 
-fn has_moved_on(harvest: Harvest, gap: Gap, wait: Wait) -> Bool {
-  beside = gap.borders.flat_map(
-    border => harvest.rows[border.row].passes.filter(pass => wait.could_end_with(pass))
+fn has_moved_on(harvest: Harvest, undone: UndoneRows, pending: Pending) -> Bool {
+  beside = undone.borders.flat_map(
+    border => harvest.rows[border.row].passes.filter(pass => pending.could_end_with(pass))
   )
   last_end = beside.map(pass => pass.end).max() else return false
 
-  // If passes tie for last, any of their machines may be about to turn into the gap.
+  // If passes tie for last, any of their machines may be about to turn into the undone rows.
   has_waited = harvest.as_of - last_end > longest_break
-    and not beside.any(pass => pass.end == last_end and is_still_crossing(harvest, pass, gap))
+    and not beside.any(pass => pass.end == last_end and is_still_crossing(harvest, pass, undone))
   has_waited
-    or beside.all(pass => pass.end < last_end or has_since_worked_elsewhere(harvest, pass, gap))
+    or beside.all(pass => pass.end < last_end or has_since_worked_elsewhere(harvest, pass, undone))
 }
 
 // Other varieties' rows can take over a day to cross. The pass's machine is still at it if it has
-// gone on toward the gap row by row, and has done more than a gap's worth of them in the last day.
-fn is_still_crossing(harvest: Harvest, pass: Pass, gap: Gap) -> Bool {
-  border = gap.borders.first_where(other => other.row == pass.row)
-    else panic("the pass is in one of the gap's borders")
+// gone on toward the undone rows one row at a time, and in the last day has done more rows than
+// could count as skipped.
+fn is_still_crossing(harvest: Harvest, pass: Pass, undone: UndoneRows) -> Bool {
+  border = undone.borders.first_where(other => other.row == pass.row)
+    else panic("the pass is in one of the borders")
   var reached = pass.end, recent_rows = 0
   for row in border.approach {
     next = harvest.rows[row].passes.first_where(
@@ -162,13 +163,13 @@ fn is_still_crossing(harvest: Harvest, pass: Pass, gap: Gap) -> Bool {
     if harvest.as_of - reached <= longest_break { recent_rows += 1 }
   }
 
-  recent_rows > widest_gap
+  recent_rows > most_undone_rows
 }
 
-// A machine that's in another part of the pass's alley, the gap's or one between them, is still on
-// its way across.
-fn has_since_worked_elsewhere(harvest: Harvest, pass: Pass, gap: Gap) -> Bool {
-  here = gap.rows + [pass.row] + gap.borders.flat_map(border => border.approach)
+// A machine that's in another part of the pass's alley, an undone one or one between them, is
+// still on its way across.
+fn has_since_worked_elsewhere(harvest: Harvest, pass: Pass, undone: UndoneRows) -> Bool {
+  here = undone.rows + [pass.row] + undone.borders.flat_map(border => border.approach)
   journey = harvest.journeys.first_where(other => other.machine == pass.machine)
     else panic("each pass comes from a journey")
   journey.passes.any(
