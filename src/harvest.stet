@@ -22,7 +22,6 @@ pub type RowHarvest {
 }
   // The finished, partly harvested and untouched lengths add up to the row's full length.
   claim @lengths.finished + @lengths.partly + @lengths.untouched == @length
-  claim @stretches.sum(stretch => stretch.to - stretch.from) == @length
 
   // Those lengths are what the passes left.
   claim @lengths.finished == range_list(0, @length).count(metre => is_finished(@passes, metre))

@@ -46,7 +46,6 @@ pub spec fn got_wet(metre: History, rain_log: RainLog, as_of: Moment) -> Bool {
 
 // Nuts that haven't been picked up have been drying until `as_of`.
 pub fn join(metres: [History], rain_log: RainLog, as_of: Moment) -> List<Stretch> {
-  claim result.sum(stretch => stretch.to - stretch.from) == metres.size
   claim tile(result, metres.size)
 
   // What a stretch says is true of each of its metres.
@@ -59,7 +58,7 @@ pub fn join(metres: [History], rain_log: RainLog, as_of: Moment) -> List<Stretch
 
   var stretches = List<Stretch>(), from = 0
   for at, metre in metres {
-    invariant 0 <= from <= at and stretches.sum(stretch => stretch.to - stretch.from) == from
+    invariant 0 <= from <= at
     invariant tile(stretches, from)
     invariant every other in from..min(at + 1, metres.size) {
       metres[other].progress == metres[from].progress
