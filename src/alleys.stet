@@ -1,17 +1,14 @@
 // An alley is one row, or several that lie end to end in a block, as on each side of a pond.
 // Places in it are measured as along one long row.
-import ./layout { Layout, Position, Row, reach }
+import ./axes { Axis, Position, Span, reach }
+import ./layout { Layout, Row }
 import ./plane { Point }
 
 // `parts` are in order along `direction`. `spacing` is the least of theirs, in metres.
 pub data Alley { parts: List<Part>, direction: Point, spacing: F64 } where parts.size > 0
 
-// One of an alley's rows. If the row points the other way, `start` and `direction` are turned
-// round.
-pub data Part { row: Size, span: Span, start: Point, direction: Point, is_reversed: Bool }
-
-// Some of an alley's length, in metres along it.
-pub data Span { from: F64, to: F64 }
+// One of an alley's rows. Its axis is the row's, turned round if that points the other way.
+pub data Part { row: Size, span: Span, axis: Axis, is_reversed: Bool }
 
 // Each of the lists is a block's rows.
 pub fn find(blocks: [List<Size>], layout: Layout) -> List<Alley> {
@@ -22,7 +19,7 @@ pub fn find(blocks: [List<Size>], layout: Layout) -> List<Alley> {
 fn rows_in_line(block: [Size], layout: Layout) -> List<List<Size>> {
   longest = block.max_by(at => layout.rows[at].length) else panic("a block has a row")
   across = block
-    .map(at => (layout.rows[longest].locate(middle_of(layout.rows[at])).offset, at))
+    .map(at => (layout.rows[longest].axis.locate(middle_of(layout.rows[at])).offset, at))
     .sorted_by(((offset, _)) => offset)
 
   var lines = List<List<Size>>(), line_of = List<Size>()
@@ -43,35 +40,27 @@ fn rows_in_line(block: [Size], layout: Layout) -> List<List<Size>> {
 
 // A short row's line may miss the far end of a long one, so either's will do.
 fn is_in_line(a: Size, b: Size, layout: Layout) -> Bool {
-  layout.rows[a].is_parallel_to(layout.rows[b])
+  layout.rows[a].axis.is_parallel_to(layout.rows[b].axis)
     and (layout.is_same_alley(a, b) or layout.is_same_alley(b, a))
 }
 
-fn overlaps(a: Row, b: Row) -> Bool {
-  a.is_beside(a.locate(middle_of(b))) or b.is_beside(b.locate(middle_of(a)))
-}
+fn overlaps(a: Row, b: Row) -> Bool { a.is_beside(middle_of(b)) or b.is_beside(middle_of(a)) }
 
-fn middle_of(row: Row) -> Point { row.point_at(F64(row.length) / 2.0) }
+fn middle_of(row: Row) -> Point { row.axis.point_at(F64(row.length) / 2.0) }
 
 fn Alley.of(rows: [Size], layout: Layout) -> Alley {
   first = layout.rows[rows[0]]
   parts = rows.map(at => {
     row = layout.rows[at]
-    is_reversed = row.direction.dot(first.direction) < 0.0
-    start = if is_reversed { row.point_at(F64(row.length)) } else { row.start }
-    from = first.locate(start).along
-    Part {
-      row: at,
-      span: Span { from, to: from + F64(row.length) },
-      start,
-      direction: if is_reversed { row.direction * -1.0 } else { row.direction },
-      is_reversed,
-    }
+    is_reversed = row.axis.points_against(first.axis)
+    axis = if is_reversed { row.axis.back_from(F64(row.length)) } else { row.axis }
+    from = first.axis.locate(axis.start).along
+    Part { row: at, span: Span { from, to: from + F64(row.length) }, axis, is_reversed }
   })
 
   var spacing = first.spacing()
   for at in rows { spacing = min(spacing, layout.rows[at].spacing()) }
-  Alley { parts: parts.sorted_by(part => part.span.from), direction: first.direction, spacing }
+  Alley { parts: parts.sorted_by(part => part.span.from), direction: first.axis.direction, spacing }
 }
 
 // The parts may be a little out of line, so it goes by the nearest.
@@ -83,10 +72,8 @@ pub fn Alley.locate(self, point: Point) -> Position {
 }
 
 fn Part.locate(self, point: Point) -> Position {
-  Position {
-    along: @span.from + @direction.dot(point - @start),
-    offset: @direction.cross(point - @start),
-  }
+  position = @axis.locate(point)
+  Position { ..position, along: @span.from + position.along }
 }
 
 // How many metres a position in the alley is from the start of this part's row.
@@ -105,16 +92,4 @@ pub fn Alley.past_ends(self, position: Position) -> F64 {
 pub fn Alley.parts_in(self, span: Span) -> [Part] {
   rest = @parts[@parts.partition_point(part => part.span.to < span.from)..]
   rest[..rest.partition_point(part => part.span.from <= span.to)]
-}
-
-pub fn Span.length(self) -> F64 { @to - @from }
-
-// Along the alley only. It's zero between the span's ends.
-fn Span.distance_to(self, position: Position) -> F64 {
-  max(max(@from - position.along, position.along - @to), 0.0)
-}
-
-// Whether a position is between the span's ends, and within reach.
-pub fn Span.is_beside(self, position: Position) -> Bool {
-  @from <= position.along <= @to and position.offset.abs() <= reach
 }

@@ -244,7 +244,7 @@ fn drift_jump(a: Run, b: Run, layout: Layout, reading: Reading) -> F64? {
   (end, start) = if a.entry.time < b.entry.time { (a.exit, b.entry) } else { (b.exit, a.entry) }
   if start.time - end.time > drift_lasts { return none }
   (row_a, row_b) = (a.portions[0].part.row, b.portions[0].part.row)
-  if not layout.rows[row_a].is_parallel_to(layout.rows[row_b]) { return none }
+  if not layout.rows[row_a].axis.is_parallel_to(layout.rows[row_b].axis) { return none }
   allowance = reading.allowance(max(start.leeway, end.leeway))
   ((start.drift - end.drift).length() * 100.0 - F64(allowance)) / F64(min(a.spacing, b.spacing))
 }

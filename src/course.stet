@@ -1,6 +1,6 @@
 // Finds where a machine's fixes leave their line partway along a row, as they do if it crosses into
 // the next row where a tree is missing. Offsets and spacings are in centimetres.
-import ./layout { Side }
+import ./axes { Side }
 import ./median { all_but_one_within, median }
 
 pub type Course =

@@ -1,6 +1,7 @@
 // The ranch's rows. A row is the straight alley that the machines drive along.
 import graph { UnionFind }
 import ./alleys { Alley }
+import ./axes { Axis, Side, Span, reach }
 import ./input { Mistake }
 import ./plane { Plane, Point, whole }
 
@@ -11,8 +12,7 @@ pub data Row {
   name: Text,
   variety: Text,
   line: Int,  // where the layout's file gives it
-  start: Point,
-  direction: Point,  // a unit vector
+  axis: Axis,
   length: Length,
   left: Neighbor? = none,
   right: Neighbor? = none,
@@ -20,20 +20,6 @@ pub data Row {
 
 // The nearest row that runs alongside another.
 pub data Neighbor { row: Size, distance: F64 }
-
-// As seen from a row's start.
-pub type Side = left | right
-
-pub fn Side.of(offset: Int) -> Side {
-  if offset > 0 { :left } else { :right }
-}
-
-pub fn Side.opposite(self) -> Side {
-  if self == :left { :right } else { :left }
-}
-
-// Where a point is, in metres: along a row from its start, and to the left of it.
-pub data Position { along: F64, offset: F64 }
 
 pub type Layout {
   pub readonly plane: Plane,
@@ -44,9 +30,6 @@ pub type Layout {
   grid: Map<(Int, Int), List<Size>>,  // the rows that may be within reach of each square
   blocks: List<Size> = [],  // for each row, a number that's the same throughout its block
 }
-
-// How many metres to each side of a row its neighbors and its fixes are looked for.
-pub const reach = 12.0
 
 const square_width = 16.0
 
@@ -79,8 +62,8 @@ pub fn read(text: Str) -> Layout {
     span = end - start
     length =
       Length.of(whole(span.length() + 0.5)) else fail record.mistake("row {name} has no length")
-    direction = span / span.length()
-    rows.push(Row { name, variety, line: record.line(), start, direction, length })
+    axis = Axis { start, direction: span / span.length() }
+    rows.push(Row { name, variety, line: record.line(), axis, length })
   })
 
   plane = touching else fail Mistake { line: 1, message: "there are no rows" }
@@ -101,7 +84,7 @@ fn grid_of(rows: [Row]) -> Map<(Int, Int), List<Size>> {
   var grid = Map<(Int, Int), List<Size>>()
   for at, row in rows {
     for along in 0..=row.length by stride {
-      center = row.point_at(F64(along))
+      center = row.axis.point_at(F64(along))
       (west, south) = square_of(center - Point { x: margin, y: margin })
       (east, north) = square_of(center + Point { x: margin, y: margin })
       for x in west..=east {
@@ -121,12 +104,12 @@ fn Layout.meet_neighbors(edit self, at: Size) {
   var row = @rows[at]
   looks = row.length.ceil_div(20)
   for look in 0..looks {
-    point = row.point_at((F64(look) + 0.5) * F64(row.length) / F64(looks))
+    point = row.axis.point_at((F64(look) + 0.5) * F64(row.length) / F64(looks))
     for other_at in @rows_beside(point) {
       other = @rows[other_at]
-      if other_at == at or not row.is_parallel_to(other) { continue }
+      if other_at == at or not row.axis.is_parallel_to(other.axis) { continue }
 
-      leftward = row.locate(other.point_at(other.locate(point).along)).offset
+      leftward = row.axis.locate(other.axis.point_at(other.axis.locate(point).along)).offset
       distance = leftward.abs()
       if distance < least_spacing {
         message = "rows {row.name} and {other.name} are less than {least_spacing} m apart"
@@ -168,7 +151,8 @@ fn Layout.find_alleys(edit self) {
 
 // Whether these are one row, or lie end to end in one block, as on each side of a pond.
 pub fn Layout.is_same_alley(self, a: Size, b: Size) -> Bool {
-  @blocks[a] == @blocks[b] and @rows[a].locate(@rows[b].start).offset.abs() < least_spacing
+  @blocks[a] == @blocks[b]
+    and @rows[a].axis.locate(@rows[b].axis.start).offset.abs() < least_spacing
 }
 
 pub fn Layout.is_same_variety(self, a: Size, b: Size) -> Bool {
@@ -177,12 +161,13 @@ pub fn Layout.is_same_variety(self, a: Size, b: Size) -> Bool {
 
 pub fn Layout.rows_beside(self, point: Point) -> List<Size> {
   nearby = @grid.get(square_of(point)) else return []
-  nearby.filter(at => @rows[at].is_beside(@rows[at].locate(point)))
+  nearby.filter(at => @rows[at].is_beside(point))
 }
 
 // Whether a point is between some row's ends, and between its trees.
 pub fn Layout.is_in_alley(self, point: Point) -> Bool {
-  @rows_beside(point).any(at => @rows[at].locate(point).offset.abs() <= @rows[at].spacing() / 2.0)
+  @rows_beside(point)
+    .any(at => @rows[at].axis.locate(point).offset.abs() <= @rows[at].spacing() / 2.0)
 }
 
 // The rows to one side of a row, nearest first, as far as the next `count` of its own variety, or
@@ -195,7 +180,7 @@ pub fn Layout.rows_toward(self, from: Size, side: Side, count: Size) -> List<Siz
     next = @rows[at].neighbor(onward)?.row else break
 
     // A row that points the other way has its left and right swapped.
-    if @rows[at].direction.dot(@rows[next].direction) < 0.0 { onward = onward.opposite() }
+    if @rows[at].axis.points_against(@rows[next].axis) { onward = onward.opposite() }
     if @is_same_variety(from, next) { alike += 1 }
     found.push(next)
     at = next
@@ -204,20 +189,9 @@ pub fn Layout.rows_toward(self, from: Size, side: Side, count: Size) -> List<Siz
   found
 }
 
-pub fn Row.point_at(self, along: F64) -> Point { @start + @direction * along }
-
-pub fn Row.locate(self, point: Point) -> Position {
-  Position { along: @direction.dot(point - @start), offset: @direction.cross(point - @start) }
-}
-
-// Whether a position is between the row's ends, and within reach.
-pub fn Row.is_beside(self, position: Position) -> Bool {
-  0.0 <= position.along <= F64(@length) and position.offset.abs() <= reach
-}
-
-// To within 10 degrees, whichever way each one points.
-pub fn Row.is_parallel_to(self, other: Row) -> Bool {
-  @direction.cross(other.direction).abs() < 0.174
+// Whether a point is between the row's ends, and within reach.
+pub fn Row.is_beside(self, point: Point) -> Bool {
+  Span { from: 0.0, to: F64(@length) }.is_beside(@axis.locate(point))
 }
 
 pub fn Row.neighbor(self, side: Side) -> Neighbor? {

@@ -60,7 +60,7 @@ test "the grid finds the same rows as a look at every row" {
   for x in -90..70 {
     for y in -30..80 {
       point = Point { x: F64(x), y: F64(y) }
-      beside = layout.rows.filter(row => row.is_beside(row.locate(point)))
+      beside = layout.rows.filter(row => row.is_beside(point))
       expect layout.rows_beside(point).map(at => layout.rows[at].name)
         == beside.map(row => row.name)
     }

@@ -1,7 +1,7 @@
 // The command line, and input that's refused. The other tests of the whole command are in command/.
 import server/scenarios { run_command, write_file }
-import ./orchard { block_csv, log_header }
 import ./command/scene { everything, printed, refusal, with_tool }
+import ./orchard { block_csv, log_header }
 
 with scenarios
 

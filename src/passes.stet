@@ -117,12 +117,12 @@ pub fn Pass.is_doubtful_work(self) -> Bool { @basis == :doubtful and @metres_wor
 fn UnderWay.of(portion: Portion, place: Point, last_fix: Moment, layout: Layout) -> UnderWay? {
   (at, is_forward) = (portion.part.row, portion.is_forward)
   row = layout.rows[at]
-  position = row.locate(place)
-  if not row.is_beside(position) { return none }
+  if not row.is_beside(place) { return none }
 
   // It may have backed up since the run's end, or gone on after a gap in the log.
   end = portion.part.along_row(portion.stations[portion.stations.size - 1].position)
-  reached = if is_forward { max(end, position.along) } else { min(end, position.along) }
+  along = row.axis.locate(place).along
+  reached = if is_forward { max(end, along) } else { min(end, along) }
   UnderWay { last_fix, row: at, is_forward, reached }
 }
 

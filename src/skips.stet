@@ -1,7 +1,7 @@
 // Tells the ground that a step missed from the ground that it hasn't reached yet.
+import ./axes { Side }
 import ./harvest { Harvest }
 import ./history { History }
-import ./layout { Side }
 import ./logs { Step }
 import ./passes { Pass, longest_break }
 import ./stretches { Stretch }

@@ -15,7 +15,7 @@ pub const top_speed = 15.0
 const leap_allowance = 10.0  // metres of wander, which matter if fixes come quickly
 
 // How many centimetres along the row a fix is.
-pub fn place_of(fix: Fix, row: Row) -> Int { whole(row.locate(fix.point).along * 100.0) }
+pub fn place_of(fix: Fix, row: Row) -> Int { whole(row.axis.locate(fix.point).along * 100.0) }
 
 // From the fix at `first` to the one at `last`, the machine passed the middle of this metre of the
 // row, with the machinery on all the way, at lost lines too, and no gap in the log.
