@@ -41,7 +41,7 @@ fn rows_in_line(block: [Size], layout: Layout) -> List<List<Size>> {
 // A short row's line may miss the far end of a long one, so either's will do.
 fn is_in_line(a: Size, b: Size, layout: Layout) -> Bool {
   layout.rows[a].axis.is_parallel_to(layout.rows[b].axis)
-    and (layout.is_same_alley(a, b) or layout.is_same_alley(b, a))
+    and (layout.starts_on_line_of(a, b) or layout.starts_on_line_of(b, a))
 }
 
 fn overlaps(a: Row, b: Row) -> Bool { a.is_beside(middle_of(b)) or b.is_beside(middle_of(a)) }

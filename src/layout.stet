@@ -149,10 +149,13 @@ fn Layout.find_alleys(edit self) {
   }
 }
 
-// Whether these are one row, or lie end to end in one block, as on each side of a pond.
-pub fn Layout.is_same_alley(self, a: Size, b: Size) -> Bool {
-  @blocks[a] == @blocks[b]
-    and @rows[a].axis.locate(@rows[b].axis.start).offset.abs() < least_spacing
+// Whether `row` starts on the line of `other`, carried on past its ends, and is in its block.
+//
+// That's not the same as sharing an `alley_of`. This looks only one way, and a short part that's a
+// little out of line can point wide of a long part's start, though the two are one alley.
+pub fn Layout.starts_on_line_of(self, row: Size, other: Size) -> Bool {
+  @blocks[row] == @blocks[other]
+    and @rows[other].axis.locate(@rows[row].axis.start).offset.abs() < least_spacing
 }
 
 pub fn Layout.is_same_variety(self, a: Size, b: Size) -> Bool {

@@ -54,6 +54,13 @@ test "neighbors run alongside, whichever way they point and however short they a
   expect layout.rows.map(row => row.spacing().to_fixed(1)) == ["6.0", "6.0", "8.0", "6.7", "6.7"]
 }
 
+test "a short part that's out of line is in its alley, though the long part isn't on its line" {
+  layout =
+    read(rows_csv([(0.0, 0.0, 0.0, 300.0), (7.0, 0.0, 7.0, 240.0), (7.0, 270.0, 7.4, 300.0)]))
+  expect layout.alley_of[1] == layout.alley_of[2]
+  expect layout.starts_on_line_of(2, 1) and not layout.starts_on_line_of(1, 2)
+}
+
 test "the grid finds the same rows as a look at every row" {
   layout =
     read(rows_csv([(0.0, 0.0, 43.0, 61.0), (8.0, 0.0, 51.0, 61.0), (-5.0, -9.0, -70.0, -9.0)]))

@@ -167,7 +167,8 @@ fn is_still_crossing(harvest: Harvest, pass: Pass, undone: UndoneRows) -> Bool {
 }
 
 // A machine that's in another part of the pass's alley, an undone one or one between them, is
-// still on its way across.
+// still on its way across. This goes by the rows' lines and not by `alley_of`, so a part that's out
+// of line can count as elsewhere. That's the known exception to rule 8 in NOTES.md.
 fn has_since_worked_elsewhere(harvest: Harvest, pass: Pass, undone: UndoneRows) -> Bool {
   here = undone.rows + [pass.row] + undone.borders.flat_map(border => border.approach)
   journey = harvest.journeys.first_where(other => other.machine == pass.machine)
@@ -176,6 +177,6 @@ fn has_since_worked_elsewhere(harvest: Harvest, pass: Pass, undone: UndoneRows) 
     later => later.end > pass.end
       and harvest.layout.is_same_variety(pass.row, later.row)
       and later.metres_worked() > 0
-      and not here.any(row => harvest.layout.is_same_alley(row, later.row))
+      and not here.any(row => harvest.layout.starts_on_line_of(later.row, row))
   )
 }
