@@ -2,7 +2,7 @@
 // Places in it are measured as along one long row.
 import ./axes { Axis, Position, Span, reach }
 import ./layout { Layout, Row }
-import ./plane { Point }
+import ./plane { Point, whole }
 
 // `parts` are in order along `direction`. `spacing` is the least of theirs, in metres.
 pub data Alley { parts: List<Part>, direction: Point, spacing: F64 } where parts.size > 0
@@ -62,6 +62,8 @@ fn Alley.of(rows: [Size], layout: Layout) -> Alley {
   for at in rows { spacing = min(spacing, layout.rows[at].spacing()) }
   Alley { parts: parts.sorted_by(part => part.span.from), direction: first.axis.direction, spacing }
 }
+
+pub fn Alley.spacing_cm(self) -> Size { whole(@spacing * 100.0) }
 
 // The parts may be a little out of line, so it goes by the nearest.
 pub fn Alley.locate(self, point: Point) -> Position {

@@ -89,7 +89,7 @@ fn row_beside(portion: Portion, rival: Run) -> Size {
 
 fn group(runs: [Run]) -> List<Candidates> {
   var passes = List<Candidates>()
-  for run in runs.sorted_by(run => run.offset.abs()) {
+  for run in runs.sorted_by(run => run.offset_cm.abs()) {
     var is_new = true
     for edit pass in passes {
       if is_same_drive(pass.runs[0], run) {
@@ -112,10 +112,10 @@ fn is_same_drive(a: Run, b: Run) -> Bool {
 
 // The middle of a row reaches this many centimetres to each side. The trees are at half the
 // spacing.
-fn middle_of(run: Run) -> Int { run.spacing / 10 * 3 }
+fn middle_of(run: Run) -> Int { run.spacing_cm / 10 * 3 }
 
 fn is_clear(run: Run, reading: Reading) -> Bool {
-  run.offset.abs() <= middle_of(run) + reading.allowance(leeway(run.offsets))
+  run.offset_cm.abs() <= middle_of(run) + reading.allowance(leeway(run.offsets_cm))
 }
 
 // All of the pass's sampled fixes, or all but one, are within three tenths of the spacing of the
@@ -123,11 +123,13 @@ fn is_clear(run: Run, reading: Reading) -> Bool {
 spec fn keeps_to_row(pass: Candidates, kept: Int) -> Bool {
   0 <= kept < pass.runs.size
     and all_but_one_within(
-      pass.runs[kept].offsets,
-      -(pass.runs[kept].spacing / 10 * 3),
-      pass.runs[kept].spacing / 10 * 3,
+      pass.runs[kept].offsets_cm,
+      -(pass.runs[kept].spacing_cm / 10 * 3),
+      pass.runs[kept].spacing_cm / 10 * 3,
     )
-    and every other, run in pass.runs { other == kept or run.offset.abs() * 10 > run.spacing * 3 }
+    and every other, run in pass.runs {
+      other == kept or run.offset_cm.abs() * 10 > run.spacing_cm * 3
+    }
 }
 
 fn choose(passes: [Candidates], layout: Layout) -> List<Choice> {
@@ -193,7 +195,7 @@ fn follow_turns(passes: [Candidates], layout: Layout, reading: Reading) -> List<
   var choices = passes.map(pass => by_position(pass, reading))
   starts = List
     .filled_by(passes.size, at => at)
-    .sorted_by(at => (choices[at] is none, passes[at].runs[0].offset.abs()))
+    .sorted_by(at => (choices[at] is none, passes[at].runs[0].offset_cm.abs()))
   for start in starts {
     invariant every at in 0..passes.size {
       if by_position(passes[at], reading) is some(clear) { choices[at] == clear }
@@ -245,8 +247,9 @@ fn drift_jump(a: Run, b: Run, layout: Layout, reading: Reading) -> F64? {
   if start.time - end.time > drift_lasts { return none }
   (row_a, row_b) = (a.portions[0].part.row, b.portions[0].part.row)
   if not layout.rows[row_a].axis.is_parallel_to(layout.rows[row_b].axis) { return none }
-  allowance = reading.allowance(max(start.leeway, end.leeway))
-  ((start.drift - end.drift).length() * 100.0 - F64(allowance)) / F64(min(a.spacing, b.spacing))
+  allowance = reading.allowance(max(start.leeway_cm, end.leeway_cm))
+  ((start.drift - end.drift).length() * 100.0 - F64(allowance))
+    / F64(min(a.spacing_cm, b.spacing_cm))
 }
 
 // A turn that contradicts the choices casts doubt on both sides of it, as far as the pass that each

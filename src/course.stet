@@ -1,5 +1,5 @@
 // Finds where a machine's fixes leave their line partway along a row, as they do if it crosses into
-// the next row where a tree is missing. Offsets and spacings are in centimetres.
+// the next row where a tree is missing. Offsets are in centimetres.
 import ./axes { Side }
 import ./median { all_but_one_within, median }
 
@@ -16,10 +16,10 @@ const fewest = 3
 
 // `offsets` are the samples of one drive, in its order. They're judged `piece_size` at a time, or
 // more if they're scattered.
-pub fn Course.of(offsets: [Int], spacing: Size, piece_size: Int) -> Course {
+pub fn Course.of(offsets: [Int], spacing_cm: Size, piece_size: Int) -> Course {
   // One stray fix never cuts a pass that keeps to the middle of a row, or of any line as wide.
   claim every low: Int, high: Int {
-    if all_but_one_within(offsets, low, high) and (high - low) * 10 <= spacing * 6 {
+    if all_but_one_within(offsets, low, high) and (high - low) * 10 <= spacing_cm * 6 {
       result == :steady
     }
   }
@@ -30,25 +30,26 @@ pub fn Course.of(offsets: [Int], spacing: Size, piece_size: Int) -> Course {
   // Most drives are steady, and this tells so without sorting the whole of one.
   levels = pieces_of(offsets, least_size).map(piece => piece.level)
   (some(lowest), some(highest)) = (levels.min(), levels.max()) else panic("there are two pieces")
-  if not is_row_apart(lowest, highest, spacing) { return :steady }
+  if not is_row_apart(lowest, highest, spacing_cm) { return :steady }
 
-  size = max(least_size, size_for_scatter(offsets, spacing))
+  size = max(least_size, size_for_scatter(offsets, spacing_cm))
   if size > offsets.size / 2 { return :steady }
   pieces = pieces_of(offsets, size)
-  if crossing(offsets, pieces, spacing) is some(found) { return found }
+  if crossing(offsets, pieces, spacing_cm) is some(found) { return found }
 
   middle = median(offsets)
-  far = pieces.first_where(piece => is_row_apart(piece.level, middle, spacing)) else return :steady
+  far = pieces.first_where(piece => is_row_apart(piece.level, middle, spacing_cm))
+    else return :steady
   :wanders(Side.of(far.level - middle))
 }
 
-fn is_row_apart(a: Int, b: Int, spacing: Size) -> Bool { (a - b).abs() * 10 > spacing * 6 }
+fn is_row_apart(a: Int, b: Int, spacing_cm: Size) -> Bool { (a - b).abs() * 10 > spacing_cm * 6 }
 
 // How many samples a piece needs, so that their scatter alone won't put two pieces a row apart.
 // That would take about five standard deviations.
-fn size_for_scatter(offsets: [Int], spacing: Size) -> Int {
+fn size_for_scatter(offsets: [Int], spacing_cm: Size) -> Int {
   scatter = median(List.filled_by(offsets.size - 1, at => (offsets[at + 1] - offsets[at]).abs()))
-  (15 * scatter).pow(2) / spacing.pow(2)
+  (15 * scatter).pow(2) / spacing_cm.pow(2)
 }
 
 // Each piece overlaps half of the next, so that a detour can't hide by straddling two.
@@ -70,14 +71,14 @@ fn Piece.of(offsets: [Int], from: Int, size: Int) -> Piece {
 }
 
 // Looks as far as two pieces' lengths ahead, since the crossing itself may fill one.
-fn crossing(offsets: [Int], pieces: [Piece], spacing: Size) -> Course? {
+fn crossing(offsets: [Int], pieces: [Piece], spacing_cm: Size) -> Course? {
   claim result is none or any a in pieces {
-    any b in pieces { is_row_apart(a.level, b.level, spacing) }
+    any b in pieces { is_row_apart(a.level, b.level, spacing_cm) }
   }
 
   for first, before in pieces {
     for after in pieces[first + 1..].first_items(4) {
-      if not is_row_apart(before.level, after.level, spacing) { continue }
+      if not is_row_apart(before.level, after.level, spacing_cm) { continue }
       at = before.from + best_cut(offsets[before.from..after.to], before.level, after.level)
       if fewest <= at <= offsets.size - fewest {
         return :crosses(at, Side.of(after.level - before.level))

@@ -14,22 +14,22 @@ import ./tracks { Track }
 // from the station before it.
 pub data Station { fix: Size, position: Position, arrival: Arrival }
 
-// A drive along one alley in one direction. Its offsets are in centimetres to the alley's left.
+// A drive along one alley in one direction. Its offsets are to the alley's left.
 pub type Run {
   pub readonly alley: Size,
-  pub readonly spacing: Size,            // the alley's, in centimetres
+  pub readonly spacing_cm: Size,         // the alley's
   pub readonly portions: List<Portion>,  // one for each row, in the order that they were driven
   pub readonly entry: End,
   pub readonly exit: End,
   pub readonly halfway: Moment,  // by distance, however long it stopped on either side
   // sampled by distance, so that a long stop doesn't outvote the rest
-  pub readonly offsets: List<Int>,
-  pub readonly offset: Int,
+  pub readonly offsets_cm: List<Int>,
+  pub readonly offset_cm: Int,
   pub readonly veer: Side?,  // where the fixes went, if they left this line between the turns
 }
   // One stray fix can't drag the run away from where all of its other fixes are.
   claim every low: Int, high: Int {
-    if all_but_one_within(@offsets, low, high) { low <= @offset <= high }
+    if all_but_one_within(@offsets_cm, low, high) { low <= @offset_cm <= high }
   }
 
 // As much of a run as lies along one row.
@@ -42,8 +42,8 @@ pub data Portion {
 }
 
 // Where a run begins or ends. `drift` is how far off the fixes were there, if it's the right row.
-// One fix could change that by `leeway` centimetres.
-pub data End { time: Moment, along: F64, drift: Point, leeway: Int }
+// One fix could change that by `leeway_cm`.
+pub data End { time: Moment, along: F64, drift: Point, leeway_cm: Int }
 
 // These are in metres.
 const shortest_run = 15.0  // well over the wander of a machine that's standing still
@@ -99,7 +99,9 @@ fn extent_of(stations: [Station], alley: Alley) -> Span {
 }
 
 // Whether too few fixes bear out the run's offset to outvote a stray.
-pub fn Run.is_thin(self) -> Bool { @offsets.size < 3 or count_agreeing(@offsets, @offset) < 2 }
+pub fn Run.is_thin(self) -> Bool {
+  @offsets_cm.size < 3 or count_agreeing(@offsets_cm, @offset_cm) < 2
+}
 
 fn count_agreeing(offsets: [Int], offset: Int) -> Int {
   offsets.count(other => (other - offset).abs() <= agreement)
@@ -239,7 +241,7 @@ fn unseen_crossing(before: [Station], after: [Station], span: Span) -> Side? {
   found = try after.first()
   travel = min(followed_travel(before), followed_travel(in_one_alley(after)))
   if travel <= least_travel(span) { return none }
-  Side.of(found.offset() - before[before.size - 1].offset())
+  Side.of(found.offset_cm() - before[before.size - 1].offset_cm())
 }
 
 // A loss that takes a machine aside can finish a run at a row's end, but can't make one.
@@ -259,7 +261,7 @@ fn course_of(samples: [Station], track: Track, alley: Alley) -> Course {
   [first, .., last] = samples else return :steady
   length = max((last.position.along - first.position.along).abs(), piece_length)
   piece_size = whole(F64(samples.size) * piece_length / length)
-  match Course.of(offsets_of(samples), spacing_of(alley), piece_size) {
+  match Course.of(offsets_of(samples), alley.spacing_cm(), piece_size) {
     :crosses(at, toward) if has_long_stop(samples[at - 3..at + 3], track) =>
       :wanders(if at * 2 >= samples.size { toward } else { toward.opposite() })
     other => other
@@ -271,8 +273,6 @@ fn has_long_stop(samples: [Station], track: Track) -> Bool {
   List.filled_by(times.size - 1, at => times[at + 1] - times[at]).any(wait => wait > drift_lasts)
 }
 
-fn spacing_of(alley: Alley) -> Size { whole(alley.spacing * 100.0) }
-
 // Returns none for a leg that's too short, too far from the alley, or that cuts across it.
 fn Run.of(leg: [Station], veer: Side?, track: Track, alley: Alley, alley_at: Size) -> Run? {
   span = extent_of(leg, alley)
@@ -283,7 +283,7 @@ fn Run.of(leg: [Station], veer: Side?, track: Track, alley: Alley, alley_at: Siz
 
   offsets = offsets_of(samples)
   offset = median(offsets)
-  spacing = spacing_of(alley)
+  spacing = alley.spacing_cm()
   if offset.abs() > spacing * 3 / 4 { return none }
 
   // One or two samples say little about when the run began and ended.
@@ -299,7 +299,17 @@ fn Run.of(leg: [Station], veer: Side?, track: Track, alley: Alley, alley_at: Siz
   if portions.is_empty() { return none }
 
   halfway = time_halfway(bounds, track)
-  Run { alley: alley_at, spacing, portions, entry, exit, halfway, offsets, offset, veer }
+  Run {
+    alley: alley_at,
+    spacing_cm: spacing,
+    portions,
+    entry,
+    exit,
+    halfway,
+    offsets_cm: offsets,
+    offset_cm: offset,
+    veer,
+  }
 }
 
 // Shares a leg out among the parts that it comes to. Each takes in two stations past any cut.
@@ -366,7 +376,7 @@ fn sparse_samples(leg: [Station], beside: [Station], track: Track, span: Span) -
 
   // A stray alone mustn't make a pass, so one fix will do only if the leg runs from end to end.
   if travel < span.length() { return none }
-  [try beside.max_by(station => count_agreeing(offsets_of(leg), station.offset()))]
+  [try beside.max_by(station => count_agreeing(offsets_of(leg), station.offset_cm()))]
 }
 
 // Keeps a station each time that the machine has made some headway beside the row, or on a short
@@ -389,9 +399,9 @@ fn sample(leg: [Station], span: Span) -> List<Station> {
   samples
 }
 
-fn Station.offset(self) -> Int { whole(@position.offset * 100.0 + 0.5) }
+fn Station.offset_cm(self) -> Int { whole(@position.offset * 100.0 + 0.5) }
 
-fn offsets_of(samples: [Station]) -> List<Int> { samples.map(station => station.offset()) }
+fn offsets_of(samples: [Station]) -> List<Int> { samples.map(station => station.offset_cm()) }
 
 // `samples` start at this end. At least three are used if there are that many, so that one can't
 // decide the drift.
@@ -400,5 +410,5 @@ fn End.of(bound: Station, samples: [Station], track: Track, alley: Alley) -> End
   near = samples.count(station => (station.position.along - along).abs() <= end_zone)
   offsets = offsets_of(samples.first_items(max(3, min(near, samples.size / 2))))
   drift = alley.direction.perpendicular() * (F64(median(offsets)) / 100.0)
-  End { time: track.fixes[bound.fix].time, along, drift, leeway: leeway(offsets) }
+  End { time: track.fixes[bound.fix].time, along, drift, leeway_cm: leeway(offsets) }
 }

@@ -12,7 +12,7 @@ fn runs_of(drive: Drive) -> List<Text> {
   runs_in_block(drive, ranch)
     .sorted_by(run => (run.entry.time, run.portions[0].part.row))
     .map(
-      run => "{ranch.rows[run.portions[0].part.row].name}: {run.entry.along.to_fixed(0)} to {run.exit.along.to_fixed(0)} at {run.offset}"
+      run => "{ranch.rows[run.portions[0].part.row].name}: {run.entry.along.to_fixed(0)} to {run.exit.along.to_fixed(0)} at {run.offset_cm}"
     )
 }
 
