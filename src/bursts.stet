@@ -1,7 +1,7 @@
 // Finds the bursts of bad fixes in a log: those that leap away and back within a minute.
 import ./layout { ranch_radius }
 import ./logs { Fix }
-import ./lost { LostLines }
+import ./lost_lines { LostLines }
 import ./median { median }
 import ./plane { whole }
 import ./tracks { speed_between, steady_course, wander }

@@ -1,7 +1,7 @@
 // Gathers each machine's position fixes from any number of log files.
 import zone { Zone }
 import ./input { Record }
-import ./lost { LostLines, Signal, says_off_at }
+import ./lost_lines { LostLines, Signal, says_off_at }
 import ./plane { Place, Plane, Point }
 
 // The steps of a harvest, in their order.

@@ -2,7 +2,7 @@
 import random
 import ./layout { Layout }
 import ./logs { Fix, Machine, MachineLog, Step }
-import ./lost { LostLines, Signal }
+import ./lost_lines { LostLines, Signal }
 import ./passes { Journey }
 import ./plane { Point }
 import ./tracks

@@ -2,7 +2,7 @@
 import ./choice { Basis, Decision }
 import ./layout { Layout }
 import ./logs { Fix, Machine, MachineLog }
-import ./lost { LostLines }
+import ./lost_lines { LostLines }
 import ./plane { Point }
 import ./runs { Portion }
 import ./tracks { has_no_gap, is_part_of }

@@ -1,11 +1,11 @@
 // Finds where a track runs along an alley. A machine that seems to drive between two alleys makes a
 // run along each of them, and the module choice decides which is real.
 import ./alleys { Alley, Part }
+import ./arrivals { Arrival }
 import ./axes { Position, Side, Span, reach }
 import ./course { Course }
 import ./layout { Layout }
-import ./losses { Arrival }
-import ./lost { LostLines }
+import ./lost_lines { LostLines }
 import ./median { all_but_one_within, leeway, median }
 import ./plane { Point, whole }
 import ./tracks { Track }

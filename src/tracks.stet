@@ -1,7 +1,7 @@
 // Splits a machine's log at its gaps, and picks out the fixes that strayed.
 import ./bursts
 import ./logs { Fix }
-import ./lost { LostLines }
+import ./lost_lines { LostLines }
 import ./median { median }
 import ./plane { Point, whole }
 

@@ -1,7 +1,7 @@
 // Works out which metres of its row a pass worked, and when.
 import ./layout { Length, Row }
 import ./logs { Fix }
-import ./lost { LostLines }
+import ./lost_lines { LostLines }
 import ./plane { whole }
 import ./runs { Station }
 import ./tracks { has_no_gap, is_long_loss, is_part_of }

@@ -2,7 +2,7 @@
 import ./alleys { Alley }
 import ./layout { Layout }
 import ./logs { Fix }
-import ./lost { LostLines }
+import ./lost_lines { LostLines }
 import ./median { median }
 import ./plane { whole }
 import ./tracks { Track }
