@@ -4,6 +4,7 @@ import ./layout { Layout }
 import ./logs { Fix }
 import ./lost_lines { LostLines }
 import ./median { median }
+import ./motion { window }
 import ./plane { whole }
 import ./tracks { Track }
 
@@ -66,7 +67,7 @@ fn line_from(at: Size, step: Int, track: Track, alley: Alley) -> F64 {
 // A loss shows as lost lines, as a burst, or where the lines were weeded out, as a long wait.
 fn follows_loss(at: Size, track: Track, lost: LostLines) -> Bool {
   (before, after) = (track.trusted[at - 1], track.trusted[at])
-  nearby = waits_in(tracks.window(track.fixes, after, 10)).sorted()
+  nearby = waits_in(window(track.fixes, after, 10)).sorted()
   not lost.between(track.fixes[before].time, track.fixes[after].time).is_empty()
     or track.is_in_burst[before..after].count(is_bad => is_bad) > 1
     or waits_in(track.fixes[before..=after]).any(wait => is_long(wait, nearby))

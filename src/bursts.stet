@@ -3,9 +3,8 @@ import ./layout { ranch_radius }
 import ./logs { Fix }
 import ./lost_lines { LostLines }
 import ./median { median }
+import ./motion { distance, off_course, speed_between, top_speed, wander }
 import ./plane { whole }
-import ./tracks { speed_between, steady_course, wander }
-import ./work { top_speed }
 
 // From the last good fix to the next. Time on lost lines is left out, so that a burst among them is
 // still found, and can't hide a gap.
@@ -150,9 +149,7 @@ fn is_steady(fixes: [Fix]) -> Bool {
   fixes.size >= 3
 }
 
-fn is_on_course(fix: Fix, a: Fix, b: Fix) -> Bool {
-  (fix.point - steady_course(a, b, fix.time)).length() <= wander
-}
+fn is_on_course(fix: Fix, a: Fix, b: Fix) -> Bool { off_course(fix, a, b) <= wander }
 
 fn segments_of(fixes: [Fix]) -> List<Segment> {
   var segments = List<Segment>(), first: Size = 0
@@ -185,8 +182,6 @@ fn least_speed(fixes: [Fix], before: Size, after: Size) -> F64 {
 fn is_leap(from: Fix, to: Fix, speed: F64) -> Bool {
   distance(from, to) > wander + 2.0 * speed * (to.time - from.time).float_seconds()
 }
-
-fn distance(from: Fix, to: Fix) -> F64 { (to.point - from.point).length() }
 
 fn speed_up_to(fixes: [Fix], at: Size) -> F64 { pace_of(fixes[..=at].last_items(moves_around + 1)) }
 

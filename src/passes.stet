@@ -1,11 +1,12 @@
 // Turns a machine's log into its passes along the rows.
 import ./choice { Basis, Decision }
+import ./gaps { has_no_gap }
 import ./layout { Layout }
 import ./logs { Fix, Machine, MachineLog }
 import ./lost_lines { LostLines }
 import ./plane { Point }
 import ./runs { Portion }
-import ./tracks { has_no_gap, is_part_of }
+import ./tracks { is_part_of }
 import ./work { is_real_work }
 
 pub data Pass {

@@ -1,18 +1,16 @@
 // Works out which metres of its row a pass worked, and when.
+import ./gaps { has_no_gap, is_long_loss }
 import ./layout { Length, Row }
 import ./logs { Fix }
 import ./lost_lines { LostLines }
+import ./motion { is_too_fast }
 import ./plane { whole }
 import ./runs { Station }
-import ./tracks { has_no_gap, is_long_loss, is_part_of }
+import ./tracks { is_part_of }
 
 // The travel from one trusted fix to the next. `first` and `last` are indexes in the track's fixes,
 // and may have strays between them. `from` and `to` are in centimetres along the row.
 data Move { first: Size, last: Size, from: Int, to: Int } where first < last
-
-// No harvester moves faster than this, in metres a second. A leap is the receiver's doing.
-pub const top_speed = 15.0
-const leap_allowance = 10.0  // metres of wander, which matter if fixes come quickly
 
 // How many centimetres along the row a fix is.
 pub fn place_of(fix: Fix, row: Row) -> Int { whole(row.axis.locate(fix.point).along * 100.0) }
@@ -79,8 +77,9 @@ pub fn along(stations: [Station], fixes: [Fix], lost: LostLines, row: Row) -> Li
   times(moves_between(stations, fixes, lost, row), fixes, row.length)
 }
 
-// Leaves out leaps, travel during which a lost line says that the machinery was off, and long
-// losses. A track may still have one of those, around a fix that's out of this row's reach.
+// Leaves out moves that are too fast, those during which a lost line says that the machinery was
+// off, and long losses. A track may still have a long loss, around a fix that's out of this row's
+// reach.
 fn moves_between(stations: [Station], fixes: [Fix], lost: LostLines, row: Row) -> List<Move> {
   claim every move in result {
     move.last < fixes.size
@@ -94,8 +93,8 @@ fn moves_between(stations: [Station], fixes: [Fix], lost: LostLines, row: Row) -
   for at in 1..stations.size {
     (first, last) = (stations[at - 1].fix, stations[at].fix)
     (from, to) = (place_of(fixes[first], row), place_of(fixes[last], row))
-    seconds = (fixes[last].time - fixes[first].time).float_seconds()
-    if F64((to - from).abs()) / 100.0 > leap_allowance + top_speed * seconds { continue }
+    metres = F64((to - from).abs()) / 100.0
+    if is_too_fast(metres, fixes[last].time - fixes[first].time) { continue }
     if is_long_loss(fixes[first].time, fixes[last].time, lost) { continue }
     if lost.between(fixes[first].time, fixes[last].time).any(signal => not signal.is_working) {
       continue
