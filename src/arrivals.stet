@@ -3,9 +3,8 @@ import ./alleys { Alley }
 import ./layout { Layout }
 import ./logs { Fix }
 import ./lost_lines { LostLines }
-import ./median { median }
+import ./median { median_measure }
 import ./motion { window }
-import ./plane { whole }
 import ./tracks { Track }
 
 // How a machine came to a trusted fix, from the most to the least that's known of its way there.
@@ -16,6 +15,8 @@ pub type Arrival =
 
 // The fixes within this time of a loss, and at least three, show which alley the machine was in.
 const voting_time = 15s
+
+const centimetres_in_metre = 100.0
 
 // `at` is an index in the track's trusted fixes, and `alley` is any that lies near.
 pub fn Arrival.of(
@@ -53,15 +54,17 @@ fn are_apart(a: F64, b: F64, spacing: F64) -> Bool {
 // some scatter beside a loss is outvoted.
 fn line_from(at: Size, step: Int, track: Track, alley: Alley) -> F64 {
   start = track.trusted_fix(at).time
-  var centimetres = List<Int>(), next = Int(at)
+  var offsets = List<F64>(), next = Int(at)
   while 0 <= next < track.trusted.size {
     fix = track.trusted_fix(next)
-    if centimetres.size >= 3 and (fix.time - start).abs() > voting_time { break }
-    centimetres.push(whole(alley.locate(fix.point).offset * 100.0))
+    if offsets.size >= 3 and (fix.time - start).abs() > voting_time { break }
+    offsets.push(alley.locate(fix.point).offset)
     next += step
   }
 
-  F64(if centimetres.size < 3 { centimetres[0] } else { median(centimetres) }) / 100.0
+  // With under three, none can be outvoted, and the nearest decides.
+  voters = if offsets.size < 3 { 1 } else { offsets.size }
+  median_measure(voters, centimetres_in_metre, voter => offsets[voter])
 }
 
 // A loss shows as lost lines, as a burst, or where the lines were weeded out, as a long wait.

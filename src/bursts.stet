@@ -2,9 +2,9 @@
 import ./layout { ranch_radius }
 import ./logs { Fix }
 import ./lost_lines { LostLines }
-import ./median { median }
-import ./motion { distance, off_course, speed_between, top_speed, wander }
-import ./plane { whole }
+import ./motion {
+  distance, median_speed, off_course, rounded_speed, speed_between, top_speed, wander,
+}
 
 // From the last good fix to the next. Time on lost lines is left out, so that a burst among them is
 // still found, and can't hide a gap.
@@ -124,8 +124,8 @@ fn has_burst_between(fixes: [Fix], before: Segment, after: Segment) -> Bool {
     or 2.0 * distance(from, to) < min(distance(from, first), distance(last, to))
   if not is_back { return false }
 
-  nearby = [fixes[..=before.last].last_items(3), bad, fixes[after.first..].first_items(3)]
-  dash = min(F64(nearby.flat_map(part => speeds_in(part)).max() else 0) / 1000.0, trot)
+  (way_in, way_out) = (fixes[..=before.last].last_items(3), fixes[after.first..].first_items(3))
+  dash = min(max(fastest_in(bad), max(fastest_in(way_in), fastest_in(way_out))), trot)
   is_leap(from, first, dash)
     and is_leap(last, to, dash)
     and not bad.any(fix => is_on_course(fix, from, to))
@@ -190,13 +190,20 @@ fn speed_on_from(fixes: [Fix], at: Size) -> F64 {
 }
 
 fn pace_of(fixes: [Fix]) -> F64 {
-  if fixes.size < 2 { crawl } else { max(F64(median(speeds_in(fixes))) / 1000.0, crawl) }
+  if fixes.size < 2 { crawl } else { max(median_speed(fixes, driven_speed), crawl) }
 }
 
-// In millimetres a second. A move that no machine could have made is no travel.
-fn speeds_in(fixes: [Fix]) -> List<Int> {
-  List.filled_by(fixes.size - 1, at => {
-    speed = speed_between(fixes[at], fixes[at + 1])
-    if speed <= top_speed { whole(speed * 1000.0) } else { 0 }
-  })
+fn fastest_in(fixes: [Fix]) -> F64 {
+  var fastest = 0.0
+  for at in 1..fixes.size {
+    fastest = max(fastest, driven_speed(fixes[at - 1], fixes[at]))
+  }
+
+  rounded_speed(fastest)
+}
+
+// A move that no machine could have made is no travel.
+fn driven_speed(from: Fix, to: Fix) -> F64 {
+  speed = speed_between(from, to)
+  if speed <= top_speed { speed } else { 0.0 }
 }

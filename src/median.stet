@@ -1,3 +1,5 @@
+import ./plane { whole }
+
 // The middle value, or the lower of the two middle ones.
 pub fn median(values: [Int]) -> Int {
   require values.size > 0
@@ -16,6 +18,12 @@ pub fn median(values: [Int]) -> Int {
   }
 
   sorted[middle]
+}
+
+// The median of `count` measurements, rounded down to a step, of which there are `steps_in_unit`.
+// It goes by whole steps so that it can use `median`, whose claim is proved for whole numbers.
+pub fn median_measure(count: Size, steps_in_unit: F64, measure: fn(Size) -> F64) -> F64 {
+  F64(median(List.filled_by(count, at => whole(measure(at) * steps_in_unit)))) / steps_in_unit
 }
 
 // How far the median can move if one value is changed, added or taken away.
@@ -58,6 +66,7 @@ proof fn two_are_counted(values: [Int], first: Int, second: Int, is_counted: fn(
 expect median([7]) == 7
 expect median([3, 900, 1]) == 3
 expect median([4, 2, -900, 3]) == 2
+expect median_measure(3, 100.0, at => [9.0, 1.259, -4.0][at]) == 1.25
 
 test "one value can't move the median past its leeway" (
   a: i16,

@@ -1,6 +1,7 @@
 // How machines move between fixes. Speeds are in metres a second.
 import ./logs { Fix }
-import ./plane { Point }
+import ./median { median_measure }
+import ./plane { Point, whole }
 
 // How many metres a fix may be from where it's expected, even if the machine is standing still.
 pub const wander = 5.0
@@ -18,6 +19,16 @@ pub fn distance(from: Fix, to: Fix) -> F64 { (to.point - from.point).length() }
 
 pub fn speed_between(from: Fix, to: Fix) -> F64 {
   distance(from, to) / (to.time - from.time).float_seconds()
+}
+
+// Speeds are compared to the millimetre a second.
+const speed_steps = 1000.0
+
+pub fn rounded_speed(speed: F64) -> F64 { F64(whole(speed * speed_steps)) / speed_steps }
+
+// The median of the speeds from each fix to the next, which a few wild ones don't raise.
+pub fn median_speed(fixes: [Fix], speed_of: fn(Fix, Fix) -> F64) -> F64 {
+  median_measure(fixes.size - 1, speed_steps, at => speed_of(fixes[at], fixes[at + 1]))
 }
 
 // Where a machine that drives steadily through `a` and `b` is at `time`.

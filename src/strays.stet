@@ -1,9 +1,7 @@
 // Tells whether one fix strayed from the course of those around it.
 import ./gaps { follows_silence }
 import ./logs { Fix }
-import ./median { median }
-import ./motion { distance, off_course, speed_between, wander, window }
-import ./plane { whole }
+import ./motion { distance, median_speed, off_course, speed_between, wander, window }
 
 // No fix that's further away in the log than this has a say in whether another strayed.
 pub const witnesses = 9
@@ -21,7 +19,7 @@ pub fn is_stray(log: [Fix], log_at: Size) -> Bool {
   fix = fixes[at]
   neighbors = around.filter(other => other.time != fix.time)
   interval = neighbors.map(other => (other.time - fix.time).abs()).min() else panic("there are two")
-  speed = usual_speed(window(fixes, at, witnesses + 1))
+  speed = median_speed(window(fixes, at, witnesses + 1), speed_between)
   allowance = wander + speed * interval.float_seconds()
   for first, a in neighbors {
     for b in neighbors[first + 1..] {
@@ -50,11 +48,4 @@ fn is_within_reach(fixes: [Fix], at: Size, speed: F64) -> Bool {
     other => other.time != fix.time
       and distance(fix, other) <= wander + speed * (other.time - fix.time).abs().float_seconds()
   )
-}
-
-// In metres a second. It's a median, so that the leaps to a stray and back don't raise it.
-fn usual_speed(fixes: [Fix]) -> F64 {
-  millimetres_a_second =
-    List.filled_by(fixes.size - 1, at => whole(speed_between(fixes[at], fixes[at + 1]) * 1000.0))
-  F64(median(millimetres_a_second)) / 1000.0
 }
