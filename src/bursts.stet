@@ -110,25 +110,57 @@ fn best_explanation(
 fn Segment.size(self) -> Int { @last - @first + 1 }
 
 fn has_burst_between(fixes: [Fix], before: Segment, after: Segment) -> Bool {
-  (from, to) = (fixes[before.last], fixes[after.first])
-  bad = fixes[before.last + 1..after.first]
-  (first, last) = (bad[0], bad[bad.size - 1])
+  suspects = Suspects {
+    from: fixes[before.last],
+    to: fixes[after.first],
+    fixes: fixes[before.last + 1..after.first],
+  }
 
-  // Good fixes between two spells at latitude and longitude 0 are no burst.
-  if max(from.point.length(), to.point.length()) > 2.0 * ranch_radius { return false }
+  // Three other things can look like a burst, and each is told by a speed of its own.
+  is_ordinary_driving = not suspects.leap_at(max(before.speed_at_last, after.speed_at_first))
+  if is_ordinary_driving or not suspects.begin_and_end_near_ranch() { return false }
 
-  usual = max(before.speed_at_last, after.speed_at_first)
-  if not is_leap(from, first, usual) or not is_leap(last, to, usual) { return false }
+  is_lasting_jump = not suspects.come_back(surest_speed(fixes, before, after))
+  if is_lasting_jump { return false }
 
-  is_back = not is_leap(from, to, surest_speed(fixes, before, after))
-    or 2.0 * distance(from, to) < min(distance(from, first), distance(last, to))
-  if not is_back { return false }
+  is_real_dash = not suspects.leap_at(dash_speed(fixes, before, after))
+  not is_real_dash and not suspects.meet_course()
+}
 
-  (way_in, way_out) = (fixes[..=before.last].last_items(3), fixes[after.first..].first_items(3))
-  dash = min(max(fastest_in(bad), max(fastest_in(way_in), fastest_in(way_out))), trot)
-  is_leap(from, first, dash)
-    and is_leap(last, to, dash)
-    and not bad.any(fix => is_on_course(fix, from, to))
+// Some fixes that may be a burst, and the good ones on each side.
+data Suspects { from: Fix, to: Fix, fixes: [Fix] }
+
+fn Suspects.first(self) -> Fix { @fixes[0] }
+
+fn Suspects.last(self) -> Fix { @fixes[@fixes.size - 1] }
+
+// Whether the way out and the way back are both leaps, for a machine at this speed.
+fn Suspects.leap_at(self, speed: F64) -> Bool {
+  is_leap(@from, @first(), speed) and is_leap(@last(), @to, speed)
+}
+
+// Good fixes between two spells at latitude and longitude 0 are no burst.
+fn Suspects.begin_and_end_near_ranch(self) -> Bool {
+  max(@from.point.length(), @to.point.length()) <= 2.0 * ranch_radius
+}
+
+// Whether the log takes up again where a machine at this speed could be, or at least much nearer
+// to where it left off than either leap was long.
+fn Suspects.come_back(self, speed: F64) -> Bool {
+  not is_leap(@from, @to, speed)
+    or 2.0 * distance(@from, @to) < min(distance(@from, @first()), distance(@last(), @to))
+}
+
+// Whether one of them is where the machine would have been, and so is a good fix.
+fn Suspects.meet_course(self) -> Bool { @fixes.any(fix => is_on_course(fix, @from, @to)) }
+
+// The fastest that the machine went between the segments or just outside, up to a trot. The leaps
+// themselves are left out.
+fn dash_speed(fixes: [Fix], before: Segment, after: Segment) -> F64 {
+  way_in = fastest_in(fixes[..=before.last].last_items(3))
+  between = fastest_in(fixes[before.last + 1..after.first])
+  way_out = fastest_in(fixes[after.first..].first_items(3))
+  min(max(between, max(way_in, way_out)), trot)
 }
 
 // A short segment may lie in the midst of a burst, where what seems to be speed is just scatter.
