@@ -2,12 +2,11 @@
 import ./alleys { Alley }
 import ./layout { Layout }
 import ./logs { Fix }
-import ./lost_lines { LostLines }
 import ./median { median_measure }
 import ./motion { window }
 import ./tracks { Track }
 
-// How a machine came to a trusted fix, from the most to the least that's known of its way there.
+// How a machine came to a good fix, from the most to the least that's known of its way there.
 pub type Arrival =
   | followed     // with no loss, or with one that kept to an alley
   | by_headland  // after a loss that took it aside, but began or ended outside the alleys
@@ -18,20 +17,14 @@ const voting_time = 15s
 
 const centimetres_in_metre = 100.0
 
-// `at` is an index in the track's trusted fixes, and `alley` is any that lies near.
-pub fn Arrival.of(
-  at: Size,
-  track: Track,
-  lost: LostLines,
-  alley: Alley,
-  layout: Layout,
-) -> Arrival {
-  if at == 0 { return :followed }
-  (before, after) = (track.trusted_fix(at - 1).point, track.trusted_fix(at).point)
+// `at` is the index of a good fix in the track, and `alley` is any that lies near.
+pub fn Arrival.of(at: Size, track: Track, alley: Alley, layout: Layout) -> Arrival {
+  previous = track.good_before(at) else return :followed
+  (before, after) = (track.fixes[previous].point, track.fixes[at].point)
   is_aside = are_apart(alley.locate(before).offset, alley.locate(after).offset, alley.spacing)
-    and follows_loss(at, track, lost)
+    and has_loss_between(previous, at, track)
     and are_apart(
-      line_from(at - 1, -1, track, alley),
+      line_from(previous, -1, track, alley),
       line_from(at, 1, track, alley),
       alley.spacing,
     )
@@ -50,16 +43,14 @@ fn are_apart(a: F64, b: F64, spacing: F64) -> Bool {
   rows > 0.6 or (rows > 0.4 and (a / spacing).round() != (b / spacing).round())
 }
 
-// The offset that the fix at `at` and the next ones in this direction agree on, so that a stray or
-// some scatter beside a loss is outvoted.
+// The offset that the fix at `at` and the next good ones in this direction agree on, so that a
+// stray or some scatter beside a loss is outvoted.
 fn line_from(at: Size, step: Int, track: Track, alley: Alley) -> F64 {
-  start = track.trusted_fix(at).time
-  var offsets = List<F64>(), next = Int(at)
-  while 0 <= next < track.trusted.size {
-    fix = track.trusted_fix(next)
-    if offsets.size >= 3 and (fix.time - start).abs() > voting_time { break }
-    offsets.push(alley.locate(fix.point).offset)
-    next += step
+  start = track.fixes[at].time
+  var offsets = List<F64>(), next = at
+  while offsets.size < 3 or (track.fixes[next].time - start).abs() <= voting_time {
+    offsets.push(alley.locate(track.fixes[next].point).offset)
+    next = (if step > 0 { track.good_after(next) } else { track.good_before(next) }) else break
   }
 
   // With under three, none can be outvoted, and the nearest decides.
@@ -68,11 +59,10 @@ fn line_from(at: Size, step: Int, track: Track, alley: Alley) -> F64 {
 }
 
 // A loss shows as lost lines, as a burst, or where the lines were weeded out, as a long wait.
-fn follows_loss(at: Size, track: Track, lost: LostLines) -> Bool {
-  (before, after) = (track.trusted[at - 1], track.trusted[at])
+fn has_loss_between(before: Size, after: Size, track: Track) -> Bool {
   nearby = waits_in(window(track.fixes, after, 10)).sorted()
-  not lost.between(track.fixes[before].time, track.fixes[after].time).is_empty()
-    or track.is_in_burst[before..after].count(is_bad => is_bad) > 1
+  not track.lost.between(track.fixes[before].time, track.fixes[after].time).is_empty()
+    or track.standings[before..after].count(standing => standing == :in_burst) > 1
     or waits_in(track.fixes[before..=after]).any(wait => is_long(wait, nearby))
 }
 

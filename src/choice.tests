@@ -5,8 +5,7 @@ import ./tracks
 
 fn decisions_of(drive: Drive, ranch: layout.Layout) -> List<Decision> {
   log = drive.log()
-  tracks.split(log.fixes, log.lost)
-    .flat_map(track => decide(runs.find(track, log.lost, ranch), ranch))
+  tracks.split(log.fixes, log.lost).flat_map(track => decide(runs.find(track, ranch), ranch))
 }
 
 // Each pass as its row's name and its basis.

@@ -169,7 +169,7 @@ pub fn Drive.journey(self, ranch: Layout) -> Journey { Journey.of(@log(), ranch)
 pub fn Drive.bad_fixes(self) -> List<Int> {
   log = @log()
   [track] = tracks.split(log.fixes, log.lost) else panic("the drive has no gap")
-  List.filled_by(@fixes.size, at => Int(at)).filter(at => not track.trusted.any(kept => kept == at))
+  List.filled_by(@fixes.size, at => Int(at)).filter(at => not track.is_good(at))
 }
 
 pub const log_header = "machine,step,time,lat,lon,working\n"

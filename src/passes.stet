@@ -58,23 +58,23 @@ pub fn Journey.of(log: MachineLog, layout: Layout) -> Journey {
     machine: log.machine,
     fixes: log.fixes.size,
     lost_lines: log.lost.signals.size,
-    strays: log.fixes.size,  // until a track trusts them
+    strays: log.fixes.size,  // until a track has them as good
   }
 
   var last_portion: Portion? = none, last_place: Point? = none
   for at, track in tracks.split(log.fixes, log.lost) {
     invariant every pass in journey.passes { is_from(pass, log, layout) }
 
-    decisions = choice.decide(runs.find(track, log.lost, layout), layout)
+    decisions = choice.decide(runs.find(track, layout), layout)
     for decision in decisions {
       journey.passes.push(Pass.of(decision, log, track.fixes, layout))
     }
 
     if at > 0 { journey.gaps += 1 }
-    journey.strays -= track.trusted.size
+    journey.strays -= track.standings.count(standing => standing == :good)
     journey.time_astray += working_time_outside(decisions, track.fixes, log.lost)
     if decisions.last() is some(last) { last_portion = last.portion }
-    if track.trusted.last() is some(last) { last_place = track.fixes[last].point }
+    if track.good_before(track.fixes.size) is some(last) { last_place = track.fixes[last].point }
   }
 
   if (log.fixes.last(), last_portion, last_place) is (some(fix), some(portion), some(place))

@@ -5,12 +5,11 @@ import ./arrivals { Arrival }
 import ./axes { Position, Side, Span, reach }
 import ./course { Course }
 import ./layout { Layout }
-import ./lost_lines { LostLines }
 import ./median { all_but_one_within, leeway, median }
 import ./plane { Point, whole }
 import ./tracks { Track }
 
-// A trusted fix, as seen from one alley. `fix` is its index in the track's fixes, and `arrival` is
+// A good fix, as seen from one alley. `fix` is its index in the track's fixes, and `arrival` is
 // from the station before it.
 pub data Station { fix: Size, position: Position, arrival: Arrival }
 
@@ -66,12 +65,16 @@ const longest_absence = 60s
 // It takes more fixes in a row than this, out of a row's reach, to show that the machine left.
 const most_out_of_reach = 2
 
-pub fn find(track: Track, lost: LostLines, layout: Layout) -> List<Run> {
+// How many good fixes are taken in past each end of a row, so that work can be followed right to
+// the end, even if one is a stray that wasn't found.
+const margin = 2
+
+pub fn find(track: Track, layout: Layout) -> List<Run> {
   var runs = List<Run>()
   for stay in stays(track, layout) {
     alley_at = layout.alley_of[stay.row]
     alley = layout.alleys[alley_at]
-    for stations in stations_of(stay, track, lost, alley, layout) {
+    for stations in stations_of(stay, track, alley, layout) {
       for (first, last) in legs(stations, least_travel(extent_of(stations, alley))) {
         runs.append(runs_in(stations[first..=last], track, alley, alley_at))
       }
@@ -107,14 +110,15 @@ fn count_agreeing(offsets: [Int], offset: Int) -> Int {
   offsets.count(other => (other - offset).abs() <= agreement)
 }
 
-// A spell that a track spends beside an alley. `first` and `last` are indexes in `trusted`, and
-// `row` is the one that it was last beside.
+// A spell that a track spends beside an alley. `first` and `last` are indexes of good fixes,
+// and `row` is the one that it was last beside.
 data Stay { row: Size, first: Size, last: Size }
 
 fn stays(track: Track, layout: Layout) -> List<Stay> {
   var found = List<Stay>(), latest = Map<Size, Size>()
-  for at, fix_at in track.trusted {
-    for row in layout.rows_beside(track.fixes[fix_at].point) {
+  for at, fix in track.fixes {
+    if not track.is_good(at) { continue }
+    for row in layout.rows_beside(fix.point) {
       alley = layout.alley_of[row]
       if latest.get(alley) is some(stay_at) {
         edit stay = found[stay_at]
@@ -136,13 +140,14 @@ fn stays(track: Track, layout: Layout) -> List<Stay> {
 // line.
 fn Stay.goes_on_to(self, at: Size, row: Size, track: Track, alley: Alley) -> Bool {
   if row == @row {
-    absence = track.trusted_fix(at).time - track.trusted_fix(@last).time
-    return at - @last <= 2 or absence <= longest_absence
+    absence = track.fixes[at].time - track.fixes[@last].time
+    return absence <= longest_absence or at <= margin_after(@last, track)
   }
 
   var out_of_reach = 0
   for between in @last + 1..at {
-    is_out = alley.locate(track.trusted_fix(between).point).offset.abs() > reach
+    if not track.is_good(between) { continue }
+    is_out = alley.locate(track.fixes[between].point).offset.abs() > reach
     out_of_reach = if is_out { out_of_reach + 1 } else { 0 }
     if out_of_reach > most_out_of_reach { return false }
   }
@@ -150,26 +155,38 @@ fn Stay.goes_on_to(self, at: Size, row: Size, track: Track, alley: Alley) -> Boo
   true
 }
 
-// Takes in two fixes on each side of the stay, so that work can be followed right to the row's
-// ends, even if one is a stray. The reach widens past the ends, where a machine may already be
-// turning away. Starts a new list wherever the machine went out of reach and came back.
-fn stations_of(
-  stay: Stay,
-  track: Track,
-  lost: LostLines,
-  alley: Alley,
-  layout: Layout,
-) -> List<List<Station>> {
-  var lists = List<List<Station>>(), latest: Size = 0, arrival = Arrival.followed
-  for at in max(stay.first - 2, 0)..min(stay.last + 3, track.trusted.size) {
-    here = Arrival.of(at, track, lost, alley, layout)
+// The index of the good fix that's a margin before the one at `at`, or of the track's first.
+fn margin_before(at: Size, track: Track) -> Size {
+  var first = at
+  for _ in 0..margin { first = track.good_before(first) else break }
+  first
+}
+
+// The index of the good fix that's a margin after the one at `at`, or of the track's last.
+fn margin_after(at: Size, track: Track) -> Size {
+  var last = at
+  for _ in 0..margin { last = track.good_after(last) else break }
+  last
+}
+
+// Takes in a margin on each side of the stay. The reach widens past the row's ends, where a machine
+// may already be turning away. Starts a new list wherever it went out of reach and came back.
+fn stations_of(stay: Stay, track: Track, alley: Alley, layout: Layout) -> List<List<Station>> {
+  var lists = List<List<Station>>(), out_of_reach = 0, arrival = Arrival.followed
+  for at in margin_before(stay.first, track)..=margin_after(stay.last, track) {
+    if not track.is_good(at) { continue }
+    here = Arrival.of(at, track, alley, layout)
     if Int(here) > Int(arrival) { arrival = here }
 
-    position = alley.locate(track.trusted_fix(at).point)
-    if position.offset.abs() > reach + alley.past_ends(position) { continue }
-    if lists.is_empty() or at - latest > most_out_of_reach + 1 { lists.push([]) }
-    lists[lists.size - 1].push(Station { fix: track.trusted[at], position, arrival })
-    latest = at
+    position = alley.locate(track.fixes[at].point)
+    if position.offset.abs() > reach + alley.past_ends(position) {
+      out_of_reach += 1
+      continue
+    }
+
+    if lists.is_empty() or out_of_reach > most_out_of_reach { lists.push([]) }
+    lists[lists.size - 1].push(Station { fix: at, position, arrival })
+    out_of_reach = 0
     arrival = :followed
   }
 
@@ -369,7 +386,8 @@ fn time_halfway(stations: [Station], track: Track) -> Moment {
 fn sparse_samples(leg: [Station], beside: [Station], track: Track, span: Span) -> List<Station>? {
   (first, last) = (leg[0], leg[leg.size - 1])
   travel = travel_within(leg, span)
-  missing = track.is_in_burst[first.fix..=last.fix].count(is_bad => not is_bad) - leg.size
+  missing =
+    track.standings[first.fix..=last.fix].count(standing => standing != :in_burst) - leg.size
   if leg.size < 3 or missing > 1 or travel <= least_travel(span) { return none }
 
   if offsets_of(beside) is [one, other] and (one - other).abs() <= agreement { return beside }

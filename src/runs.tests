@@ -3,7 +3,7 @@ import ./tracks
 
 fn runs_in_block(drive: Drive, ranch: Layout) -> List<Run> {
   log = drive.log()
-  tracks.split(log.fixes, log.lost).flat_map(track => find(track, log.lost, ranch))
+  tracks.split(log.fixes, log.lost).flat_map(track => find(track, ranch))
 }
 
 // Each run as its row's name, where it enters and leaves, and its offset.

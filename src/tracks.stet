@@ -6,9 +6,9 @@ import ./standings { Standing, standings_of }
 
 // A part of a log with no gap in it. Strays and bursts stay in `fixes`, since their signals count.
 pub data Track {
-  fixes: List<Fix>,
-  trusted: List<Size>,      // the indexes of the others
-  is_in_burst: List<Bool>,  // for each fix
+  fixes: [Fix],
+  standings: List<Standing>,  // for each fix
+  lost: read LostLines,       // the whole log's
 }
 
 pub spec fn is_part_of(part: [Fix], fixes: [Fix], from: Int) -> Bool {
@@ -34,7 +34,7 @@ pub fn split(fixes: [Fix], lost: LostLines) -> List<Track> {
         or follows_silence(fixes, end)
         or (standings[end] == :in_gap) != is_in_gap {
       if not is_in_gap {
-        tracks.push(Track.of(fixes[first..end], standings[first..end]))
+        tracks.push(Track { fixes: fixes[first..end], standings: standings[first..end], lost })
       }
 
       first = end
@@ -44,12 +44,12 @@ pub fn split(fixes: [Fix], lost: LostLines) -> List<Track> {
   tracks
 }
 
-fn Track.of(fixes: [Fix], standings: [Standing]) -> Track {
-  Track {
-    fixes,
-    trusted: List.filled_by(fixes.size, at => Size(at)).filter(at => standings[at] == :good),
-    is_in_burst: standings.map(standing => standing == :in_burst),
-  }
+pub fn Track.is_good(self, at: Size) -> Bool { @standings[at] == :good }
+
+// The index of the nearest good fix before the one at `at`.
+pub fn Track.good_before(self, at: Size) -> Size? {
+  @standings[..at].find_last_where(standing => standing == :good)
 }
 
-pub fn Track.trusted_fix(self, at: Size) -> Fix { @fixes[@trusted[at]] }
+// The index of the nearest good fix after the one at `at`.
+pub fn Track.good_after(self, at: Size) -> Size? { at + 1 + try @standings[at + 1..].find(:good) }

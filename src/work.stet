@@ -8,7 +8,7 @@ import ./plane { whole }
 import ./runs { Station }
 import ./tracks { is_part_of }
 
-// The travel from one trusted fix to the next. `first` and `last` are indexes in the track's fixes,
+// The travel from one good fix to the next. `first` and `last` are indexes in the track's fixes,
 // and may have strays between them. `from` and `to` are in centimetres along the row.
 data Move { first: Size, last: Size, from: Int, to: Int } where first < last
 
