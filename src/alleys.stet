@@ -4,15 +4,20 @@ import ./axes { Axis, Position, Span, reach }
 import ./layout { Layout, Row }
 import ./plane { Point, whole }
 
-// `parts` are in order along `direction`. `spacing` is the least of theirs, in metres.
-pub data Alley { parts: List<Part>, direction: Point, spacing: F64 } where parts.size > 0
+pub data Alley {
+  index: Size,        // among the layout's alleys
+  parts: List<Part>,  // in order along `direction`
+  direction: Point,
+  spacing: F64,  // the least of its rows', in metres
+} where parts.size > 0
 
 // One of an alley's rows. Its axis is the row's, turned round if that points the other way.
 pub data Part { row: Size, span: Span, axis: Axis, is_reversed: Bool }
 
 // Each of the lists is a block's rows.
 pub fn find(blocks: [List<Size>], layout: Layout) -> List<Alley> {
-  blocks.flat_map(block => rows_in_line(block, layout).map(rows => Alley.of(rows, layout)))
+  lines = blocks.flat_map(block => rows_in_line(block, layout))
+  List.filled_by(lines.size, index => Alley.of(index, lines[index], layout))
 }
 
 // Goes across the block, so that each row is compared with only a few others.
@@ -48,7 +53,7 @@ fn overlaps(a: Row, b: Row) -> Bool { a.is_beside(middle_of(b)) or b.is_beside(m
 
 fn middle_of(row: Row) -> Point { row.axis.point_at(F64(row.length) / 2.0) }
 
-fn Alley.of(rows: [Size], layout: Layout) -> Alley {
+fn Alley.of(index: Size, rows: [Size], layout: Layout) -> Alley {
   first = layout.rows[rows[0]]
   parts = rows.map(at => {
     row = layout.rows[at]
@@ -60,7 +65,12 @@ fn Alley.of(rows: [Size], layout: Layout) -> Alley {
 
   var spacing = first.spacing()
   for at in rows { spacing = min(spacing, layout.rows[at].spacing()) }
-  Alley { parts: parts.sorted_by(part => part.span.from), direction: first.axis.direction, spacing }
+  Alley {
+    index,
+    parts: parts.sorted_by(part => part.span.from),
+    direction: first.axis.direction,
+    spacing,
+  }
 }
 
 pub fn Alley.spacing_cm(self) -> Size { whole(@spacing * 100.0) }

@@ -144,8 +144,8 @@ fn Layout.find_alleys(edit self) {
 
   @alleys = alleys.find(by_block.values(), self)
   @alley_of = List.filled(@rows.size, 0)
-  for at, alley in @alleys {
-    for part in alley.parts { @alley_of[part.row] = at }
+  for alley in @alleys {
+    for part in alley.parts { @alley_of[part.row] = alley.index }
   }
 }
 

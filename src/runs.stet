@@ -1,17 +1,14 @@
 // Finds where a track runs along an alley. A machine that seems to drive between two alleys makes a
 // run along each of them, and the module choice decides which is real.
 import ./alleys { Alley, Part }
-import ./arrivals { Arrival }
-import ./axes { Position, Side, Span, reach }
+import ./axes { Side, Span }
 import ./course { Course }
 import ./layout { Layout }
 import ./median { all_but_one_within, leeway, median }
 import ./plane { Point, whole }
+import ./stations { Station, agree, count_agreeing, margin, offsets_of }
+import ./stays
 import ./tracks { Track }
-
-// A good fix, as seen from one alley. `fix` is its index in the track's fixes, and `arrival` is
-// from the station before it.
-pub data Station { fix: Size, position: Position, arrival: Arrival }
 
 // A drive along one alley in one direction. Its offsets are to the alley's left.
 pub type Run {
@@ -53,30 +50,15 @@ const piece_length = 30.0  // twice the shortest run, so that a shorter dodge is
 // A leg of up to this many fixes has no long stop in it, and no fix to spare.
 const short_leg = 8
 
-// Fixes that are no more than this many centimetres apart sideways bear each other out.
-const agreement = 150
-
 // After a longer time than this, the receiver's drift may have changed.
 pub const drift_lasts = 3m
 
-// Fixes may leave a row's side for this long, as in a turn, without ending a stay.
-const longest_absence = 60s
-
-// It takes more fixes in a row than this, out of a row's reach, to show that the machine left.
-const most_out_of_reach = 2
-
-// How many good fixes are taken in past each end of a row, so that work can be followed right to
-// the end, even if one is a stray that wasn't found.
-const margin = 2
-
 pub fn find(track: Track, layout: Layout) -> List<Run> {
   var runs = List<Run>()
-  for stay in stays(track, layout) {
-    alley_at = layout.alley_of[stay.row]
-    alley = layout.alleys[alley_at]
-    for stations in stations_of(stay, track, alley, layout) {
-      for (first, last) in legs(stations, least_travel(extent_of(stations, alley))) {
-        runs.append(runs_in(stations[first..=last], track, alley, alley_at))
+  for stay in stays.find(track, layout) {
+    for stations in stay.stations(track, layout) {
+      for (first, last) in legs(stations, least_travel(extent_of(stations, stay.alley))) {
+        runs.append(runs_in(stations[first..=last], stay.alley))
       }
     }
   }
@@ -106,93 +88,6 @@ pub fn Run.is_thin(self) -> Bool {
   @offsets_cm.size < 3 or count_agreeing(@offsets_cm, @offset_cm) < 2
 }
 
-fn count_agreeing(offsets: [Int], offset: Int) -> Int {
-  offsets.count(other => (other - offset).abs() <= agreement)
-}
-
-// A spell that a track spends beside an alley. `first` and `last` are indexes of good fixes,
-// and `row` is the one that it was last beside.
-data Stay { row: Size, first: Size, last: Size }
-
-fn stays(track: Track, layout: Layout) -> List<Stay> {
-  var found = List<Stay>(), latest = Map<Size, Size>()
-  for at, fix in track.fixes {
-    if not track.is_good(at) { continue }
-    for row in layout.rows_beside(fix.point) {
-      alley = layout.alley_of[row]
-      if latest.get(alley) is some(stay_at) {
-        edit stay = found[stay_at]
-        if stay.goes_on_to(at, row, track, layout.alleys[alley]) {
-          stay = Stay { row, first: stay.first, last: at }
-          continue
-        }
-      }
-
-      latest[alley] = found.size
-      found.push(Stay { row, first: at, last: at })
-    }
-  }
-
-  found
-}
-
-// A stay goes on across a cut, however long that takes, unless the machine leaves the alley's
-// line.
-fn Stay.goes_on_to(self, at: Size, row: Size, track: Track, alley: Alley) -> Bool {
-  if row == @row {
-    absence = track.fixes[at].time - track.fixes[@last].time
-    return absence <= longest_absence or at <= margin_after(@last, track)
-  }
-
-  var out_of_reach = 0
-  for between in @last + 1..at {
-    if not track.is_good(between) { continue }
-    is_out = alley.locate(track.fixes[between].point).offset.abs() > reach
-    out_of_reach = if is_out { out_of_reach + 1 } else { 0 }
-    if out_of_reach > most_out_of_reach { return false }
-  }
-
-  true
-}
-
-// The index of the good fix that's a margin before the one at `at`, or of the track's first.
-fn margin_before(at: Size, track: Track) -> Size {
-  var first = at
-  for _ in 0..margin { first = track.good_before(first) else break }
-  first
-}
-
-// The index of the good fix that's a margin after the one at `at`, or of the track's last.
-fn margin_after(at: Size, track: Track) -> Size {
-  var last = at
-  for _ in 0..margin { last = track.good_after(last) else break }
-  last
-}
-
-// Takes in a margin on each side of the stay. The reach widens past the row's ends, where a machine
-// may already be turning away. Starts a new list wherever it went out of reach and came back.
-fn stations_of(stay: Stay, track: Track, alley: Alley, layout: Layout) -> List<List<Station>> {
-  var lists = List<List<Station>>(), out_of_reach = 0, arrival = Arrival.followed
-  for at in margin_before(stay.first, track)..=margin_after(stay.last, track) {
-    if not track.is_good(at) { continue }
-    here = Arrival.of(at, track, alley, layout)
-    if Int(here) > Int(arrival) { arrival = here }
-
-    position = alley.locate(track.fixes[at].point)
-    if position.offset.abs() > reach + alley.past_ends(position) {
-      out_of_reach += 1
-      continue
-    }
-
-    if lists.is_empty() or out_of_reach > most_out_of_reach { lists.push([]) }
-    lists[lists.size - 1].push(Station { fix: at, position, arrival })
-    out_of_reach = 0
-    arrival = :followed
-  }
-
-  lists
-}
-
 // Splits the stations wherever the machine doubles back by more than `slack` metres. Returns the
 // first and last index of each leg.
 fn legs(stations: [Station], slack: F64) -> List<(Size, Size)> {
@@ -220,13 +115,13 @@ fn legs(stations: [Station], slack: F64) -> List<(Size, Size)> {
 
 // Cuts a leg wherever it crosses to another row, seen or unseen. The move across belongs to neither
 // part.
-fn runs_in(leg: [Station], track: Track, alley: Alley, alley_at: Size) -> List<Run> {
+fn runs_in(leg: [Station], alley: Alley) -> List<Run> {
   var runs = List<Run>(), first: Size = 0, came_from: Side? = none
   while first < leg.size {
     rest = in_one_alley(leg[first..])
     span = extent_of(rest, alley)
     samples = sample(rest, span)
-    (size, veer): (Int, Side?) = match course_of(samples, track, alley) {
+    (size, veer): (Int, Side?) = match course_of(samples, alley) {
       :steady => (rest.size, unseen_crossing(rest, leg[first + rest.size..], span))
       :wanders(side) => (rest.size, some(side))
       :crosses(at, toward) => {
@@ -237,7 +132,7 @@ fn runs_in(leg: [Station], track: Track, alley: Alley, alley_at: Size) -> List<R
       }
     }
 
-    found = Run.of(rest[..size], veer else came_from, track, alley, alley_at)
+    found = Run.of(rest[..size], veer else came_from, alley)
     if found is some(run) { runs.push(run) }
     first += size
     came_from = veer?.opposite()
@@ -274,29 +169,29 @@ fn followed_travel(leg: [Station]) -> F64 {
 }
 
 // A step that comes with a long stop may be just the drift that built up meanwhile, so it's no cut.
-fn course_of(samples: [Station], track: Track, alley: Alley) -> Course {
+fn course_of(samples: [Station], alley: Alley) -> Course {
   [first, .., last] = samples else return :steady
   length = max((last.position.along - first.position.along).abs(), piece_length)
   piece_size = whole(F64(samples.size) * piece_length / length)
   match Course.of(offsets_of(samples), alley.spacing_cm(), piece_size) {
-    :crosses(at, toward) if has_long_stop(samples[at - 3..at + 3], track) =>
+    :crosses(at, toward) if has_long_stop(samples[at - 3..at + 3]) =>
       :wanders(if at * 2 >= samples.size { toward } else { toward.opposite() })
     other => other
   }
 }
 
-fn has_long_stop(samples: [Station], track: Track) -> Bool {
-  times = samples.map(station => track.fixes[station.fix].time)
+fn has_long_stop(samples: [Station]) -> Bool {
+  times = samples.map(station => station.time)
   List.filled_by(times.size - 1, at => times[at + 1] - times[at]).any(wait => wait > drift_lasts)
 }
 
 // Returns none for a leg that's too short, too far from the alley, or that cuts across it.
-fn Run.of(leg: [Station], veer: Side?, track: Track, alley: Alley, alley_at: Size) -> Run? {
+fn Run.of(leg: [Station], veer: Side?, alley: Alley) -> Run? {
   span = extent_of(leg, alley)
   if followed_travel(leg) <= least_travel(span) { return none }
 
   var samples = sample(leg, span)
-  if samples.size < 3 { samples = try sparse_samples(leg, samples, track, span) }
+  if samples.size < 3 { samples = try sparse_samples(leg, samples, span) }
 
   offsets = offsets_of(samples)
   offset = median(offsets)
@@ -305,19 +200,19 @@ fn Run.of(leg: [Station], veer: Side?, track: Track, alley: Alley, alley_at: Siz
 
   // One or two samples say little about when the run began and ended.
   bounds = if samples.size < 3 { leg } else { samples[..] }
-  entry = End.of(bounds[0], samples, track, alley)
-  exit = End.of(bounds[bounds.size - 1], samples.reversed(), track, alley)
+  entry = End.of(bounds[0], samples, alley)
+  exit = End.of(bounds[bounds.size - 1], samples.reversed(), alley)
 
   // A stray beside a fix from the turn can pull one end aside, so the other samples can overrule.
   is_slanted = (exit.drift - entry.drift).length() > 1.5 + (exit.along - entry.along).abs() / 10.0
   if is_slanted and count_agreeing(offsets, offset) * 2 <= offsets.size { return none }
 
-  portions = portions_of(leg, track, alley.parts_in(span))
+  portions = portions_of(leg, alley.parts_in(span))
   if portions.is_empty() { return none }
 
-  halfway = time_halfway(bounds, track)
+  halfway = time_halfway(bounds)
   Run {
-    alley: alley_at,
+    alley: alley.index,
     spacing_cm: spacing,
     portions,
     entry,
@@ -329,8 +224,8 @@ fn Run.of(leg: [Station], veer: Side?, track: Track, alley: Alley, alley_at: Siz
   }
 }
 
-// Shares a leg out among the parts that it comes to. Each takes in two stations past any cut.
-fn portions_of(leg: [Station], track: Track, parts: [Part]) -> List<Portion> {
+// Shares a leg out among the parts that it comes to. Each takes in a margin past any cut.
+fn portions_of(leg: [Station], parts: [Part]) -> List<Portion> {
   is_ascending = leg[leg.size - 1].position.along > leg[0].position.along
   var portions = List<Portion>()
   for at, part in if is_ascending { copy parts } else { parts.reversed() } {
@@ -347,9 +242,9 @@ fn portions_of(leg: [Station], track: Track, parts: [Part]) -> List<Portion> {
       station.position.along >= low
     }) else continue
 
-    from = if at == 0 { 0 } else { max(entered - 2, 0) }
-    to = if at == parts.size - 1 { leg.size } else { min(left + 3, leg.size) }
-    found = Portion.of(leg[from..to], track, part, is_ascending != part.is_reversed)
+    from = if at == 0 { 0 } else { max(entered - margin, 0) }
+    to = if at == parts.size - 1 { leg.size } else { min(left + 1 + margin, leg.size) }
+    found = Portion.of(leg[from..to], part, is_ascending != part.is_reversed)
     if found is some(portion) { portions.push(portion) }
   }
 
@@ -357,14 +252,14 @@ fn portions_of(leg: [Station], track: Track, parts: [Part]) -> List<Portion> {
 }
 
 // Returns none if the row has too little of the run for a pass.
-fn Portion.of(stations: [Station], track: Track, part: Part, is_forward: Bool) -> Portion? {
+fn Portion.of(stations: [Station], part: Part, is_forward: Bool) -> Portion? {
   samples = sample(stations, part.span)
   is_sparse = samples.size < 3
   travel = if is_sparse { travel_within(stations, part.span) } else { followed_travel(stations) }
   if travel <= least_travel(part.span) { return none }
 
   bounds = if is_sparse { stations } else { samples[..] }
-  (start, end) = (track.fixes[bounds[0].fix].time, track.fixes[bounds[bounds.size - 1].fix].time)
+  (start, end) = (bounds[0].time, bounds[bounds.size - 1].time)
   Portion { part, stations, start, end, is_forward }
 }
 
@@ -374,23 +269,21 @@ fn travel_within(leg: [Station], span: Span) -> F64 {
 }
 
 // A time between the two middle stations.
-fn time_halfway(stations: [Station], track: Track) -> Moment {
+fn time_halfway(stations: [Station]) -> Moment {
   middle = stations.size / 2
-  (before, after) = (track.fixes[stations[middle - 1].fix], track.fixes[stations[middle].fix])
+  (before, after) = (stations[middle - 1], stations[middle])
   before.time + (after.time - before.time) / 2
 }
 
 // A short row may have just one or two fixes beside it, and all the more so if one was a stray. The
 // leg then counts if the fixes past the ends show that the machine drove through. Returns those of
 // `beside` that can be believed.
-fn sparse_samples(leg: [Station], beside: [Station], track: Track, span: Span) -> List<Station>? {
-  (first, last) = (leg[0], leg[leg.size - 1])
+fn sparse_samples(leg: [Station], beside: [Station], span: Span) -> List<Station>? {
   travel = travel_within(leg, span)
-  missing =
-    track.standings[first.fix..=last.fix].count(standing => standing != :in_burst) - leg.size
+  missing = leg[1..].sum(station => Int(station.passed_over))
   if leg.size < 3 or missing > 1 or travel <= least_travel(span) { return none }
 
-  if offsets_of(beside) is [one, other] and (one - other).abs() <= agreement { return beside }
+  if offsets_of(beside) is [one, other] and agree(one, other) { return beside }
 
   // A stray alone mustn't make a pass, so one fix will do only if the leg runs from end to end.
   if travel < span.length() { return none }
@@ -417,16 +310,12 @@ fn sample(leg: [Station], span: Span) -> List<Station> {
   samples
 }
 
-fn Station.offset_cm(self) -> Int { whole(@position.offset * 100.0 + 0.5) }
-
-fn offsets_of(samples: [Station]) -> List<Int> { samples.map(station => station.offset_cm()) }
-
 // `samples` start at this end. At least three are used if there are that many, so that one can't
 // decide the drift.
-fn End.of(bound: Station, samples: [Station], track: Track, alley: Alley) -> End {
+fn End.of(bound: Station, samples: [Station], alley: Alley) -> End {
   along = bound.position.along
   near = samples.count(station => (station.position.along - along).abs() <= end_zone)
   offsets = offsets_of(samples.first_items(max(3, min(near, samples.size / 2))))
   drift = alley.direction.perpendicular() * (F64(median(offsets)) / 100.0)
-  End { time: track.fixes[bound.fix].time, along, drift, leeway_cm: leeway(offsets) }
+  End { time: bound.time, along, drift, leeway_cm: leeway(offsets) }
 }

@@ -5,7 +5,7 @@ import ./logs { Fix }
 import ./lost_lines { LostLines }
 import ./motion { is_too_fast }
 import ./plane { whole }
-import ./runs { Station }
+import ./stations { Station }
 import ./tracks { is_part_of }
 
 // The travel from one good fix to the next. `first` and `last` are indexes in the track's fixes,
