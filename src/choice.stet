@@ -5,7 +5,9 @@
 // turn therefore tells how many rows the machine moved over, even where its position doesn't.
 import ./layout { Layout }
 import ./median { all_but_one_within, leeway }
-import ./runs { Portion, Run, drift_lasts }
+import ./motion { drift_lasts }
+import ./portions { Portion }
+import ./runs { Run }
 
 // What a choice rests on.
 pub type Basis =

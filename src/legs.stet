@@ -57,8 +57,7 @@ pub fn Leg.slice(self, from: Size, to: Size) -> Leg {
   Leg { alley: @alley, stations: @stations[from..to] }
 }
 
-// It's 1 along the alley's direction, and -1 against it. A place along the alley times this is its
-// headway, which grows whichever way the machine drives.
+// It's 1 along the alley's direction, and -1 against it.
 pub fn Leg.heading(self) -> F64 {
   if @last().position.along > @first().position.along { 1.0 } else { -1.0 }
 }

@@ -1,10 +1,13 @@
-// How machines move between fixes. Speeds are in metres a second.
+// How machines and their fixes move. Speeds are in metres a second.
 import ./logs { Fix }
 import ./median { median_measure }
 import ./plane { Point, whole }
 
 // How many metres a fix may be from where it's expected, even if the machine is standing still.
 pub const wander = 5.0
+
+// After a longer time than this, the receiver's drift may have changed.
+pub const drift_lasts = 3m
 
 // No harvester moves faster than this.
 pub const top_speed = 15.0

@@ -5,7 +5,8 @@ import ./layout { Layout }
 import ./logs { Fix, Machine, MachineLog }
 import ./lost_lines { LostLines }
 import ./plane { Point }
-import ./runs { Portion }
+import ./portions { Portion }
+import ./runs
 import ./tracks { is_part_of }
 import ./work { is_real_work }
 

@@ -23,7 +23,7 @@ pub fn Samples.of(leg: Leg, span: Span) -> Samples {
   (heading, is_short) = (leg.heading(), leg.size() <= short_leg)
   var stations = List<Station>(), reached = -F64.infinity()
   for station in leg.stations {
-    headway = heading * station.position.along
+    headway = station.headway(heading)
     if span.is_beside(station.position) and (is_short or headway >= reached + sample_gap) {
       stations.push(station)
       reached = headway

@@ -20,6 +20,9 @@ const agreement = 150
 
 pub fn Station.offset_cm(self) -> Int { whole(@position.offset * 100.0 + 0.5) }
 
+// How far along the alley it is, counted in the direction that a leg's heading gives.
+pub fn Station.headway(self, heading: F64) -> F64 { heading * @position.along }
+
 pub fn offsets_of(stations: [Station]) -> List<Int> { stations.map(station => station.offset_cm()) }
 
 pub fn agree(a_cm: Int, b_cm: Int) -> Bool { (a_cm - b_cm).abs() <= agreement }
