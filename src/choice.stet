@@ -48,39 +48,52 @@ const contradicting_jump = 0.6
 // Takes the runs of one track, and returns its passes in time order.
 pub fn decide(runs: [Run], layout: Layout) -> List<Decision> {
   passes = group(runs)
-  var decisions = List<Decision>(), previous: read Run? = none
-  for at, choice in choose(passes, layout) {
-    candidates = passes[at].runs
-    chosen = candidates[choice.run]
-    rival = candidates.find_where(other => other.alley != chosen.alley)
-
-    // A swerve, as round a cut, can make two runs in one alley and just one in the next. Then both
-    // of the two are candidates for one pass, or the one is a candidate for two.
-    in_alley = List
-      .filled_by(candidates.size, index => index)
-      .filter(index => index == choice.run or is_rest_of(chosen, candidates[index]))
-    for index in in_alley.sorted_by(index => candidates[index].entry.time) {
-      run = candidates[index]
-      if previous is some(before) and is_same_drive(before, run) { continue }
-      previous = run
-      for portion in run.portions {
-        rival_row = if run.veer is some(side) {
-          toward = if portion.part.is_reversed { side.opposite() } else { side }
-          layout.rows[portion.part.row].neighbor(toward)?.row
-        } else {
-          rival.map(other => row_beside(portion, candidates[other]))
-        }
-
-        decisions.push(Decision { portion, basis: choice.basis, rival_row })
-      }
+  choices = choose(passes, layout)
+  var decisions = List<Decision>()
+  for (at, run) in driven_runs(passes, choices) {
+    for portion in run.portions {
+      rival_row = other_row(portion, run, passes[at], layout)
+      decisions.push(Decision { portion, basis: choices[at].basis, rival_row })
     }
   }
 
   decisions
 }
 
-fn is_rest_of(chosen: Run, other: Run) -> Bool {
-  other.alley == chosen.alley and other.veer is none
+// The runs that were really driven, in time order, each with the index of its pass.
+//
+// A swerve, as round a cut, can make two runs in one alley and just one in the next. If both of the
+// two are candidates for one pass, both count. If the one is a candidate for two, it counts once.
+fn driven_runs(passes: [Candidates], choices: [Choice]) -> List<(Size, read Run)> {
+  var driven = List<(Size, read Run)>()
+  for at, pass in passes {
+    for index in pass.with_rest_of(choices[at].run) {
+      if driven.last() is some((_, before)) and is_same_drive(before, pass.runs[index]) { continue }
+      driven.push((at, pass.runs[index]))
+    }
+  }
+
+  driven
+}
+
+// The indexes of the chosen run, and of any that carry it on in its alley, in time order.
+fn Candidates.with_rest_of(self, chosen: Size) -> List<Size> {
+  alley = @runs[chosen].alley
+  List
+    .filled_by(@runs.size, index => Size(index))
+    .filter(index => index == chosen or (@runs[index].alley == alley and @runs[index].veer is none))
+    .sorted_by(index => @runs[index].entry.time)
+}
+
+// The row that a portion of the run might have been in instead. That's the one that its fixes left
+// for, or else the one in the pass's nearest other alley.
+fn other_row(portion: Portion, run: Run, pass: Candidates, layout: Layout) -> Size? {
+  if run.veer is some(side) {
+    toward = if portion.part.is_reversed { side.opposite() } else { side }
+    return layout.rows[portion.part.row].neighbor(toward)?.row
+  }
+
+  row_beside(portion, try pass.runs.first_where(other => other.alley != run.alley))
 }
 
 // The row that the machine was in when it began this portion, or came to next, if `rival` is real.
