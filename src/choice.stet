@@ -46,7 +46,7 @@ const supporting_jump = 0.35
 const contradicting_jump = 0.6
 
 // Takes the runs of one track, and returns its passes in time order.
-pub fn decide(runs: [Run], layout: Layout) -> List<Decision> {
+pub fn decide(take runs: List<Run>, layout: Layout) -> List<Decision> {
   passes = group(runs)
   choices = choose(passes, layout)
   var decisions = List<Decision>()
@@ -102,9 +102,10 @@ fn row_beside(portion: Portion, rival: Run) -> Size {
   rival.portions[at].part.row
 }
 
-fn group(runs: [Run]) -> List<Candidates> {
+fn group(take runs: List<Run>) -> List<Candidates> {
+  runs.sort_by(run => run.offset_cm.abs())
   var passes = List<Candidates>()
-  for run in runs.sorted_by(run => run.offset_cm.abs()) {
+  for run in take runs {
     var is_new = true
     for edit pass in passes {
       if is_same_drive(pass.runs[0], run) {
@@ -270,10 +271,11 @@ fn drift_jump(a: Run, b: Run, layout: Layout, reading: Reading) -> F64? {
 // A turn that contradicts the choices casts doubt on both sides of it, as far as the pass that each
 // side was settled from, since either of those may be the wrong one.
 fn contradictions(passes: [Candidates], choices: [Choice], layout: Layout) -> List<Bool> {
-  chosen = List.filled_by(passes.size, at => passes[at].runs[choices[at].run])
   var is_contradicted = List.filled(passes.size, false)
   for after in 1..passes.size {
-    jump = drift_jump(chosen[after - 1], chosen[after], layout, :plain) else continue
+    earlier = passes[after - 1].runs[choices[after - 1].run]
+    later = passes[after].runs[choices[after].run]
+    jump = drift_jump(earlier, later, layout, :plain) else continue
     if jump <= contradicting_jump { continue }
     for (first, step) in [(Int(after) - 1, -1), (Int(after), 1)] {
       var at = first

@@ -22,6 +22,7 @@ pub const quorum = 3
 pub fn Samples.of(leg: Leg, span: Span) -> Samples {
   (heading, is_short) = (leg.heading(), leg.size() <= short_leg)
   var stations = List<Station>(), reached = -F64.infinity()
+  stations.reserve(leg.size())
   for station in leg.stations {
     headway = station.headway(heading)
     if span.is_beside(station.position) and (is_short or headway >= reached + sample_gap) {

@@ -21,13 +21,18 @@ pub fn find(track: Track, layout: Layout) -> List<Stay> {
   for at, fix in track.fixes {
     if not track.is_good(at) { continue }
     for row in layout.rows_beside(fix.point) {
-      alley = layout.alleys[layout.alley_of[row]]
-      if latest.get(alley.index) is some(stay_at) and found[stay_at].goes_on_to(at, row, track) {
-        found[stay_at] = Stay { ..found[stay_at], row, last: at }
-      } else {
-        latest[alley.index] = found.size
-        found.push(Stay { alley, row, first: at, last: at })
+      index = layout.alley_of[row]
+      if latest.get(index) is some(stay_at) {
+        edit stay = found[stay_at]
+        if stay.goes_on_to(at, row, track) {
+          stay.row = row
+          stay.last = at
+          continue
+        }
       }
+
+      latest[index] = found.size
+      found.push(Stay { alley: layout.alleys[index], row, first: at, last: at })
     }
   }
 
